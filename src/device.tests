@@ -1,0 +1,90 @@
+// A pretend device, which records the events of someone who is typing on it.
+import json
+import ./recording { Action, Event, NewSetting, Recording, Step, Timed }
+import ./setting { Layout, Setting }
+
+pub fn grid(step_ms: Int, name: Str = "abc") -> Setting {
+  Setting { layout: Layout { name, rows: 5, columns: 6 }, step_ms }
+}
+
+pub type Device { first_setting: Setting, step_ms: Int, now_ms: Int = 0, events: List<Event> = [] }
+
+pub fn Device.new(setting: Setting = grid(1000)) -> Device {
+  Device { first_setting: setting, step_ms: setting.step_ms }
+}
+
+pub fn Device.wait(edit self, ms: Int) { @now_ms += ms }
+
+pub fn Device.light(edit self, row: Int, column: Int? = none) {
+  @events.push(:step(Step { at_ms: @now_ms, row, column }))
+}
+
+// Lets the highlight pass this many rows.
+pub fn Device.pass_rows(edit self, count: Int) {
+  for row in 0..count {
+    @light(row % 5)
+    @wait(@step_ms)
+  }
+}
+
+pub fn Device.pass_keys(edit self, row: Int, count: Int) {
+  for column in 0..count {
+    @light(row, column % 6)
+    @wait(@step_ms)
+  }
+}
+
+pub fn Device.press_after(edit self, ms: Int) {
+  @wait(ms)
+  @events.push(:press(Timed { at_ms: @now_ms }))
+}
+
+pub fn Device.undo_after(edit self, ms: Int) {
+  @wait(ms)
+  @events.push(:undo(Timed { at_ms: @now_ms }))
+}
+
+// Unless she's told otherwise, she presses three quarters of the way through a step.
+pub fn Device.open_row(edit self, row: Int, delay_ms: Int? = none) {
+  @pass_rows(row)
+  @light(row)
+  @press_after(delay_ms else (@step_ms * 3 / 4))
+}
+
+pub fn Device.pick_key(edit self, row: Int, column: Int, delay_ms: Int? = none) {
+  @pass_keys(row, column)
+  @light(row, column)
+  @press_after(delay_ms else (@step_ms * 3 / 4))
+}
+
+// This takes row + column + 1.5 steps.
+pub fn Device.select(edit self, row: Int, column: Int, times: Int = 1) {
+  for _ in 0..times {
+    @open_row(row)
+    @pick_key(row, column)
+  }
+}
+
+// Scans to the undo key, which is the first of the last row, in 5.5 steps.
+pub fn Device.undo(edit self) {
+  @open_row(4)
+  @light(4, 0)
+  @undo_after(@step_ms * 3 / 4)
+}
+
+pub fn Device.pause(edit self) { @events.push(:pause(Timed { at_ms: @now_ms })) }
+
+pub fn Device.change_to(edit self, setting: Setting) {
+  @events.push(:setting(NewSetting { at_ms: @now_ms, setting }))
+  @step_ms = setting.step_ms
+}
+
+// `day` counts from 2027-01-01. A test server starts on day 59.
+pub fn Device.recording(self, day: Int = 0) -> Recording {
+  started_at = Moment.from_seconds(1_798_761_600 + day * 86_400)
+  Recording { started_at, setting: @first_setting, events: @events }
+}
+
+pub fn Device.actions(self) -> List<Action> { @recording().actions() }
+
+pub fn Device.body(self, day: Int = 0) -> Text { json.encode(@recording(day)) }

@@ -1,0 +1,135 @@
+// These tests run the real server on a simulated network, disk and clock.
+import tasks
+import server/access_test { Customer }
+import server/request_search
+import server/scenarios { Reply, TestClient, anonymous, as_user, day, kill, start, wait }
+import server/two_worlds
+import ./device { Device, grid }
+
+fn with_server(scenario: fn()) { scenarios.run(main, scenario) }
+
+fn sign_up(name: Str) -> TestClient {
+  as_user(name).with_login(anonymous().post("/join", "name={name}&password={name}+password", :form))
+}
+
+fn log_in(name: Str) -> TestClient {
+  as_user(name)
+    .with_login(anonymous().post("/login", "name={name}&password={name}+password", :form))
+}
+
+// Posts a session in which she selects one key this many times.
+fn post_session(client: TestClient, on_day: Int, times: Int, step_ms: Int = 1000) -> Reply {
+  var device = Device(grid(step_ms, "{client.name}'s grid"))
+  device.select(1, 2, times)
+  client.post("/sessions", device.body(on_day))
+}
+
+test "a session is recorded once, and survives a crash" with scenarios {
+  with_server(() => {
+    ann = sign_up("ann")
+    first = post_session(ann, 0, times: 3)
+    expect first.status() == 201 and first.int_at("totals.selections") == 3
+
+    kill()
+    start([])
+    again = post_session(ann, 0, times: 3)
+    expect again.status() == 200 and again.body == first.body
+    expect post_session(ann, 0, times: 4).status() == 409
+  })
+}
+
+test "sessions are listed newest first, in pages" with scenarios {
+  with_server(() => {
+    ann = sign_up("ann")
+    for on_day in [1, 2, 0] { _ = post_session(ann, on_day, times: on_day + 1) }
+    first = ann.get("/sessions?limit=2")
+    expect first.int_at("sessions.size") == 2 and first.int_at("sessions.0.totals.selections") == 3
+    second = ann.get("/sessions?from={first.text_at("next")}")
+    expect second.int_at("sessions.size") == 1
+    expect second.text_at("sessions.0.started_at") == "2027-01-01T00:00:00.000Z"
+  })
+}
+
+fn with_events(events: Str, started_at: Str = "2027-01-01T00:00:00Z") -> Text {
+  setting = `{"layout":{"name":"abc","rows":2,"columns":3},"step_ms":1000}`
+  "\{\"started_at\":\"{started_at}\",\"setting\":{setting},\"events\":[{events}]}"
+}
+
+test "a session that can't have happened is refused, and so is one with letters" with scenarios {
+  with_server(() => {
+    ann = sign_up("ann")
+    press = `{"type":"press","at_ms":500}`
+    for (body, reason) in [
+      (with_events(""), "no_presses"),
+      (with_events(press, "2027-03-01T10:30:00Z"), "in_the_future"),
+      (with_events(press + `,{"type":"undo","at_ms":499}`), "out_of_order"),
+      (with_events(`{"type":"step","at_ms":0,"row":2},` + press), "outside_layout"),
+      (with_events(`{"type":"step","at_ms":0,"row":1,"column":3},` + press), "outside_layout"),
+      (with_events(`{"type":"press","at_ms":-1}`), "at_ms"),
+      (with_events(`{"type":"press","at_ms":5,"letter":"a"}`), "letter"),
+    ] {
+      reply = ann.post("/sessions", body)
+      expect reply.status() == 400 and reply.contains(reason)
+    }
+
+    last_key = `{"type":"step","at_ms":0,"row":1,"column":2},`
+    expect ann.post("/sessions", with_events(last_key + press)).status() == 201
+  })
+}
+
+test "when a session is posted twice at once, only one is recorded" with scenarios {
+  with_server(() => {
+    ann = sign_up("ann")
+    statuses = simulate(only: [], () => tasks.map_index(2, _ => post_session(ann, 0, 1).status()))
+    expect statuses.sorted() == [200, 201]
+  })
+}
+
+test "whatever fails, an accepted session is kept and a retry doesn't count twice" with scenarios {
+  with_server(() => {
+    ann = sign_up("ann")
+    replies = simulate(() => tasks.map_index(3, i => post_session(ann, i, times: 1)))
+    retries = tasks.map_index(3, i => post_session(ann, i, times: 1))
+    for i, retry in retries {
+      expect retry.status() == 200 or (retry.status() == 201 and replies[i].end is not :status(201))
+    }
+  })
+}
+
+// The next three tests find each route by themselves.
+fn set_up_customer(name: Str) -> Customer {
+  (owner, spare) = (sign_up(name), log_in(name))
+  var device = Device(grid(1000, "{name}'s grid"))
+  device.select(1, 2, times: 2)
+  device.undo()
+  device.pause()
+  device.change_to(grid(800, "{name}'s grid"))
+  device.select(0, 1)
+  expect owner.post("/sessions", device.body()).status() == 201
+  Customer { people: [owner], leavers: [(spare, spare.new_request("POST", "/logout", ""))] }
+}
+
+test "each route keeps customers apart" with scenarios {
+  set_time_limit(5m)
+  access_test.run(with_server, set_up_customer)
+}
+
+test "no sequence of requests breaks a rule" (seed: request_search.Seed) with scenarios {
+  request_search.run(with_server, seed, set_up_customer)
+}
+
+test "nobody else can tell that Ann has typed" with scenarios {
+  two_worlds.run(with_server, worlds => {
+    (ann, bo) = (set_up_customer("ann").people[0], set_up_customer("bo").people[0])
+    _ = worlds.secretly(owner: ann, outsiders: [bo, anonymous()], () => post_session(ann, 1, 2))
+  })
+}
+
+test "an old login needs the password to delete the account" with scenarios {
+  with_server(() => {
+    ann = sign_up("ann")
+    wait(day)
+    expect ann.delete("/me").status() == 403
+    expect ann.call("DELETE", "/me", `{"password":"ann password"}`).status() == 204
+  })
+}

@@ -1,0 +1,81 @@
+// What the device posts, and what she did according to it. A recording gives away what she said,
+// so neither it nor its actions are ever saved or logged.
+import error
+import json { Json }
+import ./setting { Key, Place, Setting, Spot }
+
+// Milliseconds from the start of the session, which lasts a day at most.
+pub type Millis = Int where 0 <= it <= 86_400_000
+
+pub data Timed { at_ms: Millis }
+pub data Step { at_ms: Millis, row: Place, column: Place? = none }
+pub data NewSetting { at_ms: Millis, setting: Setting }
+
+pub type Event =
+  | step(Step)           // The highlight moved to a row, or to a key.
+  | press(Timed)         // She pressed the switch.
+  | undo(Timed)          // She took back one selection. It's sent in place of the press.
+  | pause(Timed)         // The highlight went out.
+  | setting(NewSetting)  // The speed or the layout changed.
+
+pub Event is Json { tag = :member("type") }
+
+pub fn Event.at_ms(self) -> Millis {
+  match self {
+    :step(step) => step.at_ms
+    :press(timed) | :undo(timed) | :pause(timed) => timed.at_ms
+    :setting(change) => change.at_ms
+  }
+}
+
+pub type Events = List<Event> where it.size <= 100_000
+
+pub data Recording { started_at: Moment, setting: Setting, events: Events }
+pub Recording is Json
+
+// The highlight at the moment that she acted.
+pub data Highlight { spot: Spot }
+
+// One press or undo.
+pub data Action { at_ms: Millis, setting: Setting, is_undo: Bool, highlight: Highlight? }
+
+// The key that she chose, which for an undo is the undo key.
+pub fn Action.key(self) -> Key? { (try @highlight).spot.key() }
+
+pub fn Action.is_selection(self) -> Bool { not @is_undo and @key() is not none }
+
+// Follows the device through its events.
+type Scanner { setting: Setting, lit: Step? = none }
+
+fn Scanner.act(edit self, at_ms: Millis, is_undo: Bool) -> Action {
+  highlight = @lit.take().map(step => Highlight { spot: step.spot() })
+  Action { at_ms, setting: @setting, is_undo, highlight }
+}
+
+fn Step.spot(self) -> Spot { Spot { row: @row, column: @column } }
+
+// Fails with 400 if the events can't have happened. The error is logged, so it names no key.
+pub fn Recording.actions(self) -> List<Action> {
+  var scanner = Scanner { setting: @setting }, actions = List<Action>()
+  for index, event in @events {
+    if index > 0 and event.at_ms() < @events[index - 1].at_ms() {
+      fail error.bad_request("event {index} is earlier than the one before", code: "out_of_order")
+    }
+
+    match event {
+      :step(step) => {
+        if not scanner.setting.layout.has(step.spot()) {
+          fail error.bad_request("event {index} is outside the layout", code: "outside_layout")
+        }
+
+        scanner.lit = step
+      }
+      :press(press) => actions.push(scanner.act(press.at_ms, is_undo: false))
+      :undo(undo) => actions.push(scanner.act(undo.at_ms, is_undo: true))
+      :pause(_) => scanner.lit = none
+      :setting(change) => scanner = Scanner { setting: change.setting }
+    }
+  }
+
+  actions
+}

@@ -1,0 +1,76 @@
+// The routes for a typist's own sessions.
+import error
+import json { Json }
+import server/http { Request, Response, SignedIn }
+import server/private_rows { Private }
+import server/rules
+import server/verbs { Verbs }
+import ./access
+import ./paging { PageWanted }
+import ./recording { Recording }
+import ./setting { Setting }
+import ./state { database, Session }
+import ./study
+import ./tally { Tally }
+
+// `sensitive` keeps the library from storing a hash of the body, against which a message could be
+// guessed.
+const upload = http.Options { max_body: 10 << 20, cpu: 5s, sensitive: true }
+
+pub fn add_routes(edit router: http.Router<Text>) {
+  router.with(upload, group => group.write("POST /sessions", record))
+  router.read("GET /sessions", list)
+}
+
+data SessionResponse is Json { started_at: Moment, last_setting: Setting, totals: Tally }
+
+fn describe(started_at: Moment, session: Session) -> SessionResponse {
+  SessionResponse { started_at, last_setting: session.last_setting, totals: session.total }
+}
+
+// The latest session says which setting she uses now, so one from the future would hide the real
+// ones.
+const max_clock_lead = 1h
+
+// A session is known by when it started, so a device can always send one again.
+fn record(caller: SignedIn<Text>, request: Request, recording: Recording) -> Response {
+  started_at = recording.started_at
+  if started_at > Clock.now() + max_clock_lead {
+    fail error.bad_request("started_at is in the future", code: "in_the_future")
+  }
+
+  session = request.compute(() => {
+    actions = recording.actions()
+    last = actions.last() else fail error.bad_request("there are no presses", code: "no_presses")
+    Session { last_setting: last.setting, total: study.total(actions) }
+  })
+
+  database.write(request, rules.caller(caller).ignore_idempotency_key(), (state, tx) => {
+    viewer = access.writer_for(tx)
+    key = (tx.user_id, started_at)
+    if state.sessions.get(key) is some(stored) {
+      if viewer.read(stored) != session {
+        fail error.conflict("a different session started at that time", code: "start_taken")
+      }
+
+      return http.json_of(200, describe(started_at, session))
+    }
+
+    state.sessions.insert(key, Private(tx.user_id, session))
+    http.json_of(201, describe(started_at, session))
+  })
+}
+
+data SessionsResponse is Json { sessions: List<SessionResponse>, next: Text? }
+
+fn list(caller: SignedIn<Text>, request: Request, wanted: PageWanted) -> SessionsResponse {
+  database.read(request, state => {
+    viewer = access.viewer_for(caller)
+    newest_first = state.sessions.all().under(caller.id).reversed()
+    page = newest_first.page(wanted.from, wanted.limit, ((_, started_at), stored) => {
+      describe(started_at, viewer.read(stored))
+    })
+
+    SessionsResponse { sessions: page.items, next: page.next }
+  })
+}

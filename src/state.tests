@@ -1,0 +1,44 @@
+// These tests break each rule in `State.rules` on purpose, which the routes never do.
+import ./device { grid }
+
+// Returns whether the rules let `user_id` make this edit, when Ann has one of each kind of row.
+fn is_allowed(user_id: Str, make_edit: fn(edit State)) -> Bool {
+  var before = State {}
+  add_rows(edit before, "ann")
+  var after = copy before, tx = saved_state.fake_tx(user_id, Moment.epoch())
+  make_edit(edit after)
+  saved_state.run_rules(before, after, edit tx)
+  tx.broken_rule is none
+}
+
+fn add_rows(edit state: State, owner: Str) { add_session(edit state, owner, 0) }
+
+fn session_of(owner: Str) -> Private<Session> {
+  Private(owner, Session { last_setting: grid(1000), total: Tally {} })
+}
+
+fn add_session(edit state: State, owner: Str, second: Int) {
+  state.sessions.put((owner, Moment.from_seconds(second)), session_of(owner))
+}
+
+test "a member can change only their own sessions" {
+  expect is_allowed("ann", state => state.sessions.remove(("ann", Moment.epoch())))
+  expect not is_allowed("bo", state => state.sessions.remove(("ann", Moment.epoch())))
+  expect not is_allowed("bo", state => add_session(edit state, "ann", 1))
+  expect not is_allowed(
+    "bo",
+    state => state.sessions.put(("bo", Moment.epoch()), session_of("ann")),
+  )
+}
+
+test "a member has at most 50,000 sessions" {
+  expect is_allowed("ann", state => for i in 1..50_000 { add_session(edit state, "ann", i) })
+  expect not is_allowed("ann", state => for i in 1..50_001 { add_session(edit state, "ann", i) })
+}
+
+test "a removed member's rows are deleted, and nobody else's are" {
+  var state = State {}, tx = saved_state.fake_tx("ann", Moment.epoch())
+  for owner in ["ann", "bo"] { add_rows(edit state, owner) }
+  state.remove_member(edit tx, "ann")
+  expect state.sessions.keys_in(:all) == [("bo", Moment.epoch())]
+}

@@ -1,0 +1,30 @@
+// Turns a session's actions into counts.
+import ./recording { Action }
+import ./tally { Tally }
+
+// One press can take back a whole word. That arrives as several undos at the same time.
+fn is_new_press(actions: [Action], at: Size) -> Bool {
+  require at < actions.size
+
+  if at == 0 { return true }
+  (earlier, action) = (actions[at - 1], actions[at])
+  not (earlier.is_undo and action.is_undo and earlier.at_ms == action.at_ms)
+}
+
+// Returns a tally for each action.
+fn score(actions: [Action]) -> List<Tally> {
+  List.filled_by(actions.size, at => Tally {
+    presses: one_if(is_new_press(actions, at)),
+    selections: one_if(actions[at].is_selection()),
+  })
+}
+
+fn one_if(holds: Bool) -> Int {
+  if holds { 1 } else { 0 }
+}
+
+pub fn total(actions: [Action]) -> Tally {
+  var sum = Tally {}
+  for tally in score(actions) { sum = sum.plus(tally) }
+  sum
+}

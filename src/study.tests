@@ -1,0 +1,30 @@
+import ./device { Device, grid }
+
+fn totals(device: Device) -> Tally { total(device.actions()) }
+
+test "a key takes a press on its row and a press on itself" {
+  var device = Device()
+  device.select(1, 2, times: 3)
+  expect totals(device) is Tally { presses: 6, selections: 3, .. }
+}
+
+test "a press selects nothing once the highlight has gone" {
+  var device = Device()
+  device.light(0, 1)
+  match each("press", "pause", "setting") {
+    "press" => device.undo_after(600)
+    "pause" => device.pause()
+    else => device.change_to(grid(800))
+  }
+
+  device.press_after(600)
+  expect totals(device).selections == 0
+}
+
+test "the undo key isn't a selection, and undos at one time are one press" {
+  var device = Device()
+  device.select(1, 2, times: 2)
+  device.undo()
+  device.undo_after(0)
+  expect totals(device) is Tally { presses: 6, selections: 2, .. }
+}

@@ -1,0 +1,11 @@
+// Counts that can be added up, for one action or for years of them. They name no key.
+import json { Json }
+
+pub type Count = Int where it >= 0
+
+pub data Tally { presses: Count = 0, selections: Count = 0 }
+pub Tally is Json
+
+pub fn Tally.plus(self, other: Tally) -> Tally {
+  Tally { presses: @presses + other.presses, selections: @selections + other.selections }
+}

@@ -1,0 +1,58 @@
+// Posts the largest session to the built server, and checks that it's really on the disk.
+// The program's path is in PROGRAM, and its address is in URL.
+import exec
+import json { Json }
+import settings
+import unix
+import web
+
+data Login is Json { name: Text, password: Text }
+data Joined is Json { token: Text }
+
+const selections = 25_000  // Each takes four events.
+
+fn largest_session() -> Text {
+  var events = List<Text>()
+  for i in 0..selections {
+    (at_ms, row, column) = (i * 3_000, i % 16, i / 16 % 16)
+    events.push("\{\"type\":\"step\",\"at_ms\":{at_ms},\"row\":{row}}")
+    events.push("\{\"type\":\"press\",\"at_ms\":{at_ms + 1_500}}")
+    events.push("\{\"type\":\"step\",\"at_ms\":{at_ms + 1_500},\"row\":{row},\"column\":{column}}")
+    events.push("\{\"type\":\"press\",\"at_ms\":{at_ms + 3_000}}")
+  }
+
+  head = `{"started_at":"2020-01-01T00:00:00Z",`
+    + `"setting":{"layout":{"name":"wide","rows":16,"columns":16},"step_ms":2000},`
+  head + `"events":[` + events.join(",") + "]}"
+}
+
+// Starts the server, and waits until it says that it's ready.
+fn start() -> exec.Child {
+  program = settings.program("PROGRAM") else panic("PROGRAM isn't set")
+  options = exec.Start { output: :pipe, error: :inherit, overrides: exec.any_environment() }
+  :started(server) = exec.start(program, options) else panic("the server didn't start")
+  if Exec.stream(server, :output)?.next() is none { panic("the server didn't start") }
+  server
+}
+
+fn main() {
+  url = settings.url("URL") else panic("URL isn't set")
+  var api = web.Client { site: web.site(url) }, server = start()
+  login = Login { name: "ann", password: "a long password" }
+  token = api.post_json<Joined>("/join", json.encode(login)).token
+  api.auth = web.bearer_from_secret(copy token, url)
+  session = largest_session()
+  recorded = api.post_json<json.Tree>("/sessions", session)
+  if recorded.at("totals").at("selections").int() != selections { panic("the count is wrong") }
+
+  _ = exec.stop(server, :kill, 0s)
+  server = start()
+  again = web.Request { method: "POST", body: :bytes("application/json", session.bytes) }
+  if api.request("/sessions", again).status != 200 { panic("the session is lost") }
+
+  // On Windows, :term is a kill.
+  stopped = exec.stop(server, :term, 10s)
+  if stopped is not :exited(0) and Process.system() is not :windows {
+    panic("the server didn't stop cleanly")
+  }
+}
