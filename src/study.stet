@@ -1,6 +1,7 @@
 // Turns a session's actions into counts.
 import ./recording { Action }
 import ./tally { Tally }
+import ./undos
 
 // One press can take back a whole word. That arrives as several undos at the same time.
 fn is_new_press(actions: [Action], at: Size) -> Bool {
@@ -13,9 +14,16 @@ fn is_new_press(actions: [Action], at: Size) -> Bool {
 
 // Returns a tally for each action.
 fn score(actions: [Action]) -> List<Tally> {
+  claim result.size == actions.size
+  claim every at, tally in result {
+    tally.useful_selections == if undos.stands(actions, at, actions.size) { 1 } else { 0 }
+  }
+
+  kept = Set.of(undos.kept_selections(actions))
   List.filled_by(actions.size, at => Tally {
     presses: one_if(is_new_press(actions, at)),
     selections: one_if(actions[at].is_selection()),
+    useful_selections: one_if(kept.has(at)),
   })
 }
 

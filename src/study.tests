@@ -28,3 +28,19 @@ test "the undo key isn't a selection, and undos at one time are one press" {
   device.undo_after(0)
   expect totals(device) is Tally { presses: 6, selections: 2, .. }
 }
+
+test "undone selections aren't useful, however far back the undos go" {
+  var device = Device()
+  device.select(1, 2, times: 5)
+  for _ in 0..3 { device.undo() }
+  device.select(0, 0)
+  expect totals(device) is Tally { selections: 6, useful_selections: 3, .. }
+}
+
+test "an undo with nothing to take back doesn't cost a later selection" {
+  var device = Device()
+  device.select(1, 2)
+  for _ in 0..3 { device.undo() }
+  device.select(1, 2)
+  expect totals(device) is Tally { presses: 10, selections: 2, useful_selections: 1, .. }
+}

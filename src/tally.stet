@@ -3,9 +3,18 @@ import json { Json }
 
 pub type Count = Int where it >= 0
 
-pub data Tally { presses: Count = 0, selections: Count = 0 }
+pub data Tally {
+  presses: Count = 0,
+  selections: Count = 0,
+  useful_selections: Count = 0,  // those that she didn't undo
+}
+
 pub Tally is Json
 
 pub fn Tally.plus(self, other: Tally) -> Tally {
-  Tally { presses: @presses + other.presses, selections: @selections + other.selections }
+  Tally {
+    presses: @presses + other.presses,
+    selections: @selections + other.selections,
+    useful_selections: @useful_selections + other.useful_selections,
+  }
 }
