@@ -34,10 +34,19 @@ pub data Recording { started_at: Moment, setting: Setting, events: Events }
 pub Recording is Json
 
 // The highlight at the moment that she acted.
-pub data Highlight { spot: Spot }
+pub data Highlight {
+  spot: Spot,
+  lit_ms: Millis,  // How long it had been there.
+}
 
 // One press or undo.
-pub data Action { at_ms: Millis, setting: Setting, is_undo: Bool, highlight: Highlight? }
+pub data Action {
+  at_ms: Millis,
+  waited_ms: Millis,  // Since her last action, or since the setting began if that's later.
+  setting: Setting,
+  is_undo: Bool,
+  highlight: Highlight?,
+} where not (highlight is some(lit) and not setting.layout.has(lit.spot))
 
 // The key that she chose, which for an undo is the undo key.
 pub fn Action.key(self) -> Key? { (try @highlight).spot.key() }
@@ -45,11 +54,13 @@ pub fn Action.key(self) -> Key? { (try @highlight).spot.key() }
 pub fn Action.is_selection(self) -> Bool { not @is_undo and @key() is not none }
 
 // Follows the device through its events.
-type Scanner { setting: Setting, lit: Step? = none }
+type Scanner { setting: Setting, waiting_since_ms: Millis = 0, lit: Step? = none }
 
 fn Scanner.act(edit self, at_ms: Millis, is_undo: Bool) -> Action {
-  highlight = @lit.take().map(step => Highlight { spot: step.spot() })
-  Action { at_ms, setting: @setting, is_undo, highlight }
+  highlight = @lit.take().map(step => Highlight { spot: step.spot(), lit_ms: at_ms - step.at_ms })
+  waited_ms = at_ms - @waiting_since_ms
+  @waiting_since_ms = at_ms
+  Action { at_ms, waited_ms, setting: @setting, is_undo, highlight }
 }
 
 fn Step.spot(self) -> Spot { Spot { row: @row, column: @column } }
@@ -73,7 +84,10 @@ pub fn Recording.actions(self) -> List<Action> {
       :press(press) => actions.push(scanner.act(press.at_ms, is_undo: false))
       :undo(undo) => actions.push(scanner.act(undo.at_ms, is_undo: true))
       :pause(_) => scanner.lit = none
-      :setting(change) => scanner = Scanner { setting: change.setting }
+      :setting(change) => scanner = Scanner {
+        setting: change.setting,
+        waiting_since_ms: change.at_ms,
+      }
     }
   }
 

@@ -1,6 +1,7 @@
 // Turns a session's actions into counts.
 import ./recording { Action }
 import ./tally { Tally }
+import ./typing_time
 import ./undos
 
 // One press can take back a whole word. That arrives as several undos at the same time.
@@ -19,11 +20,15 @@ fn score(actions: [Action]) -> List<Tally> {
     tally.useful_selections == if undos.stands(actions, at, actions.size) { 1 } else { 0 }
   }
 
+  claim every at, tally in result { tally.typing_ms == typing_time.typing_ms(actions[at]) }
+
   kept = Set.of(undos.kept_selections(actions))
   List.filled_by(actions.size, at => Tally {
     presses: one_if(is_new_press(actions, at)),
     selections: one_if(actions[at].is_selection()),
     useful_selections: one_if(kept.has(at)),
+    typing_ms: typing_time.typing_ms(actions[at]),
+    rests: one_if(typing_time.follows_rest(actions[at])),
   })
 }
 

@@ -44,3 +44,37 @@ test "an undo with nothing to take back doesn't cost a later selection" {
   device.select(1, 2)
   expect totals(device) is Tally { presses: 10, selections: 2, useful_selections: 1, .. }
 }
+
+test "typing time runs from the start to her last press, and includes undoing" {
+  var device = Device()
+  device.select(1, 2, times: 2)
+  device.undo()
+  device.pass_rows(4)
+  expect totals(device) is Tally { typing_ms: 14_500, rests: 0, .. }
+}
+
+test "a rest adds no typing time, whether or not the highlight keeps moving" {
+  var device = Device()
+  device.select(1, 2)
+  seconds = each(35, 600, 36_000)
+  if each(true, false) { device.pass_rows(seconds) } else { device.wait(seconds * 1000) }
+  device.select(1, 2)
+  expect totals(device) is Tally { typing_ms: 9_000, rests: 1, .. }
+}
+
+test "a wait is a rest once it's over both 30 seconds and three rounds" {
+  (step_ms, longest_wait_ms) = each((1000, 30_000), (4000, 72_000))
+  var device = Device(grid(step_ms))
+  device.press_after(longest_wait_ms)
+  device.press_after(longest_wait_ms + 1)
+  expect totals(device).typing_ms == longest_wait_ms and totals(device).rests == 1
+}
+
+test "time spent changing the setting isn't typing" {
+  var device = Device()
+  device.select(1, 2)
+  device.wait(20_000)
+  device.change_to(grid(2000))
+  device.select(1, 2)
+  expect totals(device).typing_ms == 4_500 + 9_000
+}

@@ -7,6 +7,8 @@ pub data Tally {
   presses: Count = 0,
   selections: Count = 0,
   useful_selections: Count = 0,  // those that she didn't undo
+  typing_ms: Count = 0,
+  rests: Count = 0,
 }
 
 pub Tally is Json
@@ -16,5 +18,7 @@ pub fn Tally.plus(self, other: Tally) -> Tally {
     presses: @presses + other.presses,
     selections: @selections + other.selections,
     useful_selections: @useful_selections + other.useful_selections,
+    typing_ms: @typing_ms + other.typing_ms,
+    rests: @rests + other.rests,
   }
 }
