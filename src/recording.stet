@@ -36,7 +36,9 @@ pub Recording is Json
 // The highlight at the moment that she acted.
 pub data Highlight {
   spot: Spot,
-  lit_ms: Millis,  // How long it had been there.
+  lit_ms: Millis,   // How long it had been there.
+  previous: Spot?,  // Where it came from, unless it had just started.
+  passes: Size,     // How often it had already gone past this spot.
 }
 
 // One press or undo.
@@ -53,14 +55,50 @@ pub fn Action.key(self) -> Key? { (try @highlight).spot.key() }
 
 pub fn Action.is_selection(self) -> Bool { not @is_undo and @key() is not none }
 
+const shortest_rest_ms = 30_000
+
+// On a slow setting, just waiting for the highlight can take half a minute.
+pub fn Action.follows_rest(self) -> Bool {
+  @waited_ms > max(shortest_rest_ms, 3 * @setting.round_ms())
+}
+
 // Follows the device through its events.
-type Scanner { setting: Setting, waiting_since_ms: Millis = 0, lit: Step? = none }
+type Scanner {
+  setting: Setting,
+  waiting_since_ms: Millis = 0,
+  lit: Step? = none,
+  previous: Spot? = none,
+  passed: Map<Spot, Int> = Map(),
+}
+
+fn Scanner.move(edit self, step: Step) {
+  @previous = @lit?.spot()
+  if @previous is some(spot) { @passed.increment(spot) }
+  @lit = step
+}
 
 fn Scanner.act(edit self, at_ms: Millis, is_undo: Bool) -> Action {
-  highlight = @lit.take().map(step => Highlight { spot: step.spot(), lit_ms: at_ms - step.at_ms })
-  waited_ms = at_ms - @waiting_since_ms
+  highlight = @lit.take().map(step => Highlight {
+    spot: step.spot(),
+    lit_ms: at_ms - step.at_ms,
+    previous: @previous,
+    passes: @passed.get(step.spot()) else 0,
+  })
+
+  action = Action {
+    at_ms,
+    waited_ms: at_ms - @waiting_since_ms,
+    setting: @setting,
+    is_undo,
+    highlight,
+  }
+
   @waiting_since_ms = at_ms
-  Action { at_ms, waited_ms, setting: @setting, is_undo, highlight }
+
+  // If a row closes and she opens it again, she's still after a key that went by.
+  is_same_key = not is_undo and action.key() is none and not action.follows_rest()
+  @passed.retain((spot, _) => is_same_key and spot.column is not none)
+  action
 }
 
 fn Step.spot(self) -> Spot { Spot { row: @row, column: @column } }
@@ -79,7 +117,7 @@ pub fn Recording.actions(self) -> List<Action> {
           fail error.bad_request("event {index} is outside the layout", code: "outside_layout")
         }
 
-        scanner.lit = step
+        scanner.move(step)
       }
       :press(press) => actions.push(scanner.act(press.at_ms, is_undo: false))
       :undo(undo) => actions.push(scanner.act(undo.at_ms, is_undo: true))

@@ -29,3 +29,10 @@ pub fn Spot.key(self) -> Key? { Key { row: @row, column: try @column } }
 pub fn Layout.has(self, spot: Spot) -> Bool {
   spot.row < @rows and not (spot.column is some(column) and column >= @columns)
 }
+
+pub fn Spot.covers(self, key: Key) -> Bool {
+  @row == key.row and (@column is none or @column == key.column)
+}
+
+// How long the highlight takes to go once round the rows or round a row, whichever is longer.
+pub fn Setting.round_ms(self) -> Int { max(@layout.rows, @layout.columns) * @step_ms }

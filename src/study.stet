@@ -1,4 +1,5 @@
 // Turns a session's actions into counts.
+import ./mistakes
 import ./recording { Action }
 import ./tally { Tally }
 import ./typing_time
@@ -22,13 +23,17 @@ fn score(actions: [Action]) -> List<Tally> {
 
   claim every at, tally in result { tally.typing_ms == typing_time.typing_ms(actions[at]) }
 
+  blamed = mistakes.find(actions)
   kept = Set.of(undos.kept_selections(actions))
   List.filled_by(actions.size, at => Tally {
     presses: one_if(is_new_press(actions, at)),
     selections: one_if(actions[at].is_selection()),
     useful_selections: one_if(kept.has(at)),
     typing_ms: typing_time.typing_ms(actions[at]),
-    rests: one_if(typing_time.follows_rest(actions[at])),
+    rests: one_if(actions[at].follows_rest()),
+    late_presses: one_if(blamed[at] is some(:late_press)),
+    double_presses: one_if(blamed[at] is some(:double_press)),
+    missed_rounds: mistakes.missed_rounds(actions[at]),
   })
 }
 

@@ -9,6 +9,9 @@ pub data Tally {
   useful_selections: Count = 0,  // those that she didn't undo
   typing_ms: Count = 0,
   rests: Count = 0,
+  late_presses: Count = 0,
+  double_presses: Count = 0,
+  missed_rounds: Count = 0,
 }
 
 pub Tally is Json
@@ -20,5 +23,8 @@ pub fn Tally.plus(self, other: Tally) -> Tally {
     useful_selections: @useful_selections + other.useful_selections,
     typing_ms: @typing_ms + other.typing_ms,
     rests: @rests + other.rests,
+    late_presses: @late_presses + other.late_presses,
+    double_presses: @double_presses + other.double_presses,
+    missed_rounds: @missed_rounds + other.missed_rounds,
   }
 }

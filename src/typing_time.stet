@@ -1,18 +1,5 @@
 // Which of a session's time was spent typing.
 import ./recording { Action }
-import ./setting { Setting }
-
-const shortest_rest_ms = 30_000
-
-// How long the highlight takes to go once round the rows or round a row, whichever is longer.
-fn round_ms(setting: Setting) -> Int {
-  max(setting.layout.rows, setting.layout.columns) * setting.step_ms
-}
-
-// On a slow setting, just waiting for the highlight can take half a minute.
-pub fn follows_rest(action: Action) -> Bool {
-  action.waited_ms > max(shortest_rest_ms, 3 * round_ms(action.setting))
-}
 
 // The typing time that led up to this action. After a rest, that's only the time that the highlight
 // needs to reach her choice. Without it, a key after each rest would look infinitely fast.
@@ -25,7 +12,7 @@ pub fn typing_ms(action: Action) -> Int {
     result == action.waited_ms
   }
 
-  if not follows_rest(action) { return action.waited_ms }
+  if not action.follows_rest() { return action.waited_ms }
   highlight = action.highlight else return 0
   steps = highlight.spot.column else highlight.spot.row
   steps * action.setting.step_ms + min(highlight.lit_ms, action.setting.step_ms)

@@ -1,0 +1,109 @@
+import ./device { Device }
+import ./study
+
+// Returns the counts of late presses, double presses and missed rounds.
+fn found(device: Device) -> (Int, Int, Int) {
+  total = study.total(device.actions())
+  (total.late_presses, total.double_presses, total.missed_rounds)
+}
+
+test "a key is late if it's pressed early in its step, undone, and replaced by the one before" {
+  (delay_ms, next_column, late) = each((80, 2, 1), (499, 2, 1), (500, 2, 0), (80, 1, 0), (80, 3, 0))
+  var device = Device()
+  device.open_row(1)
+  device.pick_key(1, 3, delay_ms)
+  device.undo()
+  device.select(1, next_column)
+  expect found(device) == (late, 0, 0)
+}
+
+test "a late key is found behind keys that she undid to reach it" {
+  var device = Device()
+  device.open_row(1)
+  device.pick_key(1, 3, delay_ms: 80)
+  device.select(2, 2, times: 2)
+  for _ in 0..3 { device.undo() }
+  device.select(1, 2)
+  expect found(device) == (1, 0, 0)
+}
+
+test "a late row is found whether she waits it out or picks a key and undoes that" {
+  var device = Device()
+  device.open_row(2, delay_ms: 80)
+  if each(true, false) {
+    device.pass_keys(2, 6)
+  } else {
+    device.pick_key(2, 0)
+    device.undo()
+  }
+
+  device.select(1, 4)
+  expect found(device) == (1, 0, 0)
+}
+
+test "early and quick presses that she keeps aren't mistakes" {
+  var device = Device()
+  device.open_row(2, delay_ms: 80)
+  device.pick_key(2, 0, delay_ms: 150)
+  device.open_row(0, delay_ms: 150)
+  device.pick_key(0, 3, delay_ms: 80)
+  device.select(0, 2)
+  expect found(device) == (0, 0, 0)
+}
+
+test "a second press is a double if it's quick and picks a key that she undoes" {
+  (delay_ms, doubles) = each((0, 1), (400, 1), (401, 0))
+  var device = Device()
+  device.open_row(2)
+  device.pick_key(2, 0, delay_ms)
+  device.undo()
+  if each(true, false) { device.select(2, 3) }
+  expect found(device) == (0, doubles, 0)
+}
+
+test "a second press is a double if it opens a row that she leaves, or chooses nothing" {
+  var device = Device()
+  device.select(1, 1)
+  device.open_row(0, delay_ms: 100)
+  device.pass_keys(0, 6)
+  device.select(2, 2)
+  device.press_after(100)
+  expect found(device) == (0, 2, 0)
+}
+
+test "a quick press on the right row isn't blamed for a wrong key" {
+  var device = Device()
+  device.select(1, 1)
+  device.open_row(0, delay_ms: 100)
+  device.pick_key(0, 3)
+  device.undo()
+  device.select(0, 5)
+  expect found(device) == (0, 0, 0)
+}
+
+test "each time the highlight passes her row or her key is a missed round" {
+  var device = Device()
+  device.pass_rows(10)
+  device.open_row(1)
+  device.pass_keys(1, 6)
+  device.pick_key(1, 2)
+  device.select(1, 2)
+  expect found(device) == (0, 0, 3)
+}
+
+test "a key is missed if its row closes and she has to open it again" {
+  var device = Device()
+  device.open_row(1)
+  device.pass_keys(1, 6)
+  device.select(1, 2)
+  expect found(device) == (0, 0, 1)
+}
+
+test "rounds that go by before or during a rest aren't missed" {
+  var device = Device()
+  device.open_row(1)
+  device.pass_keys(1, 6)
+  device.pass_rows(100)
+  device.select(1, 2)
+  expect found(device) == (0, 0, 0)
+}
