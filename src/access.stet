@@ -2,6 +2,8 @@
 import server/http
 import server/private_rows { Private, Reader }
 import server/saved_state { Tx }
+import ./history { History }
+import ./state { State }
 
 // A typist who is looking at her own records.
 pub check Viewer { reader: Reader }
@@ -24,4 +26,13 @@ pub fn Viewer.read<T: Copy>(self, stored: Private<T>) -> T {
   claim stored.owner == @reader.owner
 
   stored.read(@reader) else panic("the row belongs to someone else")
+}
+
+pub fn Viewer.history(self, state: State) -> History {
+  latest = state.sessions.all().under(@reader.owner).reversed().limit(1).values()
+  rows = state.results.all().under(@reader.owner).to_list()
+  History {
+    current: latest.first().map(stored => @read(stored).last_setting),
+    results: rows.map((((_, conditions), stored)) => (conditions, @read(stored))),
+  }
 }

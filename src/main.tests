@@ -50,6 +50,50 @@ test "sessions are listed newest first, in pages" with scenarios {
   })
 }
 
+test "summaries total her sessions by setting and by time into the session" with scenarios {
+  with_server(() => {
+    ann = sign_up("ann")
+    for on_day in 0..2 {
+      var device = Device()
+      device.select(1, 2, times: 40)
+      device.wait(600_000)
+      device.select(1, 2, times: 11)
+      device.undo()
+      _ = ann.post("/sessions", device.body(on_day))
+    }
+
+    _ = post_session(ann, 2, times: 5, step_ms: 400)
+    ranked = ann.get("/summaries/settings")
+    expect ranked.json_at("settings.0.output")
+      == `{"useful_selections":100,"typing_ms":470000,"useful_per_minute":12.77,`
+        + `"presses_per_useful":2.08,"has_enough_results":true}`
+    expect ranked.json_at("settings.1.output.useful_per_minute") == "33.33"
+
+    stages = ann.get("/summaries/time_into_session")
+    expect stages.json_at("stages.0.output.useful_per_minute") == "13.33"
+    expect stages.json_at("stages.1.output.useful_per_minute") == "10.91"
+    expect stages.int_at("stages.1.from_minute") == 10 and stages.int_at("stages.1.to_minute") == 20
+    expect ann.get("/summaries/mistakes").int_at("mistakes.0.undone") == 2
+
+    expect ann.delete("/sessions").status() == 204
+    expect ann.get("/summaries/settings").int_at("settings.size") == 0
+    expect ann.get("/sessions").int_at("sessions.size") == 0
+  })
+}
+
+test "a session with no time or no useful keys has no rates" with scenarios {
+  with_server(() => {
+    ann = sign_up("ann")
+    _ = ann.post("/sessions", with_events(`{"type":"undo","at_ms":0}`))
+    reply = ann.get("/summaries/settings")
+    expect reply.contains(`"useful_per_minute":null,"presses_per_useful":null`)
+  })
+}
+
+fn useful_selections(client: TestClient, path: Str = "/summaries/settings") -> Int {
+  client.get(path).int_at("settings.0.output.useful_selections")
+}
+
 fn with_events(events: Str, started_at: Str = "2027-01-01T00:00:00Z") -> Text {
   setting = `{"layout":{"name":"abc","rows":2,"columns":3},"step_ms":1000}`
   "\{\"started_at\":\"{started_at}\",\"setting\":{setting},\"events\":[{events}]}"
@@ -81,7 +125,7 @@ test "when a session is posted twice at once, only one is recorded" with scenari
   with_server(() => {
     ann = sign_up("ann")
     statuses = simulate(only: [], () => tasks.map_index(2, _ => post_session(ann, 0, 1).status()))
-    expect statuses.sorted() == [200, 201]
+    expect statuses.sorted() == [200, 201] and useful_selections(ann) == 1
   })
 }
 
@@ -93,6 +137,8 @@ test "whatever fails, an accepted session is kept and a retry doesn't count twic
     for i, retry in retries {
       expect retry.status() == 200 or (retry.status() == 201 and replies[i].end is not :status(201))
     }
+
+    expect useful_selections(ann) == 3
   })
 }
 

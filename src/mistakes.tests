@@ -3,7 +3,7 @@ import ./study
 
 // Returns the counts of late presses, double presses and missed rounds.
 fn found(device: Device) -> (Int, Int, Int) {
-  total = study.total(device.actions())
+  total = study.examine(device.actions()).total
   (total.late_presses, total.double_presses, total.missed_rounds)
 }
 

@@ -1,4 +1,4 @@
-// The routes for a typist's own sessions.
+// The routes for a typist's own sessions, and her summaries of them.
 import error
 import json { Json }
 import server/http { Request, Response, SignedIn }
@@ -6,11 +6,13 @@ import server/private_rows { Private }
 import server/rules
 import server/verbs { Verbs }
 import ./access
+import ./history { Results }
 import ./paging { PageWanted }
 import ./recording { Recording }
 import ./setting { Setting }
 import ./state { database, Session }
 import ./study
+import ./summaries { Summary }
 import ./tally { Tally }
 
 // `sensitive` keeps the library from storing a hash of the body, against which a message could be
@@ -20,6 +22,8 @@ const upload = http.Options { max_body: 10 << 20, cpu: 5s, sensitive: true }
 pub fn add_routes(edit router: http.Router<Text>) {
   router.with(upload, group => group.write("POST /sessions", record))
   router.read("GET /sessions", list)
+  router.write("DELETE /sessions", start_afresh)
+  router.read("GET /summaries/:summary", summarize)
 }
 
 data SessionResponse is Json { started_at: Moment, last_setting: Setting, totals: Tally }
@@ -39,10 +43,11 @@ fn record(caller: SignedIn<Text>, request: Request, recording: Recording) -> Res
     fail error.bad_request("started_at is in the future", code: "in_the_future")
   }
 
-  session = request.compute(() => {
+  (session, findings) = request.compute(() => {
     actions = recording.actions()
     last = actions.last() else fail error.bad_request("there are no presses", code: "no_presses")
-    Session { last_setting: last.setting, total: study.total(actions) }
+    found = study.examine(actions)
+    (Session { last_setting: last.setting, total: found.total }, found)
   })
 
   database.write(request, rules.caller(caller).ignore_idempotency_key(), (state, tx) => {
@@ -57,6 +62,13 @@ fn record(caller: SignedIn<Text>, request: Request, recording: Recording) -> Res
     }
 
     state.sessions.insert(key, Private(tx.user_id, session))
+    for conditions, results in findings.results {
+      var sum = state.results.get((tx.user_id, conditions)).map(row => viewer.read(row))
+        else Results {}
+      sum.add(results)
+      state.results.put((tx.user_id, conditions), Private(tx.user_id, sum))
+    }
+
     http.json_of(201, describe(started_at, session))
   })
 }
@@ -73,4 +85,16 @@ fn list(caller: SignedIn<Text>, request: Request, wanted: PageWanted) -> Session
 
     SessionsResponse { sessions: page.items, next: page.next }
   })
+}
+
+// Sessions can't be erased singly, since their results have been added together.
+fn start_afresh(caller: SignedIn<Text>, request: Request) -> Response {
+  database.write(request, caller, (state, tx) => {
+    state.erase_typing(tx.user_id)
+    http.empty(204)
+  })
+}
+
+fn summarize(caller: SignedIn<Text>, request: Request, summary: Summary) -> Response {
+  database.read(request, state => summary.of(access.viewer_for(caller).history(state)))
 }

@@ -2,6 +2,7 @@
 import server/private_rows { Private }
 import server/saved_state { Tx }
 import server/store
+import ./history { Conditions, Results }
 import ./setting { Setting }
 import ./tally { Tally }
 
@@ -10,32 +11,48 @@ pub data Session { last_setting: Setting, total: Tally }
 // Each key begins with the typist's id.
 pub type State {
   pub sessions: store.Table<(Text, Moment), Private<Session>> = store.Table(),  // by start
+  pub results: store.Table<(Text, Conditions), Private<Results>> = store.Table(),
 }
 
 pub State is store.Tables
 
 pub const database = saved_state.Database<State>.new()
 
+pub fn State.erase_typing(edit self, typist: Str) {
+  _ = @sessions.remove_range(:under(typist))
+  _ = @results.remove_range(:under(typist))
+}
+
 // Deletes a removed member's rows. The library calls it as that member.
 pub fn State.remove_member(edit self, edit tx: Tx, _member_id: Str) {
-  State { sessions: _ } = self  // A new table won't compile until it's listed here.
-  _ = @sessions.remove_range(:under(tx.user_id))
+  State { sessions: _, results: _ } = self  // A new table won't compile until it's listed here.
+  @erase_typing(tx.user_id)
 }
 
 pub State is saved_state.Stored {
   keeps_members = true
 
   fn rules(before: State, after: State, edit tx: Tx) {
-    State { sessions } = after  // A new table won't compile until it's listed here.
+    State { sessions, results } = after  // A new table won't compile until it's listed here.
 
     own_sessions = sessions.all_changes(before.sessions, ((owner, _), _, _) => owner == tx.user_id)
       and sessions.all_new_values(before.sessions, row => row.owner, id => id == tx.user_id)
     tx.guard_rule("a member can change only their own sessions", own_sessions)
 
+    own_results = results.all_changes(before.results, ((owner, _), _, _) => owner == tx.user_id)
+      and results.all_new_values(before.results, row => row.owner, id => id == tx.user_id)
+    tx.guard_rule("a member can change only their own results", own_results)
+
     tx.guard_rule(
       "a member has at most 50,000 sessions",
       sessions.count_under(tx.user_id) <= 50_000,
       message: "You have too many sessions.",
+    )
+
+    tx.guard_rule(
+      "a member has at most 2,000 rows of results",
+      results.count_under(tx.user_id) <= 2_000,
+      message: "You have tried too many settings.",
     )
   }
 }

@@ -11,7 +11,18 @@ fn is_allowed(user_id: Str, make_edit: fn(edit State)) -> Bool {
   tx.broken_rule is none
 }
 
-fn add_rows(edit state: State, owner: Str) { add_session(edit state, owner, 0) }
+fn add_rows(edit state: State, owner: Str) {
+  add_session(edit state, owner, 0)
+  add_results(edit state, owner, 0)
+}
+
+fn conditions(number: Int) -> Conditions {
+  Conditions { setting: grid(1000 + number), from_minute: 0 }
+}
+
+fn add_results(edit state: State, owner: Str, number: Int) {
+  state.results.put((owner, conditions(number)), Private(owner, Results {}))
+}
 
 fn session_of(owner: Str) -> Private<Session> {
   Private(owner, Session { last_setting: grid(1000), total: Tally {} })
@@ -36,9 +47,23 @@ test "a member has at most 50,000 sessions" {
   expect not is_allowed("ann", state => for i in 1..50_001 { add_session(edit state, "ann", i) })
 }
 
+test "a member can change only their own results" {
+  expect not is_allowed("bo", state => state.results.remove(("ann", conditions(0))))
+  expect not is_allowed(
+    "bo",
+    state => state.results.put(("bo", conditions(0)), Private("ann", Results {})),
+  )
+}
+
+test "a member has at most 2,000 rows of results" {
+  expect is_allowed("ann", state => for i in 1..2_000 { add_results(edit state, "ann", i) })
+  expect not is_allowed("ann", state => for i in 1..2_001 { add_results(edit state, "ann", i) })
+}
+
 test "a removed member's rows are deleted, and nobody else's are" {
   var state = State {}, tx = saved_state.fake_tx("ann", Moment.epoch())
   for owner in ["ann", "bo"] { add_rows(edit state, owner) }
   state.remove_member(edit tx, "ann")
   expect state.sessions.keys_in(:all) == [("bo", Moment.epoch())]
+  expect state.results.keys_in(:all) == [("bo", conditions(0))]
 }

@@ -1,4 +1,5 @@
 // Turns a session's actions into counts.
+import ./history { Conditions, Results }
 import ./mistakes
 import ./recording { Action }
 import ./tally { Tally }
@@ -41,8 +42,18 @@ fn one_if(holds: Bool) -> Int {
   if holds { 1 } else { 0 }
 }
 
-pub fn total(actions: [Action]) -> Tally {
-  var sum = Tally {}
-  for tally in score(actions) { sum = sum.plus(tally) }
-  sum
+pub data Findings { total: Tally = Tally {}, results: Map<Conditions, Results> = Map() }
+
+// An undone selection is lost to the conditions that it was made under, even if the undo came
+// later.
+pub fn examine(actions: [Action]) -> Findings {
+  var findings = Findings {}
+  for at, tally in score(actions) {
+    action = actions[at]
+    findings.total = findings.total.plus(tally)
+    conditions = history.conditions_at(action.setting, action.at_ms)
+    findings.results.get_or_insert(conditions, Results {}).add(Results { tally })
+  }
+
+  findings
 }

@@ -1,6 +1,6 @@
 import ./device { Device, grid }
 
-fn totals(device: Device) -> Tally { total(device.actions()) }
+fn totals(device: Device) -> Tally { examine(device.actions()).total }
 
 test "a key takes a press on its row and a press on itself" {
   var device = Device()
@@ -77,4 +77,23 @@ test "time spent changing the setting isn't typing" {
   device.change_to(grid(2000))
   device.select(1, 2)
   expect totals(device).typing_ms == 4_500 + 9_000
+}
+
+test "an undo takes a selection from the setting and the stage that it was made in" {
+  var device = Device()
+  device.select(1, 2, times: 2)
+  device.wait(600_000)
+  device.change_to(grid(800))
+  device.undo()
+  results = examine(device.actions()).results
+  made = results.get(Conditions { setting: grid(1000), from_minute: 0 })
+  undone = results.get(Conditions { setting: grid(800), from_minute: 10 })
+  expect made?.tally is some(Tally { selections: 2, useful_selections: 1, typing_ms: 9_000, .. })
+  expect undone?.tally is some(Tally { selections: 0, presses: 2, typing_ms: 4_400, .. })
+}
+
+test "a stage begins on its minute" {
+  (at_ms, from_minute) =
+    each((0, 0), (599_999, 0), (600_000, 10), (3_599_999, 30), (86_400_000, 60))
+  expect history.conditions_at(grid(1000), at_ms).from_minute == from_minute
 }

@@ -28,3 +28,18 @@ pub fn Tally.plus(self, other: Tally) -> Tally {
     missed_rounds: @missed_rounds + other.missed_rounds,
   }
 }
+
+// Whether there's enough here to judge a setting by.
+pub fn Tally.is_enough(self) -> Bool { @selections >= 100 and @typing_ms >= 180_000 }
+
+pub type Ratio = Decimal(2)
+
+// Rounds to the nearest hundredth, and returns none if `whole` is 0.
+pub fn ratio(part: Int, whole: Count) -> Ratio? {
+  if whole == 0 { none } else { Ratio.units((200 * part + whole) / (2 * whole)) }
+}
+
+pub fn Tally.useful_per_minute(self) -> Ratio? { ratio(@useful_selections * 60_000, @typing_ms) }
+
+// Her effort. With no mistakes it's 2: a press for the row, and one for the key.
+pub fn Tally.presses_per_useful(self) -> Ratio? { ratio(@presses, @useful_selections) }

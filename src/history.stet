@@ -1,0 +1,42 @@
+// A typist's results over all of her sessions, which every summary is made from.
+import ./setting { Setting }
+import ./tally { Tally }
+
+// Sessions are cut into stages that begin at these minutes. Rests count toward them.
+const stage_starts = [0, 10, 20, 30, 60]
+
+// Results are totaled for each setting in each stage.
+pub data Conditions { setting: Setting, from_minute: Int }
+pub Conditions is Ordered
+
+pub fn conditions_at(setting: Setting, at_ms: Int) -> Conditions {
+  require at_ms >= 0
+
+  from_minute = stage_starts.last_where(minute => minute * 60_000 <= at_ms)
+    else panic("the first stage starts at 0")
+  Conditions { setting, from_minute }
+}
+
+// Returns none for the last stage, which has no end.
+pub fn stage_end(from_minute: Int) -> Int? {
+  stage_starts.first_where(minute => minute > from_minute)
+}
+
+pub data Results { tally: Tally = Tally {} }
+
+pub fn Results.add(edit self, other: Results) { @tally = @tally.plus(other.tally) }
+
+pub data History {
+  current: Setting?,  // The setting that her latest session ended on.
+  results: List<(Conditions, Results)>,
+}
+
+pub fn History.by_setting(self) -> Map<Setting, Tally> {
+  var totals = Map<Setting, Tally>()
+  for (conditions, results) in @results {
+    edit total = totals.get_or_insert(conditions.setting, Tally {})
+    total = total.plus(results.tally)
+  }
+
+  totals
+}

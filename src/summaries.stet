@@ -1,0 +1,90 @@
+// What she, or a helper, is shown. None of it has the order of any keys.
+import json { Json }
+import server/http { Response }
+import ./history { History }
+import ./setting { Setting }
+import ./tally { Ratio, Tally }
+
+pub type Summary = settings | time_into_session | mistakes
+pub Summary is Json
+
+pub fn Summary.of(self, past: History) -> Response {
+  match self {
+    :settings => http.json_of(200, by_setting(past))
+    :time_into_session => http.json_of(200, by_stage(past))
+    :mistakes => http.json_of(200, mistakes_by_setting(past))
+  }
+}
+
+// A ratio is null if there's nothing to divide by.
+data Output {
+  useful_selections: Int,
+  typing_ms: Int,
+  useful_per_minute: Ratio?,
+  presses_per_useful: Ratio?,
+  has_enough_results: Bool,
+}
+
+Output is Json { writes_null = true }
+
+fn output_of(tally: Tally) -> Output {
+  Output {
+    useful_selections: tally.useful_selections,
+    typing_ms: tally.typing_ms,
+    useful_per_minute: tally.useful_per_minute(),
+    presses_per_useful: tally.presses_per_useful(),
+    has_enough_results: tally.is_enough(),
+  }
+}
+
+data SettingRow is Json { setting: Setting, output: Output }
+data Settings is Json { settings: List<SettingRow> }
+
+// The most productive comes first, but a brief lucky run doesn't beat a setting that's well tried.
+fn by_setting(past: History) -> Settings {
+  var rows =
+    past.by_setting().map((setting, tally) => SettingRow { setting, output: output_of(tally) })
+  rows.sort_by(
+    row => (not row.output.has_enough_results, -(row.output.useful_per_minute?.units else 0))
+  )
+  Settings { settings: rows }
+}
+
+data StageRow { setting: Setting, from_minute: Int, to_minute: Int?, output: Output }
+StageRow is Json { writes_null = true }
+data Stages is Json { stages: List<StageRow> }
+
+fn by_stage(past: History) -> Stages {
+  stages = past.results.map(((conditions, results)) => StageRow {
+    setting: conditions.setting,
+    from_minute: conditions.from_minute,
+    to_minute: history.stage_end(conditions.from_minute),
+    output: output_of(results.tally),
+  })
+
+  Stages { stages }
+}
+
+data MistakeRow is Json {
+  setting: Setting,
+  selections: Int,
+  undone: Int,
+  late_presses: Int,
+  double_presses: Int,
+  missed_rounds: Int,
+}
+
+data Mistakes is Json { mistakes: List<MistakeRow> }
+
+fn mistakes_by_setting(past: History) -> Mistakes {
+  mistakes = past.by_setting().map((setting, tally) => MistakeRow {
+    setting,
+    selections: tally.selections,
+    undone: tally.selections - tally.useful_selections,
+    late_presses: tally.late_presses,
+    double_presses: tally.double_presses,
+    missed_rounds: tally.missed_rounds,
+  })
+
+  Mistakes { mistakes }
+}
