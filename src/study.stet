@@ -47,6 +47,14 @@ pub data Findings { total: Tally = Tally {}, results: Map<Conditions, Results> =
 // An undone selection is lost to the conditions that it was made under, even if the undo came
 // later.
 pub fn examine(actions: [Action]) -> Findings {
+  claim result.total.useful_selections == score(actions).sum(tally => tally.useful_selections)
+  claim result.total.typing_ms == score(actions).sum(tally => tally.typing_ms)
+
+  // Sorting them by setting and stage neither adds nor loses any.
+  claim result.results.values().sum(part => part.tally.useful_selections)
+    == result.total.useful_selections
+  claim result.results.values().sum(part => part.tally.typing_ms) == result.total.typing_ms
+
   var findings = Findings {}
   for at, tally in score(actions) {
     action = actions[at]
