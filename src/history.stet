@@ -3,7 +3,7 @@ import ./setting { Setting }
 import ./tally { Tally }
 
 // Sessions are cut into stages that begin at these minutes. Rests count toward them.
-const stage_starts = [0, 10, 20, 30, 60]
+pub const stage_starts = [0, 10, 20, 30, 60]
 
 // Results are totaled for each setting in each stage.
 pub data Conditions { setting: Setting, from_minute: Int }

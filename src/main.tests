@@ -81,6 +81,27 @@ test "summaries total her sessions by setting and by time into the session" with
   })
 }
 
+test "a faster speed is suggested only for the stage in which she has done better at it"
+    with scenarios {
+  with_server(() => {
+    ann = sign_up("ann")
+    expect ann.get("/summaries/speeds").body == `{"current":null,"suggestions":[]}`
+    var device = Device(grid(1000, "ann's grid"))
+    device.select(1, 2, times: 260)
+    _ = ann.post("/sessions", device.body(day: 9))
+
+    // These arrive later, but were typed earlier, so her current speed is still 1000.
+    _ = post_session(ann, 0, times: 99, step_ms: 800)
+    expect ann.get("/summaries/speeds").text_at("suggestions.0.advice") == "keep"
+    _ = post_session(ann, 1, times: 1, step_ms: 800)
+    reply = ann.get("/summaries/speeds")
+    expect reply.int_at("current.step_ms") == 1000 and reply.int_at("suggestions.size") == 2
+    expect reply.text_at("suggestions.0.advice") == "more_text"
+    expect reply.int_at("suggestions.0.change_to.step_ms") == 800
+    expect reply.text_at("suggestions.1.advice") == "keep"
+  })
+}
+
 test "a session with no time or no useful keys has no rates" with scenarios {
   with_server(() => {
     ann = sign_up("ann")

@@ -3,9 +3,10 @@ import json { Json }
 import server/http { Response }
 import ./history { History }
 import ./setting { Setting }
+import ./speeds { Advice, Trial }
 import ./tally { Ratio, Tally }
 
-pub type Summary = settings | time_into_session | mistakes
+pub type Summary = settings | time_into_session | mistakes | speeds
 pub Summary is Json
 
 pub fn Summary.of(self, past: History) -> Response {
@@ -13,6 +14,7 @@ pub fn Summary.of(self, past: History) -> Response {
     :settings => http.json_of(200, by_setting(past))
     :time_into_session => http.json_of(200, by_stage(past))
     :mistakes => http.json_of(200, mistakes_by_setting(past))
+    :speeds => http.json_of(200, suggest_speeds(past))
   }
 }
 
@@ -87,4 +89,38 @@ fn mistakes_by_setting(past: History) -> Mistakes {
   })
 
   Mistakes { mistakes }
+}
+
+data Suggestion { from_minute: Int, to_minute: Int?, advice: Text, change_to: Setting? }
+Suggestion is Json { writes_null = true }
+data Speeds { current: Setting?, suggestions: List<Suggestion> }
+Speeds is Json { writes_null = true }
+
+fn suggest_speeds(past: History) -> Speeds {
+  current = past.current else return Speeds { current: none, suggestions: [] }
+  suggestions = history.stage_starts.filter_map(from_minute => {
+    trials = past.results
+      .filter(((conditions, _)) => conditions.from_minute == from_minute)
+      .map(((conditions, results)) => Trial { setting: conditions.setting, tally: results.tally })
+    if trials.is_empty() { return none }
+
+    usual = trials.first_where(trial => trial.setting == current)?.tally else Tally {}
+    advice = speeds.advise(Trial { setting: current, tally: usual }, trials)
+    Suggestion {
+      from_minute,
+      to_minute: history.stage_end(from_minute),
+      advice: advice_name(advice),
+      change_to: advice.new_setting(),
+    }
+  })
+
+  Speeds { current, suggestions }
+}
+
+table advice_name(advice: Advice) -> Str {
+  :more_text(_)       => "more_text"
+  :easier(_)          => "easier"
+  :try_slower(_)      => "try_slower"
+  :keep               => "keep"
+  :not_enough_results => "not_enough_results"
 }

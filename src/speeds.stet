@@ -1,0 +1,116 @@
+// Which setting to suggest. Settings are compared within one stage of a session, so that one she
+// only tried while she was fresh can't beat one that she used while she was tired.
+import ./setting { Setting, slowest_step_ms }
+import ./tally { Tally }
+
+pub data Trial { setting: Setting, tally: Tally }
+
+pub type Advice =
+  | more_text(Setting)
+  | easier(Setting)
+  | try_slower(Setting)  // This is the only kind that she may never have tried.
+  | keep
+  | not_enough_results
+
+pub fn Advice.new_setting(self) -> Setting? {
+  match self {
+    :more_text(setting) | :easier(setting) | :try_slower(setting) => setting
+    :keep | :not_enough_results => none
+  }
+}
+
+// `trials` has her results on each setting that she has tried.
+pub fn advise(current: Trial, trials: [Trial]) -> Advice {
+  // She's never sent faster unless she has really tried that setting, and got more text from it.
+  claim if result.new_setting() is some(setting) and setting.step_ms < current.setting.step_ms {
+    any trial in trials {
+      trial.setting == setting and is_proven_gain(trial.tally, current.tally)
+    }
+  }
+
+  // If a well-tried setting is better, she hears of one.
+  claim if current.tally.is_enough() and trials.any(trial => is_better(trial, current)) {
+    result is :more_text(_) | :easier(_)
+  }
+
+  if current.tally.is_enough() {
+    better = trials.filter(trial => is_better(trial, current))
+    if better.max_by(trial => trial.tally.useful_per_minute()?.units else 0) is some(best) {
+      if gives_more_text(best.tally, current.tally) { return :more_text(best.setting) }
+      return :easier(best.setting)
+    }
+
+    if trials.any(trial => is_tried_slower(trial, current.setting)) { return :keep }
+  }
+
+  if is_struggling(current.tally) and current.setting.step_ms < slowest_step_ms {
+    step_ms = min(current.setting.step_ms * 5 / 4, slowest_step_ms)
+    return :try_slower(Setting { ..current.setting, step_ms })
+  }
+
+  if current.tally.is_enough() { :keep } else { :not_enough_results }
+}
+
+spec fn is_proven_gain(new: Tally, usual: Tally) -> Bool {
+  new.selections >= 100
+    and new.typing_ms >= 180_000
+    and usual.selections >= 100
+    and usual.typing_ms >= 180_000
+    and new.useful_selections > 0
+    and 100 * new.useful_selections * usual.typing_ms
+      >= 105 * usual.useful_selections * new.typing_ms
+    and 100 * new.presses * usual.useful_selections <= 110 * usual.presses * new.useful_selections
+}
+
+fn is_better(trial: Trial, current: Trial) -> Bool {
+  trial.tally.is_enough()
+    and trial.tally.useful_selections > 0
+    and (gives_more_text(trial.tally, current.tally) or is_easier(trial, current))
+}
+
+fn gives_more_text(new: Tally, usual: Tally) -> Bool {
+  has_rate(new, usual, percent: 105)
+    and has_effort(new, usual, percent: 110)
+    and has_few_more_stalls(new, usual)
+}
+
+// A little text is worth giving up for far fewer presses, and speed that gains nothing isn't worth
+// keeping.
+fn is_easier(trial: Trial, current: Trial) -> Bool {
+  (new, usual) = (trial.tally, current.tally)
+  if trial.setting.step_ms < current.setting.step_ms { return false }
+  if has_rate(new, usual, percent: 90) and has_effort(new, usual, percent: 90) { return true }
+  trial.setting.step_ms > current.setting.step_ms
+    and has_rate(new, usual, percent: 100)
+    and has_effort(new, usual, percent: 110)
+}
+
+// Whether useful selections a minute are at least this share of the usual.
+fn has_rate(new: Tally, usual: Tally, percent: u8) -> Bool {
+  100 * i128(new.useful_selections) * usual.typing_ms
+    >= i128(percent) * usual.useful_selections * new.typing_ms
+}
+
+// Whether presses for each useful selection are at most this share of the usual.
+fn has_effort(new: Tally, usual: Tally, percent: u8) -> Bool {
+  100 * i128(new.presses) * usual.useful_selections
+    <= i128(percent) * usual.presses * new.useful_selections
+}
+
+// At most one more in ten selections. Rests count here, because a long struggle to catch the
+// highlight looks like one, and so is missing from her typing time.
+fn has_few_more_stalls(new: Tally, usual: Tally) -> Bool {
+  10 * i128(new.missed_rounds + new.rests) * usual.selections
+    <= (10 * i128(usual.missed_rounds + usual.rests) + usual.selections) * new.selections
+}
+
+fn is_tried_slower(trial: Trial, setting: Setting) -> Bool {
+  trial.tally.is_enough()
+    and trial.setting.layout == setting.layout
+    and trial.setting.step_ms > setting.step_ms
+}
+
+// Slowing down is safe, so it takes less evidence. It's no cure for double presses.
+fn is_struggling(tally: Tally) -> Bool {
+  tally.selections >= 20 and 5 * (tally.late_presses + tally.missed_rounds) >= tally.selections
+}

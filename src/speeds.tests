@@ -1,0 +1,81 @@
+import ./device { grid }
+
+// Ten minutes of typing with no mistakes.
+fn trial(step_ms: Int, useful: Int, layout: Str = "abc") -> Trial {
+  tally = Tally {
+    presses: 2 * useful,
+    selections: useful,
+    useful_selections: useful,
+    typing_ms: 600_000,
+  }
+
+  Trial { setting: grid(step_ms, layout), tally }
+}
+
+fn compare(current: Trial, other: Trial) -> Advice { advise(current, [current, other]) }
+
+test "a faster speed needs 5% more text" {
+  expect compare(trial(1000, 200), trial(800, 210)) == :more_text(grid(800))
+  expect compare(trial(1000, 200), trial(800, 209)) == :keep
+}
+
+test "perfect typing alone is no reason to go faster" {
+  expect advise(trial(1000, 200), [trial(1000, 200)]) == :keep
+}
+
+test "a faster speed needs enough results on both sides" {
+  var brief = trial(800, 99)
+  brief.tally.typing_ms = 180_000
+  expect compare(trial(1000, 100), brief) == :keep
+  brief = trial(800, 100)
+  brief.tally.typing_ms = 179_999
+  expect compare(trial(1000, 100), brief) == :keep
+  brief.tally.typing_ms = 180_000
+  expect compare(trial(1000, 100), brief) == :more_text(grid(800))
+  expect compare(trial(1000, 99), brief) == :not_enough_results
+}
+
+test "a faster speed mustn't cost many more presses, missed rounds or rests" {
+  var fast = trial(800, 300)
+  over = each(0, 1)
+  match each("presses", "missed", "rests") {
+    "presses" => fast.tally.presses = 660 + over
+    "missed" => fast.tally.missed_rounds = 30 + over
+    else => fast.tally.rests = 30 + over
+  }
+
+  expect compare(trial(1000, 200), fast) == if over == 0 { :more_text(grid(800)) } else { :keep }
+}
+
+test "a speed at which she undid everything is never suggested" {
+  var usual = trial(1000, 200), fast = trial(800, 300)
+  usual.tally.useful_selections = 0
+  fast.tally.useful_selections = 0
+  expect compare(usual, fast) == :keep
+}
+
+test "the most productive of the better settings is suggested, whatever its layout" {
+  trials = [trial(800, 220), trial(1000, 260, "frequent"), trial(1000, 200), trial(600, 240)]
+  expect advise(trial(1000, 200), trials) == :more_text(grid(1000, "frequent"))
+}
+
+test "a slower speed is easier if it loses nothing, or saves many presses and loses little" {
+  var fast = trial(800, 200)
+  expect compare(fast, trial(1000, 200)) == :easier(grid(1000))
+  expect compare(fast, trial(1000, 199)) == :keep
+  fast.tally.presses = 450
+  expect compare(fast, trial(1000, 180)) == :easier(grid(1000))
+  expect compare(fast, trial(1000, 179)) == :keep
+}
+
+test "if she's often late, she's asked to try slower until she has" {
+  var current = trial(800, 200)
+  current.tally.late_presses = 30
+  current.tally.missed_rounds = 9
+  expect advise(current, [current]) == :keep
+  current.tally.missed_rounds = 10
+  expect advise(current, [current]) == :try_slower(grid(1000))
+  expect compare(current, trial(1000, 150)) == :keep
+  current.setting = grid(slowest_step_ms)
+  expect advise(current, [current]) == :keep
+}
