@@ -1,5 +1,6 @@
 // A typist's results over all of her sessions, which every summary is made from.
-import ./setting { Setting }
+import ./key_uses { KeyUses }
+import ./setting { Layout, Setting }
 import ./tally { Tally }
 
 // Sessions are cut into stages that begin at these minutes. Rests count toward them.
@@ -22,9 +23,15 @@ pub fn stage_end(from_minute: Int) -> Int? {
   stage_starts.first_where(minute => minute > from_minute)
 }
 
-pub data Results { tally: Tally = Tally {} }
+pub data Results {
+  tally: Tally = Tally {},
+  key_uses: KeyUses = KeyUses {},  // Selections that she kept, and uses of the undo key.
+}
 
-pub fn Results.add(edit self, other: Results) { @tally = @tally.plus(other.tally) }
+pub fn Results.add(edit self, other: Results) {
+  @tally = @tally.plus(other.tally)
+  @key_uses.add_all(other.key_uses)
+}
 
 pub data History {
   current: Setting?,  // The setting that her latest session ended on.
@@ -39,4 +46,13 @@ pub fn History.by_setting(self) -> Map<Setting, Tally> {
   }
 
   totals
+}
+
+pub fn History.key_uses(self, layout: Layout) -> KeyUses {
+  var uses = KeyUses {}
+  for (conditions, results) in @results {
+    if conditions.setting.layout == layout { uses.add_all(results.key_uses) }
+  }
+
+  uses
 }

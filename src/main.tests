@@ -102,6 +102,21 @@ test "a faster speed is suggested only for the stage in which she has done bette
   })
 }
 
+test "keys to move come from her current layout, at any speed" with scenarios {
+  with_server(() => {
+    ann = sign_up("ann")
+    var other = Device(grid(1000, "other"))
+    other.select(4, 5, times: 120)
+    _ = ann.post("/sessions", other.body())
+    _ = post_session(ann, 1, times: 50)
+    expect ann.get("/summaries/keys").json_at("has_enough_results") == "false"
+    _ = post_session(ann, 2, times: 50, step_ms: 800)
+    expect ann.get("/summaries/keys").json_at("swaps")
+      == `[{"move":{"row":1,"column":2},"swap_with":{"row":0,"column":0},`
+        + `"steps_saved_per_100_keys":300.00}]`
+  })
+}
+
 test "a session with no time or no useful keys has no rates" with scenarios {
   with_server(() => {
     ann = sign_up("ann")

@@ -60,7 +60,11 @@ pub fn examine(actions: [Action]) -> Findings {
     action = actions[at]
     findings.total = findings.total.plus(tally)
     conditions = history.conditions_at(action.setting, action.at_ms)
-    findings.results.get_or_insert(conditions, Results {}).add(Results { tally })
+    edit results = findings.results.get_or_insert(conditions, Results {})
+    results.tally = results.tally.plus(tally)
+    if action.key() is some(key) and (action.is_undo or tally.useful_selections == 1) {
+      results.key_uses.add(key)
+    }
   }
 
   findings

@@ -1,4 +1,6 @@
+import random
 import ./device { Device, grid }
+import ./setting { Key }
 
 fn totals(device: Device) -> Tally { examine(device.actions()).total }
 
@@ -96,4 +98,27 @@ test "a stage begins on its minute" {
   (at_ms, from_minute) =
     each((0, 0), (599_999, 0), (600_000, 10), (3_599_999, 30), (86_400_000, 60))
   expect history.conditions_at(grid(1000), at_ms).from_minute == from_minute
+}
+
+test "the keys that are counted are those she kept, and the undo key" {
+  var device = Device()
+  device.select(1, 2, times: 2)
+  device.select(3, 3)
+  device.undo()
+  uses = examine(device.actions()).results.values()[0].key_uses
+  expect uses.total() == 3
+  expect uses.of(Key { row: 1, column: 2 }) == 2 and uses.of(Key { row: 4, column: 0 }) == 1
+}
+
+test "what's stored is the same in whatever order the keys came" (drawn: [u8; 12], seed: u8) {
+  var keys = drawn.map(number => (Int(number) % 5, Int(number) % 6)), rng = random.new(seed)
+  first = findings_of(keys)
+  rng.shuffle(edit keys)
+  expect "{findings_of(keys)}" == "{first}"  // Unlike ==, this would notice the order of a Map.
+}
+
+fn findings_of(keys: [(Int, Int)]) -> Findings {
+  var device = Device()
+  for (row, column) in keys { device.select(row, column) }
+  examine(device.actions())
 }

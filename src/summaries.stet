@@ -2,11 +2,12 @@
 import json { Json }
 import server/http { Response }
 import ./history { History }
-import ./setting { Setting }
+import ./key_moves { Swap }
+import ./setting { Layout, Setting }
 import ./speeds { Advice, Trial }
 import ./tally { Ratio, Tally }
 
-pub type Summary = settings | time_into_session | mistakes | speeds
+pub type Summary = settings | time_into_session | mistakes | speeds | keys
 pub Summary is Json
 
 pub fn Summary.of(self, past: History) -> Response {
@@ -15,6 +16,7 @@ pub fn Summary.of(self, past: History) -> Response {
     :time_into_session => http.json_of(200, by_stage(past))
     :mistakes => http.json_of(200, mistakes_by_setting(past))
     :speeds => http.json_of(200, suggest_speeds(past))
+    :keys => http.json_of(200, suggest_keys(past))
   }
 }
 
@@ -123,4 +125,13 @@ table advice_name(advice: Advice) -> Str {
   :try_slower(_)      => "try_slower"
   :keep               => "keep"
   :not_enough_results => "not_enough_results"
+}
+
+data KeyMoves { layout: Layout?, has_enough_results: Bool = false, swaps: List<Swap> = [] }
+KeyMoves is Json { writes_null = true }
+
+fn suggest_keys(past: History) -> KeyMoves {
+  layout = past.current?.layout else return KeyMoves { layout: none }
+  swaps = key_moves.suggest(layout, past.key_uses(layout)) else return KeyMoves { layout }
+  KeyMoves { layout, has_enough_results: true, swaps }
 }
