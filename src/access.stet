@@ -33,6 +33,6 @@ pub fn Viewer.history(self, state: State) -> History {
   rows = state.results.all().under(@reader.owner).to_list()
   History {
     current: latest.first().map(stored => @read(stored).last_setting),
-    results: rows.map((((_, conditions), stored)) => (conditions, @read(stored))),
+    results: rows.map((((_, conditions), stored)) => (conditions, @read(stored).all)),
   }
 }

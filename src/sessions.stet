@@ -6,8 +6,8 @@ import server/private_rows { Private }
 import server/rules
 import server/verbs { Verbs }
 import ./access
-import ./history { Results }
 import ./paging { PageWanted }
+import ./pool { Pool }
 import ./recording { Recording }
 import ./setting { Setting }
 import ./state { database, Session }
@@ -63,10 +63,10 @@ fn record(caller: SignedIn<Text>, request: Request, recording: Recording) -> Res
 
     state.sessions.insert(key, Private(tx.user_id, session))
     for conditions, results in findings.results {
-      var sum = state.results.get((tx.user_id, conditions)).map(row => viewer.read(row))
-        else Results {}
-      sum.add(results)
-      state.results.put((tx.user_id, conditions), Private(tx.user_id, sum))
+      stored = state.results.get((tx.user_id, conditions))
+      var pool = stored.map(row => viewer.read(row)) else Pool()
+      pool.add(results)
+      state.results.put((tx.user_id, conditions), Private(tx.user_id, pool))
     }
 
     http.json_of(201, describe(started_at, session))

@@ -2,7 +2,8 @@
 import server/private_rows { Private }
 import server/saved_state { Tx }
 import server/store
-import ./history { Conditions, Results }
+import ./history { Conditions }
+import ./pool { Pool }
 import ./setting { Setting }
 import ./tally { Tally }
 
@@ -11,7 +12,7 @@ pub data Session { last_setting: Setting, total: Tally }
 // Each key begins with the typist's id.
 pub type State {
   pub sessions: store.Table<(Text, Moment), Private<Session>> = store.Table(),  // by start
-  pub results: store.Table<(Text, Conditions), Private<Results>> = store.Table(),
+  pub results: store.Table<(Text, Conditions), Private<Pool>> = store.Table(),
 }
 
 pub State is store.Tables

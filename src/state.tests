@@ -21,7 +21,7 @@ fn conditions(number: Int) -> Conditions {
 }
 
 fn add_results(edit state: State, owner: Str, number: Int) {
-  state.results.put((owner, conditions(number)), Private(owner, Results {}))
+  state.results.put((owner, conditions(number)), Private(owner, Pool()))
 }
 
 fn session_of(owner: Str) -> Private<Session> {
@@ -51,7 +51,7 @@ test "a member can change only their own results" {
   expect not is_allowed("bo", state => state.results.remove(("ann", conditions(0))))
   expect not is_allowed(
     "bo",
-    state => state.results.put(("bo", conditions(0)), Private("ann", Results {})),
+    state => state.results.put(("bo", conditions(0)), Private("ann", Pool())),
   )
 }
 

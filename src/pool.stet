@@ -1,0 +1,30 @@
+// Results that helpers see only in batches. How long one selection took gives away which key it
+// was, so someone who watched live totals could read short messages from the differences.
+import server/store
+import ./history { Results }
+
+const smallest_batch = 50
+
+pub type Pool {
+  pub readonly all: Results = Results {},
+  pub readonly released: Results = Results {},  // `all`, as it was after the latest batch.
+}
+
+pub Pool is store.Row, Equal
+
+pub fn Pool.new() -> Pool { Pool {} }
+
+pub fn Pool.add(edit self, results: Results) {
+  // What a helper sees stays just as it was, or takes in at least 50 useful selections at once.
+  claim identical(@released, old @released)
+    or @released.tally.useful_selections >= old @released.tally.useful_selections + 50
+
+  // A helper is never a whole batch behind.
+  claim @all.tally.useful_selections < @released.tally.useful_selections + 50
+  claim @all.tally == (old @all.tally).plus(results.tally)
+
+  @all.add(results)
+  if @all.tally.useful_selections - @released.tally.useful_selections >= smallest_batch {
+    @released = @all
+  }
+}
