@@ -2,10 +2,13 @@
 import server/http
 import server/private_rows { Private, Reader }
 import server/saved_state { Tx }
-import ./history { History }
+import ./history { Conditions, History }
+import ./pool { Pool }
+import ./setting { Setting }
 import ./state { State }
+import ./summaries { Summary }
 
-// A typist who is looking at her own records.
+// The right to read one typist's records. Outside this module, it's always the caller's own.
 pub check Viewer { reader: Reader }
 
 pub fn viewer_for(caller: http.SignedIn<Text>) -> Viewer {
@@ -28,11 +31,35 @@ pub fn Viewer.read<T: Copy>(self, stored: Private<T>) -> T {
   stored.read(@reader) else panic("the row belongs to someone else")
 }
 
-pub fn Viewer.history(self, state: State) -> History {
+fn Viewer.current_setting(self, state: State) -> Setting? {
   latest = state.sessions.all().under(@reader.owner).reversed().limit(1).values()
+  latest.first().map(stored => @read(stored).last_setting)
+}
+
+fn Viewer.pools(self, state: State) -> List<(Conditions, Pool)> {
   rows = state.results.all().under(@reader.owner).to_list()
-  History {
-    current: latest.first().map(stored => @read(stored).last_setting),
-    results: rows.map((((_, conditions), stored)) => (conditions, @read(stored).all)),
-  }
+  rows.map((((_, conditions), stored)) => (conditions, @read(stored)))
+}
+
+pub fn Viewer.history(self, state: State) -> History {
+  results = @pools(state).map(((conditions, pool)) => (conditions, pool.all))
+  History { current: @current_setting(state), results }
+}
+
+// The only way to another member's records. It returns the finished reply, so that a handler has
+// nothing more to show, or none if she hasn't shared this summary with the caller.
+pub fn shared_summary(
+  state: State,
+  caller: http.SignedIn<Text>,
+  typist: Str,
+  summary: Summary,
+) -> http.Response? {
+  claim (result is not none)
+    == (state.grants.row((typist, caller.id)) is some(chosen) and chosen.summaries.has(summary))
+
+  grant = try state.grants.get((typist, caller.id))
+  if not grant.summaries.has(summary) { return none }
+  viewer = Viewer { reader: private_rows.read_as(typist) }
+  results = pool.released_results(viewer.pools(state))
+  summary.of(History { current: viewer.current_setting(state), results })
 }

@@ -13,14 +13,20 @@ import server/saved_state
 import ./access
 import ./accounts
 import ./sessions
+import ./sharing
 import ./state { database }
 
 // A saved row can only be read through these, and each has a claim about whom it lets in.
-claim never uses private_rows.read_as except [access.viewer_for, access.writer_for]
+claim never uses private_rows.read_as except [
+  access.viewer_for,
+  access.writer_for,
+  access.shared_summary,
+]
 
 fn add_routes(edit router: http.Router<Text>) {
   accounts.add_routes(edit router)
   sessions.add_routes(edit router)
+  sharing.add_routes(edit router)
   router.health("/healthz", () => true)
 }
 

@@ -1,10 +1,12 @@
 // These tests run the real server on a simulated network, disk and clock.
+import json
 import tasks
 import server/access_test { Customer }
 import server/request_search
 import server/scenarios { Reply, TestClient, anonymous, as_user, day, kill, start, wait }
 import server/two_worlds
 import ./device { Device, grid }
+import ./summaries { Summary }
 
 fn with_server(scenario: fn()) { scenarios.run(main, scenario) }
 
@@ -178,22 +180,122 @@ test "whatever fails, an accepted session is kept and a retry doesn't count twic
   })
 }
 
+// Returns the path under which the helper reads her summaries.
+fn share(typist: TestClient, helper: TestClient, summaries: [Summary]) -> Text {
+  chosen = json.object().put("summaries", summaries.map(summary => "{summary.name}")).finish()
+  expect typist.put("/helpers/{helper.name}", chosen).status() == 200
+  "/shared/{helper.get("/shared").text_at("typists.0.id")}"
+}
+
+fn readable(helper: TestClient, path: Str) -> List<Summary> {
+  Summary.all.filter(summary => {
+    status = helper.get("{path}/{summary.name}").status()
+    expect status == 200 or status == 404
+    status == 200
+  })
+}
+
+test "a helper reads just what she chose, until she takes it back" with scenarios {
+  with_server(() => {
+    (ann, kim, bo) = (sign_up("ann"), sign_up("kim"), sign_up("bo"))
+    _ = post_session(ann, 0, times: 100)
+    path = share(ann, kim, [:keys, :mistakes])
+    expect readable(kim, path) == [:mistakes, :keys] and readable(bo, path) == []
+    for summary in Summary.all {
+      _ = share(ann, kim, [summary])
+      expect readable(kim, path) == [summary]
+      expect kim.get("{path}/{summary.name}").body == ann.get("/summaries/{summary.name}").body
+    }
+
+    expect ann.get("/helpers").text_at("helpers.0.name") == "kim"
+    match each("delete", "choose none", "leave") {
+      "delete" => expect ann.delete("/helpers/kim").status() == 204
+      "choose none" => expect ann.put("/helpers/kim", `{"summaries":[]}`).status() == 200
+      else => expect ann.delete("/me").status() == 204
+    }
+
+    expect readable(kim, path) == [] and kim.get("/shared").int_at("typists.size") == 0
+  })
+}
+
+test "someone who takes a helper's old name gets nothing" with scenarios {
+  with_server(() => {
+    (ann, kim) = (sign_up("ann"), sign_up("kim"))
+    path = share(ann, kim, Summary.all)
+    expect kim.delete("/me").status() == 204
+    expect readable(sign_up("kim"), path) == [] and ann.get("/helpers").int_at("helpers.size") == 0
+  })
+}
+
+test "a helper who keeps watching sees nothing move until a batch is full" with scenarios {
+  with_server(() => {
+    (ann, kim) = (sign_up("ann"), sign_up("kim"))
+    path = share(ann, kim, Summary.all)
+    _ = post_session(ann, 0, times: 100)
+    before = Summary.all.map(summary => kim.get("{path}/{summary.name}").body)
+    for on_day in 1..=7 {
+      _ = post_session(ann, on_day, times: 7)
+      expect Summary.all.map(summary => kim.get("{path}/{summary.name}").body) == before
+    }
+
+    expect useful_selections(ann) == 149
+    _ = post_session(ann, 8, times: 1)
+    expect useful_selections(kim, "{path}/settings") == 150
+  })
+}
+
+fn say(client: TestClient, keys: [(Int, Int)]) -> Reply {
+  var device = Device(grid(500))
+  for (row, column) in keys { device.select(row, column) }
+  client.post("/sessions", device.body())
+}
+
+test "reordering the keys within a stage changes no reply, even to her" with scenarios {
+  with_server(() => {
+    (ann, bo) = (sign_up("ann"), sign_up("bo"))
+    keys = List.filled_by(120, i => (i * i % 5, i * 7 % 6))
+    expect say(ann, keys).body == say(bo, keys.sorted()).body
+    for path in Summary.all.map(summary => "/summaries/{summary.name}") + ["/sessions"] {
+      expect ann.get(path).body == bo.get(path).body
+    }
+  })
+}
+
+// Keep these sessions tiny, since `two_worlds` tries each of their numbers in each input.
+test "a helper with every summary can't tell one short message from another" with scenarios {
+  two_worlds.run(with_server, worlds => {
+    (ann, kim) = (sign_up("ann"), sign_up("kim"))
+    path = share(ann, kim, Summary.all)
+    _ = worlds.secretly_either(
+      owner: ann,
+      outsiders: [kim],
+      () => say(ann, [(1, 0), (0, 1)]),
+      () => say(ann, [(1, 1)]),
+    )
+    worlds.also_get(Summary.all.map(summary => "{path}/{summary.name}"))
+  })
+}
+
 // The next three tests find each route by themselves.
 fn set_up_customer(name: Str) -> Customer {
   (owner, spare) = (sign_up(name), log_in(name))
   var device = Device(grid(1000, "{name}'s grid"))
-  device.select(1, 2, times: 2)
+  device.select(1, 2)
   device.undo()
   device.pause()
   device.change_to(grid(800, "{name}'s grid"))
   device.select(0, 1)
   expect owner.post("/sessions", device.body()).status() == 201
-  Customer { people: [owner], leavers: [(spare, spare.new_request("POST", "/logout", ""))] }
+  helper = sign_up("{name}-helper")
+  expect helper.get("{share(owner, helper, Summary.all)}/speeds").contains("{name}'s grid")
+  Customer { people: [owner, helper], leavers: [(spare, spare.new_request("POST", "/logout", ""))] }
 }
 
 test "each route keeps customers apart" with scenarios {
   set_time_limit(5m)
-  access_test.run(with_server, set_up_customer)
+
+  // One therapist may help several typists, so anyone may name any member as their helper.
+  access_test.run(with_server, set_up_customer, [:shared_input("PUT /helpers/:name", "name")])
 }
 
 test "no sequence of requests breaks a rule" (seed: request_search.Seed) with scenarios {

@@ -1,7 +1,7 @@
 // Results that helpers see only in batches. How long one selection took gives away which key it
 // was, so someone who watched live totals could read short messages from the differences.
 import server/store
-import ./history { Results }
+import ./history { Conditions, Results }
 
 const smallest_batch = 50
 
@@ -27,4 +27,12 @@ pub fn Pool.add(edit self, results: Results) {
   if @all.tally.useful_selections - @released.tally.useful_selections >= smallest_batch {
     @released = @all
   }
+}
+
+// Leaves out the conditions that have had no batch yet.
+pub fn released_results(pools: [(Conditions, Pool)]) -> List<(Conditions, Results)> {
+  pools.filter_map(((conditions, pool)) => {
+    if pool.released.tally.useful_selections == 0 { return none }
+    (conditions, pool.released)
+  })
 }

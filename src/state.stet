@@ -5,14 +5,25 @@ import server/store
 import ./history { Conditions }
 import ./pool { Pool }
 import ./setting { Setting }
+import ./summaries { Summary }
 import ./tally { Tally }
 
 pub data Session { last_setting: Setting, total: Tally }
+
+// What a typist lets one helper read. Its key is her id and then the helper's.
+pub data Grant { summaries: List<Summary> }
+
+pub data GrantIndexes { helper: store.Index<Text> }
+
+pub GrantIndexes is store.Indexes<(Text, Text), Grant> {
+  fn add_keys(edit self, key: (Text, Text), _grant: Grant) { @helper.add(key.1) }
+}
 
 // Each key begins with the typist's id.
 pub type State {
   pub sessions: store.Table<(Text, Moment), Private<Session>> = store.Table(),  // by start
   pub results: store.Table<(Text, Conditions), Private<Pool>> = store.Table(),
+  pub grants: store.Table<(Text, Text), Grant, store.InMemory, GrantIndexes> = store.Table(),
 }
 
 pub State is store.Tables
@@ -26,15 +37,19 @@ pub fn State.erase_typing(edit self, typist: Str) {
 
 // Deletes a removed member's rows. The library calls it as that member.
 pub fn State.remove_member(edit self, edit tx: Tx, _member_id: Str) {
-  State { sessions: _, results: _ } = self  // A new table won't compile until it's listed here.
+  // A new table won't compile until it's listed here.
+  State { sessions: _, results: _, grants: _ } = self
   @erase_typing(tx.user_id)
+  _ = @grants.remove_range(:under(tx.user_id))
+  _ = @grants.remove_range_by(it => it.helper, :exactly(tx.user_id))
 }
 
 pub State is saved_state.Stored {
   keeps_members = true
 
   fn rules(before: State, after: State, edit tx: Tx) {
-    State { sessions, results } = after  // A new table won't compile until it's listed here.
+    // A new table won't compile until it's listed here.
+    State { sessions, results, grants } = after
 
     own_sessions = sessions.all_changes(before.sessions, ((owner, _), _, _) => owner == tx.user_id)
       and sessions.all_new_values(before.sessions, row => row.owner, id => id == tx.user_id)
@@ -43,6 +58,13 @@ pub State is saved_state.Stored {
     own_results = results.all_changes(before.results, ((owner, _), _, _) => owner == tx.user_id)
       and results.all_new_values(before.results, row => row.owner, id => id == tx.user_id)
     tx.guard_rule("a member can change only their own results", own_results)
+
+    // A helper who leaves takes their grants with them.
+    own_grants = grants.all_changes(before.grants, ((typist, helper), _, grant) => {
+      typist == tx.user_id or (helper == tx.user_id and grant is none)
+    })
+
+    tx.guard_rule("only a typist can share her summaries", own_grants)
 
     tx.guard_rule(
       "a member has at most 50,000 sessions",
@@ -54,6 +76,12 @@ pub State is saved_state.Stored {
       "a member has at most 2,000 rows of results",
       results.count_under(tx.user_id) <= 2_000,
       message: "You have tried too many settings.",
+    )
+
+    tx.guard_rule(
+      "a member has at most 100 helpers",
+      grants.count_under(tx.user_id) <= 100,
+      message: "You have too many helpers.",
     )
   }
 }

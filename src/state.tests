@@ -14,6 +14,11 @@ fn is_allowed(user_id: Str, make_edit: fn(edit State)) -> Bool {
 fn add_rows(edit state: State, owner: Str) {
   add_session(edit state, owner, 0)
   add_results(edit state, owner, 0)
+  add_grant(edit state, owner, "kim")
+}
+
+fn add_grant(edit state: State, typist: Str, helper: Str, summary: Summary = :speeds) {
+  state.grants.put((typist, helper), Grant { summaries: [summary] })
 }
 
 fn conditions(number: Int) -> Conditions {
@@ -60,10 +65,25 @@ test "a member has at most 2,000 rows of results" {
   expect not is_allowed("ann", state => for i in 1..2_001 { add_results(edit state, "ann", i) })
 }
 
+test "only a typist can share her summaries" {
+  expect is_allowed("ann", state => add_grant(edit state, "ann", "kim", :keys))
+  expect is_allowed("kim", state => state.grants.remove(("ann", "kim")))
+  expect not is_allowed("kim", state => add_grant(edit state, "ann", "kim", :keys))
+  expect not is_allowed("bo", state => add_grant(edit state, "ann", "bo"))
+  expect not is_allowed("bo", state => state.grants.remove(("ann", "kim")))
+}
+
+test "a member has at most 100 helpers" {
+  expect is_allowed("ann", state => for i in 1..100 { add_grant(edit state, "ann", "{i}") })
+  expect not is_allowed("ann", state => for i in 1..101 { add_grant(edit state, "ann", "{i}") })
+}
+
 test "a removed member's rows are deleted, and nobody else's are" {
   var state = State {}, tx = saved_state.fake_tx("ann", Moment.epoch())
   for owner in ["ann", "bo"] { add_rows(edit state, owner) }
+  add_grant(edit state, "bo", "ann")
   state.remove_member(edit tx, "ann")
   expect state.sessions.keys_in(:all) == [("bo", Moment.epoch())]
   expect state.results.keys_in(:all) == [("bo", conditions(0))]
+  expect state.grants.keys_in(:all) == [("bo", "kim")]
 }
