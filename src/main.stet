@@ -12,6 +12,7 @@ import server/private_rows
 import server/saved_state
 import ./access
 import ./accounts
+import ./devices
 import ./sessions
 import ./sharing
 import ./state { database }
@@ -25,6 +26,7 @@ claim never uses private_rows.read_as except [
 
 fn add_routes(edit router: http.Router<Text>) {
   accounts.add_routes(edit router)
+  devices.add_routes(edit router)
   sessions.add_routes(edit router)
   sharing.add_routes(edit router)
   router.health("/healthz", () => true)

@@ -180,6 +180,25 @@ test "whatever fails, an accepted session is kept and a retry doesn't count twic
   })
 }
 
+test "a device's key can only post sessions, until it's revoked" with scenarios {
+  with_server(() => {
+    (ann, _) = (sign_up("ann"), sign_up("kim"))
+    added = ann.post("/devices", `{"label":"tablet"}`)
+    tablet = as_user("ann").with_login(added, token_at: "key")
+    expect post_session(tablet, 0, times: 2).status() == 201 and useful_selections(ann) == 2
+    for path in ["/sessions", "/summaries/keys", "/helpers", "/shared", "/devices"] {
+      expect tablet.get(path).status() == 401
+    }
+
+    expect tablet.put("/helpers/kim", `{"summaries":["keys"]}`).status() == 401
+    expect tablet.delete("/sessions").status() == 401
+
+    expect ann.get("/devices").text_at("devices.0.id") == added.text_at("id")
+    expect ann.delete("/devices/{added.text_at("id")}").status() == 204
+    expect post_session(tablet, 1, times: 2).status() == 401
+  })
+}
+
 // Returns the path under which the helper reads her summaries.
 fn share(typist: TestClient, helper: TestClient, summaries: [Summary]) -> Text {
   chosen = json.object().put("summaries", summaries.map(summary => "{summary.name}")).finish()
@@ -266,6 +285,7 @@ test "a helper with every summary can't tell one short message from another" wit
   two_worlds.run(with_server, worlds => {
     (ann, kim) = (sign_up("ann"), sign_up("kim"))
     path = share(ann, kim, Summary.all)
+    _ = kim.post("/devices", `{"label":"tablet"}`)
     _ = worlds.secretly_either(
       owner: ann,
       outsiders: [kim],
@@ -286,6 +306,7 @@ fn set_up_customer(name: Str) -> Customer {
   device.change_to(grid(800, "{name}'s grid"))
   device.select(0, 1)
   expect owner.post("/sessions", device.body()).status() == 201
+  expect owner.post("/devices", "label={name}&password={name}+password", :form).status() == 201
   helper = sign_up("{name}-helper")
   expect helper.get("{share(owner, helper, Summary.all)}/speeds").contains("{name}'s grid")
   Customer { people: [owner, helper], leavers: [(spare, spare.new_request("POST", "/logout", ""))] }

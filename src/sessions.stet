@@ -16,8 +16,13 @@ import ./summaries { Summary }
 import ./tally { Tally }
 
 // `sensitive` keeps the library from storing a hash of the body, against which a message could be
-// guessed.
-const upload = http.Options { max_body: 10 << 20, cpu: 5s, sensitive: true }
+// guessed. This is the only route that accepts a device's key.
+const upload = http.Options {
+  max_body: 10 << 20,
+  cpu: 5s,
+  sensitive: true,
+  caller_kinds: ["_", "key"],
+}
 
 pub fn add_routes(edit router: http.Router<Text>) {
   router.with(upload, group => group.write("POST /sessions", record))
