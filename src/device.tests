@@ -7,7 +7,12 @@ pub fn grid(step_ms: Int, name: Str = "abc") -> Setting {
   Setting { layout: Layout { name, rows: 5, columns: 6 }, step_ms }
 }
 
-pub type Device { first_setting: Setting, step_ms: Int, now_ms: Int = 0, events: List<Event> = [] }
+pub type Device {
+  first_setting: Setting,
+  pub step_ms: Int,
+  pub now_ms: Int = 0,
+  events: List<Event> = [],
+}
 
 pub fn Device.new(setting: Setting = grid(1000)) -> Device {
   Device { first_setting: setting, step_ms: setting.step_ms }

@@ -1,5 +1,6 @@
 import random
 import ./device { Device, grid }
+import ./key_uses { KeyUses }
 import ./setting { Key }
 
 fn totals(device: Device) -> Tally { examine(device.actions()).total }
@@ -121,4 +122,59 @@ fn findings_of(keys: [(Int, Int)]) -> Findings {
   var device = Device()
   for (row, column) in keys { device.select(row, column) }
   examine(device.actions())
+}
+
+type Row = Int where 0 <= it < 5
+type Column = Int where 0 <= it < 6
+type Gap = u16
+
+// Anything that a device could send, whether or not a scanner would.
+type Move = row(Row) | key(Row, Column) | press | undo | pause | change_speed | wait(Gap)
+
+test "any events agree with a plain text editor and a stopwatch" (moves: List<Move>) {
+  var device = Device(), text = List<Key>(), undo_keys = List<Key>(), lit: Key? = none
+  var last_ms = 0, short_waits_ms = 0, rests = 0
+  for move in moves.first_items(1000) {
+    match move {
+      :row(row) => device.light(row)
+      :key(row, column) => device.light(row, column)
+      :press => device.press_after(0)
+      :undo => device.undo_after(0)
+      :pause => device.pause()
+      :change_speed => device.change_to(grid(1500 - device.step_ms))
+      :wait(ms) => {
+        device.wait(ms)
+        continue
+      }
+    }
+
+    if move is :press and lit is some(key) { text.push(key) }
+    if move is :undo {
+      _ = text.pop()
+      if lit is some(key) { undo_keys.push(key) }
+    }
+
+    lit = if move is :key(row, column) { Key { row, column } } else { none }
+    if move is :press | :undo {
+      if device.now_ms - last_ms > 30_000 {
+        rests += 1
+      } else {
+        short_waits_ms += device.now_ms - last_ms
+      }
+    }
+
+    if move is :press | :undo | :change_speed { last_ms = device.now_ms }
+  }
+
+  findings = examine(device.actions())
+  total = findings.total
+  expect total.useful_selections == text.size and total.rests == rests
+  expect short_waits_ms <= total.typing_ms <= short_waits_ms + rests * 6_000
+  expect total.late_presses + total.double_presses <= total.presses
+
+  var uses = KeyUses {}
+  for _, results in findings.results { uses.add_all(results.key_uses) }
+  used = text + undo_keys
+  expect uses.total() == used.size
+    and used.all(key => uses.of(key) == used.count(other => other == key))
 }

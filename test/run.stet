@@ -50,6 +50,10 @@ fn main() {
   again = web.Request { method: "POST", body: :bytes("application/json", session.bytes) }
   if api.request("/sessions", again).status != 200 { panic("the session is lost") }
 
+  for summary in ["settings", "time_into_session", "mistakes", "speeds", "keys"] {
+    _ = api.get_json<json.Tree>("/summaries/{summary}")
+  }
+
   // On Windows, :term is a kill.
   stopped = exec.stop(server, :term, 10s)
   if stopped is not :exited(0) and Process.system() is not :windows {
