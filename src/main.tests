@@ -298,7 +298,10 @@ test "a helper with every summary can't tell one short message from another" wit
 
 // The next three tests find each route by themselves.
 fn set_up_customer(name: Str) -> Customer {
-  (owner, spare) = (sign_up(name), log_in(name))
+  first = as_user(name)
+    .with_login(anonymous().post("/join", "name={name}&password={name}+at+first", :form))
+  change = "password={name}+at+first&new_password={name}+password"
+  (owner, spare) = (first.with_login(first.put("/me/password", change, :form)), log_in(name))
   var device = Device(grid(1000, "{name}'s grid"))
   device.select(1, 2)
   device.undo()
@@ -336,5 +339,15 @@ test "an old login needs the password to delete the account" with scenarios {
     wait(day)
     expect ann.delete("/me").status() == 403
     expect ann.call("DELETE", "/me", `{"password":"ann password"}`).status() == 204
+  })
+}
+
+test "a new password shuts out whoever had the old one" with scenarios {
+  with_server(() => {
+    (ann, helper) = (sign_up("ann"), log_in("ann"))
+    changed = ann.put("/me/password", `{"password":"ann password","new_password":"hers alone now"}`)
+    expect as_user("ann").with_login(changed).get("/sessions").status() == 200
+    expect helper.get("/sessions").status() == 401
+    expect anonymous().post("/login", "name=ann&password=ann+password", :form).status() == 401
   })
 }
