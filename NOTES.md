@@ -17,3 +17,24 @@
 4. A long rest never counts as typing time.
 5. I'm told to go faster only if my own results at that speed support it.
 6. A session that was accepted is kept and counted once, and nobody else can change my records.
+
+## Other rules
+- A session is known by its `started_at`. One with the same start and different totals gets 409.
+- A session is refused if it has no press or undo, starts over an hour in the future, has events out
+  of order or outside the layout, or has an unknown field, such as a letter.
+- A session has at most 100,000 events, 10 MiB and 24 hours. A layout has up to 16 rows and 16
+  columns, and a step takes 100 to 10,000 ms.
+- A member has at most 50,000 sessions, 2,000 pairs of a setting and a stage, and 100 helpers. Past
+  that, the write gets 409.
+- Time into a session includes rests. Time after her last press, or between a press and a change of
+  setting, isn't typing time.
+- An undone selection is lost to the setting and stage that it was made in. The time and presses
+  spent undoing it go to those that she was in then.
+- A swap needs 100 uses of the layout, and has to save a step in 20 keys. Uses of the undo key
+  count, and undone selections don't.
+- `try_slower` makes the step a quarter longer.
+- The `speeds` and `keys` summaries name her current setting or layout at once, even to a helper.
+- Sharing `time_into_session` also gives away `settings`, which is its sum.
+- Sharing an empty list stops sharing. A helper whose name is an email address can't be found, since
+  addresses aren't confirmed.
+- Adding a device or deleting the account needs the password once a login is ten minutes old.
