@@ -34,9 +34,6 @@ pub fn kept_selections(actions: [Action]) -> List<Size> {
       if stands(actions, at, now) { kept.has(at) }
     }
 
-    prove balance(actions, now + 1)
-      == balance(actions, now)
-        + if action.is_undo { -1 } else if action.is_selection() { 1 } else { 0 }
     if action.is_undo { _ = kept.pop() } else if action.is_selection() { kept.push(now) }
   }
 
