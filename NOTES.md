@@ -1,14 +1,7 @@
 # Notes
 
 ## Open questions about the spec
-- **Does the device post events as they happen?** Here it posts a whole session when that ends.
-  Taking events in pieces would mean storing the order of her keys until they can't be undone.
-- **Can an undo reach into an earlier session?** Here it can't, since that order is gone. An undo
-  with nothing left to take back costs time and a press, and removes nothing. So a device should
-  keep a message and its corrections in one session.
-- **Should old results stop counting?** Here they count until she erases them all.
-- **Are the thresholds right for her?** The spec gives no numbers for a long rest, a late or double
-  press, or enough results. Those in README.md are guesses that no therapist has reviewed.
+None.
 
 ## Rules that must always hold
 1. Nobody can get back the order of my keys, even by watching my summaries change.
@@ -19,6 +12,9 @@
 6. A session that was accepted is kept and counted once, and nobody else can change my records.
 
 ## Other rules
+- An undo doesn't reach into an earlier session. One with nothing left to take back costs time and a
+  press, and removes nothing. So a device should keep a message and its corrections in one session.
+- Old results count until she erases them all.
 - A session is known by its `started_at`. One with the same start and different totals gets 409.
 - A session is refused if it has no press or undo, starts over an hour in the future, has events out
   of order or outside the layout, or has an unknown field, such as a letter.
