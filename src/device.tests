@@ -77,6 +77,25 @@ pub fn Device.undo(edit self) {
   @undo_after(@step_ms * 3 / 4)
 }
 
+// Selects row 1, column 2, with each press half way through a step. That takes four steps.
+pub fn Device.type_keys(edit self, count: Int) {
+  for _ in 0..count {
+    @open_row(1, @step_ms / 2)
+    @pick_key(1, 2, @step_ms / 2)
+  }
+}
+
+// Follows each of those keys with an undo at row 2, column 1, which also takes four steps.
+pub fn Device.type_and_undo(edit self, count: Int) {
+  for _ in 0..count {
+    @type_keys(1)
+    @open_row(2, @step_ms / 2)
+    @pass_keys(2, 1)
+    @light(2, 1)
+    @undo_after(@step_ms / 2)
+  }
+}
+
 pub fn Device.pause(edit self) { @events.push(:pause(Timed { at_ms: @now_ms })) }
 
 pub fn Device.change_to(edit self, setting: Setting) {

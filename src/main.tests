@@ -263,6 +263,77 @@ test "a helper who keeps watching sees nothing move until a batch is full" with 
   })
 }
 
+// A session of keys that she kept, and then keys that she undid at once.
+data Sitting { step_ms: Int, kept: Int = 0, undone: Int = 0 }
+
+fn post_sitting(client: TestClient, on_day: Int, sitting: Sitting) {
+  var device = Device(grid(sitting.step_ms))
+  device.type_keys(sitting.kept)
+  device.type_and_undo(sitting.undone)
+  expect client.post("/sessions", device.body(on_day)).status() == 201
+}
+
+// The advice for the first stage, such as "keep" or "more_text 800".
+fn advice(client: TestClient, path: Str = "/summaries") -> Text {
+  reply = client.get("{path}/speeds")
+  name = reply.text_at("suggestions.0.advice")
+  if reply.json_at("suggestions.0.change_to") == "null" { return name }
+  "{name} {reply.int_at("suggestions.0.change_to.step_ms")}"
+}
+
+fn rate_at(step_ms: Int, client: TestClient, path: Str = "/summaries") -> Text? {
+  reply = client.get("{path}/settings")
+  for at in 0..reply.int_at("settings.size") {
+    if reply.int_at("settings.{at}.setting.step_ms") == step_ms {
+      return reply.json_at("settings.{at}.output.useful_per_minute")
+    }
+  }
+
+  none
+}
+
+// Ann posts these on successive days, and then 100 keys at 1000 ms. The scene gets her, Kim, and
+// the path under which Kim reads her summaries.
+fn back_at_1000(sittings: [Sitting], scene: fn(TestClient, TestClient, Str)) {
+  with_server(() => {
+    (ann, kim) = (sign_up("ann"), sign_up("kim"))
+    path = share(ann, kim, [:speeds, :settings])
+    for on_day, sitting in sittings { post_sitting(ann, on_day, sitting) }
+    post_sitting(ann, sittings.size, Sitting { step_ms: 1000, kept: 100 })
+    scene(ann, kim, path)
+  })
+}
+
+const good_day = Sitting { step_ms: 800, kept: 100 }
+const bad_day = Sitting { step_ms: 800, undone: 40 }
+
+test "a bad day withdraws a helper's faster advice, though it fills no batch" with scenarios {
+  back_at_1000([good_day, bad_day], (ann, kim, path) => {
+    expect advice(ann) == "keep" and advice(kim, path) == "keep"
+    expect rate_at(800, ann) == "10.42" and rate_at(800, kim, path) == "18.75"
+  })
+}
+
+test "a slip that leaves the faster speed ahead doesn't withdraw it" with scenarios {
+  back_at_1000([good_day, Sitting { step_ms: 800, undone: 1 }], (ann, kim, path) => {
+    expect advice(ann) == "more_text 800" and advice(kim, path) == "more_text 800"
+    expect rate_at(800, ann) == "18.38" and rate_at(800, kim, path) == "18.75"
+  })
+}
+
+test "the next best speed takes the place of one that's withdrawn" with scenarios {
+  back_at_1000([good_day, bad_day, Sitting { step_ms: 900, kept: 100 }], (ann, kim, path) => {
+    expect advice(ann) == "more_text 900" and advice(kim, path) == "more_text 900"
+  })
+}
+
+test "a helper isn't offered a faster speed until the batches support it too" with scenarios {
+  sittings = [Sitting { step_ms: 800, kept: 60 }, Sitting { step_ms: 800, kept: 40 }]
+  back_at_1000(sittings, (ann, kim, path) => {
+    expect advice(ann) == "more_text 800" and advice(kim, path) == "keep"
+  })
+}
+
 fn say(client: TestClient, keys: [(Int, Int)]) -> Reply {
   var device = Device(grid(500))
   for (row, column) in keys { device.select(row, column) }
