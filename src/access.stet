@@ -60,6 +60,7 @@ pub fn shared_summary(
   grant = try state.grants.get((typist, caller.id))
   if not grant.summaries.has(summary) { return none }
   viewer = Viewer { reader: private_rows.read_as(typist) }
+  recorded = viewer.history(state)
   results = pool.released_results(viewer.pools(state))
-  summary.of(History { current: viewer.current_setting(state), results })
+  summary.of(History { current: recorded.current, results }, recorded)
 }

@@ -334,6 +334,59 @@ test "a helper isn't offered a faster speed until the batches support it too" wi
   })
 }
 
+table Pace | step_ms: Int {
+  fast     | 800
+  middling | 900
+  slow     | 1000
+}
+
+table Outcome | kept: Int | undone: Int {
+  bad         | 0         | 40
+  mixed       | 30        | 10
+  slip        | 0         | 1
+  good        | 60        | 0
+}
+
+type Days = List<(Pace, Outcome)> where 1 <= it.size <= 6
+
+// Her useful selections and typing time at one speed.
+fn add_up(sittings: [Sitting], step_ms: Int) -> (Int, Int) {
+  matching = sittings.filter(sitting => sitting.step_ms == step_ms)
+  steps = matching.sum(sitting => 4 * sitting.kept + 8 * sitting.undone)
+  (matching.sum(sitting => sitting.kept), steps * step_ms)
+}
+
+fn expect_supported(reply: Reply, sittings: [Sitting]) {
+  if reply.json_at("suggestions.0.change_to") == "null" { return }
+  (from, to) = (reply.int_at("current.step_ms"), reply.int_at("suggestions.0.change_to.step_ms"))
+  (usual, usual_ms) = add_up(sittings, from)
+  (new, new_ms) = add_up(sittings, to)
+  expect to >= from or 100 * new * usual_ms >= 105 * usual * new_ms
+}
+
+test "whatever her days are like, nobody is sent faster against her results" (days: Days)
+    with scenarios {
+  with_server(() => {
+    (ann, kim) = (sign_up("ann"), sign_up("kim"))
+    path = share(ann, kim, [:speeds])
+    var sittings = Pace.all.map(pace => Sitting { step_ms: pace.step_ms, kept: 100 })
+    for (pace, outcome) in days {
+      sittings.push(Sitting { step_ms: pace.step_ms, kept: outcome.kept, undone: outcome.undone })
+
+      // One key at each of the other speeds gets the advice from there too.
+      for other in Pace.all {
+        if other != pace { sittings.push(Sitting { step_ms: other.step_ms, kept: 1 }) }
+      }
+    }
+
+    for on_day, sitting in sittings {
+      post_sitting(ann, on_day, sitting)
+      expect_supported(ann.get("/summaries/speeds"), sittings[..on_day + 1])
+      expect_supported(kim.get("{path}/speeds"), sittings[..on_day + 1])
+    }
+  })
+}
+
 fn say(client: TestClient, keys: [(Int, Int)]) -> Reply {
   var device = Device(grid(500))
   for (row, column) in keys { device.select(row, column) }

@@ -101,5 +101,8 @@ fn start_afresh(caller: SignedIn<Text>, request: Request) -> Response {
 }
 
 fn summarize(caller: SignedIn<Text>, request: Request, summary: Summary) -> Response {
-  database.read(request, state => summary.of(access.viewer_for(caller).history(state)))
+  database.read(request, state => {
+    past = access.viewer_for(caller).history(state)
+    summary.of(past, recorded: past)
+  })
 }

@@ -19,8 +19,29 @@ pub fn Advice.new_setting(self) -> Setting? {
   }
 }
 
+// The advice for one stage. `shown` has the results that the reader may see, which for a helper are
+// the batched ones, and `recorded` has them all.
+pub fn suggest(current: Setting, shown: [Trial], recorded: [Trial]) -> Advice {
+  // Whoever is reading, a faster setting has to have done better in both.
+  claim if result.new_setting() is some(setting) and setting.step_ms < current.step_ms {
+    supports(shown, setting, current) and supports(recorded, setting, current)
+  }
+
+  advise(Trial { setting: current, tally: tally_at(shown, current) }, shown)
+}
+
+fn tally_at(trials: [Trial], setting: Setting) -> Tally {
+  trials.first_where(trial => trial.setting == setting)?.tally else Tally {}
+}
+
+spec fn supports(trials: [Trial], setting: Setting, current: Setting) -> Bool {
+  any new in trials, usual in trials {
+    new.setting == setting and usual.setting == current and is_proven_gain(new.tally, usual.tally)
+  }
+}
+
 // `trials` has her results on each setting that she has tried.
-pub fn advise(current: Trial, trials: [Trial]) -> Advice {
+fn advise(current: Trial, trials: [Trial]) -> Advice {
   // She's never sent faster unless she has really tried that setting, and got more text from it.
   claim if result.new_setting() is some(setting) and setting.step_ms < current.setting.step_ms {
     any trial in trials {
@@ -60,6 +81,9 @@ spec fn is_proven_gain(new: Tally, usual: Tally) -> Bool {
     and 100 * new.useful_selections * usual.typing_ms
       >= 105 * usual.useful_selections * new.typing_ms
     and 100 * new.presses * usual.useful_selections <= 110 * usual.presses * new.useful_selections
+    and 10 * (new.missed_rounds + new.rests) * usual.selections
+      <= 10 * (usual.missed_rounds + usual.rests) * new.selections
+        + usual.selections * new.selections
 }
 
 fn is_better(trial: Trial, current: Trial) -> Bool {

@@ -10,12 +10,14 @@ import ./tally { Ratio, Tally }
 pub type Summary = settings | time_into_session | mistakes | speeds | keys
 pub Summary is Json
 
-pub fn Summary.of(self, past: History) -> Response {
+// `past` is what the reader may see. `recorded` has all of her results, even those that no batch
+// has taken in, so it's only for ruling out a faster setting.
+pub fn Summary.of(self, past: History, recorded: History) -> Response {
   match self {
     :settings => http.json_of(200, by_setting(past))
     :time_into_session => http.json_of(200, by_stage(past))
     :mistakes => http.json_of(200, mistakes_by_setting(past))
-    :speeds => http.json_of(200, suggest_speeds(past))
+    :speeds => http.json_of(200, suggest_speeds(past, recorded))
     :keys => http.json_of(200, suggest_keys(past))
   }
 }
@@ -98,16 +100,19 @@ Suggestion is Json { writes_null = true }
 data Speeds { current: Setting?, suggestions: List<Suggestion> }
 Speeds is Json { writes_null = true }
 
-fn suggest_speeds(past: History) -> Speeds {
+fn trials_in(past: History, from_minute: Int) -> List<Trial> {
+  past.results
+    .filter(((conditions, _)) => conditions.from_minute == from_minute)
+    .map(((conditions, results)) => Trial { setting: conditions.setting, tally: results.tally })
+}
+
+fn suggest_speeds(past: History, recorded: History) -> Speeds {
   current = past.current else return Speeds { current: none, suggestions: [] }
   suggestions = history.stage_starts.filter_map(from_minute => {
-    trials = past.results
-      .filter(((conditions, _)) => conditions.from_minute == from_minute)
-      .map(((conditions, results)) => Trial { setting: conditions.setting, tally: results.tally })
+    trials = trials_in(past, from_minute)
     if trials.is_empty() { return none }
 
-    usual = trials.first_where(trial => trial.setting == current)?.tally else Tally {}
-    advice = speeds.advise(Trial { setting: current, tally: usual }, trials)
+    advice = speeds.suggest(current, trials, trials_in(recorded, from_minute))
     Suggestion {
       from_minute,
       to_minute: history.stage_end(from_minute),
