@@ -4,11 +4,13 @@
 None.
 
 ## Rules that must always hold
-1. Nobody can get back the order of my keys, even by watching my summaries change.
+1. Nobody can get back the order of my keys, even by watching my summaries change. A helper's
+   figures move only in batches.
 2. A helper reads only the summaries that I chose for them, and only until I take that back.
 3. A selection that I undid never counts as useful.
 4. A long rest never counts as typing time.
-5. I'm told to go faster only if my own results at that speed support it.
+5. Nobody, neither I nor a helper, is advised a faster setting unless all my recorded results in
+   that stage support it.
 6. A session that was accepted is kept and counted once, and nobody else can change my records.
 
 ## Other rules

@@ -334,6 +334,43 @@ test "a helper isn't offered a faster speed until the batches support it too" wi
   })
 }
 
+test "an offer goes and comes back between batches, and no figure moves with it" with scenarios {
+  back_at_1000([good_day], (ann, kim, path) => {
+    _ = share(ann, kim, Summary.all)
+    figures = Summary.all.filter(summary => summary != :speeds)
+    before = figures.map(summary => kim.get("{path}/{summary.name}").body)
+    post_sitting(ann, 2, bad_day)
+    post_sitting(ann, 3, Sitting { step_ms: 1000, kept: 1 })
+    expect advice(kim, path) == "keep"
+    post_sitting(ann, 4, Sitting { step_ms: 1000, undone: 60 })
+    expect advice(kim, path) == "more_text 800"
+    expect figures.map(summary => kim.get("{path}/{summary.name}").body) == before
+  })
+}
+
+test "a bad spell late in a session doesn't withdraw the offer for its start" with scenarios {
+  back_at_1000([good_day], (ann, kim, path) => {
+    var device = Device(grid(800))
+    device.wait(600_000)
+    device.type_and_undo(40)
+    device.change_to(grid(1000))
+    device.type_keys(1)
+    expect ann.post("/sessions", device.body(day: 2)).status() == 201
+    expect advice(kim, path) == "more_text 800"
+    expect kim.get("{path}/speeds").int_at("suggestions.size") == 1
+  })
+}
+
+test "a stage is still listed if its only batch is for a speed that's left out" with scenarios {
+  with_server(() => {
+    (ann, kim) = (sign_up("ann"), sign_up("kim"))
+    path = share(ann, kim, [:speeds])
+    post_sitting(ann, 0, good_day)
+    post_sitting(ann, 1, Sitting { step_ms: 1000, kept: 1 })
+    expect advice(kim, path) == "not_enough_results"
+  })
+}
+
 table Pace | step_ms: Int {
   fast     | 800
   middling | 900

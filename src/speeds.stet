@@ -27,7 +27,16 @@ pub fn suggest(current: Setting, shown: [Trial], recorded: [Trial]) -> Advice {
     supports(shown, setting, current) and supports(recorded, setting, current)
   }
 
-  advise(Trial { setting: current, tally: tally_at(shown, current) }, shown)
+  usual = Trial { setting: current, tally: tally_at(recorded, current) }
+  confirmed = Set.of(
+    recorded
+      .filter(trial => usual.tally.is_enough() and is_better(trial, usual))
+      .map(trial => trial.setting)
+  )
+
+  offered =
+    shown.filter(trial => trial.setting.step_ms >= current.step_ms or confirmed.has(trial.setting))
+  advise(Trial { setting: current, tally: tally_at(shown, current) }, offered)
 }
 
 fn tally_at(trials: [Trial], setting: Setting) -> Tally {

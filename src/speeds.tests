@@ -79,3 +79,50 @@ test "if she's often late, she's asked to try slower until she has" {
   current.setting = grid(slowest_step_ms)
   expect advise(current, [current]) == :keep
 }
+
+test "a faster speed has to pass each part of the test on all her results too" {
+  shown = [trial(800, 300), trial(1000, 200)]
+  var fast = shown[0], usual = shown[1]
+  over = each(0, 1)
+  match each("rate", "usual rate", "presses", "missed", "rests") {
+    "rate" => fast.tally.typing_ms = 857_142 + over
+    "usual rate" => usual = trial(1000, 285 + over)
+    "presses" => fast.tally.presses = 660 + over
+    "missed" => fast.tally.missed_rounds = 30 + over
+    else => fast.tally.rests = 30 + over
+  }
+
+  expect suggest(grid(1000), shown, [fast, usual])
+    == if over == 0 { :more_text(grid(800)) } else { :keep }
+}
+
+type Useful = Int where 90 <= it <= 130
+
+// Three speeds are faster than 1000, one is as fast on another layout, and one is slower.
+fn trials_of(useful: [Useful; 6]) -> List<Trial> {
+  List.filled_by(6, at => {
+    (step_ms, layout) =
+      [(700, "abc"), (800, "new"), (900, "abc"), (1000, "abc"), (1000, "new"), (1200, "abc")][at]
+    trial(step_ms, useful[at], layout)
+  })
+}
+
+test "results outside the batches only ever take a faster offer away" (
+  batched: [Useful; 6],
+  all: [Useful; 6],
+) {
+  (shown, recorded) = (trials_of(batched), trials_of(all))
+  expect suggest(grid(1000), recorded, recorded) == advise(recorded[3], recorded)
+
+  (advice, unchecked) = (suggest(grid(1000), shown, recorded), advise(shown[3], shown))
+  if unchecked.new_setting() is some(setting) and setting.step_ms < 1000 {
+    rest = shown.filter(trial => {
+      alone = recorded.filter(other => other.setting == trial.setting)
+      trial.setting.step_ms >= 1000 or advise(recorded[3], alone) is :more_text(_)
+    })
+
+    expect advice == advise(shown[3], rest)
+  } else {
+    expect advice == unchecked
+  }
+}
