@@ -99,6 +99,15 @@ test "a key is missed if its row closes and she has to open it again" {
   expect found(device) == (0, 0, 1)
 }
 
+test "a knock doesn't hide a missed round" {
+  var device = Device()
+  device.pass_rows(5)
+  device.pause()
+  device.press_after(1000)
+  device.select(1, 2)
+  expect found(device) == (0, 0, 1)
+}
+
 test "rounds that go by before or during a rest aren't missed" {
   var device = Device()
   device.open_row(1)

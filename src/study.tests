@@ -73,6 +73,41 @@ test "a wait is a rest once it's over both 30 seconds and three rounds" {
   expect totals(device).typing_ms == longest_wait_ms and totals(device).rests == 1
 }
 
+// She types a key, the highlight goes out at 4,000 ms, and she knocks the switch at these times.
+fn knocks_at(times_ms: [Int]) -> Device {
+  var device = Device()
+  device.type_keys(1)
+  device.pause()
+  for at_ms in times_ms { device.press_after(at_ms - device.now_ms) }
+  device
+}
+
+test "knocking the switch doesn't turn a rest into typing time" {
+  var device = knocks_at(List.filled_by(30, i => (i + 1) * 20_000))
+  device.wait(610_000 - device.now_ms)
+  device.type_keys(1)
+  expect totals(device)
+    == Tally { presses: 34, selections: 2, useful_selections: 2, typing_ms: 8_000, rests: 1 }
+}
+
+test "a short wait with knocks in it counts in full, and a quick knock is a double press" {
+  var device = knocks_at([4_200, 10_000])
+  device.wait(12_000 - device.now_ms)
+  device.type_keys(1)
+  expect totals(device) == Tally {
+    presses: 6,
+    selections: 2,
+    useful_selections: 2,
+    typing_ms: 16_000,
+    double_presses: 1,
+  }
+}
+
+test "knocks after her last key add no typing time" {
+  expect totals(knocks_at([20_000, 40_000]))
+    == Tally { presses: 4, selections: 1, useful_selections: 1, typing_ms: 4_000 }
+}
+
 test "time spent changing the setting isn't typing" {
   var device = Device()
   device.select(1, 2)
