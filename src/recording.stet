@@ -78,6 +78,13 @@ fn Scanner.move(edit self, step: Step) {
 }
 
 fn Scanner.act(edit self, at_ms: Millis, is_undo: Bool) -> Action {
+  // What follows a press with nothing lit is read as if it hadn't been sent.
+  claim if old @lit is none and not is_undo {
+    identical(self, old self) and result.waited_ms == 0
+  } else {
+    result.waited_ms == at_ms - old @waiting_since_ms and @waiting_since_ms == at_ms
+  }
+
   highlight = @lit.take().map(step => Highlight {
     spot: step.spot(),
     lit_ms: at_ms - step.at_ms,

@@ -166,22 +166,24 @@ type Gap = u16
 // Anything that a device could send, whether or not a scanner would.
 type Move = row(Row) | key(Row, Column) | press | undo | pause | change_speed | wait(Gap)
 
+fn make_move(edit device: Device, move: Move) {
+  match move {
+    :row(row) => device.light(row)
+    :key(row, column) => device.light(row, column)
+    :press => device.press_after(0)
+    :undo => device.undo_after(0)
+    :pause => device.pause()
+    :change_speed => device.change_to(grid(1500 - device.step_ms))
+    :wait(ms) => device.wait(ms)
+  }
+}
+
 test "any events agree with a plain text editor and a stopwatch" (moves: List<Move>) {
   var device = Device(), text = List<Key>(), undo_keys = List<Key>(), lit: Key? = none
-  var last_ms = 0, short_waits_ms = 0, rests = 0
+  var is_lit = false, last_ms = 0, short_waits_ms = 0, rests = 0
   for move in moves.first_items(1000) {
-    match move {
-      :row(row) => device.light(row)
-      :key(row, column) => device.light(row, column)
-      :press => device.press_after(0)
-      :undo => device.undo_after(0)
-      :pause => device.pause()
-      :change_speed => device.change_to(grid(1500 - device.step_ms))
-      :wait(ms) => {
-        device.wait(ms)
-        continue
-      }
-    }
+    make_move(edit device, move)
+    if move is :wait(_) { continue }
 
     if move is :press and lit is some(key) { text.push(key) }
     if move is :undo {
@@ -190,7 +192,9 @@ test "any events agree with a plain text editor and a stopwatch" (moves: List<Mo
     }
 
     lit = if move is :key(row, column) { Key { row, column } } else { none }
-    if move is :press | :undo {
+    ends_wait = move is :undo or (move is :press and is_lit)
+    is_lit = move is :row(_) | :key(_, _)
+    if ends_wait {
       if device.now_ms - last_ms > 30_000 {
         rests += 1
       } else {
@@ -198,7 +202,7 @@ test "any events agree with a plain text editor and a stopwatch" (moves: List<Mo
       }
     }
 
-    if move is :press | :undo | :change_speed { last_ms = device.now_ms }
+    if ends_wait or move is :change_speed { last_ms = device.now_ms }
   }
 
   findings = examine(device.actions())
@@ -212,4 +216,30 @@ test "any events agree with a plain text editor and a stopwatch" (moves: List<Mo
   used = text + undo_keys
   expect uses.total() == used.size
     and used.all(key => uses.of(key) == used.count(other => other == key))
+}
+
+// Each setting and stage that has more than presses, with all of its results but those.
+fn apart_from_presses(device: Device) -> Map<Conditions, Results> {
+  var results = examine(device.actions()).results
+  for _, edit part in results {
+    part.tally = Tally { ..part.tally, presses: 0, double_presses: 0 }
+  }
+
+  results.retain((_, part) => part != Results {})
+  results
+}
+
+// She knocks the switch after each move that's marked, if the highlight is out then.
+test "presses while the highlight is out change nothing but the counts of presses" (
+  moves: List<(Move, Bool)>,
+) {
+  var restless = Device(), still = Device(), is_lit = false
+  for (move, knocks) in moves.first_items(1000) {
+    make_move(edit restless, move)
+    if is_lit or move is not :press { make_move(edit still, move) }
+    if move is not :wait(_) { is_lit = move is :row(_) | :key(_, _) }
+    if knocks and not is_lit { restless.press_after(0) }
+  }
+
+  expect apart_from_presses(restless) == apart_from_presses(still)
 }
