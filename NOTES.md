@@ -8,7 +8,8 @@ None.
    figures move only in batches.
 2. A helper reads only the summaries that I chose for them, and only until I take that back.
 3. A selection that I undid never counts as useful.
-4. A long rest never counts as typing time.
+4. A long rest never counts as typing time. Presses while the highlight is out never add typing time
+   or hide a rest.
 5. Nobody, neither I nor a helper, is advised a faster setting unless all my recorded results in
    that stage support it.
 6. A session that was accepted is kept and counted once, and nobody else can change my records.
@@ -24,8 +25,8 @@ None.
   columns, and a step takes 100 to 10,000 ms.
 - A member has at most 50,000 sessions, 2,000 pairs of a setting and a stage, and 100 helpers. Past
   that, the write gets 409.
-- Time into a session includes rests. Time after her last press, or between a press and a change of
-  setting, isn't typing time.
+- Time into a session includes rests. A wait that's cut off by the end of the session, or by a
+  change of setting, is neither typing time nor a rest.
 - An undone selection is lost to the setting and stage that it was made in. The time and presses
   spent undoing it go to those that she was in then.
 - A swap needs 100 uses of the layout, and has to save a step in 20 keys. Uses of the undo key

@@ -41,10 +41,10 @@ pub data Highlight {
   passes: Size,     // How often it had already gone past this spot.
 }
 
-// One press or undo.
+// One press or undo. Each ends a wait, except for a knock, which is a press with nothing lit.
 pub data Action {
   at_ms: Millis,
-  waited_ms: Millis,  // Since her last action, or since the setting began if that's later.
+  waited_ms: Millis,  // The wait that it ended, which starts afresh with each setting.
   setting: Setting,
   is_undo: Bool,
   highlight: Highlight?,
@@ -83,6 +83,10 @@ fn Scanner.act(edit self, at_ms: Millis, is_undo: Bool) -> Action {
     identical(self, old self) and result.waited_ms == 0
   } else {
     result.waited_ms == at_ms - old @waiting_since_ms and @waiting_since_ms == at_ms
+  }
+
+  if @lit is none and not is_undo {
+    return Action { at_ms, waited_ms: 0, setting: @setting, is_undo, highlight: none }
   }
 
   highlight = @lit.take().map(step => Highlight {

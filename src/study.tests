@@ -68,8 +68,13 @@ test "a rest adds no typing time, whether or not the highlight keeps moving" {
 test "a wait is a rest once it's over both 30 seconds and three rounds" {
   (step_ms, longest_wait_ms) = each((1000, 30_000), (4000, 72_000))
   var device = Device(grid(step_ms))
-  device.press_after(longest_wait_ms)
-  device.press_after(longest_wait_ms + 1)
+  is_undo = each(true, false)
+  for ms in [longest_wait_ms, longest_wait_ms + 1] {
+    device.wait(ms)
+    if not is_undo { device.light(0) }
+    if is_undo { device.undo_after(0) } else { device.press_after(0) }
+  }
+
   expect totals(device).typing_ms == longest_wait_ms and totals(device).rests == 1
 }
 
