@@ -119,6 +119,22 @@ test "keys to move come from her current layout, at any speed" with scenarios {
   })
 }
 
+test "a change of setting after her last key is the one that she ended on" with scenarios {
+  with_server(() => {
+    ann = sign_up("ann")
+    var device = Device()
+    device.type_keys(1)
+    device.wait(1000)
+    device.change_to(grid(1500))
+    expect ann.post("/sessions", device.body()).int_at("last_setting.step_ms") == 1500
+    expect ann.get("/summaries/speeds").int_at("current.step_ms") == 1500
+    expect advice(ann) == "not_enough_results"
+    listed = ann.get("/summaries/settings")
+    expect listed.int_at("settings.size") == 1
+    expect listed.int_at("settings.0.setting.step_ms") == 1000
+  })
+}
+
 test "a session with no time or no useful keys has no rates" with scenarios {
   with_server(() => {
     ann = sign_up("ann")
