@@ -135,6 +135,43 @@ test "a change of setting after her last key is the one that she ended on" with 
   })
 }
 
+type Doing = key | undo | knock | pause | change(Pace, Bool)  // True for another layout.
+
+test "a session ends on its last setting, whatever comes before or after" (doings: List<Doing>)
+    with scenarios {
+  with_server(() => {
+    (ann, kim) = (sign_up("ann"), sign_up("kim"))
+    path = share(ann, kim, Summary.all)
+    var device = Device(), last = grid(1000), has_pressed = false
+    for on_day, doing in doings.first_items(12) {
+      match doing {
+        :key => device.type_keys(1)
+        :undo => device.undo()
+        :knock => device.press_after(100)
+        :pause => device.pause()
+        :change(pace, is_other) => {
+          last = grid(pace.step_ms, if is_other { "other" } else { "abc" })
+          device.change_to(last)
+        }
+      }
+
+      // Each day's session has one thing more than the day before's.
+      reply = ann.post("/sessions", device.body(on_day))
+      if doing is :key | :undo | :knock { has_pressed = true }
+      if not has_pressed {
+        expect reply.status() == 400 and reply.contains("no_presses")
+        continue
+      }
+
+      expect reply.json_at("last_setting") == json.encode(last)
+      for (reader, under) in [(ann, "/summaries"), (kim, path[..])] {
+        expect reader.get("{under}/speeds").json_at("current") == json.encode(last)
+        expect reader.get("{under}/keys").json_at("layout") == json.encode(last.layout)
+      }
+    }
+  })
+}
+
 test "a session with no time or no useful keys has no rates" with scenarios {
   with_server(() => {
     ann = sign_up("ann")
