@@ -33,6 +33,15 @@ pub type Events = List<Event> where it.size <= 100_000
 pub data Recording { started_at: Moment, setting: Setting, events: Events }
 pub Recording is Json
 
+// The setting that the session ended on, whether or not she typed with it.
+pub fn Recording.last_setting(self) -> Setting {
+  for event in reverse @events {
+    if event is :setting(change) { return change.setting }
+  }
+
+  @setting
+}
+
 // The highlight at the moment that she acted.
 pub data Highlight {
   spot: Spot,

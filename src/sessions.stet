@@ -50,9 +50,12 @@ fn record(caller: SignedIn<Text>, request: Request, recording: Recording) -> Res
 
   (session, findings) = request.compute(() => {
     actions = recording.actions()
-    last = actions.last() else fail error.bad_request("there are no presses", code: "no_presses")
+    if actions.is_empty() {
+      fail error.bad_request("there are no presses", code: "no_presses")
+    }
+
     found = study.examine(actions)
-    (Session { last_setting: last.setting, total: found.total }, found)
+    (Session { last_setting: recording.last_setting(), total: found.total }, found)
   })
 
   database.write(request, rules.caller(caller).ignore_idempotency_key(), (state, tx) => {
