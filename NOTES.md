@@ -19,6 +19,8 @@ None.
   press, and removes nothing. So a device should keep a message and its corrections in one session.
 - Old results count until she erases them all.
 - A session is known by its `started_at`. One with the same start and different totals gets 409.
+- A recorded session keeps its totals and its last setting when the rules for reading events change.
+  Sending it again still gets 200, with what was recorded.
 - A session is refused if it has no press or undo, starts over an hour in the future, has events out
   of order or outside the layout, or has an unknown field, such as a letter.
 - A session has at most 100,000 events, 10 MiB and 24 hours. A layout has up to 16 rows and 16

@@ -64,6 +64,8 @@ pub fn Action.key(self) -> Key? { (try @highlight).spot.key() }
 
 pub fn Action.is_selection(self) -> Bool { not @is_undo and @key() is not none }
 
+pub fn Action.is_knock(self) -> Bool { not @is_undo and @highlight is none }
+
 const shortest_rest_ms = 30_000
 
 // On a slow setting, just waiting for the highlight can take half a minute.

@@ -8,9 +8,9 @@ import server/verbs { Verbs }
 import ./access
 import ./paging { PageWanted }
 import ./pool { Pool }
-import ./recording { Recording }
+import ./recording { Action, Recording }
 import ./setting { Setting }
-import ./state { database, Session }
+import ./state { current_edition, database, Session }
 import ./study
 import ./summaries { Summary }
 import ./tally { Tally }
@@ -41,6 +41,21 @@ fn describe(started_at: Moment, session: Session) -> SessionResponse {
 // ones.
 const max_clock_lead = 1h
 
+// Whether a session that has just been read from `actions` is the one that's stored.
+fn is_repeat(stored: Session, session: Session, actions: [Action]) -> Bool {
+  if stored.edition == current_edition { return stored == session }
+
+  // The first edition timed knocks differently, so if there are any, only the other counts can
+  // tell.
+  var total = session.total
+  if actions.any(action => action.is_knock()) {
+    Tally { typing_ms, rests, missed_rounds, .. } = stored.total
+    total = Tally { ..total, typing_ms, rests, missed_rounds }
+  }
+
+  stored.total == total and actions.last()?.setting == stored.last_setting
+}
+
 // A session is known by when it started, so a device can always send one again.
 fn record(caller: SignedIn<Text>, request: Request, recording: Recording) -> Response {
   started_at = recording.started_at
@@ -48,25 +63,28 @@ fn record(caller: SignedIn<Text>, request: Request, recording: Recording) -> Res
     fail error.bad_request("started_at is in the future", code: "in_the_future")
   }
 
-  (session, findings) = request.compute(() => {
-    actions = recording.actions()
-    if actions.is_empty() {
-      fail error.bad_request("there are no presses", code: "no_presses")
-    }
+  actions = request.compute(() => recording.actions())
+  if actions.is_empty() {
+    fail error.bad_request("there are no presses", code: "no_presses")
+  }
 
-    found = study.examine(actions)
-    (Session { last_setting: recording.last_setting(), total: found.total }, found)
-  })
+  findings = request.compute(() => study.examine(actions))
+  session = Session {
+    last_setting: recording.last_setting(),
+    total: findings.total,
+    edition: current_edition,
+  }
 
   database.write(request, rules.caller(caller).ignore_idempotency_key(), (state, tx) => {
     viewer = access.writer_for(tx)
     key = (tx.user_id, started_at)
     if state.sessions.get(key) is some(stored) {
-      if viewer.read(stored) != session {
+      recorded = viewer.read(stored)
+      if not is_repeat(recorded, session, actions) {
         fail error.conflict("a different session started at that time", code: "start_taken")
       }
 
-      return http.json_of(200, describe(started_at, session))
+      return http.json_of(200, describe(started_at, recorded))
     }
 
     state.sessions.insert(key, Private(tx.user_id, session))

@@ -8,7 +8,11 @@ import ./setting { Setting }
 import ./summaries { Summary }
 import ./tally { Tally }
 
-pub data Session { last_setting: Setting, total: Tally }
+// `edition` says which rules a session was read by. In the first, a knock ended a wait, and
+// `last_setting` was that of her last press. The events are gone, so they can't be read again.
+pub data Session { last_setting: Setting, total: Tally, edition: Int = 1 }
+
+pub const current_edition = 2
 
 // What a typist lets one helper read. Its key is her id and then the helper's.
 pub data Grant { summaries: List<Summary> }

@@ -1,0 +1,37 @@
+import ./device { Device, grid }
+
+fn repeats(stored: Session, device: Device) -> Bool {
+  actions = device.actions()
+  session = Session {
+    last_setting: device.recording().last_setting(),
+    total: study.examine(actions).total,
+    edition: current_edition,
+  }
+
+  is_repeat(stored, session, actions)
+}
+
+const one_key = Tally { presses: 2, selections: 1, useful_selections: 1, typing_ms: 4_000 }
+
+test "a session from the first edition is known again, though its knocks now count differently" {
+  var device = Device()
+  device.type_keys(1)
+  device.press_after(20_000)
+  total = Tally { ..one_key, presses: 3, typing_ms: 24_000 }
+  stored = Session { last_setting: grid(1000), total }
+  expect repeats(stored, device)
+  expect not repeats(Session { ..stored, edition: current_edition }, device)
+  device.type_keys(1)
+  expect not repeats(stored, device)
+}
+
+test "a session from the first edition is known again, though it now ends on another setting" {
+  var device = Device()
+  device.type_keys(1)
+  device.change_to(grid(1500))
+  stored = Session { last_setting: grid(1000), total: one_key }
+  expect repeats(stored, device)
+  expect not repeats(Session { ..stored, edition: current_edition }, device)
+  expect not repeats(Session { ..stored, last_setting: grid(800) }, device)
+  expect not repeats(Session { ..stored, total: Tally { ..one_key, typing_ms: 4_001 } }, device)
+}
