@@ -42,8 +42,7 @@ fn Viewer.pools(self, state: State) -> List<(Conditions, Pool)> {
 }
 
 pub fn Viewer.history(self, state: State) -> History {
-  results = @pools(state).map(((conditions, pool)) => (conditions, pool.all))
-  History { current: @current_setting(state), results }
+  History { current: @current_setting(state), results: pool.all_results(@pools(state)) }
 }
 
 // The only way to another member's records. It returns the finished reply, so that a handler has
@@ -60,7 +59,7 @@ pub fn shared_summary(
   grant = try state.grants.get((typist, caller.id))
   if not grant.summaries.has(summary) { return none }
   viewer = Viewer { reader: private_rows.read_as(typist) }
-  recorded = viewer.history(state)
-  results = pool.released_results(viewer.pools(state))
-  summary.of(History { current: recorded.current, results }, recorded)
+  (current, pools) = (viewer.current_setting(state), viewer.pools(state))
+  batched = History { current, results: pool.released_results(pools) }
+  summary.of(batched, recorded: History { current, results: pool.all_results(pools) })
 }

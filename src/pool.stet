@@ -29,6 +29,10 @@ pub fn Pool.add(edit self, results: Results) {
   }
 }
 
+pub fn all_results(pools: [(Conditions, Pool)]) -> List<(Conditions, Results)> {
+  pools.map(((conditions, pool)) => (conditions, pool.all))
+}
+
 // Leaves out the conditions that have had no batch yet.
 pub fn released_results(pools: [(Conditions, Pool)]) -> List<(Conditions, Results)> {
   pools.filter_map(((conditions, pool)) => {
