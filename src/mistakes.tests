@@ -71,6 +71,20 @@ test "a second press is a double if it opens a row that she leaves, or chooses n
   expect found(device) == (0, 2, 0)
 }
 
+test "a wrong row just after a knock is a double press, and its key isn't also late" {
+  var device = Device()
+  knocks = each(true, false)
+  if knocks { device.press_after(0) }
+  device.open_row(0, delay_ms: 0)
+  device.light(1, 0)
+  device.light(0, 0)
+  device.press_after(0)
+  device.undo_after(0)
+  device.light(1, 0)
+  device.undo_after(0)
+  expect found(device) == if knocks { (0, 1, 0) } else { (1, 0, 0) }
+}
+
 test "a quick press on the right row isn't blamed for a wrong key" {
   var device = Device()
   device.select(1, 1)

@@ -227,7 +227,7 @@ test "any events agree with a plain text editor and a stopwatch" (moves: List<Mo
 fn apart_from_presses(device: Device) -> Map<Conditions, Results> {
   var results = examine(device.actions()).results
   for _, edit part in results {
-    part.tally = Tally { ..part.tally, presses: 0, double_presses: 0 }
+    part.tally = Tally { ..part.tally, presses: 0, late_presses: 0, double_presses: 0 }
   }
 
   results.retain((_, part) => part != Results {})
@@ -247,4 +247,10 @@ test "presses while the highlight is out change nothing but the counts of presse
   }
 
   expect apart_from_presses(restless) == apart_from_presses(still)
+
+  // A press just after a knock may be a double press, and then its choice isn't also late.
+  (knocked, plain) = (totals(restless), totals(still))
+  expect 0
+    <= plain.late_presses - knocked.late_presses
+    <= knocked.double_presses - plain.double_presses
 }
