@@ -477,10 +477,10 @@ test "whatever her days are like, nobody is sent faster against her results" (da
   })
 }
 
-fn say(client: TestClient, keys: [(Int, Int)]) -> Reply {
+fn say(client: TestClient, keys: [(Int, Int)], on_day: Int = 0) -> Reply {
   var device = Device(grid(500))
   for (row, column) in keys { device.select(row, column) }
-  client.post("/sessions", device.body())
+  client.post("/sessions", device.body(on_day))
 }
 
 test "reordering the keys within a stage changes no reply, even to her" with scenarios {
@@ -494,18 +494,60 @@ test "reordering the keys within a stage changes no reply, even to her" with sce
   })
 }
 
+// `two_worlds` makes up an outsider's writes from the ones that it has seen.
+fn try_own_writes(outsider: TestClient) {
+  expect outsider.post("/devices", `{"label":"tablet"}`).status() == 201
+  expect say(outsider, [(0, 0)]).status() == 201
+  _ = outsider.put("/me/password", `{"password":"a wrong guess","new_password":"a new password"}`)
+}
+
 // Keep these sessions tiny, since `two_worlds` tries each of their numbers in each input.
 test "a helper with every summary can't tell one short message from another" with scenarios {
   two_worlds.run(with_server, worlds => {
     (ann, kim) = (sign_up("ann"), sign_up("kim"))
     path = share(ann, kim, Summary.all)
-    _ = kim.post("/devices", `{"label":"tablet"}`)
+    try_own_writes(kim)
     _ = worlds.secretly_either(
       owner: ann,
       outsiders: [kim],
       () => say(ann, [(1, 0), (0, 1)]),
       () => say(ann, [(1, 1)]),
     )
+    worlds.also_get(Summary.all.map(summary => "{path}/{summary.name}"))
+  })
+}
+
+// Posts this many bursts of keys, half a minute apart, so that a large session has few numbers.
+fn post_bursts(client: TestClient, on_day: Int, step_ms: Int, bursts: Int, keys_each: Int) {
+  var device = Device(grid(step_ms))
+  for _ in 0..bursts {
+    device.wait(30_000)
+    for _ in 0..keys_each {
+      device.light(1, 1)
+      device.press_after(0)
+    }
+  }
+
+  expect client.post("/sessions", device.body(on_day)).status() == 201
+}
+
+test "nor can a helper who already has figures, a faster offer and a swap" with scenarios {
+  set_time_limit(2m)
+  two_worlds.run(with_server, worlds => {
+    (ann, kim) = (sign_up("ann"), sign_up("kim"))
+    path = share(ann, kim, Summary.all)
+    try_own_writes(kim)
+    post_bursts(ann, 0, step_ms: 400, bursts: 6, keys_each: 20)
+    post_bursts(ann, 1, step_ms: 500, bursts: 6, keys_each: 17)
+    _ = worlds.secretly_either(
+      owner: ann,
+      outsiders: [kim],
+      () => say(ann, [(1, 0), (0, 1)], on_day: 2),
+      () => say(ann, [(1, 1)], on_day: 2),
+    )
+
+    expect advice(kim, path) == "more_text 400" and useful_selections(kim, "{path}/settings") == 120
+    expect kim.get("{path}/keys").int_at("swaps.size") == 1
     worlds.also_get(Summary.all.map(summary => "{path}/{summary.name}"))
   })
 }
