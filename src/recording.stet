@@ -3,6 +3,7 @@
 import error
 import json { Json }
 import ./setting { Key, Place, Setting, Spot }
+import ./timeline
 
 // Milliseconds from the start of the session, which lasts a day at most.
 pub type Millis = Int where 0 <= it <= 86_400_000
@@ -35,7 +36,11 @@ pub Recording is Json
 
 // The setting that the session ended on, whether or not she typed with it.
 pub fn Recording.last_setting(self) -> Setting {
-  for event in reverse @events {
+  claim result == timeline.setting_before(self, @events.size)
+
+  for at, event in reverse @events {
+    invariant timeline.setting_before(self, at) == timeline.setting_before(self, @events.size)
+
     if event is :setting(change) { return change.setting }
   }
 
@@ -125,10 +130,51 @@ fn Scanner.act(edit self, at_ms: Millis, is_undo: Bool) -> Action {
 
 fn Step.spot(self) -> Spot { Spot { row: @row, column: @column } }
 
+// Whether `action` is a true account of the press or undo at this position in the events.
+pub spec fn Action.is_event(self, recording: Recording, at: Int) -> Bool {
+  events = recording.events
+  0 <= at < events.size
+    and @at_ms == timeline.time_of(events[at])
+    and @is_undo == (events[at] is :undo(_))
+    and @waited_ms == timeline.waited_ms(events, at)
+    and @setting == timeline.setting_before(recording, at)
+    and match timeline.lit_before(events, at) {
+      none => @highlight is none
+      some(step) => @highlight is some(lit)
+        and lit.spot.row == step.row
+        and lit.spot.column == step.column
+        and lit.lit_ms == @at_ms - step.at_ms
+    }
+}
+
+// Whether there's one action for each press or undo before `end`, in order, and no other.
+pub spec fn are_read_from(actions: [Action], recording: Recording, end: Int) -> Bool {
+  positions = timeline.acted_at(recording.events, end)
+  actions.size == positions.size
+    and every nth, action in actions { action.is_event(recording, positions[nth]) }
+}
+
 // Fails with 400 if the events can't have happened. The error is logged, so it names no key.
 pub fn Recording.actions(self) -> List<Action> {
+  claim succeeds == every at in 0..@events.size { timeline.is_possible(self, at) }
+  claim if succeeds { are_read_from(result, self, @events.size) }
+
+  // No moment is in two waits, so together they're no longer than the session.
+  claim if succeeds {
+    result.sum(action => action.waited_ms) <= (@events.last().map(timeline.time_of) else 0)
+  }
+
   var scanner = Scanner { setting: @setting }, actions = List<Action>()
   for index, event in @events {
+    invariant every at in 0..index { timeline.is_possible(self, at) }
+    invariant scanner.setting == timeline.setting_before(self, index)
+    invariant scanner.lit == timeline.lit_before(@events, index)
+    invariant scanner.waiting_since_ms == timeline.wait_start(@events, index)
+    invariant are_read_from(actions, self, index)
+    invariant actions.sum(action => action.waited_ms) <= scanner.waiting_since_ms
+    invariant scanner.waiting_since_ms
+      <= if index == 0 { 0 } else { timeline.time_of(@events[index - 1]) }
+
     if index > 0 and event.at_ms() < @events[index - 1].at_ms() {
       fail error.bad_request("event {index} is earlier than the one before", code: "out_of_order")
     }

@@ -1,0 +1,62 @@
+// What a session's events mean, as README.md puts it. Each answer is found by looking back from one
+// event, and not by following the device. Only claims use this, so keep it apart from `Scanner`.
+import ./recording { Event, Recording, Step }
+import ./setting { Setting }
+
+pub spec fn time_of(event: Event) -> Int {
+  match event {
+    :step(step) => step.at_ms
+    :press(timed) | :undo(timed) | :pause(timed) => timed.at_ms
+    :setting(change) => change.at_ms
+  }
+}
+
+// The setting that the events before `at` left her on.
+pub spec fn setting_before(recording: Recording, at: Int) -> Setting {
+  if not 0 < at <= recording.events.size { return recording.setting }
+  if recording.events[at - 1] is :setting(change) { return change.setting }
+  setting_before(recording, at - 1)
+}
+
+// The highlight is lit from a step until the next event of another type.
+pub spec fn lit_before(events: [Event], at: Int) -> Step? {
+  if 0 < at <= events.size and events[at - 1] is :step(step) { step } else { none }
+}
+
+// A wait ends at a press while the highlight is lit, or at any undo.
+pub spec fn ends_wait(events: [Event], at: Int) -> Bool {
+  0 <= at < events.size
+    and (events[at] is :undo(_) or (events[at] is :press(_) and lit_before(events, at) is not none))
+}
+
+// When the wait that was under way at `at` began: as the last one ended, at a change of setting, or
+// with the session.
+pub spec fn wait_start(events: [Event], at: Int) -> Int {
+  if not 0 < at <= events.size { return 0 }
+  if ends_wait(events, at - 1) or events[at - 1] is :setting(_) { return time_of(events[at - 1]) }
+  wait_start(events, at - 1)
+}
+
+// The length of the wait that this event ends, or 0 if it ends none.
+pub spec fn waited_ms(events: [Event], at: Int) -> Int {
+  if ends_wait(events, at) { time_of(events[at]) - wait_start(events, at) } else { 0 }
+}
+
+// The positions of her presses and undos, among the events before `end`.
+pub spec fn acted_at(events: [Event], end: Int) -> [Int] {
+  claim every at in result { 0 <= at < end and at < events.size }
+
+  if not 0 < end <= events.size { return [] }
+  earlier = acted_at(events, end - 1)
+  if events[end - 1] is :press(_) | :undo(_) { earlier + [end - 1] } else { earlier }
+}
+
+// Whether this event is in order, and inside the layout that she had then.
+pub spec fn is_possible(recording: Recording, at: Int) -> Bool {
+  events = recording.events
+  if not 0 <= at < events.size { return false }
+  if at > 0 and time_of(events[at]) < time_of(events[at - 1]) { return false }
+  :step(step) = events[at] else return true
+  layout = setting_before(recording, at).layout
+  step.row < layout.rows and (step.column else 0) < layout.columns
+}
