@@ -1,8 +1,11 @@
 // Turns a session's actions into counts.
+part whole_session
+
 import ./history { Conditions, Results }
 import ./mistakes
-import ./recording { Action }
+import ./recording { Action, Recording }
 import ./tally { Tally }
+import ./timeline
 import ./typing_time
 import ./undos
 
@@ -22,7 +25,10 @@ fn score(actions: [Action]) -> List<Tally> {
     tally.useful_selections == if undos.stands(actions, at, actions.size) { 1 } else { 0 }
   }
 
-  claim every at, tally in result { tally.typing_ms == typing_time.typing_ms(actions[at]) }
+  claim every at, tally in result {
+    tally.typing_ms == typing_time.counted_ms(actions[at])
+      and tally.rests == if typing_time.is_long_wait(actions[at]) { 1 } else { 0 }
+  }
 
   blamed = mistakes.find(actions)
   kept = Set.of(undos.kept_selections(actions))
@@ -47,8 +53,10 @@ pub data Findings { total: Tally = Tally {}, results: Map<Conditions, Results> =
 // An undone selection is lost to the conditions that it was made under, even if the undo came
 // later.
 pub fn examine(actions: [Action]) -> Findings {
-  claim result.total.useful_selections == score(actions).sum(tally => tally.useful_selections)
-  claim result.total.typing_ms == score(actions).sum(tally => tally.typing_ms)
+  claim result.total.useful_selections
+    == range_list(0, actions.size).count(at => undos.stands(actions, at, actions.size))
+  claim result.total.typing_ms == actions.sum(action => typing_time.counted_ms(action))
+  claim result.total.rests == actions.count(action => typing_time.is_long_wait(action))
 
   // Sorting them by setting and stage neither adds nor loses any.
   claim result.results.values().sum(part => part.tally.useful_selections)

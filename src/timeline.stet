@@ -60,3 +60,33 @@ pub spec fn is_possible(recording: Recording, at: Int) -> Bool {
   layout = setting_before(recording, at).layout
   step.row < layout.rows and (step.column else 0) < layout.columns
 }
+
+// A longer wait than this is a rest.
+pub spec fn longest_wait_ms(setting: Setting) -> Int {
+  max(30_000, 3 * max(setting.layout.rows, setting.layout.columns) * setting.step_ms)
+}
+
+pub spec fn ends_rest(recording: Recording, at: Int) -> Bool {
+  waited_ms(recording.events, at) > longest_wait_ms(setting_before(recording, at))
+}
+
+// The typing time in the wait that this event ends. Of a rest, that's the steps that lead to her
+// choice, and up to one step on it.
+pub spec fn typing_ms(recording: Recording, at: Int) -> Int {
+  events = recording.events
+  if not ends_rest(recording, at) { return waited_ms(events, at) }
+  step = lit_before(events, at) else return 0
+  step_ms = setting_before(recording, at).step_ms
+  (step.column else step.row) * step_ms + min(time_of(events[at]) - step.at_ms, step_ms)
+}
+
+// The typing time in all the waits that ended before `end`.
+pub spec fn typing_ms_before(recording: Recording, end: Int) -> Int {
+  if not 0 < end <= recording.events.size { return 0 }
+  typing_ms_before(recording, end - 1) + typing_ms(recording, end - 1)
+}
+
+pub spec fn rests_before(recording: Recording, end: Int) -> Int {
+  if not 0 < end <= recording.events.size { return 0 }
+  rests_before(recording, end - 1) + if ends_rest(recording, end - 1) { 1 } else { 0 }
+}

@@ -4,6 +4,7 @@ import ./recording { Action }
 // The typing time that led up to this action. After a rest, that's only the time that the highlight
 // needs to reach her choice. Without it, a key after each rest would look infinitely fast.
 pub fn typing_ms(action: Action) -> Int {
+  claim result == counted_ms(action)
   claim 0 <= result <= action.waited_ms
   claim if is_long_wait(action) {
     result
@@ -18,7 +19,14 @@ pub fn typing_ms(action: Action) -> Int {
   steps * action.setting.step_ms + min(highlight.lit_ms, action.setting.step_ms)
 }
 
-spec fn is_long_wait(action: Action) -> Bool {
+pub spec fn counted_ms(action: Action) -> Int {
+  if not is_long_wait(action) { return action.waited_ms }
+  lit = action.highlight else return 0
+  step_ms = action.setting.step_ms
+  (lit.spot.column else lit.spot.row) * step_ms + min(lit.lit_ms, step_ms)
+}
+
+pub spec fn is_long_wait(action: Action) -> Bool {
   action.waited_ms > 30_000
     and action.waited_ms > 3 * action.setting.layout.rows * action.setting.step_ms
     and action.waited_ms > 3 * action.setting.layout.columns * action.setting.step_ms
