@@ -13,9 +13,16 @@ pub Conditions is Ordered
 pub fn conditions_at(setting: Setting, at_ms: Int) -> Conditions {
   require at_ms >= 0
 
+  claim result.setting == setting and result.from_minute == stage_at(at_ms)
+
   from_minute = stage_starts.last_where(minute => minute * 60_000 <= at_ms)
     else panic("the first stage starts at 0")
   Conditions { setting, from_minute }
+}
+
+pub spec fn stage_at(at_ms: Int) -> Int {
+  minute = at_ms / 60_000
+  if minute >= 60 { 60 } else { min(minute / 10 * 10, 30) }
 }
 
 // Returns none for the last stage, which has no end.

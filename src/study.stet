@@ -4,7 +4,7 @@ part whole_session
 import ./history { Conditions, Results }
 import ./mistakes
 import ./recording { Action, Recording }
-import ./tally { Tally }
+import ./tally { Measure, Tally }
 import ./timeline
 import ./typing_time
 import ./undos
@@ -48,7 +48,35 @@ fn one_if(holds: Bool) -> Int {
   if holds { 1 } else { 0 }
 }
 
-pub data Findings { total: Tally = Tally {}, results: Map<Conditions, Results> = Map() }
+pub type Findings { pub readonly total: Tally, pub readonly results: Map<Conditions, Results> }
+  // Sorting a session by setting and stage neither adds nor loses anything.
+  claim every measure: Measure {
+    @results.values().sum(part => part.tally.of(measure)) == @total.of(measure)
+  }
+
+// The sum of the tallies before `end` whose actions were made under these conditions.
+spec fn sum_under(
+  conditions: Conditions,
+  measure: Measure,
+  actions: [Action],
+  tallies: [Tally],
+  end: Int,
+) -> Int {
+  if not (0 < end <= actions.size and end <= tallies.size) { return 0 }
+  action = actions[end - 1]
+  is_under = action.setting == conditions.setting
+    and history.stage_at(action.at_ms) == conditions.from_minute
+  sum_under(conditions, measure, actions, tallies, end - 1)
+    + if is_under { tallies[end - 1].of(measure) } else { 0 }
+}
+
+pub spec fn count_under(
+  parts: Map<Conditions, Results>,
+  conditions: Conditions,
+  measure: Measure,
+) -> Int {
+  if parts.get(conditions) is some(part) { part.tally.of(measure) } else { 0 }
+}
 
 // An undone selection is lost to the conditions that it was made under, even if the undo came
 // later.
@@ -58,22 +86,28 @@ pub fn examine(actions: [Action]) -> Findings {
   claim result.total.typing_ms == actions.sum(action => typing_time.counted_ms(action))
   claim result.total.rests == actions.count(action => typing_time.is_long_wait(action))
 
-  // Sorting them by setting and stage neither adds nor loses any.
-  claim result.results.values().sum(part => part.tally.useful_selections)
-    == result.total.useful_selections
-  claim result.results.values().sum(part => part.tally.typing_ms) == result.total.typing_ms
+  // Each action counts toward the setting and the stage that she made it in, and no other.
+  claim every conditions: Conditions, measure: Measure {
+    count_under(result.results, conditions, measure)
+      == sum_under(conditions, measure, actions, score(actions), actions.size)
+  }
 
-  var findings = Findings {}
-  for at, tally in score(actions) {
+  tallies = score(actions)
+  var total = Tally {}, parts = Map<Conditions, Results>()
+  for at, tally in tallies {
+    invariant every under: Conditions, measure: Measure {
+      count_under(parts, under, measure) == sum_under(under, measure, actions, tallies, at)
+    }
+
     action = actions[at]
-    findings.total = findings.total.plus(tally)
+    total = total.plus(tally)
     conditions = history.conditions_at(action.setting, action.at_ms)
-    edit results = findings.results.get_or_insert(conditions, Results {})
+    edit results = parts.get_or_insert(conditions, Results {})
     results.tally = results.tally.plus(tally)
     if action.key() is some(key) and (action.is_undo or tally.useful_selections == 1) {
       results.key_uses.add(key)
     }
   }
 
-  findings
+  Findings { total, results: parts }
 }

@@ -155,13 +155,15 @@ test "what's stored is the same in whatever order the keys came" (drawn: [u8; 12
   var keys = drawn.map(number => (Int(number) % 5, Int(number) % 6)), rng = random.new(seed)
   first = findings_of(keys)
   rng.shuffle(edit keys)
-  expect "{findings_of(keys)}" == "{first}"  // Unlike ==, this would notice the order of a Map.
+  expect findings_of(keys) == first
 }
 
-fn findings_of(keys: [(Int, Int)]) -> Findings {
+// As text, since `==` wouldn't notice the order of a Map.
+fn findings_of(keys: [(Int, Int)]) -> Text {
   var device = Device()
   for (row, column) in keys { device.select(row, column) }
-  examine(device.actions())
+  findings = examine(device.actions())
+  "{findings.total} {findings.results}"
 }
 
 type Row = Int where 0 <= it < 5

@@ -16,7 +16,45 @@ pub data Tally {
 
 pub Tally is Json
 
+// One of a tally's counts, so that a rule can be about all of them.
+pub type Measure =
+  | presses
+  | selections
+  | useful_selections
+  | typing_ms
+  | rests
+  | late_presses
+  | double_presses
+  | missed_rounds
+
+pub fn Tally.of(self, measure: Measure) -> Count {
+  // A new count won't compile until it's listed here.
+  Tally {
+    presses,
+    selections,
+    useful_selections,
+    typing_ms,
+    rests,
+    late_presses,
+    double_presses,
+    missed_rounds,
+  } = self
+
+  match measure {
+    :presses => presses
+    :selections => selections
+    :useful_selections => useful_selections
+    :typing_ms => typing_ms
+    :rests => rests
+    :late_presses => late_presses
+    :double_presses => double_presses
+    :missed_rounds => missed_rounds
+  }
+}
+
 pub fn Tally.plus(self, other: Tally) -> Tally {
+  claim every measure: Measure { result.of(measure) == @of(measure) + other.of(measure) }
+
   Tally {
     presses: @presses + other.presses,
     selections: @selections + other.selections,
