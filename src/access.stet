@@ -24,6 +24,8 @@ pub fn writer_for(tx: Tx) -> Viewer {
   Viewer { reader: private_rows.read_as(tx.user_id) }
 }
 
+pub fn Viewer.owner(self) -> Str { @reader.owner }
+
 // Rows are found under their owner's id, so being given someone else's is a bug.
 pub fn Viewer.read<T: Copy>(self, stored: Private<T>) -> T {
   claim stored.owner == @reader.owner

@@ -2,12 +2,10 @@
 import error
 import json { Json }
 import server/http { Request, Response, SignedIn }
-import server/private_rows { Private }
 import server/rules
 import server/verbs { Verbs }
 import ./access
 import ./paging { PageWanted }
-import ./pool { Pool }
 import ./recording { Action, Recording }
 import ./setting { Setting }
 import ./state { current_edition, database, Session }
@@ -87,14 +85,7 @@ fn record(caller: SignedIn<Text>, request: Request, recording: Recording) -> Res
       return http.json_of(200, describe(started_at, recorded))
     }
 
-    state.sessions.insert(key, Private(tx.user_id, session))
-    for conditions, results in findings.results {
-      stored = state.results.get((tx.user_id, conditions))
-      var pool = stored.map(row => viewer.read(row)) else Pool()
-      pool.add(results)
-      state.results.put((tx.user_id, conditions), Private(tx.user_id, pool))
-    }
-
+    state.add_session(viewer, started_at, session, findings)
     http.json_of(201, describe(started_at, session))
   })
 }

@@ -2,9 +2,11 @@
 import server/private_rows { Private }
 import server/saved_state { Tx }
 import server/store
+import ./access { Viewer }
 import ./history { Conditions }
 import ./pool { Pool }
 import ./setting { Setting }
+import ./study { Findings }
 import ./summaries { Summary }
 import ./tally { Tally }
 
@@ -34,6 +36,33 @@ pub State is store.Tables
 
 pub const database = saved_state.Database<State>.new()
 
+// Saves a new session, and adds what was found in it to her results.
+pub fn State.add_session(
+  edit self,
+  viewer: Viewer,
+  started_at: Moment,
+  session: Session,
+  findings: Findings,
+) {
+  typist = viewer.owner()
+  @sessions.insert((typist, started_at), Private(typist, session))
+  for conditions, results in findings.results {
+    invariant every key: (Text, Conditions) {
+      identical(@results.row(key), (old @results).row(key))
+        or (key.0 == typist and @results.row(key) is some(row) and row.owner == typist)
+    }
+
+    var pool = if @results.get((typist, conditions)) is some(row) {
+      viewer.read(row)
+    } else {
+      Pool()
+    }
+
+    pool.add(results)
+    @results.put((typist, conditions), Private(typist, pool))
+  }
+}
+
 pub fn State.erase_typing(edit self, typist: Str) {
   _ = @sessions.remove_range(:under(typist))
   _ = @results.remove_range(:under(typist))
@@ -45,7 +74,7 @@ pub fn State.remove_member(edit self, edit tx: Tx, _member_id: Str) {
   State { sessions: _, results: _, grants: _ } = self
   @erase_typing(tx.user_id)
   _ = @grants.remove_range(:under(tx.user_id))
-  _ = @grants.remove_range_by(it => it.helper, :exactly(tx.user_id))
+  for key in @grants.all_with_key(it => it.helper, tx.user_id).keys() { @grants.remove(key) }
 }
 
 pub State is saved_state.Stored {
@@ -57,18 +86,21 @@ pub State is saved_state.Stored {
 
     own_sessions = sessions.all_changes(before.sessions, ((owner, _), _, _) => owner == tx.user_id)
       and sessions.all_new_values(before.sessions, row => row.owner, id => id == tx.user_id)
-    tx.guard_rule("a member can change only their own sessions", own_sessions)
+    kept_own_sessions = tx.keeps_rule("a member can change only their own sessions", own_sessions)
+    proved require kept_own_sessions
 
     own_results = results.all_changes(before.results, ((owner, _), _, _) => owner == tx.user_id)
       and results.all_new_values(before.results, row => row.owner, id => id == tx.user_id)
-    tx.guard_rule("a member can change only their own results", own_results)
+    kept_own_results = tx.keeps_rule("a member can change only their own results", own_results)
+    proved require kept_own_results
 
     // A helper who leaves takes their grants with them.
     own_grants = grants.all_changes(before.grants, ((typist, helper), _, grant) => {
       typist == tx.user_id or (helper == tx.user_id and grant is none)
     })
 
-    tx.guard_rule("only a typist can share her summaries", own_grants)
+    kept_own_grants = tx.keeps_rule("only a typist can share her summaries", own_grants)
+    proved require kept_own_grants
 
     tx.guard_rule(
       "a member has at most 50,000 sessions",
