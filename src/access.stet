@@ -26,6 +26,9 @@ pub fn writer_for(tx: Tx) -> Viewer {
 
 pub fn Viewer.owner(self) -> Str { @reader.owner }
 
+// Returns none for someone else's row.
+pub fn Viewer.own<T>(self, stored: Private<T>) -> read T? { stored.read(@reader) }
+
 // Rows are found under their owner's id, so being given someone else's is a bug.
 pub fn Viewer.read<T: Copy>(self, stored: Private<T>) -> T {
   claim stored.owner == @reader.owner

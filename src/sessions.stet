@@ -67,16 +67,11 @@ fn record(caller: SignedIn<Text>, request: Request, recording: Recording) -> Res
   }
 
   findings = request.compute(() => study.examine(actions))
-  session = Session {
-    last_setting: recording.last_setting(),
-    total: findings.total,
-    edition: current_edition,
-  }
-
+  last_setting = recording.last_setting()
   database.write(request, rules.caller(caller).ignore_idempotency_key(), (state, tx) => {
     viewer = access.writer_for(tx)
-    key = (tx.user_id, started_at)
-    if state.sessions.get(key) is some(stored) {
+    session = Session { last_setting, total: findings.total, edition: current_edition }
+    if state.sessions.get((tx.user_id, started_at)) is some(stored) {
       recorded = viewer.read(stored)
       if not is_repeat(recorded, session, actions) {
         fail error.conflict("a different session started at that time", code: "start_taken")

@@ -1,14 +1,16 @@
 // The stored data, and the rules that it follows. Only totals are stored, and never events.
+part adding_up
+
 import server/private_rows { Private }
 import server/saved_state { Tx }
 import server/store
 import ./access { Viewer }
-import ./history { Conditions }
+import ./history { Conditions, Results }
 import ./pool { Pool }
 import ./setting { Setting }
 import ./study { Findings }
 import ./summaries { Summary }
-import ./tally { Tally }
+import ./tally { Measure, Tally }
 
 // `edition` says which rules a session was read by. In the first, a knock ended a wait, and
 // `last_setting` was that of her last press. The events are gone, so they can't be read again.
@@ -35,33 +37,6 @@ pub type State {
 pub State is store.Tables
 
 pub const database = saved_state.Database<State>.new()
-
-// Saves a new session, and adds what was found in it to her results.
-pub fn State.add_session(
-  edit self,
-  viewer: Viewer,
-  started_at: Moment,
-  session: Session,
-  findings: Findings,
-) {
-  typist = viewer.owner()
-  @sessions.insert((typist, started_at), Private(typist, session))
-  for conditions, results in findings.results {
-    invariant every key: (Text, Conditions) {
-      identical(@results.row(key), (old @results).row(key))
-        or (key.0 == typist and @results.row(key) is some(row) and row.owner == typist)
-    }
-
-    var pool = if @results.get((typist, conditions)) is some(row) {
-      viewer.read(row)
-    } else {
-      Pool()
-    }
-
-    pool.add(results)
-    @results.put((typist, conditions), Private(typist, pool))
-  }
-}
 
 pub fn State.erase_typing(edit self, typist: Str) {
   _ = @sessions.remove_range(:under(typist))
@@ -93,6 +68,17 @@ pub State is saved_state.Stored {
       and results.all_new_values(before.results, row => row.owner, id => id == tx.user_id)
     kept_own_results = tx.keeps_rule("a member can change only their own results", own_results)
     proved require kept_own_results
+
+    // Her sessions have been added together, so they can only be erased together.
+    is_erased = sessions.count_under(tx.user_id) == 0 and results.count_under(tx.user_id) == 0
+    sessions_stay = is_erased or sessions.all_old_rows(before.sessions, _ => false)
+    kept_sessions = tx.keeps_rule("a session stays until she erases everything", sessions_stay)
+    proved require kept_sessions
+
+    viewer = access.writer_for(tx)
+    adds_up = is_erased or Measure.all.all(measure => gains_match(before, after, viewer, measure))
+    kept_sum = tx.keeps_rule("her results gain just what her new sessions have", adds_up)
+    proved require kept_sum
 
     // A helper who leaves takes their grants with them.
     own_grants = grants.all_changes(before.grants, ((typist, helper), _, grant) => {

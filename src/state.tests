@@ -1,14 +1,18 @@
 // These tests break each rule in `State.rules` on purpose, which the routes never do.
 import ./device { grid }
 
-// Returns whether the rules let `user_id` make this edit, when Ann has one of each kind of row.
-fn is_allowed(user_id: Str, make_edit: fn(edit State)) -> Bool {
+// Returns the first rule that `user_id` breaks by this edit, when Ann has one of each kind of row.
+fn broken_rule(user_id: Str, make_edit: fn(edit State)) -> Text? {
   var before = State {}
   add_rows(edit before, "ann")
   var after = copy before, tx = saved_state.fake_tx(user_id, Moment.epoch())
   make_edit(edit after)
   saved_state.run_rules(before, after, edit tx)
-  tx.broken_rule is none
+  tx.broken_rule.map(rule => "{rule}")
+}
+
+fn is_allowed(user_id: Str, make_edit: fn(edit State)) -> Bool {
+  broken_rule(user_id, make_edit) is none
 }
 
 fn add_rows(edit state: State, owner: Str) {
@@ -38,13 +42,47 @@ fn add_session(edit state: State, owner: Str, second: Int) {
 }
 
 test "a member can change only their own sessions" {
-  expect is_allowed("ann", state => state.sessions.remove(("ann", Moment.epoch())))
-  expect not is_allowed("bo", state => state.sessions.remove(("ann", Moment.epoch())))
-  expect not is_allowed("bo", state => add_session(edit state, "ann", 1))
-  expect not is_allowed(
-    "bo",
-    state => state.sessions.put(("bo", Moment.epoch()), session_of("ann")),
+  rule = "a member can change only their own sessions"
+  expect is_allowed("ann", state => state.erase_typing("ann"))
+  expect broken_rule("bo", state => state.sessions.remove(("ann", Moment.epoch()))) == rule
+  expect broken_rule("bo", state => add_session(edit state, "ann", 1)) == rule
+  expect broken_rule("bo", state => state.sessions.put(("bo", Moment.epoch()), session_of("ann")))
+    == rule
+}
+
+test "a session stays until she erases everything" {
+  rule = "a session stays until she erases everything"
+  key = ("ann", Moment.epoch())
+  expect broken_rule("ann", state => state.sessions.remove(key)) == rule
+  other = Session { last_setting: grid(800), total: Tally {} }
+  expect broken_rule("ann", state => state.sessions.put(key, Private("ann", other))) == rule
+}
+
+// Ann saves a session with the first tally, and results with the second.
+fn save_apart(edit state: State, in_session: Tally, in_results: Tally) {
+  session = Session { last_setting: grid(1000), total: in_session }
+  state.sessions.put(("ann", Moment.from_seconds(1)), Private("ann", session))
+  var pool = Pool()
+  pool.add(Results { tally: in_results })
+  state.results.put(("ann", conditions(1)), Private("ann", pool))
+}
+
+test "her results gain just what her new sessions have" {
+  rule = "her results gain just what her new sessions have"
+  tally = each(
+    Tally { presses: 1 },
+    Tally { selections: 1 },
+    Tally { useful_selections: 1 },
+    Tally { typing_ms: 1 },
+    Tally { rests: 1 },
+    Tally { late_presses: 1 },
+    Tally { double_presses: 1 },
+    Tally { missed_rounds: 1 },
   )
+
+  expect is_allowed("ann", state => save_apart(edit state, tally, tally))
+  expect broken_rule("ann", state => save_apart(edit state, tally, Tally {})) == rule
+  expect broken_rule("ann", state => save_apart(edit state, tally, tally.plus(tally))) == rule
 }
 
 test "a member has at most 50,000 sessions" {
@@ -53,11 +91,12 @@ test "a member has at most 50,000 sessions" {
 }
 
 test "a member can change only their own results" {
-  expect not is_allowed("bo", state => state.results.remove(("ann", conditions(0))))
-  expect not is_allowed(
+  rule = "a member can change only their own results"
+  expect broken_rule("bo", state => state.results.remove(("ann", conditions(0)))) == rule
+  expect broken_rule(
     "bo",
     state => state.results.put(("bo", conditions(0)), Private("ann", Pool())),
-  )
+  ) == rule
 }
 
 test "a member has at most 2,000 rows of results" {

@@ -1,0 +1,81 @@
+// How a member's results are kept equal to the sum of her sessions.
+part of state
+
+// Saves a new session, and adds what was found in it to her results.
+pub fn State.add_session(
+  edit self,
+  viewer: Viewer,
+  started_at: Moment,
+  session: Session,
+  findings: Findings,
+) {
+  claim every member: Viewer, measure: Measure {
+    sessions_gain(old self, self, member, measure) == share(member, viewer, session.total, measure)
+      and results_gain(old self, self, member, measure)
+        == share(member, viewer, findings.total, measure)
+  }
+
+  typist = viewer.owner()
+  for conditions, results in findings.results {
+    invariant every key: (Text, Conditions) {
+      identical(@results.row(key), (old @results).row(key))
+        or (key.0 == typist and @results.row(key) is some(row) and row.owner == typist)
+    }
+
+    invariant every member: Viewer, measure: Measure {
+      results_gain(old self, self, member, measure)
+        == if member.owner() == typist {
+          findings.total.of(measure) - _rest.entry_list().sum(part => part.value.tally.of(measure))
+        } else {
+          0
+        }
+    }
+
+    @add_results(viewer, conditions, results)
+  }
+
+  @sessions.insert((typist, started_at), Private(typist, session))
+}
+
+fn State.add_results(edit self, viewer: Viewer, conditions: Conditions, results: Results) {
+  claim every member: Viewer, measure: Measure {
+    results_gain(old self, self, member, measure) == share(member, viewer, results.tally, measure)
+  }
+
+  key = (viewer.owner(), conditions)
+  var pool = if @results.get(key) is some(row) { viewer.read(row) } else { Pool() }
+  pool.add(results)
+  @results.put(key, Private(viewer.owner(), pool))
+}
+
+spec fn share(member: Viewer, typist: Viewer, tally: Tally, measure: Measure) -> Int {
+  if member.owner() == typist.owner() { tally.of(measure) } else { 0 }
+}
+
+// Someone else's row counts for nothing.
+fn session_count(member: Viewer, row: Private<Session>, measure: Measure) -> Int {
+  if member.own(row) is some(session) { session.total.of(measure) } else { 0 }
+}
+
+fn pool_count(member: Viewer, row: Private<Pool>, measure: Measure) -> Int {
+  if member.own(row) is some(pool) { pool.all.tally.of(measure) } else { 0 }
+}
+
+spec fn sessions_gain(before: State, after: State, member: Viewer, measure: Measure) -> Int? {
+  after.sessions.sum_change(before.sessions, row => session_count(member, row, measure))
+}
+
+spec fn results_gain(before: State, after: State, member: Viewer, measure: Measure) -> Int? {
+  after.results.sum_change(before.results, row => pool_count(member, row, measure))
+}
+
+// Whether a change adds as much to her results as it does to her sessions.
+fn gains_match(before: State, after: State, member: Viewer, measure: Measure) -> Bool {
+  claim if sessions_gain(before, after, member, measure) is some(gain)
+      and results_gain(before, after, member, measure) == gain {
+    result
+  }
+
+  after.sessions.total_change(before.sessions, row => session_count(member, row, measure))
+    == after.results.total_change(before.results, row => pool_count(member, row, measure))
+}
