@@ -1,6 +1,33 @@
 // How a member's results are kept equal to the sum of her sessions.
 part of state
 
+// For every member and every count, her results add up to the same as her sessions. `State.rules`
+// says that no change can make this false.
+spec fn State.adds_up(self) -> Bool {
+  @is_filed_by_owner() and every member: Viewer, measure: Measure {
+    @sum_of_results(member, measure) == @sum_of_sessions(member, measure)
+  }
+}
+
+pub proof fn a_new_server_adds_up() { claim State {}.adds_up() }
+
+spec fn State.is_filed_by_owner(self) -> Bool {
+  (every key: (Text, Moment) {
+    if @sessions.row(key) is some(row) { row.owner == key.0 }
+  })
+    and every key: (Text, Conditions) {
+      if @results.row(key) is some(row) { row.owner == key.0 }
+    }
+}
+
+spec fn State.sum_of_sessions(self, member: Viewer, measure: Measure) -> Int {
+  @sessions.sum(row => session_count(member, row, measure))
+}
+
+spec fn State.sum_of_results(self, member: Viewer, measure: Measure) -> Int {
+  @results.sum(row => pool_count(member, row, measure))
+}
+
 // Saves a new session, and adds what was found in it to her results.
 pub fn State.add_session(
   edit self,
@@ -14,6 +41,8 @@ pub fn State.add_session(
       and results_gain(old self, self, member, measure)
         == share(member, viewer, findings.total, measure)
   }
+
+  claim if (old self).adds_up() and session.total == findings.total { @adds_up() }
 
   typist = viewer.owner()
   for conditions, results in findings.results {
@@ -35,6 +64,12 @@ pub fn State.add_session(
   }
 
   @sessions.insert((typist, started_at), Private(typist, session))
+  prove every member: Viewer, measure: Measure {
+    sessions_gain(old self, self, member, measure)
+        == @sum_of_sessions(member, measure) - (old self).sum_of_sessions(member, measure)
+      and results_gain(old self, self, member, measure)
+        == @sum_of_results(member, measure) - (old self).sum_of_results(member, measure)
+  }
 }
 
 fn State.add_results(edit self, viewer: Viewer, conditions: Conditions, results: Results) {
@@ -46,6 +81,32 @@ fn State.add_results(edit self, viewer: Viewer, conditions: Conditions, results:
   var pool = if @results.get(key) is some(row) { viewer.read(row) } else { Pool() }
   pool.add(results)
   @results.put(key, Private(viewer.owner(), pool))
+}
+
+pub fn State.erase_typing(edit self, typist: Str) {
+  claim is_erased(old self, self, typist)
+  claim if (old self).adds_up() { @adds_up() } by { erasing_adds_up(old self, self, typist) }
+
+  _ = @sessions.remove_range(:under(typist))
+  _ = @results.remove_range(:under(typist))
+}
+
+// Whether all of her sessions and results are gone, and nobody else's are.
+spec fn is_erased(before: State, after: State, typist: Str) -> Bool {
+  (every key: (Text, Moment) {
+    if key.0 == typist {
+      after.sessions.row(key) is none
+    } else {
+      identical(after.sessions.row(key), before.sessions.row(key))
+    }
+  })
+    and every key: (Text, Conditions) {
+      if key.0 == typist {
+        after.results.row(key) is none
+      } else {
+        identical(after.results.row(key), before.results.row(key))
+      }
+    }
 }
 
 spec fn share(member: Viewer, typist: Viewer, tally: Tally, measure: Measure) -> Int {

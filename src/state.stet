@@ -1,5 +1,5 @@
 // The stored data, and the rules that it follows. Only totals are stored, and never events.
-part adding_up
+part adding_up, proofs/adding_up
 
 import server/private_rows { Private }
 import server/saved_state { Tx }
@@ -38,11 +38,6 @@ pub State is store.Tables
 
 pub const database = saved_state.Database<State>.new()
 
-pub fn State.erase_typing(edit self, typist: Str) {
-  _ = @sessions.remove_range(:under(typist))
-  _ = @results.remove_range(:under(typist))
-}
-
 // Deletes a removed member's rows. The library calls it as that member.
 pub fn State.remove_member(edit self, edit tx: Tx, _member_id: Str) {
   // A new table won't compile until it's listed here.
@@ -70,14 +65,15 @@ pub State is saved_state.Stored {
     proved require kept_own_results
 
     // Her sessions have been added together, so they can only be erased together.
-    is_erased = sessions.count_under(tx.user_id) == 0 and results.count_under(tx.user_id) == 0
-    sessions_stay = is_erased or sessions.all_old_rows(before.sessions, _ => false)
+    has_nothing = sessions.count_under(tx.user_id) == 0 and results.count_under(tx.user_id) == 0
+    sessions_stay = has_nothing or sessions.all_old_rows(before.sessions, _ => false)
     kept_sessions = tx.keeps_rule("a session stays until she erases everything", sessions_stay)
     proved require kept_sessions
 
     viewer = access.writer_for(tx)
-    adds_up = is_erased or Measure.all.all(measure => gains_match(before, after, viewer, measure))
-    kept_sum = tx.keeps_rule("her results gain just what her new sessions have", adds_up)
+    gains_agree =
+      has_nothing or Measure.all.all(measure => gains_match(before, after, viewer, measure))
+    kept_sum = tx.keeps_rule("her results gain just what her new sessions have", gains_agree)
     proved require kept_sum
 
     // A helper who leaves takes their grants with them.
@@ -105,5 +101,9 @@ pub State is saved_state.Stored {
       grants.count_under(tx.user_id) <= 100,
       message: "You have too many helpers.",
     )
+
+    if not tx.skips_proof {
+      proved require if before.adds_up() { after.adds_up() }
+    }
   }
 }
