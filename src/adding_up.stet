@@ -28,6 +28,11 @@ spec fn State.sum_of_results(self, member: Viewer, measure: Measure) -> Int {
   @results.sum(row => pool_count(member, row, measure))
 }
 
+spec fn State.count_under(self, member: Viewer, conditions: Conditions, measure: Measure) -> Int {
+  row = @results.row((member.owner(), conditions)) else return 0
+  pool_count(member, row, measure)
+}
+
 // Saves a new session, and adds what was found in it to her results.
 pub fn State.add_session(
   edit self,
@@ -44,11 +49,21 @@ pub fn State.add_session(
 
   claim if (old self).adds_up() and session.total == findings.total { @adds_up() }
 
+  // Each setting and stage gains its own part of the session, once.
+  claim every conditions: Conditions, measure: Measure {
+    @count_under(viewer, conditions, measure)
+      == (old self).count_under(viewer, conditions, measure)
+        + study.count_under(findings.results, conditions, measure)
+  }
+
   typist = viewer.owner()
   for conditions, results in findings.results {
     invariant every key: (Text, Conditions) {
       identical(@results.row(key), (old @results).row(key))
-        or (key.0 == typist and @results.row(key) is some(row) and row.owner == typist)
+        or (key.0 == typist
+          and @results.row(key) is some(row)
+          and row.owner == typist
+          and moves_by_batches(viewer, (old @results).row(key), row))
     }
 
     invariant every member: Viewer, measure: Measure {
@@ -58,6 +73,12 @@ pub fn State.add_session(
         } else {
           0
         }
+    }
+
+    invariant every under: Conditions, measure: Measure {
+      @count_under(viewer, under, measure)
+        == (old self).count_under(viewer, under, measure)
+          + if _rest.has(under) { 0 } else { study.count_under(findings.results, under, measure) }
     }
 
     @add_results(viewer, conditions, results)
@@ -75,6 +96,12 @@ pub fn State.add_session(
 fn State.add_results(edit self, viewer: Viewer, conditions: Conditions, results: Results) {
   claim every member: Viewer, measure: Measure {
     results_gain(old self, self, member, measure) == share(member, viewer, results.tally, measure)
+  }
+
+  claim every under: Conditions, measure: Measure {
+    @count_under(viewer, under, measure)
+      == (old self).count_under(viewer, under, measure)
+        + if under == conditions { results.tally.of(measure) } else { 0 }
   }
 
   key = (viewer.owner(), conditions)

@@ -19,6 +19,9 @@ pub fn Pool.add(edit self, results: Results) {
   claim identical(@released, old @released)
     or @released.tally.useful_selections >= old @released.tally.useful_selections + 50
 
+  // A batch takes in everything so far.
+  claim identical(@released, old @released) or identical(@released, @all)
+
   // A helper is never a whole batch behind.
   claim @all.tally.useful_selections < @released.tally.useful_selections + 50
   claim @all.tally == (old @all.tally).plus(results.tally)

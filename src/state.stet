@@ -47,6 +47,17 @@ pub fn State.remove_member(edit self, edit tx: Tx, _member_id: Str) {
   for key in @grants.all_with_key(it => it.helper, tx.user_id).keys() { @grants.remove(key) }
 }
 
+// Whether what a helper sees of a row is as it was, or has gained at least 50 useful selections.
+fn moves_by_batches(viewer: Viewer, was: Private<Pool>?, now: Private<Pool>) -> Bool {
+  shown = viewer.own(now)?.released else return false
+  if was is some(row) and viewer.own(row) is some(pool) {
+    shown == pool.released
+      or shown.tally.useful_selections - pool.released.tally.useful_selections >= 50
+  } else {
+    shown == Results {} or shown.tally.useful_selections >= 50
+  }
+}
+
 pub State is saved_state.Stored {
   keeps_members = true
 
@@ -75,6 +86,13 @@ pub State is saved_state.Stored {
       has_nothing or Measure.all.all(measure => gains_match(before, after, viewer, measure))
     kept_sum = tx.keeps_rule("her results gain just what her new sessions have", gains_agree)
     proved require kept_sum
+
+    in_batches = has_nothing or results.all_changes(before.results, (_, was, now) => {
+      now is some(row) and moves_by_batches(viewer, was, row)
+    })
+
+    kept_batches = tx.keeps_rule("what a helper sees moves only in batches", in_batches)
+    proved require kept_batches
 
     // A helper who leaves takes their grants with them.
     own_grants = grants.all_changes(before.grants, ((typist, helper), _, grant) => {

@@ -17,8 +17,15 @@ fn is_allowed(user_id: Str, make_edit: fn(edit State)) -> Bool {
 
 fn add_rows(edit state: State, owner: Str) {
   add_session(edit state, owner, 0)
-  add_results(edit state, owner, 0)
+  state.results.put((owner, conditions(0)), pool_of(owner, [50]))
   add_grant(edit state, owner, "kim")
+}
+
+// A row of results, from sessions with this many useful selections.
+fn pool_of(owner: Str, sessions: [Int]) -> Private<Pool> {
+  var pool = Pool()
+  for useful_selections in sessions { pool.add(Results { tally: Tally { useful_selections } }) }
+  Private(owner, pool)
 }
 
 fn add_grant(edit state: State, typist: Str, helper: Str, summary: Summary = :speeds) {
@@ -83,6 +90,20 @@ test "her results gain just what her new sessions have" {
   expect is_allowed("ann", state => save_apart(edit state, tally, tally))
   expect broken_rule("ann", state => save_apart(edit state, tally, Tally {})) == rule
   expect broken_rule("ann", state => save_apart(edit state, tally, tally.plus(tally))) == rule
+}
+
+// Ann saves a session with this many useful selections, and puts `row` in place of her first 50.
+fn save_with_row(edit state: State, useful_selections: Int, row: Private<Pool>) {
+  session = Session { last_setting: grid(1000), total: Tally { useful_selections } }
+  state.sessions.put(("ann", Moment.from_seconds(1)), Private("ann", session))
+  state.results.put(("ann", conditions(0)), row)
+}
+
+test "what a helper sees moves only in batches" {
+  rule = "what a helper sees moves only in batches"
+  expect is_allowed("ann", state => save_with_row(edit state, 49, pool_of("ann", [50, 49])))
+  expect is_allowed("ann", state => save_with_row(edit state, 50, pool_of("ann", [50, 50])))
+  expect broken_rule("ann", state => save_with_row(edit state, 49, pool_of("ann", [99]))) == rule
 }
 
 test "a member has at most 50,000 sessions" {
