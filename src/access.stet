@@ -1,8 +1,10 @@
 // Who may read what. Handlers look inside rows only through these functions.
+part stored_history
+
 import server/http
 import server/private_rows { Private, Reader }
 import server/saved_state { Tx }
-import ./history { Conditions, History }
+import ./history { Conditions, History, Results, is_in_order }
 import ./pool { Pool }
 import ./setting { Setting }
 import ./state { State }
@@ -37,17 +39,44 @@ pub fn Viewer.read<T: Copy>(self, stored: Private<T>) -> T {
 }
 
 fn Viewer.current_setting(self, state: State) -> Setting? {
-  latest = state.sessions.all().under(@reader.owner).reversed().limit(1).values()
-  latest.first().map(stored => @read(stored).last_setting)
+  claim is_current(result, state, @owner())
+
+  latest = state.sessions.all().under(@reader.owner).reversed().limit(1).to_list()
+  (key, stored) = try latest.first()
+  prove is_latest(key.1, state, @owner())
+  @read(stored).last_setting
 }
 
 fn Viewer.pools(self, state: State) -> List<(Conditions, Pool)> {
+  claim every (conditions, pool) in result { saved_pool(state, @owner(), conditions) == pool }
+  claim every conditions: Conditions {
+    saved_pool(state, @owner(), conditions) is none or result.any(row => row.0 == conditions)
+  }
+
+  claim is_in_order(result)
+
   rows = state.results.all().under(@reader.owner).to_list()
   rows.map((((_, conditions), stored)) => (conditions, @read(stored)))
 }
 
-pub fn Viewer.history(self, state: State) -> History {
-  History { current: @current_setting(state), results: pool.all_results(@pools(state)) }
+// One of the caller's own summaries.
+pub fn own_summary(state: State, caller: http.SignedIn<Text>, summary: Summary) -> http.Response {
+  // It's made from all of her results.
+  claim before Summary.of(asked, past, recorded) {
+    asked == summary
+      and is_recorded(past, state, caller.id)
+      and is_recorded(recorded, state, caller.id)
+  }
+
+  claim last Summary.of returned reply and identical(reply, result)
+
+  viewer = viewer_for(caller)
+  past = History {
+    current: viewer.current_setting(state),
+    results: pool.all_results(viewer.pools(state)),
+  }
+
+  summary.of(past, recorded: past)
 }
 
 // The only way to another member's records. It returns the finished reply, so that a handler has
@@ -60,6 +89,13 @@ pub fn shared_summary(
 ) -> http.Response? {
   claim (result is not none)
     == (state.grants.row((typist, caller.id)) is some(chosen) and chosen.summaries.has(summary))
+
+  // It's made from her batches, and all of her results are there to rule out a faster setting.
+  claim before Summary.of(asked, past, recorded) {
+    asked == summary and is_batched(past, state, typist) and is_recorded(recorded, state, typist)
+  }
+
+  claim if result is some(sent) { last Summary.of returned reply and identical(reply, sent) }
 
   grant = try state.grants.get((typist, caller.id))
   if not grant.summaries.has(summary) { return none }

@@ -45,6 +45,13 @@ pub data History {
   results: List<(Conditions, Results)>,
 }
 
+// Whether each setting and stage comes once, and in an order that says nothing about its results.
+pub spec fn is_in_order<T: Exact>(rows: [(Conditions, T)]) -> Bool {
+  every later in 0..rows.size {
+    every earlier in 0..later { rows[earlier].0 < rows[later].0 }
+  }
+}
+
 pub fn History.by_setting(self) -> Map<Setting, Tally> {
   var totals = Map<Setting, Tally>()
   for (conditions, results) in @results {

@@ -16,6 +16,7 @@ import ./devices
 import ./sessions
 import ./sharing
 import ./state { database }
+import ./summaries
 
 // A saved row can only be read through these, and each has a claim about whom it lets in.
 claim never uses private_rows.read_as except [
@@ -23,6 +24,9 @@ claim never uses private_rows.read_as except [
   access.writer_for,
   access.shared_summary,
 ]
+
+// Every summary comes from one of these, which claim what it's made from.
+claim never uses summaries.Summary.of except [access.own_summary, access.shared_summary]
 
 fn add_routes(edit router: http.Router<Text>) {
   accounts.add_routes(edit router)

@@ -38,6 +38,17 @@ pub fn all_results(pools: [(Conditions, Pool)]) -> List<(Conditions, Results)> {
 
 // Leaves out the conditions that have had no batch yet.
 pub fn released_results(pools: [(Conditions, Pool)]) -> List<(Conditions, Results)> {
+  claim every (conditions, results) in result {
+    results.tally.useful_selections > 0
+      and pools.any(row => row.0 == conditions and row.1.released == results)
+  }
+
+  claim every (conditions, pool) in pools {
+    pool.released.tally.useful_selections == 0 or result.any(row => row.0 == conditions)
+  }
+
+  claim if history.is_in_order(pools) { history.is_in_order(result) }
+
   pools.filter_map(((conditions, pool)) => {
     if pool.released.tally.useful_selections == 0 { return none }
     (conditions, pool.released)

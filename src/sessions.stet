@@ -108,8 +108,10 @@ fn start_afresh(caller: SignedIn<Text>, request: Request) -> Response {
 }
 
 fn summarize(caller: SignedIn<Text>, request: Request, summary: Summary) -> Response {
-  database.read(request, state => {
-    past = access.viewer_for(caller).history(state)
-    summary.of(past, recorded: past)
-  })
+  claim before access.own_summary(_, reader, asked) { reader.id == caller.id and asked == summary }
+  claim if succeeds {
+    any access.own_summary returned reply { identical(reply, result) }
+  }
+
+  database.read(request, state => access.own_summary(state, caller, summary))
 }

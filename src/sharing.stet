@@ -82,6 +82,14 @@ fn read_shared(
   typist: Str,
   summary: Summary,
 ) -> Response {
+  claim before access.shared_summary(_, reader, whose, asked) {
+    reader.id == caller.id and whose == typist and asked == summary
+  }
+
+  claim if succeeds {
+    any access.shared_summary returned some(reply) { identical(reply, result) }
+  }
+
   _ = error.found(database.members().get(typist))
   database.read(
     request,

@@ -1,0 +1,55 @@
+// What the History behind a summary has to be, in terms of the saved rows. Only claims use this.
+part of access
+
+// Whether it has her current setting, and all of her results for each setting and stage.
+spec fn is_recorded(past: History, state: State, typist: Str) -> Bool {
+  is_current(past.current, state, typist)
+    and is_in_order(past.results)
+    and (every (conditions, results) in past.results {
+      saved_pool(state, typist, conditions)?.all == results
+    })
+    and every conditions: Conditions {
+      saved_pool(state, typist, conditions) is none or past.results.any(row => row.0 == conditions)
+    }
+}
+
+// The same for her batches. A setting and stage that has had none isn't even listed.
+spec fn is_batched(past: History, state: State, typist: Str) -> Bool {
+  is_current(past.current, state, typist)
+    and is_in_order(past.results)
+    and (every (conditions, results) in past.results {
+      saved_batches(state, typist, conditions) == results
+    })
+    and every conditions: Conditions {
+      saved_batches(state, typist, conditions) is none
+        or past.results.any(row => row.0 == conditions)
+    }
+}
+
+// Whether this is the setting that her latest session ended on, or none if she has no session.
+spec fn is_current(setting: Setting?, state: State, typist: Str) -> Bool {
+  if setting is none {
+    return every start: Moment { state.sessions.row((typist, start)) is none }
+  }
+
+  any start: Moment {
+    is_latest(start, state, typist)
+      and state.sessions.row((typist, start)) is some(row)
+      and row.read(private_rows.read_as(typist))?.last_setting == setting
+  }
+}
+
+spec fn is_latest(start: Moment, state: State, typist: Str) -> Bool {
+  every other: Moment {
+    other <= start or state.sessions.row((typist, other)) is none
+  }
+}
+
+spec fn saved_pool(state: State, typist: Str, conditions: Conditions) -> Pool? {
+  (try state.results.row((typist, conditions))).read(private_rows.read_as(typist))
+}
+
+spec fn saved_batches(state: State, typist: Str, conditions: Conditions) -> Results? {
+  released = try saved_pool(state, typist, conditions)?.released
+  if released.tally.useful_selections > 0 { released } else { none }
+}
