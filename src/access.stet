@@ -8,7 +8,8 @@ import ./history { Conditions, History, Results, is_in_order }
 import ./pool { Pool }
 import ./setting { Setting }
 import ./state { State }
-import ./summaries { Summary }
+import ./speeds
+import ./summaries { Speeds, Summary }
 
 // The right to read one typist's records. Outside this module, it's always the caller's own.
 pub check Viewer { reader: Reader }
@@ -69,6 +70,7 @@ pub fn own_summary(state: State, caller: http.SignedIn<Text>, summary: Summary) 
   }
 
   claim last Summary.of returned reply and identical(reply, result)
+  claim before http.json_of<Speeds>(_, advice) { is_safe_advice(advice, state, caller.id) }
 
   viewer = viewer_for(caller)
   past = History {
@@ -96,6 +98,7 @@ pub fn shared_summary(
   }
 
   claim if result is some(sent) { last Summary.of returned reply and identical(reply, sent) }
+  claim before http.json_of<Speeds>(_, advice) { is_safe_advice(advice, state, typist) }
 
   grant = try state.grants.get((typist, caller.id))
   if not grant.summaries.has(summary) { return none }

@@ -27,6 +27,21 @@ pub fn suggest(current: Setting, shown: [Trial], recorded: [Trial]) -> Advice {
     supports(shown, setting, current) and supports(recorded, setting, current)
   }
 
+  // If a faster setting has done better in both, the reader hears of a better one.
+  claim if are_distinct(shown) and are_distinct(recorded) and any trial in shown {
+    supports(shown, trial.setting, current) and supports(recorded, trial.setting, current)
+  } {
+    result is :more_text(_) | :easier(_)
+  }
+
+  // Whether each faster setting passes is all that `recorded` has to do with the advice.
+  claim if are_distinct(recorded) {
+    result == advise(
+      Trial { setting: current, tally: tally_at(shown, current) },
+      offers(current, shown, recorded),
+    )
+  }
+
   usual = Trial { setting: current, tally: tally_at(recorded, current) }
   confirmed = Set.of(
     recorded
@@ -36,14 +51,46 @@ pub fn suggest(current: Setting, shown: [Trial], recorded: [Trial]) -> Advice {
 
   offered =
     shown.filter(trial => trial.setting.step_ms >= current.step_ms or confirmed.has(trial.setting))
+  prove if are_distinct(recorded) {
+    every trial in shown {
+      if trial.setting.step_ms < current.step_ms {
+        confirmed.has(trial.setting) == supports(recorded, trial.setting, current)
+      }
+    }
+  }
+
+  prove if are_distinct(recorded) { identical(offered, offers(current, shown, recorded)) }
   advise(Trial { setting: current, tally: tally_at(shown, current) }, offered)
+}
+
+pub proof fn only_verdicts_matter(current: Setting, shown: [Trial], one: [Trial], other: [Trial]) {
+  require are_distinct(one) and are_distinct(other)
+  require every trial in shown {
+    trial.setting.step_ms >= current.step_ms
+      or supports(one, trial.setting, current) == supports(other, trial.setting, current)
+  }
+
+  claim if suggest(current, shown, one) returns first
+      and suggest(current, shown, other) returns second {
+    first == second
+  }
+
+  prove identical(offers(current, shown, one), offers(current, shown, other))
 }
 
 fn tally_at(trials: [Trial], setting: Setting) -> Tally {
   trials.first_where(trial => trial.setting == setting)?.tally else Tally {}
 }
 
-spec fn supports(trials: [Trial], setting: Setting, current: Setting) -> Bool {
+pub spec fn are_distinct(trials: [Trial]) -> Bool { trials.all_distinct(trial => trial.setting) }
+
+spec fn offers(current: Setting, shown: [Trial], recorded: [Trial]) -> [Trial] {
+  shown.filter(
+    trial => trial.setting.step_ms >= current.step_ms or supports(recorded, trial.setting, current)
+  )
+}
+
+pub spec fn supports(trials: [Trial], setting: Setting, current: Setting) -> Bool {
   any new in trials, usual in trials {
     new.setting == setting and usual.setting == current and is_proven_gain(new.tally, usual.tally)
   }
@@ -81,7 +128,7 @@ fn advise(current: Trial, trials: [Trial]) -> Advice {
   if current.tally.is_enough() { :keep } else { :not_enough_results }
 }
 
-spec fn is_proven_gain(new: Tally, usual: Tally) -> Bool {
+pub spec fn is_proven_gain(new: Tally, usual: Tally) -> Bool {
   new.selections >= 100
     and new.typing_ms >= 180_000
     and usual.selections >= 100

@@ -1,4 +1,4 @@
-// What the History behind a summary has to be, in terms of the saved rows. Only claims use this.
+// What a summary has to be made from, in terms of the saved rows. Only claims use this.
 part of access
 
 // Whether it has her current setting, and all of her results for each setting and stage.
@@ -24,6 +24,22 @@ spec fn is_batched(past: History, state: State, typist: Str) -> Bool {
       saved_batches(state, typist, conditions) is none
         or past.results.any(row => row.0 == conditions)
     }
+}
+
+// Whether the advice starts from her current setting, and only goes faster where all of her saved
+// results for that stage show that she gets more text.
+spec fn is_safe_advice(advice: Speeds, state: State, typist: Str) -> Bool {
+  is_current(advice.current, state, typist) and every suggestion in advice.suggestions {
+    from_minute = suggestion.from_minute
+    advice.current is some(current)
+      and if suggestion.change_to is some(setting) and setting.step_ms < current.step_ms {
+        saved_pool(state, typist, Conditions { setting, from_minute }) is some(new)
+          and saved_pool(state, typist, Conditions { setting: current, from_minute }) is some(usual)
+          and speeds.is_proven_gain(new.all.tally, usual.all.tally)
+      } else {
+        true
+      }
+  }
 }
 
 // Whether this is the setting that her latest session ended on, or none if she has no session.

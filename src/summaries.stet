@@ -1,7 +1,9 @@
 // What she, or a helper, is shown. None of it has the order of any keys.
+part unbatched
+
 import json { Json }
 import server/http { Response }
-import ./history { History }
+import ./history { Conditions, History }
 import ./key_moves { Swap }
 import ./setting { Layout, Setting }
 import ./speeds { Advice, Trial }
@@ -13,6 +15,10 @@ pub Summary is Json
 // `past` is what the reader may see. `recorded` has all of her results, even those that no batch
 // has taken in, so it's only for ruling out a faster setting.
 pub fn Summary.of(self, past: History, recorded: History) -> Response {
+  claim if self is :speeds {
+    last http.json_of<Speeds> returned reply and identical(reply, result)
+  }
+
   match self {
     :settings => http.json_of(200, by_setting(past))
     :time_into_session => http.json_of(200, by_stage(past))
@@ -95,33 +101,94 @@ fn mistakes_by_setting(past: History) -> Mistakes {
   Mistakes { mistakes }
 }
 
-data Suggestion { from_minute: Int, to_minute: Int?, advice: Text, change_to: Setting? }
+pub data Suggestion { from_minute: Int, to_minute: Int?, advice: Text, change_to: Setting? }
 Suggestion is Json { writes_null = true }
-data Speeds { current: Setting?, suggestions: List<Suggestion> }
+pub data Speeds { current: Setting?, suggestions: List<Suggestion> }
 Speeds is Json { writes_null = true }
 
 fn trials_in(past: History, from_minute: Int) -> List<Trial> {
+  claim every trial in result {
+    past.results.any(
+      row => row.0.setting == trial.setting
+        and row.0.from_minute == from_minute
+        and row.1.tally == trial.tally
+    )
+  }
+
+  claim every (conditions, results) in past.results {
+    conditions.from_minute != from_minute
+      or result.any(trial => trial.setting == conditions.setting and trial.tally == results.tally)
+  }
+
+  claim if history.is_in_order(past.results) { speeds.are_distinct(result) }
+
   past.results
     .filter(((conditions, _)) => conditions.from_minute == from_minute)
     .map(((conditions, results)) => Trial { setting: conditions.setting, tally: results.tally })
 }
 
+// Whether her results in this stage show that `setting` gives more text than `current`.
+pub spec fn does_better(
+  past: History,
+  from_minute: Int,
+  setting: Setting,
+  current: Setting,
+) -> Bool {
+  any new in past.results, usual in past.results {
+    new.0 == Conditions { setting, from_minute }
+      and usual.0 == Conditions { setting: current, from_minute }
+      and speeds.is_proven_gain(new.1.tally, usual.1.tally)
+  }
+}
+
 fn suggest_speeds(past: History, recorded: History) -> Speeds {
+  claim result.current == past.current
+  claim every suggestion in result.suggestions {
+    past.current is some(current) and is_supported(suggestion, current, past, recorded)
+  }
+
   current = past.current else return Speeds { current: none, suggestions: [] }
-  suggestions = history.stage_starts.filter_map(from_minute => {
-    trials = trials_in(past, from_minute)
-    if trials.is_empty() { return none }
-
-    advice = speeds.suggest(current, trials, trials_in(recorded, from_minute))
-    Suggestion {
-      from_minute,
-      to_minute: history.stage_end(from_minute),
-      advice: advice_name(advice),
-      change_to: advice.new_setting(),
-    }
-  })
-
+  suggestions = history.stage_starts.filter_map(
+    from_minute => suggest_for(from_minute, current, past, recorded)
+  )
   Speeds { current, suggestions }
+}
+
+spec fn is_supported(
+  suggestion: Suggestion,
+  current: Setting,
+  past: History,
+  recorded: History,
+) -> Bool {
+  if suggestion.change_to is some(setting) and setting.step_ms < current.step_ms {
+    does_better(past, suggestion.from_minute, setting, current)
+      and does_better(recorded, suggestion.from_minute, setting, current)
+  } else {
+    true
+  }
+}
+
+// Returns none for a stage that the reader sees no results for.
+fn suggest_for(
+  from_minute: Int,
+  current: Setting,
+  past: History,
+  recorded: History,
+) -> Suggestion? {
+  claim if result is some(suggestion) {
+    suggestion.from_minute == from_minute and is_supported(suggestion, current, past, recorded)
+  }
+
+  trials = trials_in(past, from_minute)
+  if trials.is_empty() { return none }
+
+  advice = speeds.suggest(current, trials, trials_in(recorded, from_minute))
+  Suggestion {
+    from_minute,
+    to_minute: history.stage_end(from_minute),
+    advice: advice_name(advice),
+    change_to: advice.new_setting(),
+  }
 }
 
 table advice_name(advice: Advice) -> Str {
