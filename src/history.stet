@@ -1,7 +1,7 @@
 // A typist's results over all of her sessions, which every summary is made from.
 import ./key_uses { KeyUses }
 import ./setting { Layout, Setting }
-import ./tally { Tally }
+import ./tally { Measure, Tally }
 
 // Sessions are cut into stages that begin at these minutes. Rests count toward them.
 pub const stage_starts = [0, 10, 20, 30, 60]
@@ -52,9 +52,23 @@ pub spec fn is_in_order<T: Exact>(rows: [(Conditions, T)]) -> Bool {
   }
 }
 
+// One count for a setting, over all of its stages.
+pub spec fn count_at(rows: [(Conditions, Results)], setting: Setting, measure: Measure) -> Int {
+  rows.sum(row => if row.0.setting == setting { row.1.tally.of(measure) } else { 0 })
+}
+
 pub fn History.by_setting(self) -> Map<Setting, Tally> {
+  claim every (conditions, _) in @results { result.has(conditions.setting) }
+  claim every setting: Setting, measure: Measure {
+    (result.get(setting)?.of(measure) else 0) == count_at(@results, setting, measure)
+  }
+
   var totals = Map<Setting, Tally>()
-  for (conditions, results) in @results {
+  for at, (conditions, results) in @results {
+    invariant every setting: Setting, measure: Measure {
+      (totals.get(setting)?.of(measure) else 0) == count_at(@results[..at], setting, measure)
+    }
+
     edit total = totals.get_or_insert(conditions.setting, Tally {})
     total = total.plus(results.tally)
   }

@@ -67,7 +67,12 @@ pub data Action {
 // The key that she chose, which for an undo is the undo key.
 pub fn Action.key(self) -> Key? { (try @highlight).spot.key() }
 
-pub fn Action.is_selection(self) -> Bool { not @is_undo and @key() is not none }
+pub fn Action.is_selection(self) -> Bool {
+  // Neither a press on a whole row nor one on the undo key is a selection.
+  claim result == (not @is_undo and @highlight is some(lit) and lit.spot.column is not none)
+
+  not @is_undo and @key() is not none
+}
 
 pub fn Action.is_knock(self) -> Bool { not @is_undo and @highlight is none }
 

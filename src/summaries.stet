@@ -3,7 +3,7 @@ part unbatched
 
 import json { Json }
 import server/http { Response }
-import ./history { Conditions, History }
+import ./history { Conditions, History, count_at }
 import ./key_moves { Swap }
 import ./setting { Layout, Setting }
 import ./speeds { Advice, Trial }
@@ -40,6 +40,8 @@ data Output {
 Output is Json { writes_null = true }
 
 fn output_of(tally: Tally) -> Output {
+  claim result.shows(tally.useful_selections, tally.typing_ms)
+
   Output {
     useful_selections: tally.useful_selections,
     typing_ms: tally.typing_ms,
@@ -49,11 +51,31 @@ fn output_of(tally: Tally) -> Output {
   }
 }
 
+// Only useful selections and typing time go into the rate that she's shown.
+spec fn Output.shows(self, useful: Int, typing_ms: Int) -> Bool {
+  @useful_selections == useful and @typing_ms == typing_ms and match @useful_per_minute {
+    none => typing_ms == 0
+    some(rate) =>
+      typing_ms > 0 and 2 * (rate.units * typing_ms - 100 * 60_000 * useful).abs() <= typing_ms
+  }
+}
+
 data SettingRow is Json { setting: Setting, output: Output }
 data Settings is Json { settings: List<SettingRow> }
 
 // The most productive comes first, but a brief lucky run doesn't beat a setting that's well tried.
 fn by_setting(past: History) -> Settings {
+  claim every row in result.settings {
+    row.output.shows(
+      count_at(past.results, row.setting, :useful_selections),
+      count_at(past.results, row.setting, :typing_ms),
+    )
+  }
+
+  claim every (conditions, _) in past.results {
+    result.settings.any(row => row.setting == conditions.setting)
+  }
+
   var rows =
     past.by_setting().map((setting, tally) => SettingRow { setting, output: output_of(tally) })
   rows.sort_by(
@@ -67,6 +89,14 @@ StageRow is Json { writes_null = true }
 data Stages is Json { stages: List<StageRow> }
 
 fn by_stage(past: History) -> Stages {
+  claim result.stages.size == past.results.size
+  claim every at, (conditions, results) in past.results {
+    row = result.stages[at]
+    row.setting == conditions.setting
+      and row.from_minute == conditions.from_minute
+      and row.output.shows(results.tally.useful_selections, results.tally.typing_ms)
+  }
+
   stages = past.results.map(((conditions, results)) => StageRow {
     setting: conditions.setting,
     from_minute: conditions.from_minute,
@@ -89,6 +119,11 @@ data MistakeRow is Json {
 data Mistakes is Json { mistakes: List<MistakeRow> }
 
 fn mistakes_by_setting(past: History) -> Mistakes {
+  claim every row in result.mistakes {
+    row.selections == count_at(past.results, row.setting, :selections)
+      and row.selections - row.undone == count_at(past.results, row.setting, :useful_selections)
+  }
+
   mistakes = past.by_setting().map((setting, tally) => MistakeRow {
     setting,
     selections: tally.selections,

@@ -74,6 +74,11 @@ pub type Ratio = Decimal(2)
 
 // Rounds to the nearest hundredth, and returns none if `whole` is 0.
 pub fn ratio(part: Int, whole: Count) -> Ratio? {
+  claim (result is none) == (whole == 0)
+  claim if part >= 0 and result is some(rounded) {
+    2 * (rounded.units * whole - 100 * part).abs() <= whole
+  }
+
   if whole == 0 { none } else { Ratio.units((200 * part + whole) / (2 * whole)) }
 }
 
