@@ -28,6 +28,9 @@ claim never uses private_rows.read_as except [
 // Every summary comes from one of these, which claim what it's made from.
 claim never uses summaries.Summary.of except [access.own_summary, access.shared_summary]
 
+// Likewise, every session is saved by the route that claims where it came from.
+claim never uses state.State.add_session except [sessions.record]
+
 fn add_routes(edit router: http.Router<Text>) {
   accounts.add_routes(edit router)
   devices.add_routes(edit router)

@@ -8,10 +8,11 @@ import ./access
 import ./paging { PageWanted }
 import ./recording { Action, Recording }
 import ./setting { Setting }
-import ./state { current_edition, database, Session }
+import ./state { current_edition, database, Session, State }
 import ./study
 import ./summaries { Summary }
 import ./tally { Tally }
+import ./timeline
 
 // `sensitive` keeps the library from storing a hash of the body, against which a message could be
 // guessed. This is the only route that accepts a device's key.
@@ -56,6 +57,20 @@ fn is_repeat(stored: Session, session: Session, actions: [Action]) -> Bool {
 
 // A session is known by when it started, so a device can always send one again.
 fn record(caller: SignedIn<Text>, request: Request, recording: Recording) -> Response {
+  // What's saved is what was found in this recording.
+  claim before State.add_session(_, _, start, saved, found) {
+    start == recording.started_at
+      and saved.last_setting == timeline.setting_before(recording, recording.events.size)
+      and saved.total == found.total
+      and any study.examine(_) returned examined { identical(found, examined) }
+  }
+
+  claim before study.examine(given) {
+    any Recording.actions(_) returned read { identical(given, read[..]) }
+  }
+
+  claim before Recording.actions(source) { identical(source, recording) }
+
   started_at = recording.started_at
   if started_at > Clock.now() + max_clock_lead {
     fail error.bad_request("started_at is in the future", code: "in_the_future")
