@@ -40,6 +40,17 @@ test "a session is recorded once, and survives a crash" with scenarios {
   })
 }
 
+test "a start that's finer than a millisecond is still known after a crash" with scenarios {
+  with_server(() => {
+    ann = sign_up("ann")
+    body = with_events(`{"type":"undo","at_ms":0}`, "2027-01-01T00:00:00.123456789Z")
+    expect ann.post("/sessions", body).status() == 201
+    kill()
+    start([])
+    expect ann.post("/sessions", body).status() == 200
+  })
+}
+
 test "sessions are listed newest first, in pages" with scenarios {
   with_server(() => {
     ann = sign_up("ann")
@@ -319,11 +330,15 @@ test "a helper who keeps watching sees nothing move until a batch is full" with 
 // A session of keys that she kept, and then keys that she undid at once.
 data Sitting { step_ms: Int, kept: Int = 0, undone: Int = 0 }
 
-fn post_sitting(client: TestClient, on_day: Int, sitting: Sitting) {
+fn send_sitting(client: TestClient, on_day: Int, sitting: Sitting) -> Reply {
   var device = Device(grid(sitting.step_ms))
   device.type_keys(sitting.kept)
   device.type_and_undo(sitting.undone)
-  expect client.post("/sessions", device.body(on_day)).status() == 201
+  client.post("/sessions", device.body(on_day))
+}
+
+fn post_sitting(client: TestClient, on_day: Int, sitting: Sitting) {
+  expect send_sitting(client, on_day, sitting).status() == 201
 }
 
 // The advice for the first stage, such as "keep" or "more_text 800".
@@ -474,6 +489,89 @@ test "whatever her days are like, nobody is sent faster against her results" (da
       expect_supported(ann.get("/summaries/speeds"), sittings[..on_day + 1])
       expect_supported(kim.get("{path}/speeds"), sittings[..on_day + 1])
     }
+  })
+}
+
+type Day = Int where 0 <= it < 4
+type Errand = post(Day, Pace, Outcome) | post_again(Day) | erase | crash
+type Errands = List<Errand> where it.size <= 10
+
+// The useful selections and typing time at each speed.
+fn shown(client: TestClient, path: Str = "/summaries") -> Map<Int, (Int, Int)> {
+  reply = client.get("{path}/settings")
+  var found = Map<Int, (Int, Int)>()
+  for at in 0..reply.int_at("settings.size") {
+    output = "settings.{at}.output"
+    found[reply.int_at("settings.{at}.setting.step_ms")] =
+      (reply.int_at("{output}.useful_selections"), reply.int_at("{output}.typing_ms"))
+  }
+
+  found
+}
+
+test "the server agrees with a plain list of her sessions, and of the batches" (errands: Errands)
+    with scenarios {
+  with_server(() => {
+    (ann, kim) = (sign_up("ann"), sign_up("kim"))
+    path = share(ann, kim, [:settings])
+    post_sitting(kim, 0, Sitting { step_ms: 800, kept: 1 })
+    var accepted = Map<Int, Sitting>(), batched = Map<Int, (Int, Int)>()
+    for errand in errands {
+      match errand {
+        :post(on_day, pace, outcome) => {
+          sitting = Sitting { step_ms: pace.step_ms, kept: outcome.kept, undone: outcome.undone }
+          status = send_sitting(ann, on_day, sitting).status()
+          if accepted.get(on_day) is some(earlier) {
+            expect status == if earlier == sitting { 200 } else { 409 }
+          } else {
+            expect status == 201
+            accepted[on_day] = sitting
+          }
+        }
+        :post_again(on_day) => if accepted.get(on_day) is some(sitting) {
+          expect send_sitting(ann, on_day, sitting).status() == 200
+        }
+        :erase => {
+          expect ann.delete("/sessions").status() == 204
+          accepted.clear()
+          batched.clear()
+        }
+        :crash => {
+          kill()
+          start([])
+        }
+      }
+
+      sittings = accepted.values()
+      all = Map.of(sittings, sitting => (sitting.step_ms, add_up(sittings, sitting.step_ms)))
+      for step_ms, sums in all {
+        if sums.0 >= (batched.get(step_ms)?.0 else 0) + 50 { batched[step_ms] = sums }
+      }
+
+      expect shown(ann) == all and shown(kim, path) == batched
+      expect ann.get("/sessions").int_at("sessions.size") == accepted.size
+    }
+
+    expect shown(kim) == Map.of_pairs([(800, (1, 3_200))])
+  })
+}
+
+test "sessions that race with each other and with erasing are each counted whole, or gone"
+    with scenarios {
+  with_server(() => {
+    (ann, kim) = (sign_up("ann"), sign_up("kim"))
+    path = share(ann, kim, [:settings])
+    simulate(only: [], () => {
+      _ = tasks.map_index(5, i => match i {
+        0 => expect ann.delete("/sessions").status() == 204
+        1 => expect shown(kim, path).all((_, sums) => sums == (60, 240_000))
+        else => post_sitting(ann, i, Sitting { step_ms: 1000, kept: 20 })
+      })
+    })
+
+    left = ann.get("/sessions").int_at("sessions.size")
+    expect (shown(ann).get(1000) else (0, 0)) == (20 * left, 80_000 * left)
+    expect shown(kim, path).get(1000) == if left == 3 { (60, 240_000) } else { none }
   })
 }
 
