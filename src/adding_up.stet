@@ -136,6 +136,7 @@ spec fn is_erased(before: State, after: State, typist: Str) -> Bool {
     }
 }
 
+// What a tally of the typist's adds to this member's count.
 spec fn share(member: Viewer, typist: Viewer, tally: Tally, measure: Measure) -> Int {
   if member.owner() == typist.owner() { tally.of(measure) } else { 0 }
 }

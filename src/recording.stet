@@ -38,9 +38,7 @@ pub Recording is Json
 pub fn Recording.last_setting(self) -> Setting {
   claim result == timeline.setting_before(self, @events.size)
 
-  for at, event in reverse @events {
-    invariant timeline.setting_before(self, at) == timeline.setting_before(self, @events.size)
-
+  for event in reverse @events {
     if event is :setting(change) { return change.setting }
   }
 

@@ -27,7 +27,7 @@ pub fn suggest(current: Setting, shown: [Trial], recorded: [Trial]) -> Advice {
     supports(shown, setting, current) and supports(recorded, setting, current)
   }
 
-  // If a faster setting has done better in both, the reader hears of a better one.
+  // If a setting has done better in both, the reader hears of a better one.
   claim if are_distinct(shown) and are_distinct(recorded) and any trial in shown {
     supports(shown, trial.setting, current) and supports(recorded, trial.setting, current)
   } {
@@ -63,6 +63,7 @@ pub fn suggest(current: Setting, shown: [Trial], recorded: [Trial]) -> Advice {
   advise(Trial { setting: current, tally: tally_at(shown, current) }, offered)
 }
 
+// Two sets of results that pass and fail the same faster settings lead to the same advice.
 pub proof fn only_verdicts_matter(current: Setting, shown: [Trial], one: [Trial], other: [Trial]) {
   require are_distinct(one) and are_distinct(other)
   require every trial in shown {
@@ -74,8 +75,6 @@ pub proof fn only_verdicts_matter(current: Setting, shown: [Trial], one: [Trial]
       and suggest(current, shown, other) returns second {
     first == second
   }
-
-  prove identical(offers(current, shown, one), offers(current, shown, other))
 }
 
 fn tally_at(trials: [Trial], setting: Setting) -> Tally {

@@ -33,11 +33,14 @@ proof fn same_speeds(past: History, one: History, other: History) {
   }
 
   if past.current is some(current) {
-    same_suggestion(0, current, past, one, other)
-    same_suggestion(10, current, past, one, other)
-    same_suggestion(20, current, past, one, other)
-    same_suggestion(30, current, past, one, other)
-    same_suggestion(60, current, past, one, other)
+    prove every from_minute in history.stage_starts {
+      if suggest_for(from_minute, current, past, one) returns first
+          and suggest_for(from_minute, current, past, other) returns second {
+        identical(first, second)
+      }
+    } by {
+      same_suggestion(from_minute, current, past, one, other)
+    }
   }
 }
 
@@ -59,16 +62,6 @@ proof fn same_suggestion(
   if trials_in(past, from_minute) returns shown
       and trials_in(one, from_minute) returns in_one
       and trials_in(other, from_minute) returns in_other {
-    prove every trial in shown {
-      speeds.supports(in_one, trial.setting, current)
-        == does_better(one, from_minute, trial.setting, current)
-    }
-
-    prove every trial in shown {
-      speeds.supports(in_other, trial.setting, current)
-        == does_better(other, from_minute, trial.setting, current)
-    }
-
     speeds.only_verdicts_matter(current, shown, in_one, in_other)
   }
 }

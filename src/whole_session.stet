@@ -70,13 +70,4 @@ proof fn time_away_so_far(session: Recording, from: Size, to: Size, longest_ms: 
     or typed_ms <= start_ms - away_ms + longest_ms
 
   if end > 1 { time_away_so_far(session, from, to, longest_ms, end - 1) }
-  one_wait(session, end - 1)
-}
-
-proof fn one_wait(session: Recording, at: Int) {
-  require 0 <= at < session.events.size and timeline.is_possible(session, at)
-  require at == 0 or timeline.is_possible(session, at - 1)
-  claim timeline.typing_ms(session, at) <= timeline.waited_ms(session.events, at)
-  claim timeline.typing_ms(session, at)
-    <= timeline.longest_wait_ms(timeline.setting_before(session, at))
 }

@@ -61,7 +61,5 @@ proof fn sum_ignores_zeros<K: Key, V>(
 
   if all.entry_list().first() is some(first) {
     sum_ignores_zeros(all.without(first.key), left.without(first.key), count)
-  } else if left.entry_list().first() is some(first) {
-    prove left.has(first.key)
   }
 }
