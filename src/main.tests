@@ -382,6 +382,26 @@ test "a bad day withdraws a helper's faster advice, though it fills no batch" wi
   })
 }
 
+test "a faster speed isn't advised if she keeps missing a round, in whichever row" with scenarios {
+  with_server(() => {
+    (ann, kim) = (sign_up("ann"), sign_up("kim"))
+    path = share(ann, kim, [:speeds])
+    row = each(3, 4)
+    var fast = Device(grid(500)), usual = Device(grid(1000))
+    for _ in 0..50 {
+      fast.pass_rows(5)
+      fast.pause()
+      fast.wait(100)
+      fast.select(row, 0, times: 2)
+    }
+
+    usual.select(row, 0, times: 100)
+    expect ann.post("/sessions", fast.body(day: 0)).status() == 201
+    expect ann.post("/sessions", usual.body(day: 1)).status() == 201
+    expect advice(ann) == "keep" and advice(kim, path) == "keep"
+  })
+}
+
 test "a slip that leaves the faster speed ahead doesn't withdraw it" with scenarios {
   back_at_1000([good_day, Sitting { step_ms: 800, undone: 1 }], (ann, kim, path) => {
     expect advice(ann) == "more_text 800" and advice(kim, path) == "more_text 800"

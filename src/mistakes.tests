@@ -130,3 +130,45 @@ test "rounds that go by before or during a rest aren't missed" {
   device.select(1, 2)
   expect found(device) == (0, 0, 0)
 }
+
+// Many scanners stop at the end of a round, until she presses to start them again.
+test "the last row or key of a round is missed too, if the highlight then goes out" {
+  var device = Device()
+  if each(true, false) {
+    device.pass_rows(5)
+  } else {
+    device.open_row(4)
+    device.pass_keys(4, 6)
+  }
+
+  device.pause()
+  device.press_after(500)
+  device.select(4, 5)
+  expect found(device) == (0, 0, 1)
+}
+
+test "a press is late across a blink of the highlight, and not once half a step has gone" {
+  (dark_ms, late) = each((0, 1), (419, 1), (420, 0))
+  var device = Device()
+  device.pass_rows(2)
+  device.pause()
+  device.wait(dark_ms)
+  device.light(2)
+  device.press_after(80)
+  device.pass_keys(2, 6)
+  device.select(1, 4)
+  expect found(device) == (late, 0, 0)
+}
+
+test "a highlight that goes out and comes back in the same place hasn't passed it" {
+  var device = Device()
+  device.pass_rows(1)
+  device.light(1)
+  device.wait(300)
+  device.pause()
+  device.wait(5000)
+  device.light(1)
+  device.press_after(500)
+  device.pick_key(1, 2)
+  expect found(device) == (0, 0, 0)
+}
