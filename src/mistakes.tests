@@ -1,4 +1,4 @@
-import ./device { Device }
+import ./device { Device, grid }
 import ./study
 
 // Returns the counts of late presses, double presses and missed rounds.
@@ -171,4 +171,63 @@ test "a highlight that goes out and comes back in the same place hasn't passed i
   device.press_after(500)
   device.pick_key(1, 2)
   expect found(device) == (0, 0, 0)
+}
+
+// The ways that a scanner may put its highlight out, none of which is her doing.
+type Habit = never_stops | stops_after_a_round | blinks | is_interrupted
+
+type Row = Int where 0 <= it < 5
+type Column = Int where 0 <= it < 6
+type Rounds = Int where 0 <= it <= 2
+
+// A key that she's after, and how she gets on. If she's late, she opens the next row first.
+data Try { row: Row, column: Column, row_misses: Rounds, key_misses: Rounds, is_late: Bool }
+
+const quick_step_ms = 500  // No wait is then long enough to be a rest.
+
+// Moves the highlight this many times, over the rows or along one, and leaves it on the next place.
+fn scan(edit device: Device, habit: Habit, steps: Int, along: Row? = none) {
+  size = if along is none { 5 } else { 6 }
+  for step in 0..=steps {
+    (row, column) = (along else (step % size), along.map(_ => step % size))
+    device.light(row, column)
+    if habit == :is_interrupted {
+      device.pause()
+      device.wait(20)
+      device.light(row, column)
+    }
+
+    if step == steps { return }
+    device.wait(quick_step_ms)
+    if habit == :blinks or (habit == :stops_after_a_round and step % size == size - 1) {
+      device.pause()
+      device.wait(50)
+    }
+  }
+}
+
+test "her misses and late presses are all found, wherever the key is and however it scans" (
+  habit: Habit,
+  tries: List<Try>,
+) {
+  var device = Device(grid(quick_step_ms)), late = 0, missed = 0
+  for Try { row, column, row_misses, key_misses, is_late } in tries.first_items(20) {
+    if is_late {
+      // After the last row comes the first, which has then gone by once.
+      scan(edit device, habit, row + 1)
+      device.press_after(80)
+      scan(edit device, habit, 5, along: (row + 1) % 5)
+      device.wait(quick_step_ms)
+      late += 1
+      if row == 4 { missed += 1 }
+    }
+
+    scan(edit device, habit, 5 * row_misses + row)
+    device.press_after(450)
+    scan(edit device, habit, 6 * key_misses + column, along: row)
+    device.press_after(450)
+    missed += row_misses + key_misses
+  }
+
+  expect found(device) == (late, 0, missed)
 }
