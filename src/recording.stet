@@ -45,12 +45,15 @@ pub fn Recording.last_setting(self) -> Setting {
   @setting
 }
 
+// A spot that the highlight left, by moving on or by going out.
+pub data Departure { spot: Spot, at_ms: Millis }
+
 // The highlight at the moment that she acted.
 pub data Highlight {
   spot: Spot,
-  lit_ms: Millis,   // How long it had been there.
-  previous: Spot?,  // Where it came from, unless it had just started.
-  passes: Size,     // How often it had already gone past this spot.
+  lit_ms: Millis,        // How long it had been there.
+  previous: Departure?,  // Where it came from, unless it had just started.
+  passes: Size,          // How often it had already gone past this spot.
 }
 
 // One press or undo. Each ends a wait, except for a knock, which is a press with nothing lit.
@@ -86,14 +89,25 @@ type Scanner {
   setting: Setting,
   waiting_since_ms: Millis = 0,
   lit: Step? = none,
-  previous: Spot? = none,
+  went_out: Departure? = none,  // Where a pause put it out, unless she has acted since.
+  previous: Departure? = none,
   passed: Map<Spot, Int> = Map(),
 }
 
 fn Scanner.move(edit self, step: Step) {
-  @previous = @lit?.spot()
-  if @previous is some(spot) { @passed.increment(spot) }
+  // Coming back on in the same place isn't a move.
+  if @went_out?.spot != step.spot() {
+    @go_out(step.at_ms)
+    @previous = @went_out
+    if @previous is some(left) { @passed.increment(left.spot) }
+  }
+
+  @went_out = none
   @lit = step
+}
+
+fn Scanner.go_out(edit self, at_ms: Millis) {
+  if @lit.take() is some(step) { @went_out = Departure { spot: step.spot(), at_ms } }
 }
 
 fn Scanner.act(edit self, at_ms: Millis, is_undo: Bool) -> Action {
@@ -124,6 +138,7 @@ fn Scanner.act(edit self, at_ms: Millis, is_undo: Bool) -> Action {
   }
 
   @waiting_since_ms = at_ms
+  @went_out = none
 
   // If a row closes and she opens it again, she's still after a key that went by.
   is_same_key = not is_undo and action.key() is none and not action.follows_rest()
@@ -192,7 +207,7 @@ pub fn Recording.actions(self) -> List<Action> {
       }
       :press(press) => actions.push(scanner.act(press.at_ms, is_undo: false))
       :undo(undo) => actions.push(scanner.act(undo.at_ms, is_undo: true))
-      :pause(_) => scanner.lit = none
+      :pause(pause) => scanner.go_out(pause.at_ms)
       :setting(change) => scanner = Scanner {
         setting: change.setting,
         waiting_since_ms: change.at_ms,

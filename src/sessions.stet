@@ -6,7 +6,7 @@ import server/rules
 import server/verbs { Verbs }
 import ./access
 import ./paging { PageWanted }
-import ./recording { Action, Recording }
+import ./recording { Action, Event, Recording }
 import ./setting { Setting }
 import ./state { current_edition, database, Session, State }
 import ./study
@@ -40,13 +40,21 @@ fn describe(started_at: Moment, session: Session) -> SessionResponse {
 // ones.
 const max_clock_lead = 1h
 
-// Whether a session that has just been read from `actions` is the one that's stored.
-fn is_repeat(stored: Session, session: Session, actions: [Action]) -> Bool {
+// Whether a session that has just been read from `events`, as `actions`, is the one that's stored.
+// It's compared on whatever the two editions of the rules read alike.
+fn is_repeat(stored: Session, session: Session, events: [Event], actions: [Action]) -> Bool {
   if stored.edition == current_edition { return stored == session }
 
-  // The first edition timed knocks differently, so if there are any, only the other counts can
-  // tell.
   var total = session.total
+  if events.any(event => event is :pause(_)) {
+    Tally { late_presses, double_presses, missed_rounds, .. } = stored.total
+    total = Tally { ..total, late_presses, double_presses, missed_rounds }
+  }
+
+  if stored.edition == 2 {
+    return stored.total == total and stored.last_setting == session.last_setting
+  }
+
   if actions.any(action => action.is_knock()) {
     Tally { typing_ms, rests, missed_rounds, .. } = stored.total
     total = Tally { ..total, typing_ms, rests, missed_rounds }
@@ -88,7 +96,7 @@ fn record(caller: SignedIn<Text>, request: Request, recording: Recording) -> Res
     session = Session { last_setting, total: findings.total, edition: current_edition }
     if state.sessions.get((tx.user_id, started_at)) is some(stored) {
       recorded = viewer.read(stored)
-      if not is_repeat(recorded, session, actions) {
+      if not is_repeat(recorded, session, recording.events, actions) {
         fail error.conflict("a different session started at that time", code: "start_taken")
       }
 

@@ -8,7 +8,7 @@ fn repeats(stored: Session, device: Device) -> Bool {
     edition: current_edition,
   }
 
-  is_repeat(stored, session, actions)
+  is_repeat(stored, session, device.recording().events, actions)
 }
 
 const one_key = Tally { presses: 2, selections: 1, useful_selections: 1, typing_ms: 4_000 }
@@ -34,4 +34,29 @@ test "a session from the first edition is known again, though it now ends on ano
   expect not repeats(Session { ..stored, edition: current_edition }, device)
   expect not repeats(Session { ..stored, last_setting: grid(800) }, device)
   expect not repeats(Session { ..stored, total: Tally { ..one_key, typing_ms: 4_001 } }, device)
+}
+
+test "an earlier edition's session is known again, though a pause no longer hides its mistakes" {
+  var device = Device()
+  device.pass_rows(5)
+  device.pause()
+  device.select(4, 0)
+  total = Tally { ..one_key, typing_ms: 10_500 }
+  stored = Session { last_setting: grid(1000), total, edition: each(1, 2) }
+  expect repeats(stored, device)
+  expect not repeats(Session { ..stored, edition: current_edition }, device)
+  expect not repeats(Session { ..stored, last_setting: grid(800) }, device)
+  expect not repeats(Session { ..stored, total: Tally { ..total, typing_ms: 10_501 } }, device)
+}
+
+test "a session from the second edition is compared exactly, if it has no pause" {
+  var device = Device()
+  device.type_keys(1)
+  device.press_after(20_000)
+  device.change_to(grid(1500))
+  total = Tally { ..one_key, presses: 3 }
+  stored = Session { last_setting: grid(1500), total, edition: 2 }
+  expect repeats(stored, device)
+  expect not repeats(Session { ..stored, last_setting: grid(1000) }, device)
+  expect not repeats(Session { ..stored, total: Tally { ..total, missed_rounds: 1 } }, device)
 }

@@ -13,10 +13,11 @@ import ./summaries { Summary }
 import ./tally { Measure, Tally }
 
 // `edition` says which rules a session was read by. In the first, a knock ended a wait, and
-// `last_setting` was that of her last press. The events are gone, so they can't be read again.
+// `last_setting` was that of her last press. In the first two, a pause hid where the highlight had
+// been. The events are gone, so they can't be read again.
 pub data Session { last_setting: Setting, total: Tally, edition: Int = 1 }
 
-pub const current_edition = 2
+pub const current_edition = 3
 
 // What a typist lets one helper read. Its key is her id and then the helper's.
 pub data Grant { summaries: List<Summary> }
