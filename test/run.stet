@@ -1,4 +1,5 @@
-// Posts the largest session to the built server, and checks that it's really on the disk.
+// Posts the largest session to the built server, and checks that it's really on the disk. It has
+// little memory, so that a session that takes too much is noticed.
 // The program's path is in PROGRAM, and its address is in URL.
 import exec
 import json { Json }
@@ -21,15 +22,37 @@ fn largest_session() -> Text {
     events.push("\{\"type\":\"press\",\"at_ms\":{at_ms + 3_000}}")
   }
 
-  head = `{"started_at":"2020-01-01T00:00:00Z",`
-    + `"setting":{"layout":{"name":"wide","rows":16,"columns":16},"step_ms":2000},`
-  head + `"events":[` + events.join(",") + "]}"
+  session_of("2020-01-01T00:00:00Z", events)
+}
+
+// As many settings as a session has room for, each used once on the farthest key.
+fn too_many_settings() -> Text {
+  layout = `{"name":"wide","rows":16,"columns":16}`
+  var events = List<Text>()
+  for i in 0..33_333 {
+    setting = "\{\"layout\":{layout.replace("wide", "{i}")},\"step_ms\":2000}"
+    events.push("\{\"type\":\"setting\",\"at_ms\":0,\"setting\":{setting}}")
+    events.push(`{"type":"step","at_ms":0,"row":15,"column":15},{"type":"press","at_ms":0}`)
+  }
+
+  session_of("2020-01-02T00:00:00Z", events)
+}
+
+fn session_of(started_at: Str, events: [Text]) -> Text {
+  setting = `{"layout":{"name":"wide","rows":16,"columns":16},"step_ms":2000}`
+  "\{\"started_at\":\"{started_at}\",\"setting\":{setting},\"events\":[{events.join(",")}]}"
 }
 
 // Starts the server, and waits until it says that it's ready.
 fn start() -> exec.Child {
   program = settings.program("PROGRAM") else panic("PROGRAM isn't set")
-  options = exec.Start { output: :pipe, error: :inherit, overrides: exec.any_environment() }
+  options = exec.Start {
+    output: :pipe,
+    error: :inherit,
+    overrides: exec.any_environment(),
+    settings: [exec.EnvVar { name: "STET_MEMORY", value: "256M" }],
+  }
+
   :started(server) = exec.start(program, options) else panic("the server didn't start")
   if Exec.stream(server, :output)?.next() is none { panic("the server didn't start") }
   server
@@ -49,6 +72,11 @@ fn main() {
   server = start()
   again = web.Request { method: "POST", body: :bytes("application/json", session.bytes) }
   if api.request("/sessions", again).status != 200 { panic("the session is lost") }
+
+  body = too_many_settings()
+  too_large = web.Request { method: "POST", body: :bytes("application/json", body.bytes) }
+  :response(refusal) = api.send("/sessions", too_large) else panic("there's no answer")
+  if refusal.status != 409 { panic("too many settings got {refusal.status}") }
 
   for summary in ["settings", "time_into_session", "mistakes", "speeds", "keys"] {
     _ = api.get_json<json.Tree>("/summaries/{summary}")
