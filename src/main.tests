@@ -1,11 +1,13 @@
 // These tests run the real server on a simulated network, disk and clock.
 import json
+import sim
 import tasks
 import server/access_test { Customer }
 import server/request_search
 import server/scenarios { Reply, TestClient, anonymous, as_user, day, kill, start, wait }
 import server/two_worlds
 import ./device { Device, grid }
+import ./setting { Layout, Setting }
 import ./summaries { Summary }
 
 fn with_server(scenario: fn()) { scenarios.run(main, scenario) }
@@ -220,6 +222,48 @@ test "a session that can't have happened is refused, and so is one with letters"
 
     last_key = `{"type":"step","at_ms":0,"row":1,"column":2},`
     expect ann.post("/sessions", with_events(last_key + press)).status() == 201
+  })
+}
+
+type Variety = speeds | layouts | stages
+
+// 5,000 keys, each the farthest and each after a `setting` event. They fall into this many pairs of
+// a setting and a stage, which differ in one way.
+fn varied_session(variety: Variety, pairs: Int) -> Text {
+  var device = Device()
+  for key in 0..5_000 {
+    pair = key * pairs / 5_000
+    (name, step_ms, minute) = match variety {
+      :speeds => ("abc", 1000 + pair, 0)
+      :layouts => ("{pair}", 1000, 0)
+      :stages => ("abc", 1000 + pair % 1000, [0, 10, 20, 30, 60][pair / 1000])
+    }
+
+    device.now_ms = minute * 60_000
+    device.change_to(Setting { layout: Layout { name, rows: 16, columns: 16 }, step_ms })
+    device.light(15, 15)
+    device.press_after(0)
+  }
+
+  device.body()
+}
+
+// What the scene itself allocates for one such request varies by a few MB.
+const scene_noise = 8 << 20
+
+test "a session that's too varied to keep costs no more to refuse than a plain one of its size"
+    with scenarios {
+  with_server(() => {
+    (ann, bo) = (sign_up("ann"), sign_up("bo"))
+    variety = each(Variety.all)
+    (plain, varied) = (varied_session(variety, 1), varied_session(variety, each(2_001, 5_000)))
+
+    // The plain one is refused at the last moment, because its start is taken.
+    expect post_session(ann, 0, times: 1).status() == 201
+    usual = sim.bytes_allocated(() => expect ann.post("/sessions", plain).status() == 409)
+    cost = sim.bytes_allocated(() => expect bo.post("/sessions", varied).status() == 409)
+    expect cost <= usual + scene_noise
+    expect bo.post("/sessions", varied_session(variety, 2_000)).status() == 201
   })
 }
 
