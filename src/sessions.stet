@@ -8,7 +8,7 @@ import ./access
 import ./paging { PageWanted }
 import ./recording { Action, Event, Recording }
 import ./setting { Setting }
-import ./state { current_edition, database, Session, State }
+import ./state { current_edition, database, max_results, Session, State }
 import ./study
 import ./summaries { Summary }
 import ./tally { Tally }
@@ -87,6 +87,11 @@ fn record(caller: SignedIn<Text>, request: Request, recording: Recording) -> Res
   actions = request.compute(() => recording.actions())
   if actions.is_empty() {
     fail error.bad_request("there are no presses", code: "no_presses")
+  }
+
+  // The rules would refuse this too, but only after a count of each key was built for every pair.
+  if request.compute(() => study.has_more_conditions(actions, max_results)) {
+    fail error.conflict("You have tried too many settings.")
   }
 
   findings = request.compute(() => study.examine(actions))

@@ -19,6 +19,9 @@ pub data Session { last_setting: Setting, total: Tally, edition: Int = 1 }
 
 pub const current_edition = 3
 
+// How many pairs of a setting and a stage one member may have results for.
+pub const max_results = 2_000
+
 // What a typist lets one helper read. Its key is her id and then the helper's.
 pub data Grant { summaries: List<Summary> }
 
@@ -111,7 +114,7 @@ pub State is saved_state.Stored {
 
     tx.guard_rule(
       "a member has at most 2,000 rows of results",
-      results.count_under(tx.user_id) <= 2_000,
+      results.count_under(tx.user_id) <= max_results,
       message: "You have tried too many settings.",
     )
 

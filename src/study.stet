@@ -48,6 +48,17 @@ fn one_if(holds: Bool) -> Int {
   if holds { 1 } else { 0 }
 }
 
+// Whether the actions fall into more than `limit` pairs of a setting and a stage.
+pub fn has_more_conditions(actions: [Action], limit: Int) -> Bool {
+  var seen = Set<Conditions>()
+  for action in actions {
+    seen.add(history.conditions_at(action.setting, action.at_ms))
+    if seen.size > limit { return true }
+  }
+
+  false
+}
+
 pub type Findings { pub readonly total: Tally, pub readonly results: Map<Conditions, Results> }
   // Sorting a session by setting and stage neither adds nor loses anything.
   claim every measure: Measure {
