@@ -15,9 +15,19 @@ pub Summary is Json
 // `past` is what the reader may see. `recorded` has all of her results, even those that no batch
 // has taken in, so it's only for ruling out a faster setting.
 pub fn Summary.of(self, past: History, recorded: History) -> Response {
-  claim if self is :speeds {
-    last http.json_of<Speeds> returned reply and identical(reply, result)
+  // The reply is the summary that was asked for, since she may have shared only that one.
+  claim match self {
+    :settings => last http.json_of<Settings> returned reply and identical(reply, result)
+    :time_into_session => last http.json_of<Stages> returned reply and identical(reply, result)
+    :mistakes => last http.json_of<Mistakes> returned reply and identical(reply, result)
+    :speeds => last http.json_of<Speeds> returned reply and identical(reply, result)
+    :keys => last http.json_of<KeyMoves> returned reply and identical(reply, result)
   }
+
+  // The figures that are sent are those of the results that the reader may see.
+  claim before http.json_of<Settings>(_, sent) { sent.are_from(past) }
+  claim before http.json_of<Stages>(_, sent) { sent.are_from(past) }
+  claim before http.json_of<Mistakes>(_, sent) { sent.are_from(past) }
 
   match self {
     :settings => http.json_of(200, by_setting(past))
@@ -63,18 +73,21 @@ spec fn Output.shows(self, useful: Int, typing_ms: Int) -> Bool {
 data SettingRow is Json { setting: Setting, output: Output }
 data Settings is Json { settings: List<SettingRow> }
 
-// The most productive comes first, but a brief lucky run doesn't beat a setting that's well tried.
-fn by_setting(past: History) -> Settings {
-  claim every row in result.settings {
+spec fn Settings.are_from(self, past: History) -> Bool {
+  (every row in @settings {
     row.output.shows(
       count_at(past.results, row.setting, :useful_selections),
       count_at(past.results, row.setting, :typing_ms),
     )
-  }
+  })
+    and every (conditions, _) in past.results {
+      @settings.any(row => row.setting == conditions.setting)
+    }
+}
 
-  claim every (conditions, _) in past.results {
-    result.settings.any(row => row.setting == conditions.setting)
-  }
+// The most productive comes first, but a brief lucky run doesn't beat a setting that's well tried.
+fn by_setting(past: History) -> Settings {
+  claim result.are_from(past)
 
   var rows =
     past.by_setting().map((setting, tally) => SettingRow { setting, output: output_of(tally) })
@@ -88,14 +101,17 @@ data StageRow { setting: Setting, from_minute: Int, to_minute: Int?, output: Out
 StageRow is Json { writes_null = true }
 data Stages is Json { stages: List<StageRow> }
 
-fn by_stage(past: History) -> Stages {
-  claim result.stages.size == past.results.size
-  claim every at, (conditions, results) in past.results {
-    row = result.stages[at]
+spec fn Stages.are_from(self, past: History) -> Bool {
+  @stages.size == past.results.size and every at, (conditions, results) in past.results {
+    row = @stages[at]
     row.setting == conditions.setting
       and row.from_minute == conditions.from_minute
       and row.output.shows(results.tally.useful_selections, results.tally.typing_ms)
   }
+}
+
+fn by_stage(past: History) -> Stages {
+  claim result.are_from(past)
 
   stages = past.results.map(((conditions, results)) => StageRow {
     setting: conditions.setting,
@@ -118,11 +134,21 @@ data MistakeRow is Json {
 
 data Mistakes is Json { mistakes: List<MistakeRow> }
 
-fn mistakes_by_setting(past: History) -> Mistakes {
-  claim every row in result.mistakes {
+spec fn Mistakes.are_from(self, past: History) -> Bool {
+  (every row in @mistakes {
     row.selections == count_at(past.results, row.setting, :selections)
       and row.selections - row.undone == count_at(past.results, row.setting, :useful_selections)
-  }
+      and row.late_presses == count_at(past.results, row.setting, :late_presses)
+      and row.double_presses == count_at(past.results, row.setting, :double_presses)
+      and row.missed_rounds == count_at(past.results, row.setting, :missed_rounds)
+  })
+    and every (conditions, _) in past.results {
+      @mistakes.any(row => row.setting == conditions.setting)
+    }
+}
+
+fn mistakes_by_setting(past: History) -> Mistakes {
+  claim result.are_from(past)
 
   mistakes = past.by_setting().map((setting, tally) => MistakeRow {
     setting,
