@@ -656,6 +656,38 @@ test "reordering the keys within a stage changes no reply, even to her" with sce
   })
 }
 
+// What a new server logs and prints as these keys are accepted, repeated and refused.
+fn logged_for(keys: [(Int, Int)]) -> Text {
+  var logged = ""
+  with_server(() => {
+    ann = sign_up("ann")
+    since = scenarios.checkpoint()
+    var device = Device(grid(500))
+    for (row, column) in keys { device.select(row, column) }
+    for status in [201, 200] {
+      expect ann.post("/sessions", device.body()).status() == status
+    }
+
+    device.undo()
+    expect ann.post("/sessions", device.body()).status() == 409
+    device.light(5, keys[0].1)
+    expect ann.post("/sessions", device.body()).status() == 400
+    for summary in Summary.all { expect ann.get("/summaries/{summary.name}").status() == 200 }
+    wait(1m)
+    logged = "{since.log_lines().join("\n")}\n{since.output()}"
+  })
+
+  logged.words().filter(word => not is_id_or_time(word)).join(" ")
+}
+
+// These differ from one server to the next.
+fn is_id_or_time(word: Str) -> Bool { word.bytes.count(byte => byte.is_digit()) >= 13 }
+
+test "the log is the same whichever keys she chose" with scenarios {
+  logged = logged_for([(1, 2), (3, 0), (0, 4)])
+  expect logged.contains("POST /sessions") and logged == logged_for([(2, 1), (0, 3), (4, 0)])
+}
+
 // `two_worlds` makes up an outsider's writes from the ones that it has seen.
 fn try_own_writes(outsider: TestClient) {
   expect outsider.post("/devices", `{"label":"tablet"}`).status() == 201
