@@ -1,7 +1,25 @@
 # Notes
 
 ## Open questions about the spec
-None.
+- **May a helper ever hold her device's key?** One who does can break rule 1, by filling each batch
+  with known keys and subtracting. Shared `settings` then gives the time that each of her sessions
+  took, in order, which for one key is its row plus its column. The server can't tell those posts
+  from hers. Today she has to keep the key from them. The alternative is that a helper's figures
+  move only when she says so.
+- **Should a break count as a rest at every speed alike?** A rest has to last three rounds, even with
+  the highlight out. So on 5 rows and 6 columns, a pause of 45 s is a rest at 2,500 ms and typing at
+  3,000 ms, and that alone can get 2,500 advised when she typed less at it. On the slowest setting,
+  eight dark minutes are typing. The alternative is that 30 s with the highlight out is always a
+  rest.
+- **Should a long struggle count against a faster speed?** Over 30 s of missed rounds is one rest,
+  and `more_text` allows one more in ten selections. So 500 ms can show 30 a minute, and be advised
+  over 15 at 1,000 ms, when by the clock she got 12. The alternative is that it also has to win with
+  the time added back in which the highlight was moving.
+- **Should more slips be blamed?** Three late tries in a row at one key count as one late press, and
+  a late or double press that lands on the undo key counts as none. That delays `try_slower`. The
+  alternative is to judge each try by the key that she finally kept.
+- **Should anyone be able to sign up?** Anyone can, and one post can store 4 MB. About 100 accounts
+  filled a server that had 128 MB, and her posts then got 507. The alternative is invitations.
 
 ## Rules that must always hold
 1. Nobody can get back the order of my keys, even by watching my summaries change. A helper's
@@ -17,7 +35,7 @@ None.
 ## Other rules
 - An undo doesn't reach into an earlier session. One with nothing left to take back costs time and a
   press, and removes nothing. So a device should keep a message and its corrections in one session.
-- Old results count until she erases them all.
+- Old results count until she erases them all. What's erased can stay in the data folder for a day.
 - A session is known by its `started_at`. One with the same start and different totals gets 409.
 - A recorded session keeps its totals and its last setting when the rules for reading events change.
   Sending it again still gets 200, with what was recorded.
@@ -38,4 +56,5 @@ None.
 - Sharing `time_into_session` also gives away `settings`, which is its sum.
 - Sharing an empty list stops sharing. A helper whose name is an email address can't be found, since
   addresses aren't confirmed.
+- A new password doesn't end any sharing, even if it was set up by someone who had the old one.
 - Adding a device or deleting the account needs the password once a login is ten minutes old.

@@ -1,5 +1,5 @@
-// Keys for her device. A key can only post sessions, so a helper who sets the device up can't use
-// it to read or share anything.
+// Keys for her device. A key can only post sessions. That's still enough for a helper to fill her
+// batches and subtract, so a helper shouldn't have one (NOTES.md).
 import json { Json }
 import server/account
 import server/api_keys
