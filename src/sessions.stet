@@ -55,6 +55,7 @@ fn is_repeat(stored: Session, session: Session, events: [Event], actions: [Actio
     return stored.total == total and stored.last_setting == session.last_setting
   }
 
+  // The first edition also timed knocks differently, and ended on the setting of her last press.
   if actions.any(action => action.is_knock()) {
     Tally { typing_ms, rests, missed_rounds, .. } = stored.total
     total = Tally { ..total, typing_ms, rests, missed_rounds }
