@@ -503,6 +503,34 @@ test "a stage is still listed if its only batch is for a speed that's left out" 
   })
 }
 
+// A key at 3,000 ms and a pause, and then a key that starts at this time. In between, the highlight
+// may come back on for a second.
+fn with_a_break(until_ms: Int, flickers: Bool = false) -> Text {
+  var device = Device(grid(3000))
+  device.type_keys(1)
+  device.pause()
+  if flickers {
+    device.wait(16_000)
+    device.light(0)
+    device.wait(1000)
+    device.pause()
+  }
+
+  device.wait(until_ms - device.now_ms)
+  device.type_keys(1)
+  device.body()
+}
+
+test "a break of over 30 seconds with the highlight out is a rest on a slow setting"
+    with scenarios {
+  with_server(() => {
+    (until_ms, flickers, typing_ms, rests) =
+      each((57_000, false, 24_000, 1), (42_000, false, 54_000, 0), (45_000, true, 24_000, 1))
+    reply = sign_up("ann").post("/sessions", with_a_break(until_ms, flickers))
+    expect reply.int_at("totals.typing_ms") == typing_ms and reply.int_at("totals.rests") == rests
+  })
+}
+
 table Pace | step_ms: Int {
   fast     | 800
   middling | 900
