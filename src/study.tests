@@ -1,7 +1,7 @@
 import random
 import ./device { Device, grid }
 import ./key_uses { KeyUses }
-import ./setting { Key }
+import ./setting { Key, StepMs }
 
 fn totals(device: Device) -> Tally { examine(device.actions()).total }
 
@@ -223,6 +223,41 @@ test "any events agree with a plain text editor and a stopwatch" (moves: List<Mo
   used = text + undo_keys
   expect uses.total() == used.size
     and used.all(key => uses.of(key) == used.count(other => other == key))
+}
+
+type Stretch = lit(Gap) | out(Gap) | knock(Gap)
+
+// One wait, which ends at a press on the second row. Returns how long the highlight was out in it.
+fn wait_through(edit device: Device, stretches: [Stretch]) -> Int {
+  var dark_ms = 0
+  for stretch in stretches {
+    :lit(ms) | :out(ms) | :knock(ms) = stretch
+    if stretch is :lit(_) { device.light(0) } else { device.pause() }
+    if stretch is :knock(_) { device.press_after(0) }
+    if stretch is not :lit(_) { dark_ms += ms }
+    device.wait(ms)
+  }
+
+  device.light(1)
+  device.press_after(0)
+  dark_ms
+}
+
+test "at any speed, a wait is a rest if the highlight was out for over 30 seconds of it" (
+  step_ms: StepMs,
+  waits: List<List<Stretch>>,
+) {
+  var device = Device(grid(step_ms)), typing_ms = 0, rests = 0
+  for stretches in waits.first_items(20) {
+    start_ms = device.now_ms
+    dark_ms = wait_through(edit device, stretches.first_items(8))
+    waited_ms = device.now_ms - start_ms
+    is_rest = dark_ms > 30_000 or waited_ms > max(30_000, 18 * step_ms)
+    typing_ms += if is_rest { step_ms } else { waited_ms }
+    if is_rest { rests += 1 }
+  }
+
+  expect totals(device).rests == rests and totals(device).typing_ms == typing_ms
 }
 
 // Each setting and stage that has more than presses, with all of its results but those.

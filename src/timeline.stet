@@ -42,6 +42,24 @@ pub spec fn waited_ms(events: [Event], at: Int) -> Int {
   if ends_wait(events, at) { time_of(events[at]) - wait_start(events, at) } else { 0 }
 }
 
+// How long the highlight was out between this event and the one before it.
+pub spec fn dark_gap_ms(events: [Event], at: Int) -> Int {
+  if not 0 <= at < events.size or lit_before(events, at) is not none { return 0 }
+  time_of(events[at]) - if at == 0 { 0 } else { time_of(events[at - 1]) }
+}
+
+// How long it had been out in the wait that was under way at `at`, as of the event before.
+pub spec fn dark_ms_before(events: [Event], at: Int) -> Int {
+  if not 0 < at <= events.size { return 0 }
+  if ends_wait(events, at - 1) or events[at - 1] is :setting(_) { return 0 }
+  dark_ms_before(events, at - 1) + dark_gap_ms(events, at - 1)
+}
+
+// How long it was out, in all, in the wait that this event ends, or 0 if it ends none.
+pub spec fn dark_ms(events: [Event], at: Int) -> Int {
+  if ends_wait(events, at) { dark_ms_before(events, at) + dark_gap_ms(events, at) } else { 0 }
+}
+
 // The positions of her presses and undos, among the events before `end`.
 pub spec fn acted_at(events: [Event], end: Int) -> [Int] {
   claim every at in result { 0 <= at < end and at < events.size }
@@ -68,16 +86,18 @@ pub spec fn longest_wait_ms(setting: Setting) -> Int {
 
 pub spec fn ends_rest(recording: Recording, at: Int) -> Bool {
   waited_ms(recording.events, at) > longest_wait_ms(setting_before(recording, at))
+    or dark_ms(recording.events, at) > 30_000
 }
 
 // The typing time in the wait that this event ends. Of a rest, that's the steps that lead to her
-// choice, and up to one step on it.
+// choice, and up to one step on it, but no more than the wait.
 pub spec fn typing_ms(recording: Recording, at: Int) -> Int {
   events = recording.events
   if not ends_rest(recording, at) { return waited_ms(events, at) }
   step = lit_before(events, at) else return 0
   step_ms = setting_before(recording, at).step_ms
-  (step.column else step.row) * step_ms + min(time_of(events[at]) - step.at_ms, step_ms)
+  on_it_ms = min(time_of(events[at]) - step.at_ms, step_ms)
+  min((step.column else step.row) * step_ms + on_it_ms, waited_ms(events, at))
 }
 
 // The typing time in all the waits that ended before `end`.
