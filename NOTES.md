@@ -6,11 +6,6 @@
   took, in order, which for one key is its row plus its column. The server can't tell those posts
   from hers. Today she has to keep the key from them. The alternative is that a helper's figures
   move only when she says so.
-- **Should a break count as a rest at every speed alike?** A rest has to last three rounds, even with
-  the highlight out. So on 5 rows and 6 columns, a pause of 45 s is a rest at 2,500 ms and typing at
-  3,000 ms, and that alone can get 2,500 advised when she typed less at it. On the slowest setting,
-  eight dark minutes are typing. The alternative is that 30 s with the highlight out is always a
-  rest.
 - **Should a long struggle count against a faster speed?** Over 30 s of missed rounds is one rest,
   and `more_text` allows one more in ten selections. So 500 ms can show 30 a minute, and be advised
   over 15 at 1,000 ms, when by the clock she got 12. The alternative is that it also has to win with
@@ -27,7 +22,7 @@
 2. A helper reads only the summaries that I chose for them, and only until I take that back.
 3. A selection that I undid never counts as useful.
 4. A long rest never counts as typing time. Presses while the highlight is out never add typing time
-   or hide a rest.
+   or hide a rest. A wait with the highlight out for over 30 seconds is a rest at every speed.
 5. Nobody, neither I nor a helper, is advised a faster setting unless all my recorded results in
    that stage support it.
 6. A session that was accepted is kept and counted once, and nobody else can change my records.

@@ -131,6 +131,18 @@ test "rounds that go by before or during a rest aren't missed" {
   expect found(device) == (0, 0, 0)
 }
 
+test "nor are they missed if it's a rest because the highlight was out" {
+  (dark_ms, missed) = each((30_000, 2), (30_001, 0))
+  var device = Device(grid(10_000))
+  device.open_row(1)
+  device.pass_keys(1, 6)
+  device.pass_rows(5)
+  device.pause()
+  device.wait(dark_ms)
+  device.select(1, 2)
+  expect found(device) == (0, 0, missed)
+}
+
 // Many scanners stop at the end of a round, until she presses to start them again.
 test "the last row or key of a round is missed too, if the highlight then goes out" {
   var device = Device()

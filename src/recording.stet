@@ -60,10 +60,11 @@ pub data Highlight {
 pub data Action {
   at_ms: Millis,
   waited_ms: Millis,  // The wait that it ended, which starts afresh with each setting.
+  dark_ms: Millis,    // How long the highlight was out in that wait, in all.
   setting: Setting,
   is_undo: Bool,
   highlight: Highlight?,
-} where not (highlight is some(lit) and not setting.layout.has(lit.spot))
+} where dark_ms <= waited_ms and not (highlight is some(lit) and not setting.layout.has(lit.spot))
 
 // The key that she chose, which for an undo is the undo key.
 pub fn Action.key(self) -> Key? { (try @highlight).spot.key() }
@@ -80,15 +81,18 @@ pub fn Action.is_knock(self) -> Bool { not @is_undo and @highlight is none }
 const shortest_rest_ms = 30_000
 
 // On a slow setting, just waiting for the highlight can take half a minute.
-pub fn Action.follows_rest(self) -> Bool {
+pub fn Action.follows_long_wait(self) -> Bool {
   @waited_ms > max(shortest_rest_ms, 3 * @setting.round_ms())
 }
+
+pub fn Action.follows_rest(self) -> Bool { @follows_long_wait() or @dark_ms > shortest_rest_ms }
 
 // Follows the device through its events.
 type Scanner {
   setting: Setting,
   waiting_since_ms: Millis = 0,
   lit: Step? = none,
+  was_lit_ms: Millis = 0,       // How long it was lit in this wait, before the step that's lit now.
   went_out: Departure? = none,  // Where a pause put it out, unless she has acted since.
   previous: Departure? = none,
   passed: Map<Spot, Int> = Map(),
@@ -107,7 +111,9 @@ fn Scanner.move(edit self, step: Step) {
 }
 
 fn Scanner.go_out(edit self, at_ms: Millis) {
-  if @lit.take() is some(step) { @went_out = Departure { spot: step.spot(), at_ms } }
+  step = @lit.take() else return
+  @was_lit_ms += at_ms - step.at_ms
+  @went_out = Departure { spot: step.spot(), at_ms }
 }
 
 fn Scanner.act(edit self, at_ms: Millis, is_undo: Bool) -> Action {
@@ -119,7 +125,7 @@ fn Scanner.act(edit self, at_ms: Millis, is_undo: Bool) -> Action {
   }
 
   if @lit is none and not is_undo {
-    return Action { at_ms, waited_ms: 0, setting: @setting, is_undo, highlight: none }
+    return Action { at_ms, waited_ms: 0, dark_ms: 0, setting: @setting, is_undo, highlight: none }
   }
 
   highlight = @lit.take().map(step => Highlight {
@@ -129,15 +135,12 @@ fn Scanner.act(edit self, at_ms: Millis, is_undo: Bool) -> Action {
     passes: @passed.get(step.spot()) else 0,
   })
 
-  action = Action {
-    at_ms,
-    waited_ms: at_ms - @waiting_since_ms,
-    setting: @setting,
-    is_undo,
-    highlight,
-  }
+  waited_ms = at_ms - @waiting_since_ms
+  dark_ms = waited_ms - @was_lit_ms - (highlight?.lit_ms else 0)
+  action = Action { at_ms, waited_ms, dark_ms, setting: @setting, is_undo, highlight }
 
   @waiting_since_ms = at_ms
+  @was_lit_ms = 0
   @went_out = none
 
   // If a row closes and she opens it again, she's still after a key that went by.
@@ -155,6 +158,7 @@ pub spec fn Action.is_event(self, recording: Recording, at: Int) -> Bool {
     and @at_ms == timeline.time_of(events[at])
     and @is_undo == (events[at] is :undo(_))
     and @waited_ms == timeline.waited_ms(events, at)
+    and @dark_ms == timeline.dark_ms(events, at)
     and @setting == timeline.setting_before(recording, at)
     and match timeline.lit_before(events, at) {
       none => @highlight is none
@@ -188,6 +192,12 @@ pub fn Recording.actions(self) -> List<Action> {
     invariant scanner.setting == timeline.setting_before(self, index)
     invariant scanner.lit == timeline.lit_before(@events, index)
     invariant scanner.waiting_since_ms == timeline.wait_start(@events, index)
+    invariant scanner.lit is none or scanner.went_out is none
+    invariant scanner.waiting_since_ms
+        + scanner.was_lit_ms
+        + timeline.dark_ms_before(@events, index)
+      == if index == 0 { 0 } else { timeline.time_of(@events[index - 1]) }
+
     invariant are_read_from(actions, self, index)
     invariant actions.sum(action => action.waited_ms) <= scanner.waiting_since_ms
     invariant scanner.waiting_since_ms

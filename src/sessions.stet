@@ -13,6 +13,7 @@ import ./study
 import ./summaries { Summary }
 import ./tally { Tally }
 import ./timeline
+import ./typing_time
 
 // `sensitive` keeps the library from storing a hash of the body, against which a message could be
 // guessed. This is the only route that accepts a device's key.
@@ -45,13 +46,22 @@ const max_clock_lead = 1h
 fn is_repeat(stored: Session, session: Session, events: [Event], actions: [Action]) -> Bool {
   if stored.edition == current_edition { return stored == session }
 
+  // No earlier edition took a wait for a rest just because the highlight was out.
   var total = session.total
-  if events.any(event => event is :pause(_)) {
+  for action in actions {
+    if action.follows_rest() and not action.follows_long_wait() {
+      total.typing_ms += action.waited_ms - typing_time.typing_ms(action)
+      total.rests -= 1
+      total.missed_rounds = stored.total.missed_rounds
+    }
+  }
+
+  if stored.edition <= 2 and events.any(event => event is :pause(_)) {
     Tally { late_presses, double_presses, missed_rounds, .. } = stored.total
     total = Tally { ..total, late_presses, double_presses, missed_rounds }
   }
 
-  if stored.edition == 2 {
+  if stored.edition >= 2 {
     return stored.total == total and stored.last_setting == session.last_setting
   }
 

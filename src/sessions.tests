@@ -44,7 +44,7 @@ test "an earlier edition's session is known again, though a pause no longer hide
   total = Tally { ..one_key, typing_ms: 10_500 }
   stored = Session { last_setting: grid(1000), total, edition: each(1, 2) }
   expect repeats(stored, device)
-  expect not repeats(Session { ..stored, edition: current_edition }, device)
+  expect not repeats(Session { ..stored, edition: each(3, current_edition) }, device)
   expect not repeats(Session { ..stored, last_setting: grid(800) }, device)
   expect not repeats(Session { ..stored, total: Tally { ..total, typing_ms: 10_501 } }, device)
 }
@@ -59,4 +59,19 @@ test "a session from the second edition is compared exactly, if it has no pause"
   expect repeats(stored, device)
   expect not repeats(Session { ..stored, last_setting: grid(1000) }, device)
   expect not repeats(Session { ..stored, total: Tally { ..total, missed_rounds: 1 } }, device)
+}
+
+test "an earlier edition's session is known again, though a break in it is now a rest" {
+  var device = Device(grid(3000))
+  device.pass_rows(5)
+  if each(true, false) { device.pause() } else { device.press_after(0) }
+  device.wait(31_000)
+  device.type_keys(1)
+  now = study.examine(device.actions()).total
+  total = Tally { ..now, typing_ms: 58_000, rests: 0, missed_rounds: 1 }
+  stored = Session { last_setting: grid(3000), total, edition: each(1, 2, 3) }
+  expect now.rests == 1 and repeats(stored, device)
+  expect not repeats(Session { ..stored, edition: current_edition }, device)
+  expect not repeats(Session { ..stored, total: Tally { ..total, typing_ms: 58_001 } }, device)
+  expect not repeats(Session { ..stored, total: Tally { ..total, rests: 1 } }, device)
 }

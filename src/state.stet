@@ -14,10 +14,11 @@ import ./tally { Measure, Tally }
 
 // `edition` says which rules a session was read by. In the first, a knock ended a wait, and
 // `last_setting` was that of her last press. In the first two, a pause hid where the highlight had
-// been. The events are gone, so they can't be read again.
+// been. In the first three, only a long wait was a rest. The events are gone, so they can't be read
+// again.
 pub data Session { last_setting: Setting, total: Tally, edition: Int = 1 }
 
-pub const current_edition = 3
+pub const current_edition = 4
 
 // How many pairs of a setting and a stage one member may have results for.
 pub const max_results = 2_000

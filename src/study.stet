@@ -27,7 +27,7 @@ fn score(actions: [Action]) -> List<Tally> {
 
   claim every at, tally in result {
     tally.typing_ms == typing_time.counted_ms(actions[at])
-      and tally.rests == if typing_time.is_long_wait(actions[at]) { 1 } else { 0 }
+      and tally.rests == if typing_time.is_rest(actions[at]) { 1 } else { 0 }
   }
 
   blamed = mistakes.find(actions)
@@ -95,7 +95,7 @@ pub fn examine(actions: [Action]) -> Findings {
   claim result.total.useful_selections
     == range_list(0, actions.size).count(at => undos.stands(actions, at, actions.size))
   claim result.total.typing_ms == actions.sum(action => typing_time.counted_ms(action))
-  claim result.total.rests == actions.count(action => typing_time.is_long_wait(action))
+  claim result.total.rests == actions.count(action => typing_time.is_rest(action))
 
   // Each action counts toward the setting and the stage that she made it in, and no other.
   claim every conditions: Conditions, measure: Measure {

@@ -65,17 +65,39 @@ test "a rest adds no typing time, whether or not the highlight keeps moving" {
   expect totals(device) is Tally { typing_ms: 9_000, rests: 1, .. }
 }
 
-test "a wait is a rest once it's over both 30 seconds and three rounds" {
+test "a lit wait is a rest once it's over both 30 seconds and three rounds" {
   (step_ms, longest_wait_ms) = each((1000, 30_000), (4000, 72_000))
   var device = Device(grid(step_ms))
   is_undo = each(true, false)
   for ms in [longest_wait_ms, longest_wait_ms + 1] {
+    device.light(1)
+    device.wait(ms)
+    if is_undo { device.pause() } else { device.light(0) }
+    if is_undo { device.undo_after(0) } else { device.press_after(0) }
+  }
+
+  expect totals(device).typing_ms == longest_wait_ms and totals(device).rests == 1
+}
+
+test "a dark wait is a rest once it's over 30 seconds, however slow the setting" {
+  var device = Device(grid(each(1000, 4000, 10_000)))
+  is_undo = each(true, false)
+  for ms in [30_000, 30_001] {
     device.wait(ms)
     if not is_undo { device.light(0) }
     if is_undo { device.undo_after(0) } else { device.press_after(0) }
   }
 
-  expect totals(device).typing_ms == longest_wait_ms and totals(device).rests == 1
+  expect totals(device).typing_ms == 30_000 and totals(device).rests == 1
+}
+
+test "a rest never counts for more than the wait, if the highlight comes back far along" {
+  (dark_ms, typing_ms) = each((31_000, 32_000), (45_000, 41_000))
+  var device = Device(grid(10_000))
+  device.wait(dark_ms)
+  device.light(4)
+  device.press_after(1000)
+  expect totals(device).typing_ms == typing_ms and totals(device).rests == 1
 }
 
 // She types a key, the highlight goes out at 4,000 ms, and she knocks the switch at these times.

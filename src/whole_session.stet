@@ -17,8 +17,7 @@ proof fn sums_follow_events(session: Recording, actions: [Action], end: Int) {
 
   claim actions.sum(action => typing_time.counted_ms(action))
     == timeline.typing_ms_before(session, end)
-  claim actions.count(action => typing_time.is_long_wait(action))
-    == timeline.rests_before(session, end)
+  claim actions.count(action => typing_time.is_rest(action)) == timeline.rests_before(session, end)
 
   if end == 0 { return }
   if session.events[end - 1] is :press(_) | :undo(_) {
