@@ -41,7 +41,7 @@
 - A member has at most 50,000 sessions, 2,000 pairs of a setting and a stage, and 100 helpers. Past
   that, the write gets 409.
 - Time into a session includes rests. A wait that's cut off by the end of the session, or by a
-  change of setting, is neither typing time nor a rest.
+  change of setting, has no typing time or lit time, and isn't a rest.
 - An undone selection is lost to the setting and stage that it was made in. The time and presses
   spent undoing it go to those that she was in then.
 - A swap needs 100 uses of the layout, and has to save a step in 20 keys. Uses of the undo key

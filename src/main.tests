@@ -531,6 +531,32 @@ test "a break of over 30 seconds with the highlight out is a rest on a slow sett
   })
 }
 
+// This is a data folder that the third edition wrote, when a tally had no lit time. Ann has the
+// session with a break until 57,000, and a day later 100 keys at 500 ms, with 12 extra rounds
+// before every tenth. Kim may read `settings` and `speeds`.
+const third_edition_data = embed "third_edition_data/"
+
+fn with_third_edition_data(scene: fn(TestClient, TestClient)) {
+  scenarios.run(main, autostart: false, () => {
+    for (name, bytes) in third_edition_data { scenarios.write_file("data/{name}", bytes) }
+    start([])
+    scene(log_in("ann"), log_in("kim"))
+  })
+}
+
+test "a session that an earlier build recorded keeps its totals, and can be sent again"
+    with scenarios {
+  with_third_edition_data((ann, _) => {
+    again = ann.post("/sessions", with_a_break(57_000))
+    expect again.status() == 200
+    expect again.json_at("totals")
+      == `{"presses":4,"selections":2,"useful_selections":2,"typing_ms":69000,"rests":0,`
+        + `"late_presses":0,"double_presses":0,"missed_rounds":0}`
+    expect ann.post("/sessions", with_a_break(57_001)).status() == 409
+    expect rate_at(3000, ann) == "1.74"
+  })
+}
+
 table Pace | step_ms: Int {
   fast     | 800
   middling | 900

@@ -46,8 +46,8 @@ const max_clock_lead = 1h
 fn is_repeat(stored: Session, session: Session, events: [Event], actions: [Action]) -> Bool {
   if stored.edition == current_edition { return stored == session }
 
-  // No earlier edition took a wait for a rest just because the highlight was out.
-  var total = session.total
+  // No earlier edition measured lit time, or took a wait for a rest just because it was dark.
+  var total = Tally { ..session.total, lit_ms: stored.total.lit_ms }
   for action in actions {
     if action.follows_rest() and not action.follows_long_wait() {
       total.typing_ms += action.waited_ms - typing_time.typing_ms(action)

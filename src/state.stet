@@ -14,8 +14,8 @@ import ./tally { Measure, Tally }
 
 // `edition` says which rules a session was read by. In the first, a knock ended a wait, and
 // `last_setting` was that of her last press. In the first two, a pause hid where the highlight had
-// been. In the first three, only a long wait was a rest. The events are gone, so they can't be read
-// again.
+// been. In the first three, only a long wait was a rest, and lit time wasn't measured. The events
+// are gone, so they can't be read again.
 pub data Session { last_setting: Setting, total: Tally, edition: Int = 1 }
 
 pub const current_edition = 4

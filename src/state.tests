@@ -81,6 +81,7 @@ test "her results gain just what her new sessions have" {
     Tally { selections: 1 },
     Tally { useful_selections: 1 },
     Tally { typing_ms: 1 },
+    Tally { lit_ms: 1 },
     Tally { rests: 1 },
     Tally { late_presses: 1 },
     Tally { double_presses: 1 },

@@ -27,6 +27,7 @@ fn score(actions: [Action]) -> List<Tally> {
 
   claim every at, tally in result {
     tally.typing_ms == typing_time.counted_ms(actions[at])
+      and tally.lit_ms == typing_time.counted_lit_ms(actions[at])
       and tally.rests == if typing_time.is_rest(actions[at]) { 1 } else { 0 }
   }
 
@@ -37,6 +38,7 @@ fn score(actions: [Action]) -> List<Tally> {
     selections: one_if(actions[at].is_selection()),
     useful_selections: one_if(kept.has(at)),
     typing_ms: typing_time.typing_ms(actions[at]),
+    lit_ms: typing_time.lit_ms(actions[at]),
     rests: one_if(actions[at].follows_rest()),
     late_presses: one_if(blamed[at] is some(:late_press)),
     double_presses: one_if(blamed[at] is some(:double_press)),
@@ -95,6 +97,7 @@ pub fn examine(actions: [Action]) -> Findings {
   claim result.total.useful_selections
     == range_list(0, actions.size).count(at => undos.stands(actions, at, actions.size))
   claim result.total.typing_ms == actions.sum(action => typing_time.counted_ms(action))
+  claim result.total.lit_ms == actions.sum(action => typing_time.counted_lit_ms(action))
   claim result.total.rests == actions.count(action => typing_time.is_rest(action))
 
   // Each action counts toward the setting and the stage that she made it in, and no other.

@@ -113,8 +113,14 @@ test "knocking the switch doesn't turn a rest into typing time" {
   var device = knocks_at(List.filled_by(30, i => (i + 1) * 20_000))
   device.wait(610_000 - device.now_ms)
   device.type_keys(1)
-  expect totals(device)
-    == Tally { presses: 34, selections: 2, useful_selections: 2, typing_ms: 8_000, rests: 1 }
+  expect totals(device) == Tally {
+    presses: 34,
+    selections: 2,
+    useful_selections: 2,
+    typing_ms: 8_000,
+    lit_ms: 8_000,
+    rests: 1,
+  }
 }
 
 test "a short wait with knocks in it counts in full, and a quick knock is a double press" {
@@ -126,13 +132,14 @@ test "a short wait with knocks in it counts in full, and a quick knock is a doub
     selections: 2,
     useful_selections: 2,
     typing_ms: 16_000,
+    lit_ms: 8_000,
     double_presses: 1,
   }
 }
 
 test "knocks after her last key add no typing time" {
   expect totals(knocks_at([20_000, 40_000]))
-    == Tally { presses: 4, selections: 1, useful_selections: 1, typing_ms: 4_000 }
+    == Tally { presses: 4, selections: 1, useful_selections: 1, typing_ms: 4_000, lit_ms: 4_000 }
 }
 
 test "time spent changing the setting isn't typing" {
@@ -142,6 +149,27 @@ test "time spent changing the setting isn't typing" {
   device.change_to(grid(2000))
   device.select(1, 2)
   expect totals(device).typing_ms == 4_500 + 9_000
+}
+
+test "a wait's lit time is two minutes at most, and goes to the stage that the wait ended in" {
+  (lit_s, counted_ms) = each((0, 1_500), (118, 119_500), (119, 120_000), (590, 120_000))
+  var device = Device()
+  device.type_keys(1)
+  device.pass_rows(lit_s)
+  device.pause()
+  device.wait(600_000 - device.now_ms)
+  device.type_keys(1)
+  parts = examine(device.actions()).results.values()
+  expect parts.map(part => part.tally.lit_ms) == [4_000, counted_ms + 2_500]
+}
+
+test "a wait that's cut off has no lit time" {
+  var device = Device()
+  device.pass_rows(40)
+  device.change_to(grid(2000))
+  device.type_keys(1)
+  device.pass_rows(40)
+  expect totals(device).lit_ms == 8_000
 }
 
 test "an undo takes a selection from the setting and the stage that it was made in" {
@@ -269,17 +297,19 @@ test "at any speed, a wait is a rest if the highlight was out for over 30 second
   step_ms: StepMs,
   waits: List<List<Stretch>>,
 ) {
-  var device = Device(grid(step_ms)), typing_ms = 0, rests = 0
+  var device = Device(grid(step_ms)), typing_ms = 0, lit_ms = 0, rests = 0
   for stretches in waits.first_items(20) {
     start_ms = device.now_ms
     dark_ms = wait_through(edit device, stretches.first_items(8))
     waited_ms = device.now_ms - start_ms
     is_rest = dark_ms > 30_000 or waited_ms > max(30_000, 18 * step_ms)
     typing_ms += if is_rest { step_ms } else { waited_ms }
+    lit_ms += min(waited_ms - dark_ms, 120_000)
     if is_rest { rests += 1 }
   }
 
   expect totals(device).rests == rests and totals(device).typing_ms == typing_ms
+  expect totals(device).lit_ms == lit_ms
 }
 
 // Each setting and stage that has more than presses, with all of its results but those.

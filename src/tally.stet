@@ -1,5 +1,6 @@
 // Counts that can be added up, for one action or for years of them. They name no key.
 import json { Json }
+import server/store
 
 pub type Count = Int where it >= 0
 
@@ -8,13 +9,46 @@ pub data Tally {
   selections: Count = 0,
   useful_selections: Count = 0,  // those that she didn't undo
   typing_ms: Count = 0,
+  lit_ms: Count = 0,
   rests: Count = 0,
   late_presses: Count = 0,
   double_presses: Count = 0,
   missed_rounds: Count = 0,
 }
 
-pub Tally is Json
+pub Tally is Json { skip lit_ms }  // Only the summaries show lit time, as a rate.
+
+pub Tally is store.Row {
+  version = 2
+
+  // Lit time wasn't always recorded. Where it wasn't, it's taken to be the typing time.
+  fn upgrade(take old: TallyV1) -> Tally {
+    Tally {
+      presses: old.presses,
+      selections: old.selections,
+      useful_selections: old.useful_selections,
+      typing_ms: old.typing_ms,
+      lit_ms: old.typing_ms,
+      rests: old.rests,
+      late_presses: old.late_presses,
+      double_presses: old.double_presses,
+      missed_rounds: old.missed_rounds,
+    }
+  }
+}
+
+data TallyV1 {
+  presses: Count = 0,
+  selections: Count = 0,
+  useful_selections: Count = 0,
+  typing_ms: Count = 0,
+  rests: Count = 0,
+  late_presses: Count = 0,
+  double_presses: Count = 0,
+  missed_rounds: Count = 0,
+}
+
+pub TallyV1 is store.Row
 
 // One of a tally's counts, so that a rule can be about all of them.
 pub type Measure =
@@ -22,6 +56,7 @@ pub type Measure =
   | selections
   | useful_selections
   | typing_ms
+  | lit_ms
   | rests
   | late_presses
   | double_presses
@@ -34,6 +69,7 @@ pub fn Tally.of(self, measure: Measure) -> Count {
     selections,
     useful_selections,
     typing_ms,
+    lit_ms,
     rests,
     late_presses,
     double_presses,
@@ -45,6 +81,7 @@ pub fn Tally.of(self, measure: Measure) -> Count {
     :selections => selections
     :useful_selections => useful_selections
     :typing_ms => typing_ms
+    :lit_ms => lit_ms
     :rests => rests
     :late_presses => late_presses
     :double_presses => double_presses
@@ -60,6 +97,7 @@ pub fn Tally.plus(self, other: Tally) -> Tally {
     selections: @selections + other.selections,
     useful_selections: @useful_selections + other.useful_selections,
     typing_ms: @typing_ms + other.typing_ms,
+    lit_ms: @lit_ms + other.lit_ms,
     rests: @rests + other.rests,
     late_presses: @late_presses + other.late_presses,
     double_presses: @double_presses + other.double_presses,

@@ -106,6 +106,13 @@ pub spec fn typing_ms_before(recording: Recording, end: Int) -> Int {
   typing_ms_before(recording, end - 1) + typing_ms(recording, end - 1)
 }
 
+// The lit time in those waits, which is up to two minutes of each.
+pub spec fn lit_ms_before(events: [Event], end: Int) -> Int {
+  if not 0 < end <= events.size { return 0 }
+  lit_ms_before(events, end - 1)
+    + min(waited_ms(events, end - 1) - dark_ms(events, end - 1), 120_000)
+}
+
 pub spec fn rests_before(recording: Recording, end: Int) -> Int {
   if not 0 < end <= recording.events.size { return 0 }
   rests_before(recording, end - 1) + if ends_rest(recording, end - 1) { 1 } else { 0 }

@@ -1,4 +1,4 @@
-// Which of a session's time was spent typing.
+// Which of a session's time was spent typing, and which with the highlight lit.
 import ./recording { Action }
 
 // The typing time that led up to this action. After a rest, that's only the time that the highlight
@@ -43,4 +43,14 @@ pub proof fn resting_longer_adds_no_time(short: Action, long: Action) {
   require long.setting == short.setting and long.highlight == short.highlight
 
   claim typing_ms(long) == typing_ms(short)
+}
+
+const longest_lit_ms = 120_000
+
+// The lit time that led up to this action, rest or not. A chase can't be told from a rest with the
+// highlight left running, so this counts the first two minutes of either.
+pub fn lit_ms(action: Action) -> Int { min(action.waited_ms - action.dark_ms, longest_lit_ms) }
+
+pub spec fn counted_lit_ms(action: Action) -> Int {
+  min(action.waited_ms - action.dark_ms, 120_000)
 }

@@ -1,10 +1,11 @@
 // Proofs that go all the way from a session's events to its totals.
 part of study
 
-// Its typing time and its rests are what the events say.
+// Its typing time, its lit time and its rests are what the events say.
 pub proof fn totals_follow_events(session: Recording) {
   claim if session.actions() returns actions and examine(actions) returns findings {
     findings.total.typing_ms == timeline.typing_ms_before(session, session.events.size)
+      and findings.total.lit_ms == timeline.lit_ms_before(session.events, session.events.size)
       and findings.total.rests == timeline.rests_before(session, session.events.size)
   }
 
@@ -17,6 +18,8 @@ proof fn sums_follow_events(session: Recording, actions: [Action], end: Int) {
 
   claim actions.sum(action => typing_time.counted_ms(action))
     == timeline.typing_ms_before(session, end)
+  claim actions.sum(action => typing_time.counted_lit_ms(action))
+    == timeline.lit_ms_before(session.events, end)
   claim actions.count(action => typing_time.is_rest(action)) == timeline.rests_before(session, end)
 
   if end == 0 { return }

@@ -1,0 +1,2 @@
+
+729312431 6493 10 2 4038
