@@ -81,7 +81,7 @@ test "summaries total her sessions by setting and by time into the session" with
     ranked = ann.get("/summaries/settings")
     expect ranked.json_at("settings.0.output")
       == `{"useful_selections":100,"typing_ms":470000,"useful_per_minute":12.77,`
-        + `"presses_per_useful":2.08,"has_enough_results":true}`
+        + `"useful_per_lit_minute":12.77,"presses_per_useful":2.08,"has_enough_results":true}`
     expect ranked.json_at("settings.1.output.useful_per_minute") == "33.33"
 
     stages = ann.get("/summaries/time_into_session")
@@ -190,7 +190,9 @@ test "a session with no time or no useful keys has no rates" with scenarios {
     ann = sign_up("ann")
     _ = ann.post("/sessions", with_events(`{"type":"undo","at_ms":0}`))
     reply = ann.get("/summaries/settings")
-    expect reply.contains(`"useful_per_minute":null,"presses_per_useful":null`)
+    expect reply.contains(
+      `"useful_per_minute":null,"useful_per_lit_minute":null,"presses_per_useful":null`
+    )
   })
 }
 
@@ -394,10 +396,18 @@ fn advice(client: TestClient, path: Str = "/summaries") -> Text {
 }
 
 fn rate_at(step_ms: Int, client: TestClient, path: Str = "/summaries") -> Text? {
+  figure_at("useful_per_minute", step_ms, client, path)
+}
+
+fn lit_rate_at(step_ms: Int, client: TestClient, path: Str = "/summaries") -> Text? {
+  figure_at("useful_per_lit_minute", step_ms, client, path)
+}
+
+fn figure_at(name: Str, step_ms: Int, client: TestClient, path: Str) -> Text? {
   reply = client.get("{path}/settings")
   for at in 0..reply.int_at("settings.size") {
     if reply.int_at("settings.{at}.setting.step_ms") == step_ms {
-      return reply.json_at("settings.{at}.output.useful_per_minute")
+      return reply.json_at("settings.{at}.output.{name}")
     }
   }
 
@@ -526,8 +536,10 @@ test "a break of over 30 seconds with the highlight out is a rest on a slow sett
   with_server(() => {
     (until_ms, flickers, typing_ms, rests) =
       each((57_000, false, 24_000, 1), (42_000, false, 54_000, 0), (45_000, true, 24_000, 1))
-    reply = sign_up("ann").post("/sessions", with_a_break(until_ms, flickers))
+    ann = sign_up("ann")
+    reply = ann.post("/sessions", with_a_break(until_ms, flickers))
     expect reply.int_at("totals.typing_ms") == typing_ms and reply.int_at("totals.rests") == rests
+    expect lit_rate_at(3000, ann) == if flickers { "4.80" } else { "5.00" }
   })
 }
 
@@ -553,7 +565,51 @@ test "a session that an earlier build recorded keeps its totals, and can be sent
       == `{"presses":4,"selections":2,"useful_selections":2,"typing_ms":69000,"rests":0,`
         + `"late_presses":0,"double_presses":0,"missed_rounds":0}`
     expect ann.post("/sessions", with_a_break(57_001)).status() == 409
-    expect rate_at(3000, ann) == "1.74"
+    expect rate_at(3000, ann) == "1.74" and lit_rate_at(3000, ann) == "1.74"
+  })
+}
+
+test "an earlier build's results and batches have their typing time as lit time, and go on from there"
+    with scenarios {
+  with_third_edition_data((ann, kim) => {
+    path = "/shared/{kim.get("/shared").text_at("typists.0.id")}"
+    expect ann.post("/sessions", chasing(100, rounds: 12, once_in: 10).body(day: 1)).status() == 200
+    expect lit_rate_at(500, ann) == "30.00" and lit_rate_at(500, kim, path) == "30.00"
+
+    expect ann.post("/sessions", chasing(100, rounds: 12, once_in: 10).body(day: 2)).status() == 201
+    kill()
+    start([])
+    expect lit_rate_at(500, ann) == "17.14" and lit_rate_at(500, kim, path) == "17.14"
+  })
+}
+
+// Keys at 500 ms, with extra rounds before the last of each `once_in`.
+fn chasing(keys: Int, rounds: Int, once_in: Int) -> Device {
+  var device = Device(grid(500))
+  for key in 1..=keys {
+    if key % once_in == 0 { device.pass_rows(5 * rounds) }
+    device.type_keys(1)
+  }
+
+  device
+}
+
+test "each stage has its own rate for lit time, and a helper's comes from the batches"
+    with scenarios {
+  with_server(() => {
+    (ann, kim) = (sign_up("ann"), sign_up("kim"))
+    path = share(ann, kim, [:time_into_session])
+    var device = chasing(100, rounds: 12, once_in: 10)
+    device.wait(100_000)
+    device.type_keys(1)
+    expect ann.post("/sessions", device.body(day: 0)).status() == 201
+    expect ann.post("/sessions", chasing(20, rounds: 0, once_in: 1).body(day: 1)).status() == 201
+
+    (hers, kims) = (ann.get("/summaries/time_into_session"), kim.get("{path}/time_into_session"))
+    expect hers.json_at("stages.0.output.useful_per_lit_minute") == "13.33"
+    expect hers.json_at("stages.1.output.useful_per_lit_minute") == "30.00"
+    expect kims.json_at("stages.0.output.useful_per_lit_minute") == "12.00"
+    expect kims.int_at("stages.size") == 1
   })
 }
 

@@ -43,6 +43,7 @@ data Output {
   useful_selections: Int,
   typing_ms: Int,
   useful_per_minute: Ratio?,
+  useful_per_lit_minute: Ratio?,
   presses_per_useful: Ratio?,
   has_enough_results: Bool,
 }
@@ -50,24 +51,29 @@ data Output {
 Output is Json { writes_null = true }
 
 fn output_of(tally: Tally) -> Output {
-  claim result.shows(tally.useful_selections, tally.typing_ms)
+  claim result.shows(tally.useful_selections, tally.typing_ms, tally.lit_ms)
 
   Output {
     useful_selections: tally.useful_selections,
     typing_ms: tally.typing_ms,
     useful_per_minute: tally.useful_per_minute(),
+    useful_per_lit_minute: tally.useful_per_lit_minute(),
     presses_per_useful: tally.presses_per_useful(),
     has_enough_results: tally.is_enough(),
   }
 }
 
-// Only useful selections and typing time go into the rate that she's shown.
-spec fn Output.shows(self, useful: Int, typing_ms: Int) -> Bool {
-  @useful_selections == useful and @typing_ms == typing_ms and match @useful_per_minute {
-    none => typing_ms == 0
-    some(rate) =>
-      typing_ms > 0 and 2 * (rate.units * typing_ms - 100 * 60_000 * useful).abs() <= typing_ms
-  }
+// Only useful selections, and typing time or lit time, go into the rates that she's shown.
+spec fn Output.shows(self, useful: Int, typing_ms: Int, lit_ms: Int) -> Bool {
+  @useful_selections == useful
+    and @typing_ms == typing_ms
+    and is_per_minute(@useful_per_minute, useful, typing_ms)
+    and is_per_minute(@useful_per_lit_minute, useful, lit_ms)
+}
+
+spec fn is_per_minute(shown: Ratio?, useful: Int, ms: Int) -> Bool {
+  rate = shown else return ms == 0
+  ms > 0 and 2 * (rate.units * ms - 100 * 60_000 * useful).abs() <= ms
 }
 
 data SettingRow is Json { setting: Setting, output: Output }
@@ -78,6 +84,7 @@ spec fn Settings.are_from(self, past: History) -> Bool {
     row.output.shows(
       count_at(past.results, row.setting, :useful_selections),
       count_at(past.results, row.setting, :typing_ms),
+      count_at(past.results, row.setting, :lit_ms),
     )
   })
     and every (conditions, _) in past.results {
@@ -106,7 +113,9 @@ spec fn Stages.are_from(self, past: History) -> Bool {
     row = @stages[at]
     row.setting == conditions.setting
       and row.from_minute == conditions.from_minute
-      and row.output.shows(results.tally.useful_selections, results.tally.typing_ms)
+      and row.output.shows(
+        results.tally.useful_selections, results.tally.typing_ms, results.tally.lit_ms,
+      )
   }
 }
 

@@ -122,5 +122,7 @@ pub fn ratio(part: Int, whole: Count) -> Ratio? {
 
 pub fn Tally.useful_per_minute(self) -> Ratio? { ratio(@useful_selections * 60_000, @typing_ms) }
 
+pub fn Tally.useful_per_lit_minute(self) -> Ratio? { ratio(@useful_selections * 60_000, @lit_ms) }
+
 // Her effort. With no mistakes it's 2: a press for the row, and one for the key.
 pub fn Tally.presses_per_useful(self) -> Ratio? { ratio(@presses, @useful_selections) }
