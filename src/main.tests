@@ -613,6 +613,78 @@ test "each stage has its own rate for lit time, and a helper's comes from the ba
   })
 }
 
+// Like `back_at_1000`, for any sessions.
+fn after_sessions(sessions: [Device], scene: fn(TestClient, TestClient, Str)) {
+  with_server(() => {
+    (ann, kim) = (sign_up("ann"), sign_up("kim"))
+    path = share(ann, kim, [:speeds, :settings])
+    for on_day, device in sessions {
+      expect ann.post("/sessions", device.body(on_day)).status() == 201
+    }
+
+    post_sitting(ann, sessions.size, Sitting { step_ms: 1000, kept: 100 })
+    scene(ann, kim, path)
+  })
+}
+
+test "a faster speed isn't advised if long chases left her with less text" with scenarios {
+  after_sessions([chasing(100, rounds: 12, once_in: 10)], (ann, kim, path) => {
+    expect rate_at(500, ann) == "30.00" and lit_rate_at(500, ann) == "12.00"
+    expect rate_at(1000, ann) == "15.00" and lit_rate_at(1000, ann) == "15.00"
+    expect ann.get("/summaries/settings").int_at("settings.0.setting.step_ms") == 500
+    expect advice(ann) == "keep" and advice(kim, path) == "keep"
+  })
+}
+
+test "rests with the highlight out don't count against a faster speed" with scenarios {
+  var device = Device(grid(500))
+  for _ in 0..10 {
+    device.type_keys(9)
+    device.pause()
+    device.wait(30_000)
+    device.type_keys(1)
+  }
+
+  after_sessions([device], (ann, kim, path) => {
+    expect rate_at(500, ann) == "30.00" and lit_rate_at(500, ann) == "30.00"
+    expect advice(ann) == "more_text 500" and advice(kim, path) == "more_text 500"
+  })
+}
+
+test "a faster speed has to give at least as much text for each minute of lit time" with scenarios {
+  (rounds, lit_rate, expected) = each((40, "15.00", "more_text 500"), (41, "14.81", "keep"))
+  after_sessions([chasing(100, rounds, once_in: 50)], (ann, kim, path) => {
+    expect lit_rate_at(500, ann) == lit_rate
+    expect advice(ann) == expected and advice(kim, path) == expected
+  })
+}
+
+test "a long rest with the highlight moving counts for just two minutes against it" with scenarios {
+  var device = Device(grid(500))
+  device.type_keys(49)
+  device.pass_rows(5 * 144)
+  device.type_keys(51)
+  after_sessions([device], (ann, kim, path) => {
+    expect lit_rate_at(500, ann) == "18.79"
+    expect advice(ann) == "more_text 500" and advice(kim, path) == "more_text 500"
+  })
+}
+
+test "chases withdraw a helper's faster advice, though they fill no batch" with scenarios {
+  sessions = [chasing(100, rounds: 0, once_in: 1), chasing(5, rounds: 20, once_in: 1)]
+  after_sessions(sessions, (ann, kim, path) => {
+    expect lit_rate_at(500, ann) == "13.70" and lit_rate_at(500, kim, path) == "30.00"
+    expect advice(ann) == "keep" and advice(kim, path) == "keep"
+  })
+}
+
+test "a helper isn't offered a faster speed while chases spoil its batches" with scenarios {
+  sessions = [chasing(100, rounds: 41, once_in: 50), chasing(10, rounds: 0, once_in: 1)]
+  after_sessions(sessions, (ann, kim, path) => {
+    expect advice(ann) == "more_text 500" and advice(kim, path) == "keep"
+  })
+}
+
 table Pace | step_ms: Int {
   fast     | 800
   middling | 900
