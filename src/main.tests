@@ -685,6 +685,33 @@ test "a helper isn't offered a faster speed while chases spoil its batches" with
   })
 }
 
+// Each is long enough to be a rest, and three of them leave a session inside its first stage.
+type HoldupSteps = Int where 61 <= it <= 260
+data Holdup { steps: HoldupSteps, is_dark: Bool }
+
+test "however she's held up, she's sent faster just if a stopwatch on the highlight agrees" (
+  holdups: [Holdup; 3],
+) with scenarios {
+  var device = Device(grid(500)), lit_ms = 200_000
+  device.type_keys(97)
+  for holdup in holdups {
+    if holdup.is_dark {
+      device.wait(500 * holdup.steps)
+    } else {
+      device.pass_rows(holdup.steps)
+      lit_ms += min(500 * holdup.steps, 120_000 - 750)  // Reaching her row takes 750 ms more.
+    }
+
+    device.type_keys(1)
+  }
+
+  // As many keys took 400 seconds at 1000 ms.
+  expected = if lit_ms <= 400_000 { "more_text 500" } else { "keep" }
+  after_sessions([device], (ann, kim, path) => {
+    expect advice(ann) == expected and advice(kim, path) == expected
+  })
+}
+
 table Pace | step_ms: Int {
   fast     | 800
   middling | 900

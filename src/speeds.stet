@@ -91,7 +91,10 @@ spec fn offers(current: Setting, shown: [Trial], recorded: [Trial]) -> [Trial] {
 
 pub spec fn supports(trials: [Trial], setting: Setting, current: Setting) -> Bool {
   any new in trials, usual in trials {
-    new.setting == setting and usual.setting == current and is_proven_gain(new.tally, usual.tally)
+    new.setting == setting
+      and usual.setting == current
+      and is_proven_gain(new.tally, usual.tally)
+      and (setting.step_ms >= current.step_ms or not is_worse_while_lit(new.tally, usual.tally))
   }
 }
 
@@ -100,7 +103,9 @@ fn advise(current: Trial, trials: [Trial]) -> Advice {
   // She's never sent faster unless she has really tried that setting, and got more text from it.
   claim if result.new_setting() is some(setting) and setting.step_ms < current.setting.step_ms {
     any trial in trials {
-      trial.setting == setting and is_proven_gain(trial.tally, current.tally)
+      trial.setting == setting
+        and is_proven_gain(trial.tally, current.tally)
+        and not is_worse_while_lit(trial.tally, current.tally)
     }
   }
 
@@ -139,6 +144,11 @@ pub spec fn is_proven_gain(new: Tally, usual: Tally) -> Bool {
     and 10 * (new.missed_rounds + new.rests) * usual.selections
       <= 10 * (usual.missed_rounds + usual.rests) * new.selections
         + usual.selections * new.selections
+}
+
+// Whether it gave fewer useful selections for each minute of lit time.
+pub spec fn is_worse_while_lit(new: Tally, usual: Tally) -> Bool {
+  new.useful_selections * usual.lit_ms < usual.useful_selections * new.lit_ms
 }
 
 fn is_better(trial: Trial, current: Trial) -> Bool {

@@ -27,7 +27,8 @@ spec fn is_batched(past: History, state: State, typist: Str) -> Bool {
 }
 
 // Whether the advice starts from her current setting, and only goes faster where all of her saved
-// results for that stage show that she gets more text.
+// results for that stage show that she gets more text for her typing time, and no less for lit
+// time.
 spec fn is_safe_advice(advice: Speeds, state: State, typist: Str) -> Bool {
   is_current(advice.current, state, typist) and every suggestion in advice.suggestions {
     from_minute = suggestion.from_minute
@@ -36,6 +37,7 @@ spec fn is_safe_advice(advice: Speeds, state: State, typist: Str) -> Bool {
         saved_pool(state, typist, Conditions { setting, from_minute }) is some(new)
           and saved_pool(state, typist, Conditions { setting: current, from_minute }) is some(usual)
           and speeds.is_proven_gain(new.all.tally, usual.all.tally)
+          and not speeds.is_worse_while_lit(new.all.tally, usual.all.tally)
       } else {
         true
       }

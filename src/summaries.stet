@@ -197,7 +197,8 @@ fn trials_in(past: History, from_minute: Int) -> List<Trial> {
     .map(((conditions, results)) => Trial { setting: conditions.setting, tally: results.tally })
 }
 
-// Whether her results in this stage show that `setting` gives more text than `current`.
+// Whether her results in this stage show that `setting` gives more text than `current` for her
+// typing time, and no less for its lit time.
 pub spec fn does_better(
   past: History,
   from_minute: Int,
@@ -208,6 +209,7 @@ pub spec fn does_better(
     new.0 == Conditions { setting, from_minute }
       and usual.0 == Conditions { setting: current, from_minute }
       and speeds.is_proven_gain(new.1.tally, usual.1.tally)
+      and not speeds.is_worse_while_lit(new.1.tally, usual.1.tally)
   }
 }
 
