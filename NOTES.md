@@ -6,10 +6,6 @@
   took, in order, which for one key is its row plus its column. The server can't tell those posts
   from hers. Today she has to keep the key from them. The alternative is that a helper's figures
   move only when she says so.
-- **Should a long struggle count against a faster speed?** Over 30 s of missed rounds is one rest,
-  and `more_text` allows one more in ten selections. So 500 ms can show 30 a minute, and be advised
-  over 15 at 1,000 ms, when by the clock she got 12. The alternative is that it also has to win with
-  the time added back in which the highlight was moving.
 - **Should more slips be blamed?** Three late tries in a row at one key count as one late press, and
   a late or double press that lands on the undo key counts as none. That delays `try_slower`. The
   alternative is to judge each try by the key that she finally kept.
@@ -24,7 +20,8 @@
 4. A long rest never counts as typing time. Presses while the highlight is out never add typing time
    or hide a rest. A wait with the highlight out for over 30 seconds is a rest at every speed.
 5. Nobody, neither I nor a helper, is advised a faster setting unless all my recorded results in
-   that stage support it.
+   that stage support it. Nobody is advised one that gave me fewer useful selections for each minute
+   of lit time in that stage.
 6. A session that was accepted is kept and counted once, and nobody else can change my records.
 
 ## Other rules
@@ -42,6 +39,8 @@
   that, the write gets 409.
 - Time into a session includes rests. A wait that's cut off by the end of the session, or by a
   change of setting, has no typing time or lit time, and isn't a rest.
+- In advice, useful selections with no lit time at all beat any rate for lit time, and tie with each
+  other.
 - An undone selection is lost to the setting and stage that it was made in. The time and presses
   spent undoing it go to those that she was in then.
 - A swap needs 100 uses of the layout, and has to save a step in 20 keys. Uses of the undo key

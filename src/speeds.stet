@@ -152,9 +152,17 @@ pub spec fn is_worse_while_lit(new: Tally, usual: Tally) -> Bool {
 }
 
 fn is_better(trial: Trial, current: Trial) -> Bool {
+  claim if current.tally.is_enough() and trial.setting.step_ms < current.setting.step_ms {
+    result
+      == (is_proven_gain(trial.tally, current.tally)
+        and not is_worse_while_lit(trial.tally, current.tally))
+  }
+
   trial.tally.is_enough()
     and trial.tally.useful_selections > 0
     and (gives_more_text(trial.tally, current.tally) or is_easier(trial, current))
+    and (trial.setting.step_ms >= current.setting.step_ms
+      or has_lit_rate(trial.tally, current.tally))
 }
 
 fn gives_more_text(new: Tally, usual: Tally) -> Bool {
@@ -178,6 +186,12 @@ fn is_easier(trial: Trial, current: Trial) -> Bool {
 fn has_rate(new: Tally, usual: Tally, percent: u8) -> Bool {
   100 * i128(new.useful_selections) * usual.typing_ms
     >= i128(percent) * usual.useful_selections * new.typing_ms
+}
+
+// Whether useful selections for each minute of lit time are at least the usual. A long chase is
+// taken for a rest, so it's missing from typing time, but not from lit time.
+fn has_lit_rate(new: Tally, usual: Tally) -> Bool {
+  i128(new.useful_selections) * usual.lit_ms >= i128(usual.useful_selections) * new.lit_ms
 }
 
 // Whether presses for each useful selection are at most this share of the usual.

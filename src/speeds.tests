@@ -7,6 +7,7 @@ fn trial(step_ms: Int, useful: Int, layout: Str = "abc") -> Trial {
     selections: useful,
     useful_selections: useful,
     typing_ms: 600_000,
+    lit_ms: 600_000,
   }
 
   Trial { setting: grid(step_ms, layout), tally }
@@ -26,6 +27,7 @@ test "perfect typing alone is no reason to go faster" {
 test "a faster speed needs enough results on both sides" {
   var brief = trial(800, 99)
   brief.tally.typing_ms = 180_000
+  brief.tally.lit_ms = 180_000
   expect compare(trial(1000, 100), brief) == :keep
   brief = trial(800, 100)
   brief.tally.typing_ms = 179_999
@@ -45,6 +47,29 @@ test "a faster speed mustn't cost many more presses, missed rounds or rests" {
   }
 
   expect compare(trial(1000, 200), fast) == if over == 0 { :more_text(grid(800)) } else { :keep }
+}
+
+test "a faster speed that's worse for its lit time, by however little, gives way to the next best" {
+  var fast = trial(600, 300)
+  over = each(0, 1)
+  fast.tally.lit_ms = 900_000 + over
+  expect advise(trial(1000, 200), [fast, trial(800, 220), trial(1000, 200)])
+    == :more_text(grid(if over == 0 { 600 } else { 800 }))
+}
+
+test "lit time isn't held against a setting that's no faster" {
+  var other = trial(each(1000, 1200), 300, "frequent")
+  other.tally.lit_ms = 6_000_000
+  expect compare(trial(1000, 200), other) == :more_text(other.setting)
+}
+
+test "no lit time at all counts as the best rate for it" {
+  var usual = trial(1000, 200), fast = trial(800, 300)
+  usual.tally.lit_ms = 0
+  expect compare(usual, fast) == :keep
+  fast.tally.lit_ms = 0
+  expect compare(usual, fast) == :more_text(grid(800))
+  expect compare(trial(1000, 200), fast) == :more_text(grid(800))
 }
 
 test "a speed at which she undid everything is never suggested" {
@@ -84,9 +109,10 @@ test "a faster speed has to pass each part of the test on all her results too" {
   shown = [trial(800, 300), trial(1000, 200)]
   var fast = shown[0], usual = shown[1]
   over = each(0, 1)
-  match each("rate", "usual rate", "presses", "missed", "rests") {
+  match each("rate", "usual rate", "lit rate", "presses", "missed", "rests") {
     "rate" => fast.tally.typing_ms = 857_142 + over
     "usual rate" => usual = trial(1000, 285 + over)
+    "lit rate" => fast.tally.lit_ms = 900_000 + over
     "presses" => fast.tally.presses = 660 + over
     "missed" => fast.tally.missed_rounds = 30 + over
     else => fast.tally.rests = 30 + over
