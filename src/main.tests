@@ -1010,3 +1010,33 @@ test "a new password shuts out whoever had the old one" with scenarios {
     expect anonymous().post("/login", "name=ann&password=ann+password", :form).status() == 401
   })
 }
+
+fn try_as(name: Str, path: Str, code: Str? = none) -> Reply {
+  var body = json.object().put("name", name).put("password", "{name} password")
+  if code is some(sent) { body = body.put("code", sent) }
+  anonymous().post(path, body.finish())
+}
+
+test "once there's a join code, joining needs it, and logging in doesn't" with scenarios {
+  with_server(() => {
+    _ = sign_up("ann")
+    start(["JOIN_CODE=blue-kettle-42"])
+    expect log_in("ann").get("/sessions").status() == 200
+    for name in ["kim", "ann"] {
+      expect try_as(name, "/join").status() == 403
+      expect try_as(name, "/join", "blue").status() == 403
+    }
+
+    expect try_as("kim", "/login").status() == 401
+    expect try_as("ann", "/join", "blue-kettle-42").status() == 409
+    kim = as_user("kim").with_login(try_as("kim", "/join", "blue-kettle-42"))
+    expect kim.get("/sessions").status() == 200
+  })
+}
+
+test "with no join code, or an empty one, anyone may join" with scenarios {
+  with_server(() => {
+    if each(true, false) { start(["JOIN_CODE="]) }
+    expect try_as("ann", "/join").status() == 200 and try_as("kim", "/join", "blue").status() == 200
+  })
+}
