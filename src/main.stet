@@ -4,6 +4,7 @@
 import cores
 import settings
 import system
+import server/account
 import server/auth
 import server/config
 import server/http
@@ -30,6 +31,10 @@ claim never uses summaries.Summary.of except [access.own_summary, access.shared_
 
 // Likewise, every session is saved by the route that claims where it came from.
 claim never uses state.State.add_session except [sessions.record]
+
+// Every account is made by the route that asks for the join code.
+claim never uses members.add_account except [accounts.join]
+claim never uses account.sign_up_with_rules except [accounts.join]
 
 fn add_routes(edit router: http.Router<Text>) {
   accounts.add_routes(edit router)

@@ -1040,3 +1040,35 @@ test "with no join code, or an empty one, anyone may join" with scenarios {
     expect try_as("ann", "/join").status() == 200 and try_as("kim", "/join", "blue").status() == 200
   })
 }
+
+// What a stranger might send in place of the code.
+type Guess = anything(Text) | start_of_it(u8) | more_than_it(Char) | in_capitals | not_text(u8)
+
+fn Guess.as_json(self, code: Str) -> Text {
+  match self {
+    :anything(text) => json.quote(text)
+    :start_of_it(size) => json.quote(code[..size % code.size])
+    :more_than_it(extra) => json.quote("{code}{extra}")
+    :in_capitals => json.quote(code.upper_ascii())
+    :not_text(kind) => ["null", "true", "42", "[{json.quote(code)}]", "\{}", "no json"][kind % 6]
+  }
+}
+
+test "whatever is sent in place of the join code, it gets 403 and saves nothing" (guess: Guess)
+    with scenarios {
+  code = "blue-kettle-42"
+  scenarios.run(main, settings: ["JOIN_CODE={code}"], () => {
+    since = scenarios.checkpoint()
+    expect try_as("ann", "/join", code).status() == 200
+    before = scenarios.stored_rows()
+    refusals = ["ann", "kim"].map(
+      name => anonymous().post(
+        "/join",
+        "\{\"name\":\"{name}\",\"password\":\"a long password\",\"code\":{guess.as_json(code)}}",
+      )
+    )
+
+    expect refusals.all(reply => reply.status() == 403 and reply.body == refusals[0].body)
+    expect scenarios.stored_rows() == before and not since.was_logged(code)
+  })
+}
