@@ -9,8 +9,6 @@
 - **Should more slips be blamed?** Three late tries in a row at one key count as one late press, and
   a late or double press that lands on the undo key counts as none. That delays `try_slower`. The
   alternative is to judge each try by the key that she finally kept.
-- **Should anyone be able to sign up?** Anyone can, and one post can store 4 MB. About 100 accounts
-  filled a server that had 128 MB, and her posts then got 507. The alternative is invitations.
 
 ## Rules that must always hold
 1. Nobody can get back the order of my keys, even by watching my summaries change. A helper's
@@ -23,6 +21,7 @@
    that stage support it. Nobody is advised one that gave me fewer useful selections for each minute
    of lit time in that stage.
 6. A session that was accepted is kept and counted once, and nobody else can change my records.
+7. With a join code set, nobody gets an account without it.
 
 ## Other rules
 - An undo doesn't reach into an earlier session. One with nothing left to take back costs time and a
@@ -52,3 +51,5 @@
   addresses aren't confirmed.
 - A new password doesn't end any sharing, even if it was set up by someone who had the old one.
 - Adding a device or deleting the account needs the password once a login is ten minutes old.
+- With a join code set, a `POST /join` whose `code` isn't text, or whose body can't be read, gets 403
+  too. Setting or changing the code removes nobody who has already joined.

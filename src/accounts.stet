@@ -1,4 +1,7 @@
 // Signing up, logging in and leaving.
+import error
+import settings
+import sha256
 import server/account
 import server/http { Anyone, NoLimit, Request, Response, SignedIn }
 import server/members
@@ -19,8 +22,29 @@ pub fn add_routes(edit router: http.Router<Text>) {
   members.on_removed(edit router, database, State.remove_member)
 }
 
-// server/members limits these two itself.
+// What a new member has to know, if anything.
+pub type JoinCode { secret: settings.Secret? }
+
+pub fn JoinCode.from_env() -> JoinCode { JoinCode { secret: settings.secret("JOIN_CODE") } }
+
+fn JoinCode.admits(self, sent: Str?) -> Bool {
+  claim result == if @secret is some(secret) { sent?.bytes == secret.expose().bytes } else { true }
+
+  secret = @secret else return true
+  sent is some(code) and sha256.constant_time_eq(code, secret.expose())
+}
+
+// server/members limits sign-ups and logins itself.
 fn join(_: Anyone<NoLimit>, request: Request) -> Response {
+  claim before members.sign_up_by_name { last JoinCode.admits returned true }
+
+  // This comes first, so that a stranger can't tell which names are taken. A code that can't be
+  // read is as good as none.
+  code = account.text_if_sent(request, "code") catch _ { none }
+  if not settings.Given<JoinCode>.get().admits(code) {
+    fail error.forbidden("joining needs this server's join code", code: "bad_join_code")
+  }
+
   members.sign_up_by_name(request, database)
 }
 
