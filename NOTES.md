@@ -1,18 +1,12 @@
 # Notes
 
 ## Open questions about the spec
-- **May a helper ever hold her device's key?** One who does can break rule 1, by filling each batch
-  with known keys and subtracting. Shared `settings` then gives the time that each of her sessions
-  took, in order, which for one key is its row plus its column. The server can't tell those posts
-  from hers. Today she has to keep the key from them. The alternative is that a helper's figures
-  move only when she says so.
-- **Should more slips be blamed?** Three late tries in a row at one key count as one late press, and
-  a late or double press that lands on the undo key counts as none. That delays `try_slower`. The
-  alternative is to judge each try by the key that she finally kept.
+None.
 
 ## Rules that must always hold
 1. Nobody can get back the order of my keys, even by watching my summaries change. A helper's
-   figures move only in batches.
+   figures move only in batches. This covers helpers who have neither my password nor a device key.
+   Either one speaks for me, and the server can't tell who holds it.
 2. A helper reads only the summaries that I chose for them, and only until I take that back.
 3. A selection that I undid never counts as useful.
 4. A long rest never counts as typing time. Presses while the highlight is out never add typing time
