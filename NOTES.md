@@ -5,22 +5,33 @@ None.
 
 ## Rules that must always hold
 1. Nobody can get back the order of my keys, even by watching my summaries change. A helper's
-   figures move only in batches. This covers helpers who have neither my password nor a device key.
-   Either one speaks for me, and the server can't tell who holds it.
+   figures move only in batches. Every figure and date in their `recent` and `progress` comes from
+   whole batches, so a session that completes no batch changes none of them. This covers helpers who
+   have neither my password nor a device key. Either one speaks for me, and the server can't tell
+   who holds it.
 2. A helper reads only the summaries that I chose for them, and only until I take that back.
 3. A selection that I undid never counts as useful.
 4. A long rest never counts as typing time. Presses while the highlight is out never add typing time
    or hide a rest. A wait with the highlight out for over 30 seconds is a rest at every speed.
-5. Nobody, neither I nor a helper, is advised a faster setting unless all my recorded results in
-   that stage support it. Nobody is advised one that gave me fewer useful selections for each minute
-   of lit time in that stage.
-6. A session that was accepted is kept and counted once, and nobody else can change my records.
+5. Nobody, neither I nor a helper, is advised a faster setting unless both my recent results and all
+   my results in that stage support it. Nobody is advised one that gave me fewer useful selections
+   for each minute of lit time in that stage, recently or in all.
+6. A session that was accepted is kept and counted once, and nobody else can change my records. Each
+   one recorded since results were dated counts exactly once in my entries too.
 7. With a join code set, nobody gets an account without it.
+8. My own summaries don't depend on the order in which sessions were posted.
 
 ## Other rules
 - An undo doesn't reach into an earlier session. One with nothing left to take back costs time and a
   press, and removes nothing. So a device should keep a message and its corrections in one session.
-- Old results count until she erases them all. What's erased can stay in the data folder for a day.
+- Old results count in every total until she erases them all. What's erased can stay in the data
+  folder for a day.
+- A session has an entry for each setting and stage in which she pressed or undid, even if she kept
+  nothing. Any such entry can be her newest, and can give its date to a batch.
+- A batch that takes in results from before they were dated gets its date from the later-recorded
+  sessions alone, since it isn't known which of the old ones were waiting.
+- `has_enough_results` in a `settings` row's `recent` is about the sum. Advice goes by each stage.
+- The first two days of the year 0 have no Monday that a date can show, so their week is 0000-01-01.
 - A session is known by its `started_at`. One with the same start and different totals gets 409.
 - A recorded session keeps its totals and its last setting when the rules for reading events change.
   Sending it again still gets 200, with what was recorded.
@@ -28,8 +39,8 @@ None.
   of order or outside the layout, or has an unknown field, such as a letter.
 - A session has at most 100,000 events, 10 MiB and 24 hours. A layout has up to 16 rows and 16
   columns, and a step takes 100 to 10,000 ms.
-- A member has at most 50,000 sessions, 2,000 pairs of a setting and a stage, and 100 helpers. Past
-  that, the write gets 409.
+- A member has at most 50,000 sessions, 2,000 pairs of a setting and a stage, 100,000 entries and
+  100 helpers. Past that, the write gets 409. Batches don't count toward her entries.
 - Time into a session includes rests. A wait that's cut off by the end of the session, or by a
   change of setting, has no typing time or lit time, and isn't a rest.
 - In advice, useful selections with no lit time at all beat any rate for lit time, and tie with each
