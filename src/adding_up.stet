@@ -33,7 +33,7 @@ spec fn State.count_under(self, member: Viewer, conditions: Conditions, measure:
   pool_count(member, row, measure)
 }
 
-// Saves a new session, and adds what was found in it to her results.
+// Saves a new session with its entries, and adds what was found in it to her results.
 pub fn State.add_session(
   edit self,
   viewer: Viewer,
@@ -84,7 +84,13 @@ pub fn State.add_session(
     @add_results(viewer, conditions, results)
   }
 
-  @sessions.insert((typist, started_at), Private(typist, session))
+  entries = findings.results.map((conditions, results) => Entry {
+    date: started_at,
+    conditions,
+    tally: results.tally,
+  })
+
+  @sessions.insert((typist, started_at), Private(typist, Session { ..session, entries }))
   prove every member: Viewer, measure: Measure {
     sessions_gain(old self, self, member, measure)
         == @sum_of_sessions(member, measure) - (old self).sum_of_sessions(member, measure)

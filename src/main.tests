@@ -269,6 +269,39 @@ test "a session that's too varied to keep costs no more to refuse than a plain o
   })
 }
 
+// A press in each of this many settings.
+fn post_entries(client: TestClient, on_day: Int, count: Int) -> Reply {
+  var device = Device()
+  for pair in 0..count {
+    device.change_to(grid(1000 + pair))
+    device.press_after(0)
+  }
+
+  client.post("/sessions", device.body(on_day))
+}
+
+test "a session that would take her past 100,000 entries gets 409, and changes nothing"
+    with scenarios {
+  set_time_limit(2m)
+  with_server(() => {
+    (ann, bo) = (sign_up("ann"), sign_up("bo"))
+    for on_day in 0..49 { expect post_entries(ann, on_day, 2_000).status() == 201 }
+    expect post_entries(ann, 49, 1_999).status() == 201
+    kill()
+    start([])
+
+    paths = ["/sessions", "/summaries/settings"]
+    before = paths.map(path => ann.get(path).body)
+    refusal = post_entries(ann, 50, 2)
+    expect refusal.status() == 409 and refusal.contains("too many entries")
+    expect paths.map(path => ann.get(path).body) == before
+
+    expect post_entries(ann, 50, 1).status() == 201 and post_entries(ann, 51, 1).status() == 409
+    expect post_entries(ann, 50, 1).status() == 200 and post_entries(bo, 51, 1).status() == 201
+    expect ann.delete("/sessions").status() == 204 and post_entries(ann, 51, 1).status() == 201
+  })
+}
+
 test "when a session is posted twice at once, only one is recorded" with scenarios {
   with_server(() => {
     ann = sign_up("ann")

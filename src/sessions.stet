@@ -24,10 +24,13 @@ const upload = http.Options {
   caller_kinds: ["_", "key"],
 }
 
+// Erasing 50,000 sessions and their entries is one change, which takes over the usual 250 ms.
+const erasing = http.Options { cpu: 5s }
+
 pub fn add_routes(edit router: http.Router<Text>) {
   router.with(upload, group => group.write("POST /sessions", record))
   router.read("GET /sessions", list)
-  router.write("DELETE /sessions", start_afresh)
+  router.with(erasing, group => group.write("DELETE /sessions", start_afresh))
   router.read("GET /summaries/:summary", summarize)
 }
 
@@ -44,7 +47,9 @@ const max_clock_lead = 1h
 // Whether a session that has just been read from `events`, as `actions`, is the one that's stored.
 // It's compared on whatever the two editions of the rules read alike.
 fn is_repeat(stored: Session, session: Session, events: [Event], actions: [Action]) -> Bool {
-  if stored.edition == current_edition { return stored == session }
+  if stored.edition == current_edition {
+    return stored.total == session.total and stored.last_setting == session.last_setting
+  }
 
   // No earlier edition measured lit time, or took a wait for a rest just because it was dark.
   var total = Tally { ..session.total, lit_ms: stored.total.lit_ms }

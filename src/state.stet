@@ -5,6 +5,7 @@ import server/private_rows { Private }
 import server/saved_state { Tx }
 import server/store
 import ./access { Viewer }
+import ./entries { Entry }
 import ./history { Conditions, Results }
 import ./pool { Pool }
 import ./setting { Setting }
@@ -16,7 +17,23 @@ import ./tally { Measure, Tally }
 // `last_setting` was that of her last press. In the first two, a pause hid where the highlight had
 // been. In the first three, only a long wait was a rest, and lit time wasn't measured. The events
 // are gone, so they can't be read again.
-pub data Session { last_setting: Setting, total: Tally, edition: Int = 1 }
+//
+// Entries are kept in their session's row, since erasing is one change, and would go over its time
+// limit if each had a row of its own.
+pub data Session {
+  last_setting: Setting,
+  total: Tally,
+  edition: Int = 1,
+  entries: List<Entry> = [],  // It has none if it was recorded before results were dated.
+}
+
+pub data SessionIndexes { entries: store.Index<Text> }  // How many entries each typist has.
+
+pub SessionIndexes is store.Indexes<(Text, Moment), Private<Session>> {
+  fn add_keys(edit self, key: (Text, Moment), row: Private<Session>) {
+    @entries.add_amount(key.0, row.read_for_index(@entries).entries.size)
+  }
+}
 
 pub const current_edition = 4
 
@@ -32,9 +49,10 @@ pub GrantIndexes is store.Indexes<(Text, Text), Grant> {
   fn add_keys(edit self, key: (Text, Text), _grant: Grant) { @helper.add(key.1) }
 }
 
-// Each key begins with the typist's id.
+// Each key begins with the typist's id. A session's then has its start.
 pub type State {
-  pub sessions: store.Table<(Text, Moment), Private<Session>> = store.Table(),  // by start
+  pub sessions: store.Table<(Text, Moment), Private<Session>, store.InMemory, SessionIndexes> =
+    store.Table(),
   pub results: store.Table<(Text, Conditions), Private<Pool>> = store.Table(),
   pub grants: store.Table<(Text, Text), Grant, store.InMemory, GrantIndexes> = store.Table(),
 }
@@ -50,6 +68,14 @@ pub fn State.remove_member(edit self, edit tx: Tx, _member_id: Str) {
   @erase_typing(tx.user_id)
   _ = @grants.remove_range(:under(tx.user_id))
   for key in @grants.all_with_key(it => it.helper, tx.user_id).keys() { @grants.remove(key) }
+}
+
+// Whether its entries are dated by its start, and add up to its totals.
+fn Session.is_in_entries(self, started_at: Moment) -> Bool {
+  @entries.all(entry => entry.date == started_at)
+    and Measure.all.all(
+      measure => @entries.sum(entry => entry.tally.of(measure)) == @total.of(measure)
+    )
 }
 
 // Whether what a helper sees of a row is as it was, or has gained at least 50 useful selections.
@@ -92,6 +118,13 @@ pub State is saved_state.Stored {
     kept_sum = tx.keeps_rule("her results gain just what her new sessions have", gains_agree)
     proved require kept_sum
 
+    in_entries = has_nothing or sessions.all_changes(before.sessions, ((_, started_at), _, now) => {
+      now is some(row) and viewer.own(row) is some(session) and session.is_in_entries(started_at)
+    })
+
+    kept_entries = tx.keeps_rule("a new session counts once in her entries", in_entries)
+    proved require kept_entries
+
     in_batches = has_nothing or results.all_changes(before.results, (_, was, now) => {
       now is some(row) and moves_by_batches(viewer, was, row)
     })
@@ -117,6 +150,12 @@ pub State is saved_state.Stored {
       "a member has at most 2,000 rows of results",
       results.count_under(tx.user_id) <= max_results,
       message: "You have tried too many settings.",
+    )
+
+    tx.guard_rule(
+      "a member has at most 100,000 entries",
+      sessions.sum_by(it => it.entries, tx.user_id) <= 100_000,
+      message: "You have too many entries.",
     )
 
     tx.guard_rule(

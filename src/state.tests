@@ -40,6 +40,12 @@ fn add_results(edit state: State, owner: Str, number: Int) {
   state.results.put((owner, conditions(number)), Private(owner, Pool()))
 }
 
+// A session with one entry.
+fn dated(second: Int, total: Tally) -> Session {
+  entry = Entry { date: Moment.from_seconds(second), conditions: conditions(0), tally: total }
+  Session { last_setting: grid(1000), total, entries: [entry] }
+}
+
 fn session_of(owner: Str) -> Private<Session> {
   Private(owner, Session { last_setting: grid(1000), total: Tally {} })
 }
@@ -67,7 +73,7 @@ test "a session stays until she erases everything" {
 
 // Ann saves a session with the first tally, and results with the second.
 fn save_apart(edit state: State, in_session: Tally, in_results: Tally) {
-  session = Session { last_setting: grid(1000), total: in_session }
+  session = dated(1, in_session)
   state.sessions.put(("ann", Moment.from_seconds(1)), Private("ann", session))
   var pool = Pool()
   pool.add(Results { tally: in_results })
@@ -93,9 +99,22 @@ test "her results gain just what her new sessions have" {
   expect broken_rule("ann", state => save_apart(edit state, tally, tally.plus(tally))) == rule
 }
 
+test "a new session counts once in her entries" {
+  tally = Tally { presses: 1 }
+  entry = dated(1, tally).entries[0]
+  entries: List<Entry> = each([], [entry, entry], [Entry { ..entry, date: Moment.epoch() }])
+  broken = broken_rule("ann", state => {
+    save_apart(edit state, tally, tally)
+    session = Session { ..dated(1, tally), entries }
+    state.sessions.put(("ann", entry.date), Private("ann", session))
+  })
+
+  expect broken == "a new session counts once in her entries"
+}
+
 // Ann saves a session with this many useful selections, and puts `row` in place of her first 50.
 fn save_with_row(edit state: State, useful_selections: Int, row: Private<Pool>) {
-  session = Session { last_setting: grid(1000), total: Tally { useful_selections } }
+  session = dated(1, Tally { useful_selections })
   state.sessions.put(("ann", Moment.from_seconds(1)), Private("ann", session))
   state.results.put(("ann", conditions(0)), row)
 }
