@@ -33,7 +33,8 @@ spec fn State.count_under(self, member: Viewer, conditions: Conditions, measure:
   pool_count(member, row, measure)
 }
 
-// Saves a new session with its entries, and adds what was found in it to her results.
+// Saves a new session with its entries and the batches that it completes, and adds what was found
+// in it to her results.
 pub fn State.add_session(
   edit self,
   viewer: Viewer,
@@ -57,6 +58,7 @@ pub fn State.add_session(
   }
 
   typist = viewer.owner()
+  var batches = List<Entry>()
   for conditions, results in findings.results {
     invariant every key: (Text, Conditions) {
       identical(@results.row(key), (old @results).row(key))
@@ -81,7 +83,9 @@ pub fn State.add_session(
           + if _rest.has(under) { 0 } else { study.count_under(findings.results, under, measure) }
     }
 
-    @add_results(viewer, conditions, results)
+    if @add_results(viewer, started_at, conditions, results) is some(batch) {
+      batches.push(Entry { date: batch.date, conditions, tally: batch.tally })
+    }
   }
 
   entries = findings.results.map((conditions, results) => Entry {
@@ -90,7 +94,7 @@ pub fn State.add_session(
     tally: results.tally,
   })
 
-  @sessions.insert((typist, started_at), Private(typist, Session { ..session, entries }))
+  @sessions.insert((typist, started_at), Private(typist, Session { ..session, entries, batches }))
   prove every member: Viewer, measure: Measure {
     sessions_gain(old self, self, member, measure)
         == @sum_of_sessions(member, measure) - (old self).sum_of_sessions(member, measure)
@@ -99,7 +103,13 @@ pub fn State.add_session(
   }
 }
 
-fn State.add_results(edit self, viewer: Viewer, conditions: Conditions, results: Results) {
+fn State.add_results(
+  edit self,
+  viewer: Viewer,
+  started_at: Moment,
+  conditions: Conditions,
+  results: Results,
+) -> Batch? {
   claim every member: Viewer, measure: Measure {
     results_gain(old self, self, member, measure) == share(member, viewer, results.tally, measure)
   }
@@ -112,8 +122,9 @@ fn State.add_results(edit self, viewer: Viewer, conditions: Conditions, results:
 
   key = (viewer.owner(), conditions)
   var pool = if @results.get(key) is some(row) { viewer.read(row) } else { Pool() }
-  pool.add(results)
+  batch = pool.add(started_at, results)
   @results.put(key, Private(viewer.owner(), pool))
+  batch
 }
 
 pub fn State.erase_typing(edit self, typist: Str) {

@@ -7,7 +7,7 @@ import server/store
 import ./access { Viewer }
 import ./entries { Entry }
 import ./history { Conditions, Results }
-import ./pool { Pool }
+import ./pool { Batch, Pool }
 import ./setting { Setting }
 import ./study { Findings }
 import ./summaries { Summary }
@@ -25,6 +25,7 @@ pub data Session {
   total: Tally,
   edition: Int = 1,
   entries: List<Entry> = [],  // It has none if it was recorded before results were dated.
+  batches: List<Entry> = [],  // The helpers' entries that it completed.
 }
 
 pub data SessionIndexes { entries: store.Index<Text> }  // How many entries each typist has.
@@ -89,6 +90,18 @@ fn moves_by_batches(viewer: Viewer, was: Private<Pool>?, now: Private<Pool>) -> 
   }
 }
 
+// Whether a helper's entry has at least 50 useful selections, and is just what their totals gained.
+fn is_whole_batch(before: State, after: State, viewer: Viewer, batch: Entry) -> Bool {
+  batch.tally.useful_selections >= 50
+    and after.released(viewer, batch.conditions)
+      == before.released(viewer, batch.conditions).plus(batch.tally)
+}
+
+fn State.released(self, viewer: Viewer, conditions: Conditions) -> Tally {
+  row = @results.get((viewer.owner(), conditions)) else return Tally {}
+  viewer.own(row)?.released.tally else Tally {}
+}
+
 pub State is saved_state.Stored {
   keeps_members = true
 
@@ -131,6 +144,15 @@ pub State is saved_state.Stored {
 
     kept_batches = tx.keeps_rule("what a helper sees moves only in batches", in_batches)
     proved require kept_batches
+
+    are_batches = has_nothing or sessions.all_changes(before.sessions, (_, _, now) => {
+      now is some(row)
+        and viewer.own(row) is some(session)
+        and session.batches.all(batch => is_whole_batch(before, after, viewer, batch))
+    })
+
+    kept_whole = tx.keeps_rule("a helper's entries are whole batches", are_batches)
+    proved require kept_whole
 
     // A helper who leaves takes their grants with them.
     own_grants = grants.all_changes(before.grants, ((typist, helper), _, grant) => {

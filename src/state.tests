@@ -24,7 +24,10 @@ fn add_rows(edit state: State, owner: Str) {
 // A row of results, from sessions with this many useful selections.
 fn pool_of(owner: Str, sessions: [Int]) -> Private<Pool> {
   var pool = Pool()
-  for useful_selections in sessions { pool.add(Results { tally: Tally { useful_selections } }) }
+  for useful_selections in sessions {
+    _ = pool.add(Moment.epoch(), Results { tally: Tally { useful_selections } })
+  }
+
   Private(owner, pool)
 }
 
@@ -76,7 +79,7 @@ fn save_apart(edit state: State, in_session: Tally, in_results: Tally) {
   session = dated(1, in_session)
   state.sessions.put(("ann", Moment.from_seconds(1)), Private("ann", session))
   var pool = Pool()
-  pool.add(Results { tally: in_results })
+  _ = pool.add(Moment.epoch(), Results { tally: in_results })
   state.results.put(("ann", conditions(1)), Private("ann", pool))
 }
 
@@ -124,6 +127,22 @@ test "what a helper sees moves only in batches" {
   expect is_allowed("ann", state => save_with_row(edit state, 49, pool_of("ann", [50, 49])))
   expect is_allowed("ann", state => save_with_row(edit state, 50, pool_of("ann", [50, 50])))
   expect broken_rule("ann", state => save_with_row(edit state, 49, pool_of("ann", [99]))) == rule
+}
+
+// Ann saves a session that brings her first 50 useful selections up by `added`, and says that it
+// completed a batch with `in_batch`.
+fn save_with_batch(edit state: State, added: Int, in_batch: Int) {
+  save_with_row(edit state, added, pool_of("ann", [50, added]))
+  batches = dated(1, Tally { useful_selections: in_batch }).entries
+  session = Session { ..dated(1, Tally { useful_selections: added }), batches }
+  state.sessions.put(("ann", Moment.from_seconds(1)), Private("ann", session))
+}
+
+test "a helper's entries are whole batches" {
+  expect is_allowed("ann", state => save_with_batch(edit state, 60, 60))
+  (added, in_batch) = each((49, 49), (49, 0), (49, 50), (60, 50), (60, 110))
+  expect broken_rule("ann", state => save_with_batch(edit state, added, in_batch))
+    == "a helper's entries are whole batches"
 }
 
 test "a member has at most 50,000 sessions" {

@@ -105,6 +105,23 @@ pub fn Tally.plus(self, other: Tally) -> Tally {
   }
 }
 
+// What has been added since it was `earlier`.
+pub fn Tally.minus(self, earlier: Tally) -> Tally {
+  claim every measure: Measure { result.of(measure) == @of(measure) - earlier.of(measure) }
+
+  Tally {
+    presses: @presses - earlier.presses,
+    selections: @selections - earlier.selections,
+    useful_selections: @useful_selections - earlier.useful_selections,
+    typing_ms: @typing_ms - earlier.typing_ms,
+    lit_ms: @lit_ms - earlier.lit_ms,
+    rests: @rests - earlier.rests,
+    late_presses: @late_presses - earlier.late_presses,
+    double_presses: @double_presses - earlier.double_presses,
+    missed_rounds: @missed_rounds - earlier.missed_rounds,
+  }
+}
+
 // Whether there's enough here to judge a setting by.
 pub fn Tally.is_enough(self) -> Bool { @selections >= 100 and @typing_ms >= 180_000 }
 
