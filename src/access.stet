@@ -4,10 +4,11 @@ part stored_history
 import server/http
 import server/private_rows { Private, Reader }
 import server/saved_state { Tx }
+import ./entries { Entry }
 import ./history { Conditions, History, Results, is_in_order }
 import ./pool { Pool }
 import ./setting { Setting }
-import ./state { State }
+import ./state { Session, State }
 import ./speeds
 import ./summaries { Speeds, Summary }
 
@@ -60,6 +61,17 @@ fn Viewer.pools(self, state: State) -> List<(Conditions, Pool)> {
   rows.map((((_, conditions), stored)) => (conditions, @read(stored)))
 }
 
+// What `part` gives for each of her sessions, or nothing if the summary has no use for it.
+fn Viewer.dated(
+  self,
+  state: State,
+  summary: Summary,
+  part: pure fn(Session) -> List<Entry>,
+) -> List<Entry> {
+  if not summary.uses_entries() { return [] }
+  state.sessions.all().under(@reader.owner).values().flat_map(stored => part(@read(stored)))
+}
+
 // One of the caller's own summaries.
 pub fn own_summary(state: State, caller: http.SignedIn<Text>, summary: Summary) -> http.Response {
   // It's made from all of her results.
@@ -73,10 +85,11 @@ pub fn own_summary(state: State, caller: http.SignedIn<Text>, summary: Summary) 
   claim before http.json_of<Speeds>(_, advice) { is_safe_advice(advice, state, caller.id) }
 
   viewer = viewer_for(caller)
-  past = History {
-    current: viewer.current_setting(state),
-    results: pool.all_results(viewer.pools(state)),
-  }
+  past = History(
+    viewer.current_setting(state),
+    pool.all_results(viewer.pools(state)),
+    viewer.dated(state, summary, session => session.entries),
+  )
 
   summary.of(past, recorded: past)
 }
@@ -104,6 +117,7 @@ pub fn shared_summary(
   if not grant.summaries.has(summary) { return none }
   viewer = Viewer { reader: private_rows.read_as(typist) }
   (current, pools) = (viewer.current_setting(state), viewer.pools(state))
-  batched = History { current, results: pool.released_results(pools) }
-  summary.of(batched, recorded: History { current, results: pool.all_results(pools) })
+  batches = viewer.dated(state, summary, session => session.batches)
+  batched = History(current, pool.released_results(pools), batches)
+  summary.of(batched, recorded: History(current, pool.all_results(pools), []))
 }

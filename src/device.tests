@@ -112,3 +112,7 @@ pub fn Device.recording(self, day: Int = 0) -> Recording {
 pub fn Device.actions(self) -> List<Action> { @recording().actions() }
 
 pub fn Device.body(self, day: Int = 0) -> Text { json.encode(@recording(day)) }
+
+pub fn Device.body_at(self, started_at: Moment) -> Text {
+  json.encode(Recording { ..@recording(), started_at })
+}

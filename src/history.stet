@@ -1,4 +1,5 @@
 // A typist's results over all of her sessions, which every summary is made from.
+import ./entries { Entry }
 import ./key_uses { KeyUses }
 import ./setting { Layout, Setting }
 import ./tally { Measure, Tally }
@@ -43,6 +44,16 @@ pub fn Results.add(edit self, other: Results) {
 pub data History {
   current: Setting?,  // The setting that her latest session ended on.
   results: List<(Conditions, Results)>,
+  recent: Map<Conditions, Tally>,
+}
+
+pub fn History.new(
+  take current: Setting?,
+  take results: List<(Conditions, Results)>,
+  take dated: List<Entry>,
+) -> History {
+  dated.sort_by(entry => -entry.date.micros())
+  History { current, results, recent: entries.recent(dated) }
 }
 
 // Whether each setting and stage comes once, and in an order that says nothing about its results.
@@ -71,6 +82,18 @@ pub fn History.by_setting(self) -> Map<Setting, Tally> {
 
     edit total = totals.get_or_insert(conditions.setting, Tally {})
     total = total.plus(results.tally)
+  }
+
+  totals
+}
+
+// Leaves out the settings that have no recent results in any stage.
+pub fn History.recent_by_setting(self) -> Map<Setting, Tally> {
+  var totals = Map<Setting, Tally>()
+  for (conditions, _) in @results {
+    recent = @recent.get(conditions) else continue
+    edit total = totals.get_or_insert(conditions.setting, Tally {})
+    total = total.plus(recent)
   }
 
   totals

@@ -409,11 +409,15 @@ test "a helper who keeps watching sees nothing move until a batch is full" with 
 // A session of keys that she kept, and then keys that she undid at once.
 data Sitting { step_ms: Int, kept: Int = 0, undone: Int = 0 }
 
+fn Sitting.typed(self) -> Device {
+  var device = Device(grid(@step_ms))
+  device.type_keys(@kept)
+  device.type_and_undo(@undone)
+  device
+}
+
 fn send_sitting(client: TestClient, on_day: Int, sitting: Sitting) -> Reply {
-  var device = Device(grid(sitting.step_ms))
-  device.type_keys(sitting.kept)
-  device.type_and_undo(sitting.undone)
-  client.post("/sessions", device.body(on_day))
+  client.post("/sessions", sitting.typed().body(on_day))
 }
 
 fn post_sitting(client: TestClient, on_day: Int, sitting: Sitting) {
@@ -581,9 +585,9 @@ test "a break of over 30 seconds with the highlight out is a rest on a slow sett
 // before every tenth. Kim may read `settings` and `speeds`.
 const third_edition_data = embed "third_edition_data/"
 
-fn with_third_edition_data(scene: fn(TestClient, TestClient)) {
+fn with_data(files: [(Str, [u8])], scene: fn(TestClient, TestClient)) {
   scenarios.run(main, autostart: false, () => {
-    for (name, bytes) in third_edition_data { scenarios.write_file("data/{name}", bytes) }
+    for (name, bytes) in files { scenarios.write_file("data/{name}", bytes) }
     start([])
     scene(log_in("ann"), log_in("kim"))
   })
@@ -591,7 +595,7 @@ fn with_third_edition_data(scene: fn(TestClient, TestClient)) {
 
 test "a session that an earlier build recorded keeps its totals, and can be sent again"
     with scenarios {
-  with_third_edition_data((ann, _) => {
+  with_data(third_edition_data, (ann, _) => {
     again = ann.post("/sessions", with_a_break(57_000))
     expect again.status() == 200
     expect again.json_at("totals")
@@ -604,7 +608,7 @@ test "a session that an earlier build recorded keeps its totals, and can be sent
 
 test "an earlier build's results and batches have their typing time as lit time, and go on from there"
     with scenarios {
-  with_third_edition_data((ann, kim) => {
+  with_data(third_edition_data, (ann, kim) => {
     path = "/shared/{kim.get("/shared").text_at("typists.0.id")}"
     expect ann.post("/sessions", chasing(100, rounds: 12, once_in: 10).body(day: 1)).status() == 200
     expect lit_rate_at(500, ann) == "30.00" and lit_rate_at(500, kim, path) == "30.00"
@@ -878,6 +882,147 @@ test "sessions that race with each other and with erasing are each counted whole
     left = ann.get("/sessions").int_at("sessions.size")
     expect (shown(ann).get(1000) else (0, 0)) == (20 * left, 80_000 * left)
     expect shown(kim, path).get(1000) == if left == 3 { (60, 240_000) } else { none }
+  })
+}
+
+// Ann, and Kim, who may read every summary under `path`.
+data Pair { ann: TestClient, kim: TestClient, path: Text }
+
+fn with_pair(scene: fn(Pair)) {
+  with_server(() => {
+    (ann, kim) = (sign_up("ann"), sign_up("kim"))
+    scene(Pair { ann, kim, path: share(ann, kim, Summary.all) })
+  })
+}
+
+// Day 0 is Monday 2024-01-01, and this is 16:00 UTC.
+fn afternoon(on_day: Int) -> Moment { Moment.from_seconds(1_704_124_800 + on_day * 86_400) }
+
+fn good(step_ms: Int) -> Sitting { Sitting { step_ms, kept: 100 } }
+
+fn bad(step_ms: Int) -> Sitting { Sitting { step_ms, kept: 50, undone: 25 } }
+
+fn Pair.post(self, started_at: Moment, sitting: Sitting, status: Int = 201) {
+  expect @ann.post("/sessions", sitting.typed().body_at(started_at)).status() == status
+}
+
+fn Pair.hers(self, summary: Summary) -> Reply { @ann.get("/summaries/{summary.name}") }
+
+fn Pair.kims(self, summary: Summary) -> Reply { @kim.get("{@path}/{summary.name}") }
+
+// A summary that they both get alike.
+fn Pair.both(self, summary: Summary) -> Reply {
+  reply = @hers(summary)
+  expect @kims(summary).body == reply.body
+  reply
+}
+
+// The useful selections and their rate, such as "100 at 15.00".
+fn figures(reply: Reply, path: Str) -> Text {
+  if reply.json_at(path) == "null" { return "null" }
+  "{reply.int_at("{path}.useful_selections")} at {reply.json_at("{path}.useful_per_minute")}"
+}
+
+// A good day at 1200 ms, 30 good days at 1000 ms, and then this many bad ones. They're posted in
+// either order.
+fn Pair.slow_down(self, bad_days: Int, is_newest_first: Bool = false) {
+  for nth in 0..=30 + bad_days {
+    on_day = if is_newest_first { 30 + bad_days - nth } else { nth }
+    @post(
+      afternoon(on_day),
+      if on_day == 0 { good(1200) } else if on_day <= 30 { good(1000) } else { bad(1000) },
+    )
+  }
+}
+
+test "after a good month, bad days show in her recent results, in whichever order they're posted"
+    with scenarios {
+  with_pair(pair => {
+    (bad_days, recent, output) =
+      each((1, "350 at 13.13", "3050 at 14.76"), (2, "300 at 11.25", "3100 at 14.53"))
+    pair.slow_down(bad_days, is_newest_first: each(false, true))
+    (stages, by_setting) = (pair.both(:time_into_session), pair.both(:settings))
+    expect figures(stages, "stages.0.recent") == recent
+      and figures(stages, "stages.0.output") == output
+    expect figures(stages, "stages.1.recent") == "100 at 12.50"
+    expect by_setting.json_at("settings.0.recent") == stages.json_at("stages.0.recent")
+  })
+}
+
+test "results stay recent for 90 days after her newest, whatever today's date is" with scenarios {
+  with_pair(pair => {
+    (late, recent) = each((0s, "100 at 18.75"), (1s, "null"))
+    pair.post(afternoon(0), good(800))
+    pair.post(afternoon(90) + late, good(1000))
+    by_setting = pair.both(:settings)
+    expect figures(by_setting, "settings.0.recent") == recent
+    expect figures(by_setting, "settings.0.output") == "100 at 18.75"
+    expect figures(pair.both(:time_into_session), "stages.0.recent") == recent
+  })
+}
+
+test "a session that completes no batch can age her results, but not a helper's" with scenarios {
+  with_pair(pair => {
+    pair.post(afternoon(0), good(800))
+    pair.post(afternoon(1), good(1000))
+    shown = Summary.all.filter(summary => summary != :speeds)
+    before = shown.map(summary => pair.kims(summary).body)
+
+    pair.post(afternoon(91), Sitting { step_ms: 1000, kept: 1 })
+    expect figures(pair.hers(:settings), "settings.0.recent") == "null"
+    expect figures(pair.kims(:settings), "settings.0.recent") == "100 at 18.75"
+    expect shown.map(summary => pair.kims(summary).body) == before
+  })
+}
+
+test "each stage has its own recent results, and a setting's are their sum" with scenarios {
+  with_pair(pair => {
+    var device = good(1000).typed()
+    device.wait(200_000)
+    device.type_keys(60)
+    expect pair.ann.post("/sessions", device.body_at(afternoon(0))).status() == 201
+    for on_day in 1..=3 { pair.post(afternoon(on_day), good(1000)) }
+    stages = pair.both(:time_into_session)
+    expect figures(stages, "stages.0.recent") == "300 at 15.00"
+    expect figures(stages, "stages.1.recent") == "60 at 15.00"
+    expect pair.both(:settings).json_at("settings.0.recent")
+      == `{"useful_selections":360,"typing_ms":1440000,"useful_per_minute":15.00,`
+        + `"useful_per_lit_minute":15.00,"presses_per_useful":2.00,"has_enough_results":true}`
+  })
+}
+
+// This is a data folder from before results were dated. Ann has `undated_sessions`, and Kim may
+// read the five summaries that there were.
+const undated_data = embed "undated_data/"
+const undated_sessions = [good(800), good(1000), Sitting { step_ms: 1000, kept: 30 }]
+
+fn with_undated_data(scene: fn(Pair)) {
+  with_data(undated_data, (ann, kim) => {
+    scene(Pair { ann, kim, path: "/shared/{kim.get("/shared").text_at("typists.0.id")}" })
+  })
+}
+
+test "undated results are in every total but aren't recent, and those that were waiting join the next batch"
+    with scenarios {
+  with_undated_data(pair => {
+    before = Summary.all.map(summary => (pair.hers(summary).body, pair.kims(summary).body))
+    for on_day, sitting in undated_sessions { pair.post(afternoon(on_day), sitting, status: 200) }
+    expect Summary.all.map(summary => (pair.hers(summary).body, pair.kims(summary).body)) == before
+    for (summary, rows) in [(Summary.settings, "settings"), (:time_into_session, "stages")] {
+      for (reply, usual) in [
+        (pair.hers(summary), "130 at 15.00"),
+        (pair.kims(summary), "100 at 15.00"),
+      ] {
+        expect figures(reply, "{rows}.0.output") == "100 at 18.75"
+          and figures(reply, "{rows}.1.output") == usual
+        expect figures(reply, "{rows}.0.recent") == "null"
+          and figures(reply, "{rows}.1.recent") == "null"
+      }
+    }
+
+    pair.post(afternoon(7), Sitting { step_ms: 1000, kept: 20 })
+    expect figures(pair.hers(:settings), "settings.1.recent") == "20 at 15.00"
+    expect figures(pair.kims(:settings), "settings.1.recent") == "50 at 15.00"
   })
 }
 

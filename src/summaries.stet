@@ -12,6 +12,11 @@ import ./tally { Ratio, Tally }
 pub type Summary = settings | time_into_session | mistakes | speeds | keys
 pub Summary is Json
 
+pub table Summary.uses_entries(self) -> Bool {
+  :settings or :time_into_session => true
+  :mistakes or :speeds or :keys   => false
+}
+
 // `past` is what the reader may see. `recorded` has all of her results, even those that no batch
 // has taken in, so it's only for ruling out a faster setting.
 pub fn Summary.of(self, past: History, recorded: History) -> Response {
@@ -76,7 +81,8 @@ spec fn is_per_minute(shown: Ratio?, useful: Int, ms: Int) -> Bool {
   ms > 0 and 2 * (rate.units * ms - 100 * 60_000 * useful).abs() <= ms
 }
 
-data SettingRow is Json { setting: Setting, output: Output }
+data SettingRow { setting: Setting, output: Output, recent: Output? }
+SettingRow is Json { writes_null = true }
 data Settings is Json { settings: List<SettingRow> }
 
 spec fn Settings.are_from(self, past: History) -> Bool {
@@ -96,15 +102,27 @@ spec fn Settings.are_from(self, past: History) -> Bool {
 fn by_setting(past: History) -> Settings {
   claim result.are_from(past)
 
-  var rows =
-    past.by_setting().map((setting, tally) => SettingRow { setting, output: output_of(tally) })
+  recent = past.recent_by_setting()
+  var rows = past.by_setting().map((setting, tally) => SettingRow {
+    setting,
+    output: output_of(tally),
+    recent: recent.get(setting).map(output_of),
+  })
+
   rows.sort_by(
     row => (not row.output.has_enough_results, -(row.output.useful_per_minute?.units else 0))
   )
   Settings { settings: rows }
 }
 
-data StageRow { setting: Setting, from_minute: Int, to_minute: Int?, output: Output }
+data StageRow {
+  setting: Setting,
+  from_minute: Int,
+  to_minute: Int?,
+  output: Output,
+  recent: Output?,
+}
+
 StageRow is Json { writes_null = true }
 data Stages is Json { stages: List<StageRow> }
 
@@ -127,6 +145,7 @@ fn by_stage(past: History) -> Stages {
     from_minute: conditions.from_minute,
     to_minute: history.stage_end(conditions.from_minute),
     output: output_of(results.tally),
+    recent: past.recent.get(conditions).map(output_of),
   })
 
   Stages { stages }
