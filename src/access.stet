@@ -119,5 +119,11 @@ pub fn shared_summary(
   (current, pools) = (viewer.current_setting(state), viewer.pools(state))
   batches = viewer.dated(state, summary, session => session.batches)
   batched = History(current, pool.released_results(pools), batches)
-  summary.of(batched, recorded: History(current, pool.all_results(pools), []))
+  hers = if summary == :speeds {
+    viewer.dated(state, summary, session => session.entries)
+  } else {
+    []
+  }
+
+  summary.of(batched, recorded: History(current, pool.all_results(pools), hers))
 }

@@ -917,6 +917,11 @@ fn Pair.both(self, summary: Summary) -> Reply {
   reply
 }
 
+fn Pair.advice(self) -> Text {
+  _ = @both(:speeds)
+  advice(@ann)
+}
+
 // The useful selections and their rate, such as "100 at 15.00".
 fn figures(reply: Reply, path: Str) -> Text {
   if reply.json_at(path) == "null" { return "null" }
@@ -946,18 +951,57 @@ test "after a good month, bad days show in her recent results, in whichever orde
       and figures(stages, "stages.0.output") == output
     expect figures(stages, "stages.1.recent") == "100 at 12.50"
     expect by_setting.json_at("settings.0.recent") == stages.json_at("stages.0.recent")
+    expect pair.advice() == if bad_days == 1 { "easier 1200" } else { "more_text 1200" }
+  })
+}
+
+test "if she slows down by herself, her good month doesn't send her back" with scenarios {
+  with_pair(pair => {
+    pair.slow_down(bad_days: 2)
+    pair.post(afternoon(33), good(1200))
+    expect pair.advice() == "keep"
+  })
+}
+
+test "a few good days at a faster speed don't outweigh all her results there" with scenarios {
+  with_pair(pair => {
+    for on_day in 0..=8 {
+      pair.post(afternoon(on_day), if on_day <= 5 { bad(800) } else { good(800) })
+    }
+
+    pair.post(afternoon(9), good(1000))
+    stages = pair.both(:time_into_session)
+    expect figures(stages, "stages.0.recent") == "300 at 18.75"
+    expect figures(stages, "stages.0.output") == "600 at 12.50"
+    expect pair.advice() == "keep"
+  })
+}
+
+test "a stage is still listed when her current setting has nothing recent in it" with scenarios {
+  with_pair(pair => {
+    var device = Device()
+    device.wait(600_000)
+    device.type_keys(100)
+    expect pair.ann.post("/sessions", device.body_at(afternoon(0))).status() == 201
+    expect pair.advice() == "keep"
+    pair.post(afternoon(91), good(1000))
+    reply = pair.both(:speeds)
+    expect reply.text_at("suggestions.0.advice") == "keep"
+      and reply.int_at("suggestions.1.from_minute") == 10
+    expect reply.text_at("suggestions.1.advice") == "not_enough_results"
   })
 }
 
 test "results stay recent for 90 days after her newest, whatever today's date is" with scenarios {
   with_pair(pair => {
-    (late, recent) = each((0s, "100 at 18.75"), (1s, "null"))
+    (late, recent, expected) = each((0s, "100 at 18.75", "more_text 800"), (1s, "null", "keep"))
     pair.post(afternoon(0), good(800))
     pair.post(afternoon(90) + late, good(1000))
     by_setting = pair.both(:settings)
     expect figures(by_setting, "settings.0.recent") == recent
     expect figures(by_setting, "settings.0.output") == "100 at 18.75"
     expect figures(pair.both(:time_into_session), "stages.0.recent") == recent
+    expect pair.advice() == expected
   })
 }
 
@@ -965,6 +1009,7 @@ test "a session that completes no batch can age her results, but not a helper's"
   with_pair(pair => {
     pair.post(afternoon(0), good(800))
     pair.post(afternoon(1), good(1000))
+    expect pair.advice() == "more_text 800"
     shown = Summary.all.filter(summary => summary != :speeds)
     before = shown.map(summary => pair.kims(summary).body)
 
@@ -972,6 +1017,7 @@ test "a session that completes no batch can age her results, but not a helper's"
     expect figures(pair.hers(:settings), "settings.0.recent") == "null"
     expect figures(pair.kims(:settings), "settings.0.recent") == "100 at 18.75"
     expect shown.map(summary => pair.kims(summary).body) == before
+    expect pair.advice() == "keep"
   })
 }
 
@@ -1020,6 +1066,7 @@ test "undated results are in every total but aren't recent, and those that were 
       }
     }
 
+    expect pair.advice() == "not_enough_results"
     pair.post(afternoon(7), Sitting { step_ms: 1000, kept: 20 })
     expect figures(pair.hers(:settings), "settings.1.recent") == "20 at 15.00"
     expect figures(pair.kims(:settings), "settings.1.recent") == "50 at 15.00"

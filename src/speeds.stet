@@ -3,7 +3,14 @@
 import ./setting { Setting, slowest_step_ms }
 import ./tally { Tally }
 
-pub data Trial { setting: Setting, tally: Tally }
+// One setting's results in a stage. If none are recent, that tally is empty.
+pub data Tried { setting: Setting, recent: Tally, all: Tally }
+
+data Trial { setting: Setting, tally: Tally }
+
+fn Tried.recently(self) -> Trial { Trial { setting: @setting, tally: @recent } }
+
+fn Tried.in_all(self) -> Trial { Trial { setting: @setting, tally: @all } }
 
 pub type Advice =
   | more_text(Setting)
@@ -19,56 +26,70 @@ pub fn Advice.new_setting(self) -> Setting? {
   }
 }
 
-// The advice for one stage. `shown` has the results that the reader may see, which for a helper are
-// the batched ones, and `recorded` has them all.
-pub fn suggest(current: Setting, shown: [Trial], recorded: [Trial]) -> Advice {
+// The advice for one stage, which goes by the recent results in `shown`. That has what the reader
+// may see, which for a helper is the batches, and `recorded` has her own results.
+pub fn suggest(current: Setting, shown: [Tried], recorded: [Tried]) -> Advice {
   // Whoever is reading, a faster setting has to have done better in both.
   claim if result.new_setting() is some(setting) and setting.step_ms < current.step_ms {
     supports(shown, setting, current) and supports(recorded, setting, current)
   }
 
   // If a setting has done better in both, the reader hears of a better one.
-  claim if are_distinct(shown) and are_distinct(recorded) and any trial in shown {
-    supports(shown, trial.setting, current) and supports(recorded, trial.setting, current)
+  claim if are_distinct(shown) and are_distinct(recorded) and any tried in shown {
+    supports(shown, tried.setting, current) and supports(recorded, tried.setting, current)
   } {
     result is :more_text(_) | :easier(_)
   }
 
-  // Whether each faster setting passes is all that `recorded` has to do with the advice.
-  claim if are_distinct(recorded) {
+  // Whether each faster setting passes is all that older results, or `recorded`, have to do with
+  // the advice.
+  claim if are_distinct(shown) and are_distinct(recorded) {
     result == advise(
-      Trial { setting: current, tally: tally_at(shown, current) },
-      offers(current, shown, recorded),
+      tried_at(shown, current).recently(),
+      offers(current, shown, recorded).map(tried => tried.recently()),
     )
   }
 
-  usual = Trial { setting: current, tally: tally_at(recorded, current) }
-  confirmed = Set.of(
-    recorded
-      .filter(trial => usual.tally.is_enough() and is_better(trial, usual))
-      .map(trial => trial.setting)
-  )
+  (by_shown, by_recorded) = (confirmed(current, shown), confirmed(current, recorded))
+  offered = shown.filter(tried => {
+    tried.setting.step_ms >= current.step_ms
+      or (by_shown.has(tried.setting) and by_recorded.has(tried.setting))
+  })
 
-  offered =
-    shown.filter(trial => trial.setting.step_ms >= current.step_ms or confirmed.has(trial.setting))
-  prove if are_distinct(recorded) {
-    every trial in shown {
-      if trial.setting.step_ms < current.step_ms {
-        confirmed.has(trial.setting) == supports(recorded, trial.setting, current)
-      }
+  prove if are_distinct(shown) and are_distinct(recorded) {
+    identical(offered, offers(current, shown, recorded))
+  }
+
+  advise(tried_at(shown, current).recently(), offered.map(tried => tried.recently()))
+}
+
+// The settings that are better than `current` both recently and in all.
+fn confirmed(current: Setting, all_tried: [Tried]) -> Set<Setting> {
+  claim every setting: Setting {
+    if setting.step_ms < current.step_ms and result.has(setting) {
+      supports(all_tried, setting, current)
     }
   }
 
-  prove if are_distinct(recorded) { identical(offered, offers(current, shown, recorded)) }
-  advise(Trial { setting: current, tally: tally_at(shown, current) }, offered)
+  claim every setting: Setting {
+    if are_distinct(all_tried) and supports(all_tried, setting, current) { result.has(setting) }
+  }
+
+  usual = tried_at(all_tried, current)
+  if not (usual.recent.is_enough() and usual.all.is_enough()) { return Set() }
+  better = all_tried.filter(
+    tried => is_better(tried.recently(), usual.recently())
+      and is_better(tried.in_all(), usual.in_all())
+  )
+  Set.of(better.map(tried => tried.setting))
 }
 
 // Two sets of results that pass and fail the same faster settings lead to the same advice.
-pub proof fn only_verdicts_matter(current: Setting, shown: [Trial], one: [Trial], other: [Trial]) {
-  require are_distinct(one) and are_distinct(other)
-  require every trial in shown {
-    trial.setting.step_ms >= current.step_ms
-      or supports(one, trial.setting, current) == supports(other, trial.setting, current)
+pub proof fn only_verdicts_matter(current: Setting, shown: [Tried], one: [Tried], other: [Tried]) {
+  require are_distinct(shown) and are_distinct(one) and are_distinct(other)
+  require every tried in shown {
+    tried.setting.step_ms >= current.step_ms
+      or supports(one, tried.setting, current) == supports(other, tried.setting, current)
   }
 
   claim if suggest(current, shown, one) returns first
@@ -77,24 +98,31 @@ pub proof fn only_verdicts_matter(current: Setting, shown: [Trial], one: [Trial]
   }
 }
 
-fn tally_at(trials: [Trial], setting: Setting) -> Tally {
-  trials.first_where(trial => trial.setting == setting)?.tally else Tally {}
+fn tried_at(all_tried: [Tried], setting: Setting) -> Tried {
+  all_tried.first_where(tried => tried.setting == setting)
+    else Tried { setting, recent: Tally {}, all: Tally {} }
 }
 
-pub spec fn are_distinct(trials: [Trial]) -> Bool { trials.all_distinct(trial => trial.setting) }
+pub spec fn are_distinct(all_tried: [Tried]) -> Bool {
+  all_tried.all_distinct(tried => tried.setting)
+}
 
-spec fn offers(current: Setting, shown: [Trial], recorded: [Trial]) -> [Trial] {
+spec fn offers(current: Setting, shown: [Tried], recorded: [Tried]) -> [Tried] {
   shown.filter(
-    trial => trial.setting.step_ms >= current.step_ms or supports(recorded, trial.setting, current)
+    tried => tried.setting.step_ms >= current.step_ms
+      or (supports(shown, tried.setting, current) and supports(recorded, tried.setting, current))
   )
 }
 
-pub spec fn supports(trials: [Trial], setting: Setting, current: Setting) -> Bool {
-  any new in trials, usual in trials {
+pub spec fn supports(all_tried: [Tried], setting: Setting, current: Setting) -> Bool {
+  any new in all_tried, usual in all_tried {
     new.setting == setting
       and usual.setting == current
-      and is_proven_gain(new.tally, usual.tally)
-      and (setting.step_ms >= current.step_ms or not is_worse_while_lit(new.tally, usual.tally))
+      and is_proven_gain(new.recent, usual.recent)
+      and is_proven_gain(new.all, usual.all)
+      and (setting.step_ms >= current.step_ms
+        or not (is_worse_while_lit(new.recent, usual.recent)
+          or is_worse_while_lit(new.all, usual.all)))
   }
 }
 

@@ -105,8 +105,17 @@ test "if she's often late, she's asked to try slower until she has" {
   expect advise(current, [current]) == :keep
 }
 
-test "a faster speed has to pass each part of the test on all her results too" {
-  shown = [trial(800, 300), trial(1000, 200)]
+// The same settings, with these as their recent results and as all of them.
+fn tried(recent: [Trial], all: [Trial]) -> List<Tried> {
+  List.filled_by(recent.size, at => Tried {
+    setting: recent[at].setting,
+    recent: recent[at].tally,
+    all: all[at].tally,
+  })
+}
+
+test "a faster speed has to pass each part of the test, recently and in all, on the batches and on hers" {
+  shown: List<Trial> = [trial(800, 300), trial(1000, 200)]
   var fast = shown[0], usual = shown[1]
   over = each(0, 1)
   match each("rate", "usual rate", "lit rate", "presses", "missed", "rests") {
@@ -118,7 +127,9 @@ test "a faster speed has to pass each part of the test on all her results too" {
     else => fast.tally.rests = 30 + over
   }
 
-  expect suggest(grid(1000), shown, [fast, usual])
+  var four = List.filled(4, shown)
+  four[each(0..4)] = [fast, usual]
+  expect suggest(grid(1000), tried(four[0], four[1]), tried(four[2], four[3]))
     == if over == 0 { :more_text(grid(800)) } else { :keep }
 }
 
@@ -133,22 +144,39 @@ fn trials_of(useful: [Useful; 6]) -> List<Trial> {
   })
 }
 
-test "results outside the batches only ever take a faster offer away" (
-  batched: [Useful; 6],
-  all: [Useful; 6],
+test "older results, and those outside the batches, only ever take a faster offer away" (
+  recent: [Useful; 6],
+  others: [[Useful; 6]; 3],
 ) {
-  (shown, recorded) = (trials_of(batched), trials_of(all))
-  expect suggest(grid(1000), recorded, recorded) == advise(recorded[3], recorded)
+  (shown, checks) = (trials_of(recent), others.map(useful => trials_of(useful)))
+  alike = tried(shown, shown)
+  unchecked = advise(shown[3], shown)
+  expect suggest(grid(1000), alike, alike) == unchecked
 
-  (advice, unchecked) = (suggest(grid(1000), shown, recorded), advise(shown[3], shown))
+  advice = suggest(grid(1000), tried(shown, checks[0]), tried(checks[1], checks[2]))
   if unchecked.new_setting() is some(setting) and setting.step_ms < 1000 {
-    rest = shown.filter(trial => {
-      alone = recorded.filter(other => other.setting == trial.setting)
-      trial.setting.step_ms >= 1000 or advise(recorded[3], alone) is :more_text(_)
-    })
+    rest = shown.filter(
+      trial => trial.setting.step_ms >= 1000 or checks.all(check => {
+        advise(check[3], check.filter(other => other.setting == trial.setting)) is :more_text(_)
+      })
+    )
 
     expect advice == advise(shown[3], rest)
   } else {
     expect advice == unchecked
+  }
+}
+
+test "having enough results, and being asked to try slower, go by recent results" {
+  (clean, slower) = (trial(800, 200), trial(1000, 150))
+  var late = clean
+  late.tally.late_presses = 40
+  (no_fast, no_slow) = (trial(800, 0), trial(1000, 0))
+  for (recent, all, expected) in [
+    ([no_fast, slower], [late, slower], Advice.not_enough_results),
+    ([clean, no_slow], [late, no_slow], Advice.keep),
+    ([late, no_slow], [clean, slower], Advice.try_slower(grid(1000))),
+  ] {
+    expect suggest(grid(800), tried(recent, all), tried(recent, all)) == expected
   }
 }

@@ -6,15 +6,15 @@ import server/http { Response }
 import ./history { Conditions, History, count_at }
 import ./key_moves { Swap }
 import ./setting { Layout, Setting }
-import ./speeds { Advice, Trial }
+import ./speeds { Advice, Tried }
 import ./tally { Ratio, Tally }
 
 pub type Summary = settings | time_into_session | mistakes | speeds | keys
 pub Summary is Json
 
 pub table Summary.uses_entries(self) -> Bool {
-  :settings or :time_into_session => true
-  :mistakes or :speeds or :keys   => false
+  :settings or :time_into_session or :speeds => true
+  :mistakes or :keys                         => false
 }
 
 // `past` is what the reader may see. `recorded` has all of her results, even those that no batch
@@ -195,29 +195,38 @@ Suggestion is Json { writes_null = true }
 pub data Speeds { current: Setting?, suggestions: List<Suggestion> }
 Speeds is Json { writes_null = true }
 
-fn trials_in(past: History, from_minute: Int) -> List<Trial> {
-  claim every trial in result {
+fn tried_in(past: History, from_minute: Int) -> List<Tried> {
+  claim every tried in result {
     past.results.any(
-      row => row.0.setting == trial.setting
+      row => row.0.setting == tried.setting
         and row.0.from_minute == from_minute
-        and row.1.tally == trial.tally
+        and row.1.tally == tried.all
+        and (past.recent.get(row.0) else Tally {}) == tried.recent
     )
   }
 
   claim every (conditions, results) in past.results {
     conditions.from_minute != from_minute
-      or result.any(trial => trial.setting == conditions.setting and trial.tally == results.tally)
+      or result.any(
+        tried => tried.setting == conditions.setting
+          and tried.all == results.tally
+          and tried.recent == (past.recent.get(conditions) else Tally {})
+      )
   }
 
   claim if history.is_in_order(past.results) { speeds.are_distinct(result) }
 
   past.results
     .filter(((conditions, _)) => conditions.from_minute == from_minute)
-    .map(((conditions, results)) => Trial { setting: conditions.setting, tally: results.tally })
+    .map(((conditions, results)) => Tried {
+      setting: conditions.setting,
+      recent: past.recent.get(conditions) else Tally {},
+      all: results.tally,
+    })
 }
 
-// Whether her results in this stage show that `setting` gives more text than `current` for her
-// typing time, and no less for its lit time.
+// Whether both her recent results and all her results in this stage show that `setting` gives more
+// text than `current` for her typing time, and no less for its lit time.
 pub spec fn does_better(
   past: History,
   from_minute: Int,
@@ -229,6 +238,10 @@ pub spec fn does_better(
       and usual.0 == Conditions { setting: current, from_minute }
       and speeds.is_proven_gain(new.1.tally, usual.1.tally)
       and not speeds.is_worse_while_lit(new.1.tally, usual.1.tally)
+      and past.recent.get(new.0) is some(recent_new)
+      and past.recent.get(usual.0) is some(recent_usual)
+      and speeds.is_proven_gain(recent_new, recent_usual)
+      and not speeds.is_worse_while_lit(recent_new, recent_usual)
   }
 }
 
@@ -270,10 +283,10 @@ fn suggest_for(
     suggestion.from_minute == from_minute and is_supported(suggestion, current, past, recorded)
   }
 
-  trials = trials_in(past, from_minute)
-  if trials.is_empty() { return none }
+  shown = tried_in(past, from_minute)
+  if shown.is_empty() { return none }
 
-  advice = speeds.suggest(current, trials, trials_in(recorded, from_minute))
+  advice = speeds.suggest(current, shown, tried_in(recorded, from_minute))
   Suggestion {
     from_minute,
     to_minute: history.stage_end(from_minute),

@@ -5,6 +5,7 @@ part of summaries
 // The reply is the same, byte for byte. The one exception is `speeds`, if a faster setting that the
 // helper has figures for passes the `more_text` test on one and not on the other.
 pub proof fn helper_cannot_tell(summary: Summary, past: History, one: History, other: History) {
+  require history.is_in_order(past.results)
   require history.is_in_order(one.results) and history.is_in_order(other.results)
   require summary != :speeds or have_same_verdicts(past, one, other)
 
@@ -25,6 +26,7 @@ spec fn have_same_verdicts(past: History, one: History, other: History) -> Bool 
 }
 
 proof fn same_speeds(past: History, one: History, other: History) {
+  require history.is_in_order(past.results)
   require history.is_in_order(one.results) and history.is_in_order(other.results)
   require have_same_verdicts(past, one, other)
 
@@ -51,6 +53,7 @@ proof fn same_suggestion(
   one: History,
   other: History,
 ) {
+  require history.is_in_order(past.results)
   require history.is_in_order(one.results) and history.is_in_order(other.results)
   require past.current == current and have_same_verdicts(past, one, other)
 
@@ -59,9 +62,9 @@ proof fn same_suggestion(
     identical(first, second)
   }
 
-  if trials_in(past, from_minute) returns shown
-      and trials_in(one, from_minute) returns in_one
-      and trials_in(other, from_minute) returns in_other {
+  if tried_in(past, from_minute) returns shown
+      and tried_in(one, from_minute) returns in_one
+      and tried_in(other, from_minute) returns in_other {
     speeds.only_verdicts_matter(current, shown, in_one, in_other)
   }
 }
