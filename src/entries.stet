@@ -1,5 +1,7 @@
 // Results that have a date. They name no key.
+import time { Date }
 import ./history { Conditions }
+import ./setting { Setting }
 import ./tally { Tally }
 
 // For her, this is one session's part in one setting and stage, dated by its start. For a helper
@@ -18,6 +20,18 @@ pub fn recent(newest_first: [Entry]) -> Map<Conditions, Tally> {
     if newest_first[0].date - entry.date > longest_age { break }
     edit total = totals.get_or_insert(entry.conditions, Tally {})
     if not is_full(total) { total = total.plus(entry.tally) }
+  }
+
+  totals
+}
+
+// The totals over all stages, under each setting and the Monday that starts the week in UTC.
+pub fn by_week(dated: [Entry]) -> Map<(Date, Setting), Tally> {
+  var totals = Map<(Date, Setting), Tally>()
+  for entry in dated {
+    edit total =
+      totals.get_or_insert((time.date(entry.date).monday(), entry.conditions.setting), Tally {})
+    total = total.plus(entry.tally)
   }
 
   totals

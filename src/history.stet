@@ -44,6 +44,7 @@ pub fn Results.add(edit self, other: Results) {
 pub data History {
   current: Setting?,  // The setting that her latest session ended on.
   results: List<(Conditions, Results)>,
+  dated: List<Entry>,  // The reader's entries, newest first, if the summary uses them.
   recent: Map<Conditions, Tally>,
 }
 
@@ -53,7 +54,7 @@ pub fn History.new(
   take dated: List<Entry>,
 ) -> History {
   dated.sort_by(entry => -entry.date.micros())
-  History { current, results, recent: entries.recent(dated) }
+  History { current, results, recent: entries.recent(dated), dated }
 }
 
 // Whether each setting and stage comes once, and in an order that says nothing about its results.

@@ -928,6 +928,14 @@ fn figures(reply: Reply, path: Str) -> Text {
   "{reply.int_at("{path}.useful_selections")} at {reply.json_at("{path}.useful_per_minute")}"
 }
 
+// Each row of `progress`, such as "2024-01-08, 1000: 100 at 15.00".
+fn weeks(reply: Reply) -> List<Text> {
+  List.filled_by(reply.int_at("weeks.size"), at => {
+    (week, step_ms) = (reply.text_at("weeks.{at}.week"), reply.int_at("weeks.{at}.setting.step_ms"))
+    "{week}, {step_ms}: {figures(reply, "weeks.{at}.output")}"
+  })
+}
+
 // A good day at 1200 ms, 30 good days at 1000 ms, and then this many bad ones. They're posted in
 // either order.
 fn Pair.slow_down(self, bad_days: Int, is_newest_first: Bool = false) {
@@ -960,6 +968,97 @@ test "if she slows down by herself, her good month doesn't send her back" with s
     pair.slow_down(bad_days: 2)
     pair.post(afternoon(33), good(1200))
     expect pair.advice() == "keep"
+    expect weeks(pair.both(:progress)) == [
+      "2024-01-29, 1000: 400 at 12.00",
+      "2024-01-29, 1200: 100 at 12.50",
+      "2024-01-22, 1000: 700 at 15.00",
+      "2024-01-15, 1000: 700 at 15.00",
+      "2024-01-08, 1000: 700 at 15.00",
+      "2024-01-01, 1000: 600 at 15.00",
+      "2024-01-01, 1200: 100 at 12.50",
+    ]
+  })
+}
+
+test "progress is shared only by choice, and is erased with her results" with scenarios {
+  with_pair(pair => {
+    pair.slow_down(bad_days: 2)
+    pair.post(afternoon(33), good(1200))
+    bo = sign_up("bo")
+    older = Summary.all.filter(summary => summary != :progress)
+    expect readable(bo, share(pair.ann, bo, older)) == older
+    expect pair.ann.put("/helpers/bo", `{"summaries":["progress","keys"]}`).json_at("summaries")
+      == `["keys","progress"]`
+
+    expect pair.ann.delete("/sessions").status() == 204
+    expect pair.both(:progress).body == `{"weeks":[]}`
+    kill()
+    start([])
+    expect pair.both(:progress).body == `{"weeks":[]}`
+
+    // Nothing is left of the dates either.
+    pair.post(afternoon(-200), good(1000))
+    expect weeks(pair.both(:progress)) == ["2023-06-12, 1000: 100 at 15.00"]
+  })
+}
+
+test "her week is the one that a session started in, and a helper's is that of a batch's latest session"
+    with scenarios {
+  with_pair(pair => {
+    starts = [afternoon(6) + 7h + 59m, afternoon(7)]
+    first = each(0, 1)
+    pair.post(starts[first], Sitting { step_ms: 1000, kept: 30 })
+    expect pair.kims(:progress).body == `{"weeks":[]}`
+    kill()
+    start([])
+    pair.post(starts[1 - first], Sitting { step_ms: 1000, kept: 30 })
+    expect weeks(pair.hers(:progress))
+      == ["2024-01-08, 1000: 30 at 15.00", "2024-01-01, 1000: 30 at 15.00"]
+    expect weeks(pair.kims(:progress)) == ["2024-01-08, 1000: 60 at 15.00"]
+  })
+}
+
+test "weeks go by UTC, however long ago they were" with scenarios {
+  with_server(() => {
+    ann = sign_up("ann")
+    for (started_at, week) in [
+      ("0000-01-01T00:00:00Z", "0000-01-01"),
+      ("1969-12-28T23:59:59.999999Z", "1969-12-22"),
+      ("2024-01-08T00:30:00+01:00", "2024-01-01"),
+      ("2024-01-08T00:00:00Z", "2024-01-08"),
+    ] {
+      expect ann.post("/sessions", with_events(`{"type":"undo","at_ms":0}`, started_at)).status()
+        == 201
+      expect ann.get("/summaries/progress").text_at("weeks.0.week") == week
+    }
+  })
+}
+
+fn settings_in(reply: Reply, rows: Str) -> List<Setting> {
+  parsed = json.parse(reply.body)
+  parsed.at(rows).items().map(row => row.at("setting").decode<Setting>())
+}
+
+test "progress gives the first 1,000 rows, with a week's settings in the order of mistakes"
+    with scenarios {
+  with_server(() => {
+    ann = sign_up("ann")
+    var device = Device()
+    for pair in reverse 0..600 {
+      device.change_to(grid(1000 + pair / 3, ["b", "a", "ab"][pair % 3]))
+      device.press_after(0)
+    }
+
+    for on_day in [7, 0, 14] {
+      expect ann.post("/sessions", device.body_at(afternoon(on_day))).status() == 201
+    }
+
+    (progress, mistakes) = (ann.get("/summaries/progress"), ann.get("/summaries/mistakes"))
+    expect progress.int_at("weeks.size") == 1_000
+    expect progress.text_at("weeks.599.week") == "2024-01-15"
+    expect progress.text_at("weeks.600.week") == "2024-01-08"
+    order = settings_in(mistakes, "mistakes")
+    expect settings_in(progress, "weeks") == order + order[..400]
   })
 }
 
@@ -1016,6 +1115,7 @@ test "a session that completes no batch can age her results, but not a helper's"
     pair.post(afternoon(91), Sitting { step_ms: 1000, kept: 1 })
     expect figures(pair.hers(:settings), "settings.0.recent") == "null"
     expect figures(pair.kims(:settings), "settings.0.recent") == "100 at 18.75"
+    expect weeks(pair.hers(:progress))[0] == "2024-04-01, 1000: 1 at 15.00"
     expect shown.map(summary => pair.kims(summary).body) == before
     expect pair.advice() == "keep"
   })
@@ -1034,6 +1134,7 @@ test "each stage has its own recent results, and a setting's are their sum" with
     expect pair.both(:settings).json_at("settings.0.recent")
       == `{"useful_selections":360,"typing_ms":1440000,"useful_per_minute":15.00,`
         + `"useful_per_lit_minute":15.00,"presses_per_useful":2.00,"has_enough_results":true}`
+    expect weeks(pair.both(:progress)) == ["2024-01-01, 1000: 460 at 15.00"]
   })
 }
 
@@ -1051,6 +1152,8 @@ fn with_undated_data(scene: fn(Pair)) {
 test "undated results are in every total but aren't recent, and those that were waiting join the next batch"
     with scenarios {
   with_undated_data(pair => {
+    expect pair.kims(:progress).status() == 404
+    _ = share(pair.ann, pair.kim, Summary.all)
     before = Summary.all.map(summary => (pair.hers(summary).body, pair.kims(summary).body))
     for on_day, sitting in undated_sessions { pair.post(afternoon(on_day), sitting, status: 200) }
     expect Summary.all.map(summary => (pair.hers(summary).body, pair.kims(summary).body)) == before
@@ -1066,10 +1169,12 @@ test "undated results are in every total but aren't recent, and those that were 
       }
     }
 
-    expect pair.advice() == "not_enough_results"
+    expect pair.advice() == "not_enough_results" and weeks(pair.both(:progress)) == []
     pair.post(afternoon(7), Sitting { step_ms: 1000, kept: 20 })
     expect figures(pair.hers(:settings), "settings.1.recent") == "20 at 15.00"
     expect figures(pair.kims(:settings), "settings.1.recent") == "50 at 15.00"
+    expect weeks(pair.hers(:progress)) == ["2024-01-08, 1000: 20 at 15.00"]
+    expect weeks(pair.kims(:progress)) == ["2024-01-08, 1000: 50 at 15.00"]
   })
 }
 

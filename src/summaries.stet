@@ -2,19 +2,21 @@
 part unbatched
 
 import json { Json }
+import time { Date }
 import server/http { Response }
+import ./entries
 import ./history { Conditions, History, count_at }
 import ./key_moves { Swap }
 import ./setting { Layout, Setting }
 import ./speeds { Advice, Tried }
 import ./tally { Ratio, Tally }
 
-pub type Summary = settings | time_into_session | mistakes | speeds | keys
+pub type Summary = settings | time_into_session | mistakes | speeds | keys | progress
 pub Summary is Json
 
 pub table Summary.uses_entries(self) -> Bool {
-  :settings or :time_into_session or :speeds => true
-  :mistakes or :keys                         => false
+  :settings or :time_into_session or :speeds or :progress => true
+  :mistakes or :keys                                      => false
 }
 
 // `past` is what the reader may see. `recorded` has all of her results, even those that no batch
@@ -27,6 +29,7 @@ pub fn Summary.of(self, past: History, recorded: History) -> Response {
     :mistakes => last http.json_of<Mistakes> returned reply and identical(reply, result)
     :speeds => last http.json_of<Speeds> returned reply and identical(reply, result)
     :keys => last http.json_of<KeyMoves> returned reply and identical(reply, result)
+    :progress => last http.json_of<Progress> returned reply and identical(reply, result)
   }
 
   // The figures that are sent are those of the results that the reader may see.
@@ -40,6 +43,7 @@ pub fn Summary.of(self, past: History, recorded: History) -> Response {
     :mistakes => http.json_of(200, mistakes_by_setting(past))
     :speeds => http.json_of(200, suggest_speeds(past, recorded))
     :keys => http.json_of(200, suggest_keys(past))
+    :progress => http.json_of(200, by_week(past))
   }
 }
 
@@ -310,4 +314,17 @@ fn suggest_keys(past: History) -> KeyMoves {
   layout = past.current?.layout else return KeyMoves { layout: none }
   swaps = key_moves.suggest(layout, past.key_uses(layout)) else return KeyMoves { layout }
   KeyMoves { layout, has_enough_results: true, swaps }
+}
+
+const most_week_rows = 1_000
+
+data WeekRow is Json { week: Date, setting: Setting, output: Output }
+data Progress is Json { weeks: List<WeekRow> }
+
+fn by_week(past: History) -> Progress {
+  var weeks = entries.by_week(past.dated)
+    .map(((week, setting), tally) => WeekRow { week, setting, output: output_of(tally) })
+  weeks.sort_with((a, b) => a.week > b.week or (a.week == b.week and a.setting < b.setting))
+  weeks.truncate(most_week_rows)
+  Progress { weeks }
 }

@@ -78,7 +78,7 @@ fn main() {
   :response(refusal) = api.send("/sessions", too_large) else panic("there's no answer")
   if refusal.status != 409 { panic("too many settings got {refusal.status}") }
 
-  for summary in ["settings", "time_into_session", "mistakes", "speeds", "keys"] {
+  for summary in ["settings", "time_into_session", "mistakes", "speeds", "keys", "progress"] {
     _ = api.get_json<json.Tree>("/summaries/{summary}")
   }
 
