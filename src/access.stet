@@ -69,7 +69,14 @@ fn Viewer.dated(
   part: pure fn(Session) -> List<Entry>,
 ) -> List<Entry> {
   if not summary.uses_entries() { return [] }
-  state.sessions.all().under(@reader.owner).values().flat_map(stored => part(@read(stored)))
+  var dated = List<Entry>()
+  for row in state.sessions.all().under(@reader.owner) {
+    dated.append(
+      row.read(stored => part(@own(stored) else panic("the row belongs to someone else")))
+    )
+  }
+
+  dated
 }
 
 // One of the caller's own summaries.

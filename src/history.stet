@@ -53,7 +53,7 @@ pub fn History.new(
   take results: List<(Conditions, Results)>,
   take dated: List<Entry>,
 ) -> History {
-  dated.sort_by(entry => -entry.date.micros())
+  dated.sort_by_int(entry => -entry.date.micros())
   History { current, results, recent: entries.recent(dated), dated }
 }
 
