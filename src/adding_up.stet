@@ -57,6 +57,11 @@ pub fn State.add_session(
         + study.count_under(findings.results, conditions, measure)
   }
 
+  // The session is saved with one entry for each of those parts, and no other.
+  claim @sessions.row((viewer.owner(), started_at)) is some(row)
+    and viewer.own(row) is some(saved)
+    and are_entries_of(saved.entries, started_at, findings)
+
   typist = viewer.owner()
   var batches = List<Entry>()
   for conditions, results in findings.results {
@@ -83,6 +88,16 @@ pub fn State.add_session(
           + if _rest.has(under) { 0 } else { study.count_under(findings.results, under, measure) }
     }
 
+    invariant every under: Conditions {
+      if _rest.has(under) {
+        identical(@results.row((typist, under)), (old @results).row((typist, under)))
+      }
+    }
+
+    invariant every batch in batches {
+      not _rest.has(batch.conditions) and is_whole_batch(old self, self, viewer, batch)
+    }
+
     if @add_results(viewer, started_at, conditions, results) is some(batch) {
       batches.push(Entry { date: batch.date, conditions, tally: batch.tally })
     }
@@ -94,12 +109,26 @@ pub fn State.add_session(
     tally: results.tally,
   })
 
+  prove every measure: Measure {
+    entries.sum(entry => entry.tally.of(measure)) == findings.total.of(measure)
+  }
+
   @sessions.insert((typist, started_at), Private(typist, Session { ..session, entries, batches }))
   prove every member: Viewer, measure: Measure {
     sessions_gain(old self, self, member, measure)
         == @sum_of_sessions(member, measure) - (old self).sum_of_sessions(member, measure)
       and results_gain(old self, self, member, measure)
         == @sum_of_results(member, measure) - (old self).sum_of_results(member, measure)
+  }
+}
+
+spec fn are_entries_of(entries: [Entry], started_at: Moment, findings: Findings) -> Bool {
+  entries.size == findings.results.size and every conditions, results in findings.results {
+    entries.any(
+      entry => entry.date == started_at
+        and entry.conditions == conditions
+        and entry.tally == results.tally
+    )
   }
 }
 

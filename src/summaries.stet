@@ -220,13 +220,13 @@ fn tried_in(past: History, from_minute: Int) -> List<Tried> {
 
   claim if history.is_in_order(past.results) { speeds.are_distinct(result) }
 
-  past.results
-    .filter(((conditions, _)) => conditions.from_minute == from_minute)
-    .map(((conditions, results)) => Tried {
-      setting: conditions.setting,
-      recent: past.recent.get(conditions) else Tally {},
-      all: results.tally,
-    })
+  rows = past.results.filter(((conditions, _)) => conditions.from_minute == from_minute)
+  prove if history.is_in_order(past.results) { history.is_in_order(rows) }
+  rows.map(((conditions, results)) => Tried {
+    setting: conditions.setting,
+    recent: past.recent.get(conditions) else Tally {},
+    all: results.tally,
+  })
 }
 
 // Whether both her recent results and all her results in this stage show that `setting` gives more
