@@ -68,12 +68,35 @@ fn Viewer.dated(
   summary: Summary,
   part: pure fn(Session) -> List<Entry>,
 ) -> List<Entry> {
+  claim if summary is :mistakes | :keys {
+    result.is_empty()
+  } else {
+    are_saved(result, state, @owner(), part)
+  }
+
   if not summary.uses_entries() { return [] }
   var dated = List<Entry>()
+  spec var left = her_sessions(state, @owner())
   for row in state.sessions.all().under(@reader.owner) {
-    dated.append(
-      row.read(stored => part(@own(stored) else panic("the row belongs to someone else")))
-    )
+    invariant every key: (Text, Moment) { identical(left.get(key), _rest.rows_left().get(key)) }
+    invariant every entry: Entry {
+      dated.count_of(entry) + times_in(left, @owner(), part, entry)
+        == times_in(her_sessions(state, @owner()), @owner(), part, entry)
+    }
+
+    found = row.read(stored => part(@own(stored) else panic("the row belongs to someone else")))
+    prove identical(left.get(row.key()), some(row.value()))
+    prove row.value().owner == @owner()
+    prove left.get(row.key()) is some(saved)
+      and @own(saved) is some(session)
+      and identical(part(session), found)
+    prove every entry: Entry {
+      times_in(left, @owner(), part, entry)
+        == found.count_of(entry) + times_in(left.without(row.key()), @owner(), part, entry)
+    }
+
+    spec left = left.without(row.key())
+    dated.append(found)
   }
 
   dated
@@ -86,6 +109,11 @@ pub fn own_summary(state: State, caller: http.SignedIn<Text>, summary: Summary) 
     asked == summary
       and is_recorded(past, state, caller.id)
       and is_recorded(recorded, state, caller.id)
+  }
+
+  claim before Summary.of(_, past, recorded) {
+    identical(past, recorded)
+      and is_dated(past, summary, state, caller.id, session => session.entries)
   }
 
   claim last Summary.of returned reply and identical(reply, result)
@@ -115,6 +143,12 @@ pub fn shared_summary(
   // It's made from her batches, and all of her results are there to rule out a faster setting.
   claim before Summary.of(asked, past, recorded) {
     asked == summary and is_batched(past, state, typist) and is_recorded(recorded, state, typist)
+  }
+
+  claim before Summary.of(_, past, recorded) {
+    is_dated(past, summary, state, typist, session => session.batches)
+      and (summary != :speeds
+        or is_dated(recorded, summary, state, typist, session => session.entries))
   }
 
   claim if result is some(sent) { last Summary.of returned reply and identical(reply, sent) }

@@ -53,8 +53,19 @@ pub fn History.new(
   take results: List<(Conditions, Results)>,
   take dated: List<Entry>,
 ) -> History {
+  claim result.current == current and identical(result.results, results)
+  claim is_permutation(result.dated, old dated) and result.has_recent()
+
   dated.sort_by_int(entry => -entry.date.micros())
   History { current, results, recent: entries.recent(dated), dated }
+}
+
+// Whether `recent` is what the entries give, when they're taken newest first.
+pub spec fn History.has_recent(self) -> Bool {
+  opaque
+  entries.are_recent(@recent, @dated) and every later in 0..@dated.size {
+    every earlier in 0..later { @dated[earlier].date >= @dated[later].date }
+  }
 }
 
 // Whether each setting and stage comes once, and in an order that says nothing about its results.
@@ -90,14 +101,39 @@ pub fn History.by_setting(self) -> Map<Setting, Tally> {
 
 // Leaves out the settings that have no recent results in any stage.
 pub fn History.recent_by_setting(self) -> Map<Setting, Tally> {
+  claim every setting: Setting, measure: Measure {
+    result.has(setting) == @has_recent_at(setting, @results.size)
+      and (result.get(setting)?.of(measure) else 0) == @recent_at(setting, measure, @results.size)
+  }
+
   var totals = Map<Setting, Tally>()
-  for (conditions, _) in @results {
+  for at, (conditions, _) in @results {
+    invariant every setting: Setting { totals.has(setting) == @has_recent_at(setting, at) }
+    invariant every setting: Setting, measure: Measure {
+      (totals.get(setting)?.of(measure) else 0) == @recent_at(setting, measure, at)
+    }
+
     recent = @recent.get(conditions) else continue
     edit total = totals.get_or_insert(conditions.setting, Tally {})
     total = total.plus(recent)
   }
 
   totals
+}
+
+// These two are about a setting's recent results, in the rows before `end`.
+pub spec fn History.has_recent_at(self, setting: Setting, end: Int) -> Bool {
+  0 <= end <= @results.size
+    and @results[..end].any(row => row.0.setting == setting and @recent.has(row.0))
+}
+
+pub spec fn History.recent_at(self, setting: Setting, measure: Measure, end: Int) -> Int {
+  if not (0 <= end <= @results.size) { return 0 }
+  @results[..end].sum(row => if row.0.setting == setting {
+    @recent.get(row.0)?.of(measure) else 0
+  } else {
+    0
+  })
 }
 
 pub fn History.key_uses(self, layout: Layout) -> KeyUses {

@@ -26,6 +26,53 @@ spec fn is_batched(past: History, state: State, typist: Str) -> Bool {
     }
 }
 
+// Whether its entries are what `part` gives for her saved sessions, and its recent results are
+// found from those. The two summaries that use no entries are given none.
+spec fn is_dated(
+  past: History,
+  summary: Summary,
+  state: State,
+  typist: Str,
+  part: pure fn(Session) -> List<Entry>,
+) -> Bool {
+  past.has_recent()
+    and if summary is :mistakes | :keys {
+      past.dated.is_empty()
+    } else {
+      are_saved(past.dated, state, typist, part)
+    }
+}
+
+spec fn are_saved(
+  dated: [Entry],
+  state: State,
+  typist: Str,
+  part: pure fn(Session) -> List<Entry>,
+) -> Bool {
+  every entry: Entry {
+    dated.count_of(entry) == times_in(her_sessions(state, typist), typist, part, entry)
+  }
+}
+
+spec fn her_sessions(state: State, typist: Str) -> SpecMap<(Text, Moment), Private<Session>> {
+  state.sessions.contents().filter((key, _) => key.0 == typist)
+}
+
+spec fn times_in(
+  sessions: SpecMap<(Text, Moment), Private<Session>>,
+  typist: Str,
+  part: pure fn(Session) -> List<Entry>,
+  entry: Entry,
+) -> Int {
+  sessions.entry_list().sum(row => {
+    if row.value.read(private_rows.read_as(typist)) is some(session) {
+      part(session).count_of(entry)
+    } else {
+      0
+    }
+  })
+}
+
 // Whether the advice starts from her current setting, and only goes faster where all of her saved
 // results for that stage show that she gets more text for her typing time, and no less for lit
 // time.

@@ -36,6 +36,8 @@ pub fn Summary.of(self, past: History, recorded: History) -> Response {
   claim before http.json_of<Settings>(_, sent) { sent.are_from(past) }
   claim before http.json_of<Stages>(_, sent) { sent.are_from(past) }
   claim before http.json_of<Mistakes>(_, sent) { sent.are_from(past) }
+  claim before http.json_of<Progress>(_, sent) { sent.is_from(past) }
+  claim before http.json_of<Speeds>(_, sent) { sent.are_supported(past, recorded) }
 
   match self {
     :settings => http.json_of(200, by_setting(past))
@@ -97,6 +99,18 @@ spec fn Settings.are_from(self, past: History) -> Bool {
       count_at(past.results, row.setting, :lit_ms),
     )
   })
+    and (every row in @settings {
+      if row.recent is some(recent) {
+        past.has_recent_at(row.setting, past.results.size)
+          and recent.shows(
+            past.recent_at(row.setting, :useful_selections, past.results.size),
+            past.recent_at(row.setting, :typing_ms, past.results.size),
+            past.recent_at(row.setting, :lit_ms, past.results.size),
+          )
+      } else {
+        not past.has_recent_at(row.setting, past.results.size)
+      }
+    })
     and every (conditions, _) in past.results {
       @settings.any(row => row.setting == conditions.setting)
     }
@@ -138,6 +152,12 @@ spec fn Stages.are_from(self, past: History) -> Bool {
       and row.output.shows(
         results.tally.useful_selections, results.tally.typing_ms, results.tally.lit_ms,
       )
+      and if past.recent.get(conditions) is some(tally) {
+        row.recent is some(recent)
+          and recent.shows(tally.useful_selections, tally.typing_ms, tally.lit_ms)
+      } else {
+        row.recent is none
+      }
   }
 }
 
@@ -250,16 +270,19 @@ pub spec fn does_better(
 }
 
 fn suggest_speeds(past: History, recorded: History) -> Speeds {
-  claim result.current == past.current
-  claim every suggestion in result.suggestions {
-    past.current is some(current) and is_supported(suggestion, current, past, recorded)
-  }
+  claim result.are_supported(past, recorded)
 
   current = past.current else return Speeds { current: none, suggestions: [] }
   suggestions = history.stage_starts.filter_map(
     from_minute => suggest_for(from_minute, current, past, recorded)
   )
   Speeds { current, suggestions }
+}
+
+spec fn Speeds.are_supported(self, past: History, recorded: History) -> Bool {
+  @current == past.current and every suggestion in @suggestions {
+    past.current is some(current) and is_supported(suggestion, current, past, recorded)
+  }
 }
 
 spec fn is_supported(
@@ -321,9 +344,38 @@ const most_week_rows = 1_000
 data WeekRow is Json { week: Date, setting: Setting, output: Output }
 data Progress is Json { weeks: List<WeekRow> }
 
+// Whether it adds up the entries of its week and setting, and there are some.
+spec fn WeekRow.is_from(self, past: History) -> Bool {
+  past.dated.any(entry => entries.is_in(entry, @week, @setting))
+    and @output.shows(
+      entries.count_in(past.dated, @week, @setting, :useful_selections),
+      entries.count_in(past.dated, @week, @setting, :typing_ms),
+      entries.count_in(past.dated, @week, @setting, :lit_ms),
+    )
+}
+
+// An entry is left out only if there are 1,000 rows.
+spec fn Progress.is_from(self, past: History) -> Bool {
+  @weeks.size <= 1_000
+    and @weeks.all(row => row.is_from(past))
+    and (@weeks.size == 1_000 or every entry in past.dated {
+      @weeks.any(row => entries.is_in(entry, row.week, row.setting))
+    })
+}
+
 fn by_week(past: History) -> Progress {
-  var weeks = entries.by_week(past.dated)
-    .map(((week, setting), tally) => WeekRow { week, setting, output: output_of(tally) })
+  claim result.is_from(past)
+
+  totals = entries.by_week(past.dated)
+  var weeks =
+    totals.map(((week, setting), tally) => WeekRow { week, setting, output: output_of(tally) })
+  prove every (week, setting), tally in totals {
+    tally.useful_selections == entries.count_in(past.dated, week, setting, :useful_selections)
+      and tally.typing_ms == entries.count_in(past.dated, week, setting, :typing_ms)
+      and tally.lit_ms == entries.count_in(past.dated, week, setting, :lit_ms)
+  }
+
+  prove every row in weeks { row.is_from(past) }
   weeks.sort_with((a, b) => a.week > b.week or (a.week == b.week and a.setting < b.setting))
   weeks.truncate(most_week_rows)
   Progress { weeks }
