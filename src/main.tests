@@ -1178,6 +1178,124 @@ test "undated results are in every total but aren't recent, and those that were 
   })
 }
 
+// The days lie either side of the end of a week, and of 90 days apart.
+table When | day: Int {
+  first    | 0
+  sunday   | 6
+  monday   | 7
+  day_90   | 90
+  day_97   | 97
+}
+
+data Visit { when: When, pace: Pace, outcome: Outcome, is_thrice: Bool }
+type Visits = List<Visit> where 1 <= it.size <= 6
+
+// A plain model of an entry. All of its sessions have one speed.
+data Dated { date: Moment, sittings: List<Sitting> }
+
+fn plain_recent(dated: [Dated]) -> List<Sitting> {
+  var taken = List<Sitting>()
+  newest_first = dated.sorted_by(entry => entry.date).reversed()
+  for entry in newest_first {
+    step_ms = entry.sittings[0].step_ms
+    selections = taken.sum(one => if one.step_ms == step_ms { one.kept + one.undone } else { 0 })
+    has_enough = selections >= 300 and add_up(taken, step_ms).1 >= 180_000
+    if not has_enough and entry.date + day * 90 >= newest_first[0].date {
+      taken.extend(entry.sittings)
+    }
+  }
+
+  taken
+}
+
+fn sums_at(reply: Reply, path: Str) -> (Int, Int) {
+  if reply.json_at(path) == "null" { return (0, 0) }
+  (reply.int_at("{path}.useful_selections"), reply.int_at("{path}.typing_ms"))
+}
+
+fn expect_from(dated: [Dated], by_setting: Reply, progress: Reply) {
+  for at, setting in settings_in(by_setting, "settings") {
+    expect sums_at(by_setting, "settings.{at}.recent")
+      == add_up(plain_recent(dated), setting.step_ms)
+  }
+
+  var rows = List<(Text, Int, (Int, Int))>()
+  for (monday, week) in [
+    (91, "2024-04-01"),
+    (84, "2024-03-25"),
+    (7, "2024-01-08"),
+    (0, "2024-01-01"),
+  ] {
+    within_week = dated.filter(entry => afternoon(monday) <= entry.date < afternoon(monday + 7))
+    for pace in Pace.all {
+      sums = add_up(within_week.flat_map(entry => entry.sittings), pace.step_ms)
+      if sums != (0, 0) { rows.push((week, pace.step_ms, sums)) }
+    }
+  }
+
+  expect rows == List.filled_by(progress.int_at("weeks.size"), at => {
+    step_ms = progress.int_at("weeks.{at}.setting.step_ms")
+    (progress.text_at("weeks.{at}.week"), step_ms, sums_at(progress, "weeks.{at}.output"))
+  })
+}
+
+test "recent results and progress agree with plain lists of entries, and hers don't depend on the order of posting" (
+  visits: Visits,
+) with scenarios {
+  with_pair(pair => {
+    // She starts with enough results at each speed, so that there's advice to check.
+    at_first = Pace.all.map(pace => Visit { when: :sunday, pace, outcome: :good, is_thrice: true })
+    all = (at_first + visits).flat_map(
+      visit => List.filled(if visit.is_thrice { 3 } else { 1 }, visit)
+    )
+    var hers = List<Dated>(), batches = List<Dated>(), waiting = List<Dated>()
+    for at, visit in all {
+      step_ms = visit.pace.step_ms
+      sitting = Sitting { step_ms, kept: visit.outcome.kept, undone: visit.outcome.undone }
+      entry = Dated { date: afternoon(visit.when.day) + 1s * at, sittings: [sitting] }
+      pair.post(entry.date, sitting)
+      hers.push(entry)
+      waiting.push(entry)
+      batch = waiting.filter(other => other.sittings[0].step_ms == step_ms)
+      if batch.sum(other => other.sittings[0].kept) >= 50 {
+        date = batch.map(other => other.date).max() else panic("it has a session")
+        batches.push(Dated { date, sittings: batch.flat_map(other => other.sittings) })
+        waiting.retain(other => not batch.has(other))
+      }
+
+      expect_from(hers, pair.hers(:settings), pair.hers(:progress))
+      expect_from(batches, pair.kims(:settings), pair.kims(:progress))
+      for (reply, seen) in [(pair.hers(:speeds), hers[..]), (pair.kims(:speeds), batches[..])] {
+        for dated in [hers[..], seen] {
+          expect_supported(reply, plain_recent(dated))
+          expect_supported(reply, dated.flat_map(other => other.sittings))
+        }
+      }
+    }
+
+    before = Summary.all.map(summary => pair.hers(summary).body)
+    expect pair.ann.delete("/sessions").status() == 204
+    for entry in reverse hers { pair.post(entry.date, entry.sittings[0]) }
+    expect Summary.all.map(summary => pair.hers(summary).body) == before
+  })
+}
+
+test "whatever fails, sessions that race are each in her entries once, and in one batch"
+    with scenarios {
+  with_pair(pair => {
+    sitting = Sitting { step_ms: 1000, kept: 20 }
+    bodies = [0, 7, 14].map(on_day => sitting.typed().body_at(afternoon(on_day)))
+    _ = simulate(() => tasks.map_index(4, i => pair.ann.post("/sessions", bodies[i % 3])))
+    for body in bodies {
+      expect pair.ann.post("/sessions", body).status() is 200 | 201
+    }
+
+    expect weeks(pair.hers(:progress))
+      == ["15", "08", "01"].map(monday => "2024-01-{monday}, 1000: 20 at 15.00")
+    expect weeks(pair.kims(:progress)) == ["2024-01-15, 1000: 60 at 15.00"]
+  })
+}
+
 fn say(client: TestClient, keys: [(Int, Int)], on_day: Int = 0) -> Reply {
   var device = Device(grid(500))
   for (row, column) in keys { device.select(row, column) }
