@@ -1,5 +1,5 @@
-// Posts the largest session to the built server, and checks that it's really on the disk. It has
-// little memory, so that a session that takes too much is noticed.
+// Posts the largest session to the built server, and checks that it's really on the disk, and then
+// posts the most entries. It has little memory, so that a request that takes too much is noticed.
 // The program's path is in PROGRAM, and its address is in URL.
 import exec
 import json { Json }
@@ -36,6 +36,47 @@ fn too_many_settings() -> Text {
   }
 
   session_of("2020-01-02T00:00:00Z", events)
+}
+
+// 500 entries, each of which completes a batch. Four such sessions use all 2,000 settings.
+fn many_entries(number: Int) -> Text {
+  layout = `{"name":"wide","rows":16,"columns":16}`
+  key = `,{"type":"step","at_ms":0,"row":0,"column":0},{"type":"press","at_ms":0}`
+  events = List.filled_by(500, i => {
+    setting = "\{\"layout\":{layout},\"step_ms\":{1000 + number % 4 * 500 + i}}"
+    "\{\"type\":\"setting\",\"at_ms\":0,\"setting\":{setting}}{key.repeat(50)}"
+  })
+
+  session_of("{Moment.from_seconds(number * 86_400)}", events)
+}
+
+// Fills her record with 100,000 entries and as many batches, reads it and erases it.
+fn try_most_entries(api: web.Client) {
+  erase = web.Request { method: "DELETE" }
+  _ = api.request("/sessions", erase)
+  for number in 0..=200 {
+    body = many_entries(number)
+    post = web.Request { method: "POST", body: :bytes("application/json", body.bytes) }
+    :response(reply) = api.send("/sessions", post) else panic("there's no answer")
+    if reply.status != if number < 200 { 201 } else { 409 } {
+      panic("session {number} got {reply.status}")
+    }
+  }
+
+  read_summaries(api)
+  if week_rows(api) != 1_000 { panic("progress has the wrong size") }
+  _ = api.request("/sessions", erase)
+  if week_rows(api) != 0 { panic("the entries weren't erased") }
+}
+
+fn week_rows(api: web.Client) -> Int {
+  api.get_json<json.Tree>("/summaries/progress").at("weeks").items().count()
+}
+
+fn read_summaries(api: web.Client) {
+  for summary in ["settings", "time_into_session", "mistakes", "speeds", "keys", "progress"] {
+    _ = api.get_json<json.Tree>("/summaries/{summary}")
+  }
 }
 
 fn session_of(started_at: Str, events: [Text]) -> Text {
@@ -78,9 +119,8 @@ fn main() {
   :response(refusal) = api.send("/sessions", too_large) else panic("there's no answer")
   if refusal.status != 409 { panic("too many settings got {refusal.status}") }
 
-  for summary in ["settings", "time_into_session", "mistakes", "speeds", "keys", "progress"] {
-    _ = api.get_json<json.Tree>("/summaries/{summary}")
-  }
+  read_summaries(api)
+  try_most_entries(api)
 
   // On Windows, :term is a kill.
   stopped = exec.stop(server, :term, 10s)
