@@ -1,14 +1,17 @@
 # Notes
 
 ## Open questions about the spec
-None.
+- **Should a helper lose a whole batch when one of its sessions is set aside?** I chose yes. Taking
+  out just that session's part would show a helper the totals of fewer than 50 selections, against
+  rule 1. Keeping the batch would leave the session in their recent results. So the other sessions
+  in that batch leave the helper's `recent` and `progress` too, until it's put back.
 
 ## Rules that must always hold
 1. Nobody can get back the order of my keys, even by watching my summaries change. A helper's
    figures move only in batches. Every figure and date in their `recent` and `progress` comes from
-   whole batches, so a session that completes no batch changes none of them. This covers helpers who
-   have neither my password nor a device key. Either one speaks for me, and the server can't tell
-   who holds it.
+   whole batches, so posting a session that completes no batch changes none of them, and setting one
+   aside takes away only whole batches. This covers helpers who have neither my password nor a
+   device key. Either one speaks for me, and the server can't tell who holds it.
 2. A helper reads only the summaries that I chose for them, and only until I take that back.
 3. A selection that I undid never counts as useful.
 4. A long rest never counts as typing time. Presses while the highlight is out never add typing time
@@ -20,6 +23,9 @@ None.
    one recorded since results were dated counts exactly once in my entries too.
 7. With a join code set, nobody gets an account without it.
 8. My own summaries don't depend on the order in which sessions were posted.
+9. Only I can set my sessions aside or put them back. That mark is all that can change in a recorded
+   session.
+10. Once every session is put back, every summary is what it would be if none had been set aside.
 
 ## Other rules
 - An undo doesn't reach into an earlier session. One with nothing left to take back costs time and a
@@ -30,6 +36,8 @@ None.
   nothing. Any such entry can be her newest, and can give its date to a batch.
 - A batch that takes in results from before they were dated gets its date from the later-recorded
   sessions alone, since it isn't known which of the old ones were waiting.
+- A session that's set aside still fills batches, and its entries still count toward the 100,000.
+- `PUT /sessions/:started_at` gets 400 for any field but `set_aside`, and 400 comes before 404.
 - `has_enough_results` in a `settings` row's `recent` is about the sum. Advice goes by each stage.
 - The first two days of the year 0 have no Monday that a date can show, so their week is 0000-01-01.
 - A session is known by its `started_at`. One with the same start and different totals gets 409.
