@@ -156,6 +156,20 @@ fn State.add_results(
   batch
 }
 
+// Sets one of her sessions aside or puts it back, and returns it. It's none if she has no session
+// with that start.
+pub fn State.mark_session(
+  edit self,
+  viewer: Viewer,
+  started_at: Moment,
+  set_aside: Bool,
+) -> Session? {
+  key = (viewer.owner(), started_at)
+  session = Session { ..viewer.read(try @sessions.get(key)), set_aside }
+  @sessions.put(key, Private(viewer.owner(), session))
+  session
+}
+
 pub fn State.erase_typing(edit self, typist: Str) {
   claim is_erased(old self, self, typist)
   claim if (old self).adds_up() { @adds_up() } by { erasing_adds_up(old self, self, typist) }

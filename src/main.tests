@@ -1296,6 +1296,112 @@ test "whatever fails, sessions that race are each in her entries once, and in on
   })
 }
 
+fn send_mark(client: TestClient, started_at: Str, set_aside: Bool = true) -> Reply {
+  client.put("/sessions/{started_at}", json.object().put("set_aside", set_aside).finish())
+}
+
+fn Pair.mark(self, started_at: Moment, set_aside: Bool) {
+  reply = send_mark(@ann, "{started_at}", set_aside)
+  expect reply.status() == 200 and reply.json_at("set_aside") == "{set_aside}"
+}
+
+fn Pair.set_aside(self, on_day: Int) { @mark(afternoon(on_day), true) }
+
+fn Pair.put_back(self, on_day: Int) { @mark(afternoon(on_day), false) }
+
+// Her six summaries, each with Kim's.
+fn Pair.everything(self) -> List<(Text, Text)> {
+  Summary.all.map(summary => (@hers(summary).body, @kims(summary).body))
+}
+
+test "a mark changes nothing else in a session, and lasts until she puts it back or erases it"
+    with scenarios {
+  with_pair(pair => {
+    body = good(1000).typed().body_at(afternoon(0))
+    posted = pair.ann.post("/sessions", body)
+    expect posted.json_at("set_aside") == "false"
+    marked = posted.body.replace(`"set_aside":false`, `"set_aside":true`)
+    for _ in 0..2 {
+      expect send_mark(pair.ann, "2024-01-01T16:00:00Z").body == marked
+      kill()
+      start([])
+      again = pair.ann.post("/sessions", body)
+      expect again.status() == 200 and again.body == marked
+      expect pair.ann.get("/sessions").json_at("sessions.0") == marked
+    }
+
+    expect send_mark(pair.ann, "2024-01-01T16:00:00Z", false).body == posted.body
+    pair.set_aside(0)
+    expect pair.ann.delete("/sessions").status() == 204
+    afresh = pair.ann.post("/sessions", body)
+    expect afresh.status() == 201 and afresh.body == posted.body
+  })
+}
+
+test "a session is found by its start in any form that it could be posted in" with scenarios {
+  with_server(() => {
+    ann = sign_up("ann")
+    for started_at in [
+      "2024-01-01T17:00:00+01:00",
+      "2024-01-02T11:00:00-0500",
+      "2024-01-03t16:00:00z",
+      "2024-01-04 16:00:00Z",
+      "2024-01-05T16:00:00.123456789Z",
+      "2016-12-31T23:59:60Z",
+      "0000-01-01T00:00:00+01:00",
+    ] {
+      posted = ann.post("/sessions", with_events(`{"type":"undo","at_ms":0}`, started_at))
+      listed = posted.text_at("started_at")
+      for form in [started_at.replace(" ", "%20"), started_at.percent_encode(), listed] {
+        expect send_mark(ann, form).text_at("started_at") == listed
+      }
+    }
+  })
+}
+
+test "only she can mark a session, and only by its start and with true or false" with scenarios {
+  with_pair(pair => {
+    pair.post(afternoon(0), good(1000))
+    (ann, started_at) = (pair.ann, "2024-01-01T16:00:00Z")
+    tablet = as_user("ann").with_login(ann.post("/devices", `{"label":"tablet"}`), token_at: "key")
+    expect send_mark(ann, "2024-01-01T16:00:01Z").status() == 404
+    expect send_mark(pair.kim, started_at).status() == 404
+    expect send_mark(tablet, started_at).status() == 401
+    expect send_mark(anonymous(), started_at).status() == 401
+    for body in [
+      `{}`,
+      `{"set_aside":"yes"}`,
+      `{"set_aside":"true"}`,
+      `{"set_aside":1}`,
+      `{"set_aside":null}`,
+      `{"set_aside":true,"totals":{}}`,
+    ] {
+      expect ann.put("/sessions/{started_at}", body).status() == 400
+    }
+
+    for time in ["monday", "2024-01-01", "%22", "%FF"] {
+      expect send_mark(ann, time).status() == 400
+    }
+
+    // Kim's own session with that start is another one.
+    expect pair.kim.post("/sessions", good(1000).typed().body_at(afternoon(0))).status() == 201
+    expect send_mark(pair.kim, started_at).status() == 200
+    expect ann.get("/sessions").json_at("sessions.0.set_aside") == "false"
+  })
+}
+
+test "marking an undated session changes no summary, even if it's in a dated batch" with scenarios {
+  with_undated_data(pair => {
+    _ = share(pair.ann, pair.kim, Summary.all)
+    pair.post(afternoon(7), Sitting { step_ms: 1000, kept: 20 })
+    before = pair.everything()
+    for on_day in 0..undated_sessions.size {
+      pair.set_aside(on_day)
+      expect pair.everything() == before
+    }
+  })
+}
+
 fn say(client: TestClient, keys: [(Int, Int)], on_day: Int = 0) -> Reply {
   var device = Device(grid(500))
   for (row, column) in keys { device.select(row, column) }
@@ -1416,6 +1522,10 @@ fn set_up_customer(name: Str) -> Customer {
   device.change_to(grid(800, "{name}'s grid"))
   device.select(0, 1)
   expect owner.post("/sessions", device.body()).status() == 201
+  for set_aside in [true, false] {
+    expect send_mark(owner, "{device.recording().started_at}", set_aside).status() == 200
+  }
+
   expect owner.post("/devices", "label={name}&password={name}+password", :form).status() == 201
   helper = sign_up("{name}-helper")
   expect helper.get("{share(owner, helper, Summary.all)}/speeds").contains("{name}'s grid")

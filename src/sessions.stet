@@ -30,14 +30,25 @@ const erasing = http.Options { cpu: 5s }
 pub fn add_routes(edit router: http.Router<Text>) {
   router.with(upload, group => group.write("POST /sessions", record))
   router.read("GET /sessions", list)
+  router.write("PUT /sessions/:started_at", mark)
   router.with(erasing, group => group.write("DELETE /sessions", start_afresh))
   router.read("GET /summaries/:summary", summarize)
 }
 
-data SessionResponse is Json { started_at: Moment, last_setting: Setting, totals: Tally }
+data SessionResponse is Json {
+  started_at: Moment,
+  last_setting: Setting,
+  totals: Tally,
+  set_aside: Bool,
+}
 
 fn describe(started_at: Moment, session: Session) -> SessionResponse {
-  SessionResponse { started_at, last_setting: session.last_setting, totals: session.total }
+  SessionResponse {
+    started_at,
+    last_setting: session.last_setting,
+    totals: session.total,
+    set_aside: session.set_aside,
+  }
 }
 
 // The latest session says which setting she uses now, so one from the future would hide the real
@@ -140,6 +151,18 @@ fn list(caller: SignedIn<Text>, request: Request, wanted: PageWanted) -> Session
     })
 
     SessionsResponse { sessions: page.items, next: page.next }
+  })
+}
+
+data Mark is Json { set_aside: Bool }
+
+fn mark(caller: SignedIn<Text>, request: Request, started_at: Str, wanted: Mark) -> Response {
+  // It's read just as a recording's start is, which can be in years that `time.parse` refuses.
+  start = json.try_decode<Moment>(json.quote(started_at))
+    else fail error.bad_request("started_at isn't a time", code: "bad_time")
+  database.write(request, caller, (state, tx) => {
+    session = error.found(state.mark_session(access.writer_for(tx), start, wanted.set_aside))
+    http.json_of(200, describe(start, session))
   })
 }
 

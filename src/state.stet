@@ -26,6 +26,7 @@ pub data Session {
   edition: Int = 1,
   entries: List<Entry> = [],  // It has none if it was recorded before results were dated.
   batches: List<Entry> = [],  // The helpers' entries that it completed.
+  set_aside: Bool = false,    // This is all that can change once it's saved.
 }
 
 pub data SessionIndexes { entries: store.Index<Text> }  // How many entries each typist has.
@@ -69,6 +70,13 @@ pub fn State.remove_member(edit self, edit tx: Tx, _member_id: Str) {
   @erase_typing(tx.user_id)
   _ = @grants.remove_range(:under(tx.user_id))
   for key in @grants.all_with_key(it => it.helper, tx.user_id).keys() { @grants.remove(key) }
+}
+
+// Whether the two rows have the same session, set aside or not.
+fn is_same_session(viewer: Viewer, was: Private<Session>, now: Private<Session>) -> Bool {
+  viewer.own(was) is some(earlier)
+    and viewer.own(now) is some(later)
+    and later == Session { ..earlier, set_aside: later.set_aside }
 }
 
 // Whether its entries are dated by its start, and add up to its totals.
@@ -121,19 +129,25 @@ pub State is saved_state.Stored {
 
     // Her sessions have been added together, so they can only be erased together.
     has_nothing = sessions.count_under(tx.user_id) == 0 and results.count_under(tx.user_id) == 0
-    sessions_stay = has_nothing or sessions.all_old_rows(before.sessions, _ => false)
+    viewer = access.writer_for(tx)
+    sessions_stay = has_nothing or sessions.all_changes(before.sessions, (_, was, now) => {
+      earlier = was else return true
+      now is some(later) and is_same_session(viewer, earlier, later)
+    })
+
     kept_sessions = tx.keeps_rule("a session stays until she erases everything", sessions_stay)
     proved require kept_sessions
 
-    viewer = access.writer_for(tx)
     gains_agree =
       has_nothing or Measure.all.all(measure => gains_match(before, after, viewer, measure))
     kept_sum = tx.keeps_rule("her results gain just what her new sessions have", gains_agree)
     proved require kept_sum
 
-    in_entries = has_nothing or sessions.all_changes(before.sessions, ((_, started_at), _, now) => {
-      now is some(row) and viewer.own(row) is some(session) and session.is_in_entries(started_at)
-    })
+    in_entries = has_nothing
+      or sessions.all_changes(before.sessions, ((_, started_at), was, now) => {
+        if was is not none { return true }
+        now is some(row) and viewer.own(row) is some(session) and session.is_in_entries(started_at)
+      })
 
     kept_entries = tx.keeps_rule("a new session counts once in her entries", in_entries)
     proved require kept_entries
@@ -145,7 +159,8 @@ pub State is saved_state.Stored {
     kept_batches = tx.keeps_rule("what a helper sees moves only in batches", in_batches)
     proved require kept_batches
 
-    are_batches = has_nothing or sessions.all_changes(before.sessions, (_, _, now) => {
+    are_batches = has_nothing or sessions.all_changes(before.sessions, (_, was, now) => {
+      if was is not none { return true }
       now is some(row)
         and viewer.own(row) is some(session)
         and session.batches.all(batch => is_whole_batch(before, after, viewer, batch))

@@ -74,6 +74,29 @@ test "a session stays until she erases everything" {
   expect broken_rule("ann", state => state.sessions.put(key, Private("ann", other))) == rule
 }
 
+// Changes Ann's first session.
+fn edit_session(edit state: State, change: fn(edit Session)) {
+  var session = Session { last_setting: grid(1000), total: Tally {}, set_aside: true }
+  change(edit session)
+  state.sessions.put(("ann", Moment.epoch()), Private("ann", session))
+}
+
+test "only she can set a session aside, and nothing else in it can change" {
+  expect is_allowed("ann", state => edit_session(edit state, _ => {}))
+  expect broken_rule("kim", state => edit_session(edit state, _ => {}))
+    == "a member can change only their own sessions"
+  field = each("last_setting", "total", "edition", "entries", "batches")
+  broken = broken_rule("ann", state => edit_session(edit state, session => match field {
+    "last_setting" => session.last_setting = grid(800)
+    "total" => session.total.lit_ms = 1
+    "edition" => session.edition = 2
+    "entries" => session.entries = dated(0, Tally {}).entries
+    else => session.batches = dated(0, Tally {}).entries
+  }))
+
+  expect broken == "a session stays until she erases everything"
+}
+
 // Ann saves a session with the first tally, and results with the second.
 fn save_apart(edit state: State, in_session: Tally, in_results: Tally) {
   session = dated(1, in_session)
