@@ -61,6 +61,12 @@ fn Viewer.pools(self, state: State) -> List<(Conditions, Pool)> {
   rows.map((((_, conditions), stored)) => (conditions, @read(stored)))
 }
 
+fn entries_left(session: Session) -> List<Entry> {
+  claim if session.set_aside { result.is_empty() } else { result == session.entries }
+
+  if session.set_aside { [] } else { session.entries }
+}
+
 // What `part` gives for each of her sessions, or nothing if the summary has no use for it.
 fn Viewer.dated(
   self,
@@ -112,8 +118,7 @@ pub fn own_summary(state: State, caller: http.SignedIn<Text>, summary: Summary) 
   }
 
   claim before Summary.of(_, past, recorded) {
-    identical(past, recorded)
-      and is_dated(past, summary, state, caller.id, session => session.entries)
+    identical(past, recorded) and is_dated(past, summary, state, caller.id, entries_left)
   }
 
   claim last Summary.of returned reply and identical(reply, result)
@@ -123,7 +128,7 @@ pub fn own_summary(state: State, caller: http.SignedIn<Text>, summary: Summary) 
   past = History(
     viewer.current_setting(state),
     pool.all_results(viewer.pools(state)),
-    viewer.dated(state, summary, session => session.entries),
+    viewer.dated(state, summary, entries_left),
   )
 
   summary.of(past, recorded: past)
@@ -147,8 +152,7 @@ pub fn shared_summary(
 
   claim before Summary.of(_, past, recorded) {
     is_dated(past, summary, state, typist, session => session.batches)
-      and (summary != :speeds
-        or is_dated(recorded, summary, state, typist, session => session.entries))
+      and (summary != :speeds or is_dated(recorded, summary, state, typist, entries_left))
   }
 
   claim if result is some(sent) { last Summary.of returned reply and identical(reply, sent) }
@@ -160,11 +164,7 @@ pub fn shared_summary(
   (current, pools) = (viewer.current_setting(state), viewer.pools(state))
   batches = viewer.dated(state, summary, session => session.batches)
   batched = History(current, pool.released_results(pools), batches)
-  hers = if summary == :speeds {
-    viewer.dated(state, summary, session => session.entries)
-  } else {
-    []
-  }
+  hers = if summary == :speeds { viewer.dated(state, summary, entries_left) } else { [] }
 
   summary.of(batched, recorded: History(current, pool.all_results(pools), hers))
 }

@@ -297,6 +297,8 @@ test "a session that would take her past 100,000 entries gets 409, and changes n
     expect paths.map(path => ann.get(path).body) == before
 
     expect post_entries(ann, 50, 1).status() == 201 and post_entries(ann, 51, 1).status() == 409
+    expect send_mark(ann, "2027-01-01T00:00:00Z").status() == 200
+    expect post_entries(ann, 51, 1).status() == 409
     expect post_entries(ann, 50, 1).status() == 200 and post_entries(bo, 51, 1).status() == 201
     expect ann.delete("/sessions").status() == 204 and post_entries(ann, 51, 1).status() == 201
   })
@@ -1399,6 +1401,32 @@ test "marking an undated session changes no summary, even if it's in a dated bat
       pair.set_aside(on_day)
       expect pair.everything() == before
     }
+  })
+}
+
+test "a session that's set aside leaves her own recent results and progress, but not her totals"
+    with scenarios {
+  with_pair(pair => {
+    pair.post(afternoon(0), Sitting { step_ms: 1000, kept: 30 })
+    pair.post(afternoon(7), Sitting { step_ms: 1000, kept: 5, undone: 5 })
+    pair.set_aside(7)
+    expect figures(pair.hers(:settings), "settings.0.recent") == "30 at 15.00"
+    expect figures(pair.hers(:settings), "settings.0.output") == "35 at 11.67"
+    expect weeks(pair.hers(:progress)) == ["2024-01-01, 1000: 30 at 15.00"]
+  })
+}
+
+test "bad days that are set aside still count against a faster speed in all her results"
+    with scenarios {
+  with_pair(pair => {
+    for on_day in 0..=6 {
+      pair.post(afternoon(on_day), if on_day == 0 { good(800) } else { bad(800) })
+      if on_day > 0 { pair.set_aside(on_day) }
+    }
+
+    pair.post(afternoon(7), good(1000))
+    expect figures(pair.hers(:settings), "settings.1.recent") == "100 at 18.75"
+    expect pair.advice() == "keep"
   })
 }
 
