@@ -63,6 +63,13 @@ pub fn State.add_session(
     and are_entries_of(saved.entries, started_at, findings)
 
   typist = viewer.owner()
+  entries = findings.results.map((conditions, results) => Entry {
+    date: started_at,
+    conditions,
+    tally: results.tally,
+    batch_number: @next_batch(viewer, conditions),
+  })
+
   var batches = List<Entry>()
   for conditions, results in findings.results {
     invariant every key: (Text, Conditions) {
@@ -98,16 +105,11 @@ pub fn State.add_session(
       not _rest.has(batch.conditions) and is_whole_batch(old self, self, viewer, batch)
     }
 
+    batch_number = @next_batch(viewer, conditions)
     if @add_results(viewer, started_at, conditions, results) is some(batch) {
-      batches.push(Entry { date: batch.date, conditions, tally: batch.tally })
+      batches.push(Entry { date: batch.date, conditions, tally: batch.tally, batch_number })
     }
   }
-
-  entries = findings.results.map((conditions, results) => Entry {
-    date: started_at,
-    conditions,
-    tally: results.tally,
-  })
 
   prove every measure: Measure {
     entries.sum(entry => entry.tally.of(measure)) == findings.total.of(measure)

@@ -6,7 +6,15 @@ import ./tally { Measure, Tally }
 
 // For her, this is one session's part in one setting and stage, dated by its start. For a helper
 // it's one batch, dated by the latest start of the sessions that added to it.
-pub data Entry { date: Moment, conditions: Conditions, tally: Tally }
+pub data Entry {
+  date: Moment,
+  conditions: Conditions,
+  tally: Tally,
+
+  // Which of its setting and stage's batches it is, or is part of. Dates can't say, since batches
+  // are cut in the order of posting. It's none if it was saved before batches were numbered.
+  batch_number: Int? = none,
+}
 
 const longest_age = 2160h  // 90 days
 

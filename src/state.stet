@@ -110,6 +110,18 @@ fn State.released(self, viewer: Viewer, conditions: Conditions) -> Tally {
   viewer.own(row)?.released.tally else Tally {}
 }
 
+// The number of the batch that's being filled, which is how many useful selections came before it.
+// So no two batches of a setting and stage have the same.
+fn State.next_batch(self, viewer: Viewer, conditions: Conditions) -> Int {
+  @released(viewer, conditions).useful_selections
+}
+
+// Whether its entries and batches each have the number of the batch that was being filled.
+fn Session.is_numbered(self, before: State, viewer: Viewer) -> Bool {
+  @entries.all(entry => entry.batch_number == before.next_batch(viewer, entry.conditions))
+    and @batches.all(batch => batch.batch_number == before.next_batch(viewer, batch.conditions))
+}
+
 pub State is saved_state.Stored {
   keeps_members = true
 
@@ -168,6 +180,14 @@ pub State is saved_state.Stored {
 
     kept_whole = tx.keeps_rule("a helper's entries are whole batches", are_batches)
     proved require kept_whole
+
+    are_numbered = has_nothing or sessions.all_changes(before.sessions, (_, was, now) => {
+      if was is not none { return true }
+      now is some(row) and viewer.own(row) is some(session) and session.is_numbered(before, viewer)
+    })
+
+    kept_numbers = tx.keeps_rule("an entry has the number of its batch", are_numbered)
+    proved require kept_numbers
 
     // A helper who leaves takes their grants with them.
     own_grants = grants.all_changes(before.grants, ((typist, helper), _, grant) => {

@@ -43,9 +43,10 @@ fn add_results(edit state: State, owner: Str, number: Int) {
   state.results.put((owner, conditions(number)), Private(owner, Pool()))
 }
 
-// A session with one entry.
+// A session with one entry, which is in the batch after Ann's first 50 useful selections.
 fn dated(second: Int, total: Tally) -> Session {
-  entry = Entry { date: Moment.from_seconds(second), conditions: conditions(0), tally: total }
+  date = Moment.from_seconds(second)
+  entry = Entry { date, conditions: conditions(0), tally: total, batch_number: 50 }
   Session { last_setting: grid(1000), total, entries: [entry] }
 }
 
@@ -166,6 +167,24 @@ test "a helper's entries are whole batches" {
   (added, in_batch) = each((49, 49), (49, 0), (49, 50), (60, 50), (60, 110))
   expect broken_rule("ann", state => save_with_batch(edit state, added, in_batch))
     == "a helper's entries are whole batches"
+}
+
+test "an entry has the number of its batch" {
+  var session = dated(1, Tally { useful_selections: 60 })
+  session.batches = session.entries
+  wrong: Int? = each(none, 0, 110)
+  if each(true, false) {
+    session.entries[0].batch_number = wrong
+  } else {
+    session.batches[0].batch_number = wrong
+  }
+
+  broken = broken_rule("ann", state => {
+    save_with_batch(edit state, 60, 60)
+    state.sessions.put(("ann", Moment.from_seconds(1)), Private("ann", session))
+  })
+
+  expect broken == "an entry has the number of its batch"
 }
 
 test "a member has at most 50,000 sessions" {
