@@ -67,6 +67,12 @@ fn entries_left(session: Session) -> List<Entry> {
   if session.set_aside { [] } else { session.entries }
 }
 
+fn entries_set_aside(session: Session) -> List<Entry> {
+  claim if session.set_aside { result == session.entries } else { result.is_empty() }
+
+  if session.set_aside { session.entries } else { [] }
+}
+
 // What `part` gives for each of her sessions, or nothing if the summary has no use for it.
 fn Viewer.dated(
   self,
@@ -106,6 +112,21 @@ fn Viewer.dated(
   }
 
   dated
+}
+
+// The batches that no session that's set aside is part of. Taking just that session out of a batch
+// would show a helper the totals of fewer than 50 selections, so the whole batch goes.
+fn Viewer.batches_left(self, state: State, summary: Summary) -> List<Entry> {
+  aside = @dated(state, summary, entries_set_aside)
+  spoiled = Set.of(aside.filter_map(entry => (entry.conditions, try entry.batch_number)))
+  var batches = @dated(state, summary, session => session.batches)
+  if not aside.is_empty() {
+    batches.retain(
+      batch => not (batch.batch_number is some(number) and spoiled.has((batch.conditions, number)))
+    )
+  }
+
+  batches
 }
 
 // One of the caller's own summaries.
@@ -162,7 +183,7 @@ pub fn shared_summary(
   if not grant.summaries.has(summary) { return none }
   viewer = Viewer { reader: private_rows.read_as(typist) }
   (current, pools) = (viewer.current_setting(state), viewer.pools(state))
-  batches = viewer.dated(state, summary, session => session.batches)
+  batches = viewer.batches_left(state, summary)
   batched = History(current, pool.released_results(pools), batches)
   hers = if summary == :speeds { viewer.dated(state, summary, entries_left) } else { [] }
 

@@ -1430,6 +1430,137 @@ test "bad days that are set aside still count against a faster speed in all her 
   })
 }
 
+test "setting bad days aside lets older results take their place, and putting them back undoes it"
+    with scenarios {
+  with_pair(pair => {
+    pair.slow_down(bad_days: 2, is_newest_first: each(false, true))
+    expect pair.advice() == "more_text 1200"
+    before = pair.everything()
+    totals = [pair.both(:mistakes).body, pair.both(:keys).body]
+    for (on_day, recent, expected) in [
+      (32, "350 at 13.13", "easier 1200"),
+      (31, "300 at 15.00", "keep"),
+    ] {
+      pair.set_aside(on_day)
+      for (summary, row) in [(Summary.settings, "settings.0"), (:time_into_session, "stages.0")] {
+        expect figures(pair.both(summary), "{row}.recent") == recent
+        expect figures(pair.both(summary), "{row}.output") == "3100 at 14.53"
+      }
+
+      expect pair.advice() == expected
+      expect [pair.both(:mistakes).body, pair.both(:keys).body] == totals
+    }
+
+    expect weeks(pair.both(:progress))[0] == "2024-01-29, 1000: 300 at 15.00"
+    with_both_aside = pair.everything()
+    pair.set_aside(31)
+    expect pair.everything() == with_both_aside
+    for on_day in [31, 32] { pair.put_back(on_day) }
+    expect pair.everything() == before
+  })
+}
+
+test "someone else's fast session isn't advised once it's set aside" with scenarios {
+  with_pair(pair => {
+    pair.post(afternoon(0), good(600))
+    pair.post(afternoon(1), good(1000))
+    expect pair.advice() == "more_text 600"
+    expect send_mark(pair.ann, "2024-01-01T16:00:00.000Z").status() == 200
+    expect pair.advice() == "keep"
+    expect figures(pair.both(:settings), "settings.0.recent") == "null"
+    expect figures(pair.both(:settings), "settings.0.output") == "100 at 25.00"
+    expect weeks(pair.both(:progress)) == ["2024-01-01, 1000: 100 at 15.00"]
+  })
+}
+
+test "the 90 days count from the newest entry that isn't set aside" with scenarios {
+  with_pair(pair => {
+    pair.post(afternoon(0), good(800))
+    for on_day in [1, 91] { pair.post(afternoon(on_day), good(1000)) }
+    expect pair.advice() == "keep" and figures(pair.both(:settings), "settings.0.recent") == "null"
+    pair.set_aside(91)
+    expect figures(pair.both(:settings), "settings.0.recent") == "100 at 18.75"
+    expect pair.advice() == "more_text 800"
+  })
+}
+
+test "with her only session set aside, nothing is recent, but it still gives her current setting"
+    with scenarios {
+  with_pair(pair => {
+    pair.post(afternoon(0), good(1000))
+    pair.set_aside(0)
+    for _ in 0..2 {
+      expect figures(pair.both(:settings), "settings.0.recent") == "null"
+      expect pair.both(:progress).body == `{"weeks":[]}`
+      expect pair.both(:speeds).int_at("current.step_ms") == 1000
+      expect pair.advice() == "not_enough_results"
+      pair.post(afternoon(0), good(1000), status: 200)
+      kill()
+      start([])
+    }
+
+    expect pair.ann.delete("/sessions").status() == 204
+    pair.post(afternoon(0), good(1000))
+    expect weeks(pair.both(:progress)) == ["2024-01-01, 1000: 100 at 15.00"]
+  })
+}
+
+fn Pair.post_keys(self, on_day: Int, kept: Int) {
+  @post(afternoon(on_day), Sitting { step_ms: 1000, kept })
+}
+
+test "a helper loses the whole batch that a session is in, and so can't subtract to find a short one"
+    with scenarios {
+  with_pair(pair => {
+    // The first three make a batch, whose dates lie either side of the next one's.
+    for (on_day, kept) in [(0, 1), (21, 2), (1, 100), (7, 30), (14, 30)] {
+      pair.post_keys(on_day, kept)
+    }
+
+    before = pair.everything()
+    on_day = each(0, 21, 1)
+    pair.set_aside(on_day)
+    expect weeks(pair.kims(:progress)) == ["2024-01-15, 1000: 60 at 15.00"]
+    expect figures(pair.kims(:settings), "settings.0.recent") == "60 at 15.00"
+    expect figures(pair.kims(:settings), "settings.0.output") == "163 at 15.00"
+    pair.put_back(on_day)
+    expect pair.everything() == before
+  })
+}
+
+test "a session that's set aside while it waits still fills its batch, which shows once it's put back"
+    with scenarios {
+  with_pair(pair => {
+    pair.post_keys(7, 100)
+    pair.post_keys(0, 1)
+    before = Summary.all.map(summary => pair.kims(summary).body)
+    pair.set_aside(0)
+    expect Summary.all.map(summary => pair.kims(summary).body) == before
+
+    pair.post_keys(14, 49)
+    expect figures(pair.kims(:settings), "settings.0.output") == "150 at 15.00"
+    expect figures(pair.kims(:settings), "settings.0.recent") == "100 at 15.00"
+    pair.put_back(0)
+    expect weeks(pair.kims(:progress))
+      == ["2024-01-15, 1000: 50 at 15.00", "2024-01-08, 1000: 100 at 15.00"]
+  })
+}
+
+test "a session is set aside in each of its settings and stages, and in no other" with scenarios {
+  with_pair(pair => {
+    pair.post(afternoon(0), good(900))
+    var device = good(1000).typed()
+    device.wait(200_000)
+    device.type_keys(60)
+    device.change_to(grid(800))
+    device.type_keys(60)
+    expect pair.ann.post("/sessions", device.body_at(afternoon(1))).status() == 201
+    expect weeks(pair.both(:progress)).size == 3
+    pair.set_aside(1)
+    expect weeks(pair.both(:progress)) == ["2024-01-01, 900: 100 at 16.67"]
+  })
+}
+
 fn say(client: TestClient, keys: [(Int, Int)], on_day: Int = 0) -> Reply {
   var device = Device(grid(500))
   for (row, column) in keys { device.select(row, column) }
