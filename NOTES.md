@@ -5,6 +5,9 @@
   out just that session's part would show a helper the totals of fewer than 50 selections, against
   rule 1. Keeping the batch would leave the session in their recent results. So the other sessions
   in that batch leave the helper's `recent` and `progress` too, until it's put back.
+- **Is it all right for a helper to lose a few more batches, for sessions from the last build?** That
+  build didn't save which batch a session went into, so it's worked out from dates and counts. That's
+  exact if they were posted in order. If not, every batch that may hold the session is left out.
 
 ## Rules that must always hold
 1. Nobody can get back the order of my keys, even by watching my summaries change. A helper's

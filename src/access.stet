@@ -11,6 +11,7 @@ import ./setting { Setting }
 import ./state { Session, State }
 import ./speeds
 import ./summaries { Speeds, Summary }
+import ./unnumbered
 
 // The right to read one typist's records. Outside this module, it's always the caller's own.
 pub check Viewer { reader: Reader }
@@ -116,17 +117,42 @@ fn Viewer.dated(
 
 // The batches that no session that's set aside is part of. Taking just that session out of a batch
 // would show a helper the totals of fewer than 50 selections, so the whole batch goes.
-fn Viewer.batches_left(self, state: State, summary: Summary) -> List<Entry> {
+fn Viewer.batches_left(
+  self,
+  state: State,
+  summary: Summary,
+  pools: [(Conditions, Pool)],
+) -> List<Entry> {
   aside = @dated(state, summary, entries_set_aside)
-  spoiled = Set.of(aside.filter_map(entry => (entry.conditions, try entry.batch_number)))
+  if aside.is_empty() { return @dated(state, summary, session => session.batches) }
+
+  numbers = Set.of(aside.filter_map(entry => (entry.conditions, try entry.batch_number)))
+  suspects = @suspects(state, aside, pools)
   var batches = @dated(state, summary, session => session.batches)
-  if not aside.is_empty() {
-    batches.retain(
-      batch => not (batch.batch_number is some(number) and spoiled.has((batch.conditions, number)))
-    )
-  }
+  batches.retain(batch => {
+    not (batch.batch_number is some(number) and numbers.has((batch.conditions, number)))
+      and not suspects.has((batch.conditions, batch.date))
+  })
 
   batches
+}
+
+// The batches that may hold those entries in `aside` that have no batch number.
+fn Viewer.suspects(
+  self,
+  state: State,
+  aside: [Entry],
+  pools: [(Conditions, Pool)],
+) -> Set<(Conditions, Moment)> {
+  wanted =
+    aside.filter_map(entry => if entry.batch_number is none { entry.conditions } else { none })
+  if wanted.is_empty() { return Set() }
+  var parts = unnumbered.Parts(wanted)
+  for row in state.sessions.all().under(@reader.owner) {
+    row.read(stored => parts.add(@own(stored) else panic("the row belongs to someone else")))
+  }
+
+  parts.suspects(pools)
 }
 
 // One of the caller's own summaries.
@@ -183,7 +209,7 @@ pub fn shared_summary(
   if not grant.summaries.has(summary) { return none }
   viewer = Viewer { reader: private_rows.read_as(typist) }
   (current, pools) = (viewer.current_setting(state), viewer.pools(state))
-  batches = viewer.batches_left(state, summary)
+  batches = viewer.batches_left(state, summary, pools)
   batched = History(current, pool.released_results(pools), batches)
   hers = if summary == :speeds { viewer.dated(state, summary, entries_left) } else { [] }
 

@@ -1561,6 +1561,39 @@ test "a session is set aside in each of its settings and stages, and in no other
   })
 }
 
+// This is a data folder from before batches were numbered. At 1000 ms, Ann has batches of 30 keys
+// on days 0 and 1, of 20 on day 7 and 50 on day 8, and of 100 on day 14. Her 10 on day 21 are
+// waiting. Kim may read every summary.
+const unnumbered_data = embed "unnumbered_data/"
+
+test "a session from before batches were numbered takes just its own batch from a helper"
+    with scenarios {
+  with_data(unnumbered_data, (ann, kim) => {
+    pair = Pair { ann, kim, path: "/shared/{kim.get("/shared").text_at("typists.0.id")}" }
+    expect ann.get("/sessions").json_at("sessions.0.set_aside") == "false"
+    pair.post_keys(28, 40)
+    pair.post_keys(35, 80)
+    before = pair.everything()
+    all = weeks(pair.kims(:progress))
+    expect all.size == 5
+    for (on_day, monday) in [
+      (0, "01-01"),
+      (1, "01-01"),
+      (7, "01-08"),
+      (8, "01-08"),
+      (14, "01-15"),
+      (21, "01-29"),
+      (28, "01-29"),
+      (35, "02-05"),
+    ] {
+      pair.set_aside(on_day)
+      expect weeks(pair.kims(:progress)) == all.filter(row => not row.starts_with("2024-{monday}"))
+      pair.put_back(on_day)
+      expect pair.everything() == before
+    }
+  })
+}
+
 fn say(client: TestClient, keys: [(Int, Int)], on_day: Int = 0) -> Reply {
   var device = Device(grid(500))
   for (row, column) in keys { device.select(row, column) }
