@@ -1594,6 +1594,109 @@ test "a session from before batches were numbered takes just its own batch from 
   })
 }
 
+// Posts a session, or marks one of those that have been posted.
+type Turn = post(When, Pace, Outcome) | mark(u8, Bool)
+type Turns = List<Turn> where it.size <= 12
+
+// A plain model of a batch, which is the sessions that went into it.
+fn as_entry(batch: [Dated]) -> Dated {
+  date = batch.map(session => session.date).max() else panic("it has a session")
+  Dated { date, sittings: batch.flat_map(session => session.sittings) }
+}
+
+test "whatever she sets aside, summaries agree with plain lists, and putting all back leaves no trace" (
+  turns: Turns,
+) with scenarios {
+  with_pair(pair => {
+    // Bo posts the same sessions, and never marks one.
+    (bo, jo) = (sign_up("bo"), sign_up("jo"))
+    unmarked = Pair { ann: bo, kim: jo, path: share(bo, jo, Summary.all) }
+    at_first = (Pace.all[..] + Pace.all).map(pace => Turn.post(:sunday, pace, :good))
+    var posted = List<Dated>(), waiting = List<Dated>(), batches = List<List<Dated>>()
+    var aside = List<Moment>()
+    for at, turn in at_first + [Turn.post(:monday, :slow, :mixed)] + turns {
+      match turn {
+        :post(when, pace, outcome) => {
+          sitting = Sitting { step_ms: pace.step_ms, kept: outcome.kept, undone: outcome.undone }
+          session = Dated { date: afternoon(when.day) + 1s * at, sittings: [sitting] }
+          for typist in [pair, unmarked] { typist.post(session.date, sitting) }
+          posted.push(session)
+          waiting.push(session)
+          batch = waiting.filter(other => other.sittings[0].step_ms == pace.step_ms)
+          if batch.sum(other => other.sittings[0].kept) >= 50 {
+            waiting.retain(other => not batch.has(other))
+            batches.push(batch)
+          }
+        }
+        :mark(back, set_aside) => {
+          date = posted[posted.size - 1 - back % posted.size].date
+          pair.mark(date, set_aside)
+          aside.retain(other => other != date)
+          if set_aside { aside.push(date) }
+        }
+      }
+
+      if at < at_first.size { continue }
+      hers = posted.filter(session => not aside.has(session.date))
+      kims = batches
+        .filter(batch => batch.all(session => hers.has(session)))
+        .map(batch => as_entry(batch))
+      expect_from(hers, pair.hers(:settings), pair.hers(:progress))
+      expect_from(kims, pair.kims(:settings), pair.kims(:progress))
+      for (reply, seen) in [(pair.hers(:speeds), hers[..]), (pair.kims(:speeds), kims[..])] {
+        for dated in [hers[..], seen] { expect_supported(reply, plain_recent(dated)) }
+        expect_supported(reply, posted.flat_map(session => session.sittings))
+      }
+
+      expect shown(pair.ann) == shown(bo) and shown(pair.kim, pair.path) == shown(jo, unmarked.path)
+    }
+
+    for date in aside { pair.mark(date, false) }
+    expect pair.everything() == unmarked.everything()
+  })
+}
+
+test "whatever fails, a mark that was accepted is kept, as sessions race with it" with scenarios {
+  with_pair(pair => {
+    pair.post_keys(0, 20)
+    bodies = [0, 7, 14].map(
+      on_day => Sitting { step_ms: 1000, kept: 20 }.typed().body_at(afternoon(on_day))
+    )
+    replies = simulate(() => tasks.map_index(4, i => {
+      if i == 3 {
+        send_mark(pair.ann, "{afternoon(0)}")
+      } else {
+        pair.ann.post("/sessions", bodies[i])
+      }
+    }))
+
+    for body in bodies {
+      expect pair.ann.post("/sessions", body).status() is 200 | 201
+    }
+
+    is_aside = pair.ann.get("/sessions").json_at("sessions.2.set_aside") == "true"
+    expect is_aside or replies[3].end is not :status(200)
+    expect weeks(pair.hers(:progress)).size == if is_aside { 2 } else { 3 }
+    expect weeks(pair.kims(:progress)).is_empty() == is_aside
+    pair.put_back(0)
+    expect weeks(pair.kims(:progress)) == ["2024-01-15, 1000: 60 at 15.00"]
+  })
+}
+
+test "a mark that races with erasing doesn't bring the session back" with scenarios {
+  with_pair(pair => {
+    pair.post_keys(0, 1)
+    simulate(only: [], () => {
+      _ = tasks.map_index(3, i => match i {
+        0 => expect pair.ann.delete("/sessions").status() == 204
+        else => expect send_mark(pair.ann, "{afternoon(0)}", i == 1).status() is 200 | 404
+      })
+    })
+
+    expect pair.ann.get("/sessions").int_at("sessions.size") == 0
+  })
+}
+
 fn say(client: TestClient, keys: [(Int, Int)], on_day: Int = 0) -> Reply {
   var device = Device(grid(500))
   for (row, column) in keys { device.select(row, column) }
@@ -1698,6 +1801,24 @@ test "nor can a helper who already has figures, a faster offer and a swap" with 
     expect advice(kim, path) == "more_text 400" and useful_selections(kim, "{path}/settings") == 120
     expect kim.get("{path}/keys").int_at("swaps.size") == 1
     worlds.also_get(Summary.all.map(summary => "{path}/{summary.name}"))
+  })
+}
+
+test "a helper can't tell which of a batch's short sessions was set aside" with scenarios {
+  with_pair(pair => {
+    for (on_day, keys) in [(0, [(1, 0)]), (1, [(4, 5)])] { _ = say(pair.ann, keys, on_day) }
+    for on_day in 2..=3 {
+      post_bursts(pair.ann, on_day, step_ms: 500, bursts: 3, keys_each: 20)
+    }
+
+    seen = ["01", "02", "03"].map(date => {
+      expect send_mark(pair.ann, "2027-01-{date}T00:00:00Z").status() == 200
+      bodies = Summary.all.map(summary => pair.kims(summary).body)
+      expect send_mark(pair.ann, "2027-01-{date}T00:00:00Z", false).status() == 200
+      bodies
+    })
+
+    expect seen.all(bodies => bodies == seen[0])
   })
 }
 

@@ -50,7 +50,7 @@ fn many_entries(number: Int) -> Text {
   session_of("{Moment.from_seconds(number * 86_400)}", events)
 }
 
-// Fills her record with 100,000 entries and as many batches, reads it and erases it.
+// Fills her record with 100,000 entries and as many batches, reads it, sets it aside and erases it.
 fn try_most_entries(api: web.Client) {
   erase = web.Request { method: "DELETE" }
   _ = api.request("/sessions", erase)
@@ -65,8 +65,21 @@ fn try_most_entries(api: web.Client) {
 
   read_summaries(api)
   if week_rows(api) != 1_000 { panic("progress has the wrong size") }
+  mark_all(api, true)
+  read_summaries(api)
+  if week_rows(api) != 0 { panic("the entries weren't set aside") }
+  mark_all(api, false)
+  if week_rows(api) != 1_000 { panic("the entries weren't put back") }
   _ = api.request("/sessions", erase)
   if week_rows(api) != 0 { panic("the entries weren't erased") }
+}
+
+fn mark_all(api: web.Client, set_aside: Bool) {
+  body = json.object().put("set_aside", set_aside).finish()
+  put = web.Request { method: "PUT", body: :bytes("application/json", body.bytes) }
+  for number in 0..200 {
+    _ = api.request("/sessions/{Moment.from_seconds(number * 86_400)}", put)
+  }
 }
 
 fn week_rows(api: web.Client) -> Int {
