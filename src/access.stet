@@ -68,12 +68,6 @@ fn entries_left(session: Session) -> List<Entry> {
   if session.set_aside { [] } else { session.entries }
 }
 
-fn entries_set_aside(session: Session) -> List<Entry> {
-  claim if session.set_aside { result == session.entries } else { result.is_empty() }
-
-  if session.set_aside { session.entries } else { [] }
-}
-
 // What `part` gives for each of her sessions, or nothing if the summary has no use for it.
 fn Viewer.dated(
   self,
@@ -115,6 +109,17 @@ fn Viewer.dated(
   dated
 }
 
+fn Viewer.entries_set_aside(self, state: State) -> List<Entry> {
+  var aside = List<Entry>()
+  for row in state.sessions.all_with_key(it => it.set_aside, @reader.owner) {
+    aside.append(
+      row.read(stored => @own(stored)?.entries else panic("the row belongs to someone else"))
+    )
+  }
+
+  aside
+}
+
 // The batches that no session that's set aside is part of. Taking just that session out of a batch
 // would show a helper the totals of fewer than 50 selections, so the whole batch goes.
 fn Viewer.batches_left(
@@ -123,7 +128,8 @@ fn Viewer.batches_left(
   summary: Summary,
   pools: [(Conditions, Pool)],
 ) -> List<Entry> {
-  aside = @dated(state, summary, entries_set_aside)
+  if not summary.uses_entries() { return [] }
+  aside = @entries_set_aside(state)
   if aside.is_empty() { return @dated(state, summary, session => session.batches) }
 
   numbers = Set.of(aside.filter_map(entry => (entry.conditions, try entry.batch_number)))

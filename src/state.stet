@@ -29,11 +29,15 @@ pub data Session {
   set_aside: Bool = false,    // This is all that can change once it's saved.
 }
 
-pub data SessionIndexes { entries: store.Index<Text> }  // How many entries each typist has.
+pub data SessionIndexes {
+  entries: store.Index<Text>,    // How many entries each typist has.
+  set_aside: store.Index<Text>,  // The sessions that each typist has set aside.
+}
 
 pub SessionIndexes is store.Indexes<(Text, Moment), Private<Session>> {
   fn add_keys(edit self, key: (Text, Moment), row: Private<Session>) {
     @entries.add_amount(key.0, row.read_for_index(@entries).entries.size)
+    if row.read_for_index(@set_aside).set_aside { @set_aside.add(key.0) }
   }
 }
 
