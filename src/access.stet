@@ -110,11 +110,33 @@ fn Viewer.dated(
 }
 
 fn Viewer.entries_set_aside(self, state: State) -> List<Entry> {
+  claim every conditions: Conditions, number: Int? {
+    result.any(entry => entry.conditions == conditions and entry.batch_number == number)
+      == is_any_set_aside(state, @owner(), conditions, number)
+  }
+
   var aside = List<Entry>()
   for row in state.sessions.all_with_key(it => it.set_aside, @reader.owner) {
-    aside.append(
-      row.read(stored => @own(stored)?.entries else panic("the row belongs to someone else"))
-    )
+    invariant every entry in aside {
+      is_any_set_aside(state, @owner(), entry.conditions, entry.batch_number)
+    }
+
+    invariant every start: Moment {
+      if saved_session(state, @owner(), start) is some(session) and session.set_aside {
+        _rest.rows_left().has((@owner(), start)) or session.entries.all(entry => aside.has(entry))
+      }
+    }
+
+    found = row.read(stored => @own(stored)?.entries else panic("the row belongs to someone else"))
+    prove row.key().0 == @owner()
+    prove saved_session(state, @owner(), row.key().1) is some(session)
+      and session.set_aside
+      and identical(session.entries, found)
+    prove every entry in found {
+      is_any_set_aside(state, @owner(), entry.conditions, entry.batch_number)
+    }
+
+    aside.append(found)
   }
 
   aside
@@ -128,6 +150,12 @@ fn Viewer.batches_left(
   summary: Summary,
   pools: [(Conditions, Pool)],
 ) -> List<Entry> {
+  claim if summary is :mistakes | :keys {
+    result.is_empty()
+  } else {
+    are_batches_left(result, state, @owner())
+  }
+
   if not summary.uses_entries() { return [] }
   aside = @entries_set_aside(state)
   if aside.is_empty() { return @dated(state, summary, session => session.batches) }
@@ -150,6 +178,10 @@ fn Viewer.suspects(
   aside: [Entry],
   pools: [(Conditions, Pool)],
 ) -> Set<(Conditions, Moment)> {
+  claim every (conditions, _) in result {
+    aside.any(entry => entry.conditions == conditions and entry.batch_number is none)
+  }
+
   wanted =
     aside.filter_map(entry => if entry.batch_number is none { entry.conditions } else { none })
   if wanted.is_empty() { return Set() }
@@ -204,7 +236,7 @@ pub fn shared_summary(
   }
 
   claim before Summary.of(_, past, recorded) {
-    is_dated(past, summary, state, typist, session => session.batches)
+    is_dated_by_batches(past, summary, state, typist)
       and (summary != :speeds or is_dated(recorded, summary, state, typist, entries_left))
   }
 

@@ -62,6 +62,13 @@ pub fn State.add_session(
     and viewer.own(row) is some(saved)
     and are_entries_of(saved.entries, started_at, findings)
 
+  // Its batches are whole, and they and its entries have their numbers.
+  claim @sessions.row((viewer.owner(), started_at)) is some(row)
+    and viewer.own(row) is some(saved)
+    and saved.set_aside == session.set_aside
+    and saved.is_numbered(old self, viewer)
+    and every batch in saved.batches { is_whole_batch(old self, self, viewer, batch) }
+
   typist = viewer.owner()
   entries = findings.results.map((conditions, results) => Entry {
     date: started_at,
@@ -105,6 +112,11 @@ pub fn State.add_session(
       not _rest.has(batch.conditions) and is_whole_batch(old self, self, viewer, batch)
     }
 
+    invariant every batch in batches {
+      batch.batch_number == (old self).next_batch(viewer, batch.conditions)
+    }
+
+    prove @released(viewer, conditions) == (old self).released(viewer, conditions)
     batch_number = @next_batch(viewer, conditions)
     if @add_results(viewer, started_at, conditions, results) is some(batch) {
       batches.push(Entry { date: batch.date, conditions, tally: batch.tally, batch_number })
@@ -151,6 +163,15 @@ fn State.add_results(
         + if under == conditions { results.tally.of(measure) } else { 0 }
   }
 
+  claim if result is some(batch) {
+    batch.tally.useful_selections >= 50
+      and @released(viewer, conditions) == (old self).released(viewer, conditions).plus(batch.tally)
+  }
+
+  claim every under: Conditions {
+    under == conditions or @released(viewer, under) == (old self).released(viewer, under)
+  }
+
   key = (viewer.owner(), conditions)
   var pool = if @results.get(key) is some(row) { viewer.read(row) } else { Pool() }
   batch = pool.add(started_at, results)
@@ -166,6 +187,16 @@ pub fn State.mark_session(
   started_at: Moment,
   set_aside: Bool,
 ) -> Session? {
+  claim (result is none) == ((old @sessions).row((viewer.owner(), started_at)) is none)
+  claim if result is some(marked) {
+    marked.set_aside == set_aside
+      and @sessions.row((viewer.owner(), started_at)) is some(row)
+      and viewer.own(row) == marked
+  }
+
+  claim @sessions.differs_only_at(old @sessions, (viewer.owner(), started_at))
+  claim identical(@results, old @results)
+
   key = (viewer.owner(), started_at)
   session = Session { ..viewer.read(try @sessions.get(key)), set_aside }
   @sessions.put(key, Private(viewer.owner(), session))

@@ -32,6 +32,9 @@ claim never uses summaries.Summary.of except [access.own_summary, access.shared_
 // Likewise, every session is saved by the route that claims where it came from.
 claim never uses state.State.add_session except [sessions.record]
 
+// Every mark is set by the route that claims it's the one she asked for.
+claim never uses state.State.mark_session except [sessions.mark]
+
 // Every account is made by the route that asks for the join code.
 claim never uses members.add_account except [accounts.join]
 claim never uses account.sign_up_with_rules except [accounts.join]

@@ -157,6 +157,8 @@ fn list(caller: SignedIn<Text>, request: Request, wanted: PageWanted) -> Session
 data Mark is Json { set_aside: Bool }
 
 fn mark(caller: SignedIn<Text>, request: Request, started_at: Str, wanted: Mark) -> Response {
+  claim before State.mark_session(_, _, _, set_aside) { set_aside == wanted.set_aside }
+
   // It's read just as a recording's start is, which can be in years that `time.parse` refuses.
   start = json.try_decode<Moment>(json.quote(started_at))
     else fail error.bad_request("started_at isn't a time", code: "bad_time")

@@ -43,6 +43,46 @@ spec fn is_dated(
     }
 }
 
+// The same for a helper, whose entries are the batches that are left.
+spec fn is_dated_by_batches(past: History, summary: Summary, state: State, typist: Str) -> Bool {
+  past.has_recent()
+    and if summary is :mistakes | :keys {
+      past.dated.is_empty()
+    } else {
+      are_batches_left(past.dated, state, typist)
+    }
+}
+
+// Each is a whole saved batch. It's left out if it has the number of an entry that's set aside, and
+// otherwise only if its setting and stage has such an entry with no number.
+spec fn are_batches_left(dated: [Entry], state: State, typist: Str) -> Bool {
+  every batch: Entry {
+    saved = times_in(her_sessions(state, typist), typist, session => session.batches, batch)
+    if batch.batch_number is not none
+        and is_any_set_aside(state, typist, batch.conditions, batch.batch_number) {
+      dated.count_of(batch) == 0
+    } else {
+      dated.count_of(batch) == saved
+        or (dated.count_of(batch) == 0 and is_any_set_aside(state, typist, batch.conditions, none))
+    }
+  }
+}
+
+spec fn is_any_set_aside(
+  state: State,
+  typist: Str,
+  conditions: Conditions,
+  batch_number: Int?,
+) -> Bool {
+  any start: Moment {
+    saved_session(state, typist, start) is some(session)
+      and session.set_aside
+      and session.entries.any(
+        entry => entry.conditions == conditions and entry.batch_number == batch_number
+      )
+  }
+}
+
 spec fn are_saved(
   dated: [Entry],
   state: State,
@@ -108,6 +148,10 @@ spec fn is_latest(start: Moment, state: State, typist: Str) -> Bool {
   every other: Moment {
     other <= start or state.sessions.row((typist, other)) is none
   }
+}
+
+spec fn saved_session(state: State, typist: Str, start: Moment) -> Session? {
+  (try state.sessions.row((typist, start))).read(private_rows.read_as(typist))
 }
 
 spec fn saved_pool(state: State, typist: Str, conditions: Conditions) -> Pool? {
