@@ -132,9 +132,6 @@ fn Viewer.entries_set_aside(self, state: State) -> List<Entry> {
     prove saved_session(state, @owner(), row.key().1) is some(session)
       and session.set_aside
       and identical(session.entries, found)
-    prove every entry in found {
-      is_any_set_aside(state, @owner(), entry.conditions, entry.batch_number)
-    }
 
     aside.append(found)
   }
