@@ -5,9 +5,9 @@
   out just that session's part would show a helper the totals of fewer than 50 selections, against
   rule 1. Keeping the batch would leave the session in their recent results. So the other sessions
   in that batch leave the helper's `recent` and `progress` too, until it's put back.
-- **Is it all right for a helper to lose a few more batches, for sessions from the last build?** That
-  build didn't save which batch a session went into, so it's worked out from dates and counts. That's
-  exact if they were posted in order. If not, every batch that may hold the session is left out.
+- **May a helper lose more batches than that, for an older session?** Earlier builds didn't save
+  which batch a session went into, so it's worked out from dates and counts. That's exact if they
+  were posted in order. If not, I leave out every batch that may hold the session.
 
 ## Rules that must always hold
 1. Nobody can get back the order of my keys, even by watching my summaries change. A helper's
@@ -39,7 +39,6 @@
   nothing. Any such entry can be her newest, and can give its date to a batch.
 - A batch that takes in results from before they were dated gets its date from the later-recorded
   sessions alone, since it isn't known which of the old ones were waiting.
-- A session that's set aside still fills batches, and its entries still count toward the 100,000.
 - `PUT /sessions/:started_at` gets 400 for any field but `set_aside`, and 400 comes before 404.
 - `has_enough_results` in a `settings` row's `recent` is about the sum. Advice goes by each stage.
 - The first two days of the year 0 have no Monday that a date can show, so their week is 0000-01-01.
