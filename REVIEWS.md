@@ -69,3 +69,75 @@ In a scratch copy, the prover passed all three of these slips together. None is 
 
 README.md called the first two proved, and didn't name the third as only tested. The next commit
 corrects that.
+
+## 2027-01-09, second review, at 8a3cffd
+
+**I found one bug.**
+
+### Bug: taking back a word turns its right keys into late presses
+**Input.** One session at 1,000 ms, on 5 rows and 6 columns. Every scan starts from 0 with no gaps,
+and every press comes 450 ms after the row or key that she wants lights. Three times over:
+1. She types (1,2) (2,1) (2,3) (3,4), as (row, column).
+2. She takes the word back with one press on (4,0), sent as README.md says: four `undo` events with
+   one `at_ms`.
+3. She types (1,2) (2,1) (2,3) (3,1), which changes just the last key.
+
+**The right answer** is 0 late presses, and `not_enough_results`. The first three keys were right,
+since she typed them again in the same places, and (3,4) isn't next to (3,1). The program gives that
+answer if she takes the same keys back one at a time.
+
+**What it did:** `late_presses` is 6, two for each word, and the advice is `try_slower`, 1250. With
+three sessions of five such words, it's 30 and `try_slower`, against 0 and `keep` for single undos.
+A five-key word, (1,2) (2,1) (2,3) (2,3) (2,4), that's retyped unchanged gets four late presses. So
+she's told to slow down though she was never late.
+
+README.md's "the row or key that she chose next" could be stretched to mean the first key of the new
+word, for every key of the old one. But she had already hit that key. When the owner settled that
+"slips are blamed as today", the question was only about slips that are missed.
+
+### What I tried, on the built server
+- **Corrections:** words taken back at once and key by key, the undo key in different places, and
+  bounces onto it.
+- **The three oldest editions:** about 4,500 random sessions were recorded by each of those builds.
+  Sent again to this one, with the old device key, every one got 200 and its old totals.
+- **Upgrades:** 30 kills while this build started on the first build's folder lost nothing. Once
+  it's written to, the first build refuses the folder and leaves it whole.
+- **Requests under way** get 401 if the key is revoked, the password changed or the account deleted
+  before the body ends. Replaying a share by its `Idempotency-Key` doesn't undo taking it back.
+- **Bad recordings:** no letter that I put in one reached the log.
+- **Storage:** when writes start to fail, she gets 507 and what was accepted is kept. With the data
+  files replaced or deleted in use, she gets 503. With the whole folder swapped for a copy, one more
+  post got 201 before the 503s, and wasn't in the copy.
+- **Other shapes of the largest record:** 2,000 settings and stages on 16 by 16, with long names,
+  over 20,000 sessions or just 50, and then with half set aside. Each summary took about 0.1 s at
+  most, and erasing and leaving both worked.
+
+### For the owner to decide
+I saw each of these happen. The words are TICKET.md's, and the numbers go on from the list above.
+
+11. **An attempt to delete one session erases them all.** `DELETE /sessions?started_at=…`, or the
+    same field in a body, gets 204 and erases everything, even if no session has that start. Other
+    writes refuse a field that they don't know. `DELETE /sessions/:started_at` safely gets 405.
+12. **The worse she types, the longer a helper is told that all is well,** since only useful
+    selections fill a batch. After a good session, post seven days of seven keys, each first missed
+    by a late press. She sees 49 late presses and `try_slower`, and the helper sees none and `keep`.
+    After a good session and 350 slips, the helper still sees 15.00 a minute and nothing undone.
+13. **She's told `keep` while she gets no text at all.** After those 350 slips, her own `recent` is
+    0.00 a minute. No slip was late, and there's no other setting to compare.
+14. **An undo key in row 0 brings late presses that she didn't make.** With it at (0,0), and every
+    press at 450 ms, 25 times she types (1,2) (1,3), undoes them singly, and types (3,3). That's 25
+    late presses and `try_slower`. It fits README.md, which warns only of undercounting.
+15. **A late press is missed if she also retypes the keys before it.** 25 times she types (1,2),
+    hits (2,4) 80 ms after (2,3) went by, takes both back, and types (1,2) (2,3). That's no late
+    presses, whether she undoes them at once or singly. README.md doesn't list this case.
+16. **Advice can go round in a circle.** Take a good session at each of 1,000, 950 and 902 ms, with
+    0, 19 and 40 extra presses while the highlight is out. On 1,000 she's advised 950, on 950 she's
+    advised 902, and on 902 she's advised 1,000 as `easier`.
+17. **A session that's sent again with its start 1 ms off counts twice,** though the two overlap.
+    A copy of 60 keys at 800 ms made them enough results, and turned `keep` into `more_text`, 800.
+18. **A therapist who joins with an email address can never be shared with.** `kim@clinic.org` can
+    join, but `PUT /helpers/kim@clinic.org` gets a bare 404, and a name can't be changed. NOTES.md
+    has this, but README.md doesn't, and joining gives no warning.
+19. **Erasing and sending most sessions again gives away the one that's left out.** A helper saw a
+    batch of one key and 50 more take 208,000 ms, and then the 50 alone take 200,000. So that key's
+    row and column add up to 7.
