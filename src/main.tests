@@ -1697,6 +1697,27 @@ test "a mark that races with erasing doesn't bring the session back" with scenar
   })
 }
 
+test "a try at erasing one session gets 400 and erases nothing" with scenarios {
+  with_pair(pair => {
+    for on_day in 0..2 { pair.post(afternoon(on_day), good(1000)) }
+    before = (pair.ann.get("/sessions").body, pair.everything())
+    for (path, body) in [
+      ("/sessions?started_at=2024-01-01T16:00:00Z", ""),
+      ("/sessions?limit=1", ""),
+      ("/sessions", `{"started_at":"2024-01-01T16:00:00Z"}`),
+      ("/sessions", "nonsense"),
+    ] {
+      refusal = pair.ann.call("DELETE", path, body)
+      expect refusal.status() == 400
+      expect refusal.contains("erases all sessions") and refusal.contains("set aside")
+      expect (pair.ann.get("/sessions").body, pair.everything()) == before
+    }
+
+    expect pair.ann.call("DELETE", "/sessions", each("", "\{}", "\{ }\n")).status() == 204
+    expect pair.ann.get("/sessions").int_at("sessions.size") == 0
+  })
+}
+
 fn say(client: TestClient, keys: [(Int, Int)], on_day: Int = 0) -> Reply {
   var device = Device(grid(500))
   for (row, column) in keys { device.select(row, column) }
