@@ -35,6 +35,9 @@ claim never uses state.State.add_session except [sessions.record]
 // Every mark is set by the route that claims it's the one she asked for.
 claim never uses state.State.mark_session except [sessions.mark]
 
+// Sessions are erased only when she starts afresh or leaves.
+claim never uses state.State.erase_typing except [sessions.start_afresh, state.State.remove_member]
+
 // Every account is made by the route that asks for the join code.
 claim never uses members.add_account except [accounts.join]
 claim never uses account.sign_up_with_rules except [accounts.join]

@@ -1718,6 +1718,59 @@ test "a try at erasing one session gets 400 and erases nothing" with scenarios {
   })
 }
 
+type Naming = in_path | in_query | in_json | in_form | as_body
+
+fn send_naming(client: TestClient, method: Str, path: Str, naming: Naming, start: Moment) -> Reply {
+  match naming {
+    :in_path => client.call(method, "{path}/{start}", "")
+    :in_query => client.call(method, "{path}?started_at={start}", "")
+    :in_json => client.call(method, path, json.object().put("started_at", "{start}").finish())
+    :in_form => client.call(method, path, "started_at={start}", :form)
+    :as_body => client.call(method, path, "{start}", :text)
+  }
+}
+
+test "a request that names one session erases none, wherever it's sent and however it names it"
+    with scenarios {
+  with_pair(pair => {
+    for on_day in 0..2 { pair.post_keys(on_day, 1) }
+    before = pair.ann.get("/sessions").body
+    (path, naming) = (each("/sessions", "/me", "/helpers/kim", "/devices"), each(Naming.all))
+
+    // She has no session on day 2.
+    for on_day in 1..=2 {
+      for method in ["GET", "POST", "PUT", "PATCH", "DELETE"] {
+        _ = send_naming(pair.ann, method, path, naming, afternoon(on_day))
+        expect pair.ann.get("/sessions").body == before
+      }
+    }
+  })
+}
+
+type Extra = query(Text, Text?) | field(Text, Text?) | body(Text, scenarios.BodyType)
+
+test "whatever else comes with a request to erase, it gets 400 and erases nothing" (extra: Extra)
+    with scenarios {
+  with_server(() => {
+    ann = sign_up("ann")
+    _ = post_session(ann, 0, times: 1)
+    before = ann.get("/sessions").body
+    refusal = match extra {
+      :query(name, value) => {
+        given = value.map(text => "={text.percent_encode()}") else ""
+        ann.delete("/sessions?x{name.percent_encode()}{given}")
+      }
+      :field(name, value) => {
+        given = value.map(text => json.quote(text)) else "null"
+        ann.call("DELETE", "/sessions", "\{{json.quote(name)}:{given}}")
+      }
+      :body(text, body_type) => ann.call("DELETE", "/sessions", "\{}{text}\{}", body_type)
+    }
+
+    expect refusal.status() == 400 and ann.get("/sessions").body == before
+  })
+}
+
 fn say(client: TestClient, keys: [(Int, Int)], on_day: Int = 0) -> Reply {
   var device = Device(grid(500))
   for (row, column) in keys { device.select(row, column) }
