@@ -29,6 +29,7 @@
 9. Only I can set my sessions aside or put them back. That mark is all that can change in a recorded
    session.
 10. Once every session is put back, every summary is what it would be if none had been set aside.
+11. A request that names one session never erases any.
 
 ## Other rules
 - An undo doesn't reach into an earlier session. One with nothing left to take back costs time and a

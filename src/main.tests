@@ -1902,6 +1902,7 @@ fn set_up_customer(name: Str) -> Customer {
     .with_login(anonymous().post("/join", "name={name}&password={name}+at+first", :form))
   change = "password={name}+at+first&new_password={name}+password"
   (owner, spare) = (first.with_login(first.put("/me/password", change, :form)), log_in(name))
+  expect owner.delete("/sessions").status() == 204
   var device = Device(grid(1000, "{name}'s grid"))
   device.select(1, 2)
   device.undo()
