@@ -96,6 +96,22 @@ pub fn Device.type_and_undo(edit self, count: Int) {
   }
 }
 
+// Selects each key with presses that come after 450 ms, which is too slow to be a double press.
+pub fn Device.tap(edit self, keys: [(Int, Int)]) {
+  for (row, column) in keys {
+    @open_row(row, delay_ms: 450)
+    @pick_key(row, column, delay_ms: 450)
+  }
+}
+
+// Presses the undo key in the same way, and that one press sends this many undos.
+pub fn Device.take_back(edit self, count: Int) {
+  @open_row(4, delay_ms: 450)
+  @light(4, 0)
+  @wait(450)
+  for _ in 0..count { @undo_after(0) }
+}
+
 pub fn Device.pause(edit self) { @events.push(:pause(Timed { at_ms: @now_ms })) }
 
 pub fn Device.change_to(edit self, setting: Setting) {

@@ -1473,6 +1473,50 @@ test "someone else's fast session isn't advised once it's set aside" with scenar
   })
 }
 
+// Keys that she keeps, and then keys that she undoes at once, with each press after 450 ms.
+fn tapped(step_ms: Int, kept: Int, slips: Int = 0) -> Device {
+  var device = Device(grid(step_ms))
+  for key in 0..kept + slips {
+    device.tap([(1, 2)])
+    if key >= kept { device.take_back(1) }
+  }
+
+  device
+}
+
+fn Pair.post_days(self, days: [Device]) {
+  for on_day, device in days {
+    expect @ann.post("/sessions", device.body_at(afternoon(on_day))).status() == 201
+  }
+}
+
+// Five bad days at 800 ms, this many good ones, and then a good day at 1000 ms.
+fn after_five_bad_days(good_days: Int) -> List<Device> {
+  List.filled(5, tapped(800, kept: 50, slips: 25))
+    + List.filled(good_days, tapped(800, kept: 100))
+    + [tapped(1000, kept: 100)]
+}
+
+test "someone else's good days don't make up for her bad ones, once they're set aside"
+    with scenarios {
+  with_pair(pair => {
+    pair.post_days(after_five_bad_days(25))
+    expect pair.advice() == "more_text 800"
+    for on_day in 8..=29 { pair.set_aside(on_day) }
+    expect pair.advice() == "keep"
+    for on_day in 8..=29 { pair.put_back(on_day) }
+    expect pair.advice() == "more_text 800"
+  })
+}
+
+test "nor does setting her bad days aside leave a few good ones to send her faster" with scenarios {
+  with_pair(pair => {
+    pair.post_days(after_five_bad_days(3))
+    for on_day in 0..5 { pair.set_aside(on_day) }
+    expect pair.advice() == "keep"
+  })
+}
+
 test "the 90 days count from the newest entry that isn't set aside" with scenarios {
   with_pair(pair => {
     pair.post(afternoon(0), good(800))
