@@ -11,6 +11,7 @@ import ./setting { Setting }
 import ./state { Session, State }
 import ./speeds
 import ./summaries { Speeds, Summary }
+import ./tally { Measure, Tally }
 import ./unnumbered
 
 // The right to read one typist's records. Outside this module, it's always the caller's own.

@@ -113,3 +113,7 @@ pub spec fn is_in(entry: Entry, week: Date, setting: Setting) -> Bool {
 pub spec fn count_in(dated: [Entry], week: Date, setting: Setting, measure: Measure) -> Int {
   dated.sum(entry => if is_in(entry, week, setting) { entry.tally.of(measure) } else { 0 })
 }
+
+pub spec fn count_under(dated: [Entry], conditions: Conditions, measure: Measure) -> Int {
+  dated.sum(entry => if entry.conditions == conditions { entry.tally.of(measure) } else { 0 })
+}

@@ -1689,7 +1689,9 @@ test "whatever she sets aside, summaries agree with plain lists, and putting all
       expect_from(kims, pair.kims(:settings), pair.kims(:progress))
       for (reply, seen) in [(pair.hers(:speeds), hers[..]), (pair.kims(:speeds), kims[..])] {
         for dated in [hers[..], seen] { expect_supported(reply, plain_recent(dated)) }
-        expect_supported(reply, posted.flat_map(session => session.sittings))
+        for dated in [hers[..], posted[..]] {
+          expect_supported(reply, dated.flat_map(session => session.sittings))
+        }
       }
 
       expect shown(pair.ann) == shown(bo) and shown(pair.kim, pair.path) == shown(jo, unmarked.path)
@@ -1697,6 +1699,43 @@ test "whatever she sets aside, summaries agree with plain lists, and putting all
 
     for date in aside { pair.mark(date, false) }
     expect pair.everything() == unmarked.everything()
+  })
+}
+
+type SpellDays = Int where 1 <= it <= 5
+
+// Whether 800 ms gave 5% more text than 1000, for at most 10% more presses.
+fn is_800_better(sittings: [Sitting]) -> Bool {
+  ((new, new_ms), (usual, usual_ms)) = (add_up(sittings, 800), add_up(sittings, 1000))
+  [new_presses, usual_presses] = [800, 1000].map(step_ms => {
+    sittings.sum(one => if one.step_ms == step_ms { 2 * one.kept + 4 * one.undone } else { 0 })
+  }) else panic("there are two speeds")
+
+  100 * new * usual_ms >= 105 * usual * new_ms
+    and 100 * new_presses * usual <= 110 * usual_presses * new
+}
+
+test "she's sent faster just if her results support it both with and without what's set aside" (
+  lengths: [SpellDays; 4],
+) with scenarios {
+  with_pair(pair => {
+    // She has a spell of each kind of day. Her recent results then favor 800 ms, so the spells
+    // decide.
+    kinds =
+      [800, 1000].flat_map(step_ms => [good(step_ms), Sitting { step_ms, kept: 50, undone: 12 }])
+    spells = List.filled_by(4, kind => List.filled(lengths[kind], kinds[kind])).join([])
+    lately = List.filled(3, good(800)) + List.filled(3, good(1000))
+    all = spells + lately
+    for on_day, sitting in all { pair.post(afternoon(on_day), sitting) }
+
+    // Each bit says whether one spell is set aside.
+    for bits in 0..16 {
+      aside = [0, 1, 2, 3].filter(kind => (bits >> kind) % 2 == 1).map(kind => kinds[kind])
+      for on_day, sitting in spells { pair.mark(afternoon(on_day), aside.has(sitting)) }
+      left = spells.filter(sitting => not aside.has(sitting)) + lately
+      expect pair.advice()
+        == if is_800_better(all) and is_800_better(left) { "more_text 800" } else { "keep" }
+    }
   })
 }
 

@@ -115,7 +115,7 @@ spec fn times_in(
 
 // Whether the advice starts from her current setting, and only goes faster where all of her saved
 // results for that stage show that she gets more text for her typing time, and no less for lit
-// time.
+// time. They have to show that without the sessions that are set aside, too.
 spec fn is_safe_advice(advice: Speeds, state: State, typist: Str) -> Bool {
   is_current(advice.current, state, typist) and every suggestion in advice.suggestions {
     from_minute = suggestion.from_minute
@@ -125,10 +125,39 @@ spec fn is_safe_advice(advice: Speeds, state: State, typist: Str) -> Bool {
           and saved_pool(state, typist, Conditions { setting: current, from_minute }) is some(usual)
           and speeds.is_proven_gain(new.all.tally, usual.all.tally)
           and not speeds.is_worse_while_lit(new.all.tally, usual.all.tally)
+          and any new_left: Tally, usual_left: Tally {
+            is_left(new_left, state, typist, Conditions { setting, from_minute })
+              and is_left(usual_left, state, typist, Conditions { setting: current, from_minute })
+              and speeds.is_proven_gain(new_left, usual_left)
+              and not speeds.is_worse_while_lit(new_left, usual_left)
+          }
       } else {
         true
       }
   }
+}
+
+// Whether it's all of her results in this setting and stage, less those that are set aside.
+spec fn is_left(tally: Tally, state: State, typist: Str, conditions: Conditions) -> Bool {
+  saved_pool(state, typist, conditions) is some(pool) and every measure: Measure {
+    tally.of(measure) + count_set_aside(her_sessions(state, typist), typist, conditions, measure)
+      == pool.all.tally.of(measure)
+  }
+}
+
+spec fn count_set_aside(
+  sessions: SpecMap<(Text, Moment), Private<Session>>,
+  typist: Str,
+  conditions: Conditions,
+  measure: Measure,
+) -> Int {
+  sessions.entry_list().sum(row => {
+    if row.value.read(private_rows.read_as(typist)) is some(session) and session.set_aside {
+      entries.count_under(session.entries, conditions, measure)
+    } else {
+      0
+    }
+  })
 }
 
 // Whether this is the setting that her latest session ended on, or none if she has no session.
