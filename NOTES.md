@@ -21,7 +21,8 @@
    or hide a rest. A wait with the highlight out for over 30 seconds is a rest at every speed.
 5. Nobody, neither I nor a helper, is advised a faster setting unless both my recent results and all
    my results in that stage support it. Nobody is advised one that gave me fewer useful selections
-   for each minute of lit time in that stage, recently or in all.
+   for each minute of lit time in that stage, recently or in all. Nobody is advised one that my
+   results don't support once the dated sessions that I set aside are left out.
 6. A session that was accepted is kept and counted once, and nobody else can change my records. Each
    one recorded since results were dated counts exactly once in my entries too.
 7. With a join code set, nobody gets an account without it.

@@ -212,6 +212,7 @@ pub fn own_summary(state: State, caller: http.SignedIn<Text>, summary: Summary) 
     viewer.current_setting(state),
     pool.all_results(viewer.pools(state)),
     viewer.dated(state, summary, entries_left),
+    aside: if summary == :speeds { viewer.entries_set_aside(state) } else { [] },
   )
 
   summary.of(past, recorded: past)
@@ -246,8 +247,9 @@ pub fn shared_summary(
   viewer = Viewer { reader: private_rows.read_as(typist) }
   (current, pools) = (viewer.current_setting(state), viewer.pools(state))
   batches = viewer.batches_left(state, summary, pools)
-  batched = History(current, pool.released_results(pools), batches)
+  batched = History(current, pool.released_results(pools), batches, aside: [])
   hers = if summary == :speeds { viewer.dated(state, summary, entries_left) } else { [] }
+  aside = if summary == :speeds { viewer.entries_set_aside(state) } else { [] }
 
-  summary.of(batched, recorded: History(current, pool.all_results(pools), hers))
+  summary.of(batched, recorded: History(current, pool.all_results(pools), hers, aside))
 }

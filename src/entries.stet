@@ -114,6 +114,25 @@ pub spec fn count_in(dated: [Entry], week: Date, setting: Setting, measure: Meas
   dated.sum(entry => if is_in(entry, week, setting) { entry.tally.of(measure) } else { 0 })
 }
 
+// The totals of each setting and stage that has any entries.
+pub fn by_conditions(dated: [Entry]) -> Map<Conditions, Tally> {
+  claim every conditions: Conditions, measure: Measure {
+    (result.get(conditions)?.of(measure) else 0) == count_under(dated, conditions, measure)
+  }
+
+  var totals = Map<Conditions, Tally>()
+  for at, entry in dated {
+    invariant every conditions: Conditions, measure: Measure {
+      (totals.get(conditions)?.of(measure) else 0) == count_under(dated[..at], conditions, measure)
+    }
+
+    edit total = totals.get_or_insert(entry.conditions, Tally {})
+    total = total.plus(entry.tally)
+  }
+
+  totals
+}
+
 pub spec fn count_under(dated: [Entry], conditions: Conditions, measure: Measure) -> Int {
   dated.sum(entry => if entry.conditions == conditions { entry.tally.of(measure) } else { 0 })
 }

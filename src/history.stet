@@ -46,18 +46,47 @@ pub data History {
   results: List<(Conditions, Results)>,
   dated: List<Entry>,  // The reader's entries, newest first, if the summary uses them.
   recent: Map<Conditions, Tally>,
+  // Each of the results, less the entries that were given as `aside`.
+  left: Map<Conditions, Tally>,
 }
 
 pub fn History.new(
   take current: Setting?,
   take results: List<(Conditions, Results)>,
   take dated: List<Entry>,
+  aside: [Entry],
 ) -> History {
   claim result.current == current and identical(result.results, results)
   claim is_permutation(result.dated, old dated) and result.has_recent()
+  claim are_left(result.left, result.results, aside)
 
   dated.sort_by_int(entry => -entry.date.micros())
-  History { current, results, recent: entries.recent(dated), dated }
+  left = what_is_left(results, aside)
+  History { current, results, recent: entries.recent(dated), dated, left }
+}
+
+fn what_is_left(rows: [(Conditions, Results)], aside: [Entry]) -> Map<Conditions, Tally> {
+  claim are_left(result, rows, aside)
+
+  totals = entries.by_conditions(aside)
+  Map.of(rows, ((conditions, results)) => {
+    (conditions, results.tally.minus(totals.get(conditions) else Tally {}))
+  })
+}
+
+pub spec fn are_left(
+  left: Map<Conditions, Tally>,
+  rows: [(Conditions, Results)],
+  aside: [Entry],
+) -> Bool {
+  every conditions, tally in left {
+    any row in rows {
+      row.0 == conditions and every measure: Measure {
+        tally.of(measure) + entries.count_under(aside, conditions, measure)
+          == row.1.tally.of(measure)
+      }
+    }
+  }
 }
 
 // Whether `recent` is what the entries give, when they're taken newest first.

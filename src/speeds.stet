@@ -3,14 +3,17 @@
 import ./setting { Setting, slowest_step_ms }
 import ./tally { Tally }
 
-// One setting's results in a stage. If none are recent, that tally is empty.
-pub data Tried { setting: Setting, recent: Tally, all: Tally }
+// One setting's results in a stage. If none are recent, that tally is empty. `left` is all of them,
+// less those that are set aside.
+pub data Tried { setting: Setting, recent: Tally, all: Tally, left: Tally }
 
 data Trial { setting: Setting, tally: Tally }
 
 fn Tried.recently(self) -> Trial { Trial { setting: @setting, tally: @recent } }
 
 fn Tried.in_all(self) -> Trial { Trial { setting: @setting, tally: @all } }
+
+fn Tried.in_what_is_left(self) -> Trial { Trial { setting: @setting, tally: @left } }
 
 pub type Advice =
   | more_text(Setting)
@@ -63,7 +66,7 @@ pub fn suggest(current: Setting, shown: [Tried], recorded: [Tried]) -> Advice {
   advise(tried_at(shown, current).recently(), offered.map(tried => tried.recently()))
 }
 
-// The settings that are better than `current` both recently and in all.
+// The settings that are better than `current` recently, in all, and in all that isn't set aside.
 fn confirmed(current: Setting, all_tried: [Tried]) -> Set<Setting> {
   claim every setting: Setting {
     if setting.step_ms < current.step_ms and result.has(setting) {
@@ -76,10 +79,14 @@ fn confirmed(current: Setting, all_tried: [Tried]) -> Set<Setting> {
   }
 
   usual = tried_at(all_tried, current)
-  if not (usual.recent.is_enough() and usual.all.is_enough()) { return Set() }
+  if not (usual.recent.is_enough() and usual.all.is_enough() and usual.left.is_enough()) {
+    return Set()
+  }
+
   better = all_tried.filter(
     tried => is_better(tried.recently(), usual.recently())
       and is_better(tried.in_all(), usual.in_all())
+      and is_better(tried.in_what_is_left(), usual.in_what_is_left())
   )
   Set.of(better.map(tried => tried.setting))
 }
@@ -100,7 +107,7 @@ pub proof fn only_verdicts_matter(current: Setting, shown: [Tried], one: [Tried]
 
 fn tried_at(all_tried: [Tried], setting: Setting) -> Tried {
   all_tried.first_where(tried => tried.setting == setting)
-    else Tried { setting, recent: Tally {}, all: Tally {} }
+    else Tried { setting, recent: Tally {}, all: Tally {}, left: Tally {} }
 }
 
 pub spec fn are_distinct(all_tried: [Tried]) -> Bool {
@@ -120,9 +127,11 @@ pub spec fn supports(all_tried: [Tried], setting: Setting, current: Setting) -> 
       and usual.setting == current
       and is_proven_gain(new.recent, usual.recent)
       and is_proven_gain(new.all, usual.all)
+      and is_proven_gain(new.left, usual.left)
       and (setting.step_ms >= current.step_ms
         or not (is_worse_while_lit(new.recent, usual.recent)
-          or is_worse_while_lit(new.all, usual.all)))
+          or is_worse_while_lit(new.all, usual.all)
+          or is_worse_while_lit(new.left, usual.left)))
   }
 }
 

@@ -105,16 +105,17 @@ test "if she's often late, she's asked to try slower until she has" {
   expect advise(current, [current]) == :keep
 }
 
-// The same settings, with these as their recent results and as all of them.
-fn tried(recent: [Trial], all: [Trial]) -> List<Tried> {
+// The same settings, with these as their recent results, as all of them, and as what's left.
+fn tried(recent: [Trial], all: [Trial], left: [Trial]) -> List<Tried> {
   List.filled_by(recent.size, at => Tried {
     setting: recent[at].setting,
     recent: recent[at].tally,
     all: all[at].tally,
+    left: left[at].tally,
   })
 }
 
-test "a faster speed has to pass each part of the test, recently and in all, on the batches and on hers" {
+test "a faster speed has to pass each part of the test, recently, in all and in what's left, on the batches and on hers" {
   shown: List<Trial> = [trial(800, 300), trial(1000, 200)]
   var fast = shown[0], usual = shown[1]
   over = each(0, 1)
@@ -127,9 +128,9 @@ test "a faster speed has to pass each part of the test, recently and in all, on 
     else => fast.tally.rests = 30 + over
   }
 
-  var four = List.filled(4, shown)
-  four[each(0..4)] = [fast, usual]
-  expect suggest(grid(1000), tried(four[0], four[1]), tried(four[2], four[3]))
+  var five = List.filled(5, shown)
+  five[each(0..5)] = [fast, usual]
+  expect suggest(grid(1000), tried(five[0], five[1], five[1]), tried(five[2], five[3], five[4]))
     == if over == 0 { :more_text(grid(800)) } else { :keep }
 }
 
@@ -146,14 +147,15 @@ fn trials_of(useful: [Useful; 6]) -> List<Trial> {
 
 test "older results, and those outside the batches, only ever take a faster offer away" (
   recent: [Useful; 6],
-  others: [[Useful; 6]; 3],
+  others: [[Useful; 6]; 4],
 ) {
   (shown, checks) = (trials_of(recent), others.map(useful => trials_of(useful)))
-  alike = tried(shown, shown)
+  alike = tried(shown, shown, shown)
   unchecked = advise(shown[3], shown)
   expect suggest(grid(1000), alike, alike) == unchecked
 
-  advice = suggest(grid(1000), tried(shown, checks[0]), tried(checks[1], checks[2]))
+  advice =
+    suggest(grid(1000), tried(shown, checks[0], checks[0]), tried(checks[1], checks[2], checks[3]))
   if unchecked.new_setting() is some(setting) and setting.step_ms < 1000 {
     rest = shown.filter(
       trial => trial.setting.step_ms >= 1000 or checks.all(check => {
@@ -177,6 +179,6 @@ test "having enough results, and being asked to try slower, go by recent results
     ([clean, no_slow], [late, no_slow], Advice.keep),
     ([late, no_slow], [clean, slower], Advice.try_slower(grid(1000))),
   ] {
-    expect suggest(grid(800), tried(recent, all), tried(recent, all)) == expected
+    expect suggest(grid(800), tried(recent, all, all), tried(recent, all, all)) == expected
   }
 }

@@ -37,7 +37,9 @@ pub fn Summary.of(self, past: History, recorded: History) -> Response {
   claim before http.json_of<Stages>(_, sent) { sent.are_from(past) }
   claim before http.json_of<Mistakes>(_, sent) { sent.are_from(past) }
   claim before http.json_of<Progress>(_, sent) { sent.is_from(past) }
-  claim before http.json_of<Speeds>(_, sent) { sent.are_supported(past, recorded) }
+  claim before http.json_of<Speeds>(_, sent) {
+    self == :speeds and sent.are_supported(past, recorded)
+  }
 
   match self {
     :settings => http.json_of(200, by_setting(past))
@@ -226,6 +228,7 @@ fn tried_in(past: History, from_minute: Int) -> List<Tried> {
         and row.0.from_minute == from_minute
         and row.1.tally == tried.all
         and (past.recent.get(row.0) else Tally {}) == tried.recent
+        and (past.left.get(row.0) else Tally {}) == tried.left
     )
   }
 
@@ -235,6 +238,7 @@ fn tried_in(past: History, from_minute: Int) -> List<Tried> {
         tried => tried.setting == conditions.setting
           and tried.all == results.tally
           and tried.recent == (past.recent.get(conditions) else Tally {})
+          and tried.left == (past.left.get(conditions) else Tally {})
       )
   }
 
@@ -246,11 +250,12 @@ fn tried_in(past: History, from_minute: Int) -> List<Tried> {
     setting: conditions.setting,
     recent: past.recent.get(conditions) else Tally {},
     all: results.tally,
+    left: past.left.get(conditions) else Tally {},
   })
 }
 
-// Whether both her recent results and all her results in this stage show that `setting` gives more
-// text than `current` for her typing time, and no less for its lit time.
+// Whether her recent results in this stage, all of them, and all that aren't set aside each show
+// that `setting` gives more text than `current` for her typing time, and no less for its lit time.
 pub spec fn does_better(
   past: History,
   from_minute: Int,
@@ -266,6 +271,10 @@ pub spec fn does_better(
       and past.recent.get(usual.0) is some(recent_usual)
       and speeds.is_proven_gain(recent_new, recent_usual)
       and not speeds.is_worse_while_lit(recent_new, recent_usual)
+      and past.left.get(new.0) is some(left_new)
+      and past.left.get(usual.0) is some(left_usual)
+      and speeds.is_proven_gain(left_new, left_usual)
+      and not speeds.is_worse_while_lit(left_new, left_usual)
   }
 }
 
