@@ -112,6 +112,13 @@ pub fn Device.take_back(edit self, count: Int) {
   for _ in 0..count { @undo_after(0) }
 }
 
+// Types a word, takes it back with presses of this many undos, and types it with another last key.
+pub fn Device.retype_word(edit self, undos_each: Int = 4) {
+  @tap([(1, 2), (2, 1), (2, 3), (3, 4)])
+  for _ in 0..4 / undos_each { @take_back(undos_each) }
+  @tap([(1, 2), (2, 1), (2, 3), (3, 1)])
+}
+
 pub fn Device.pause(edit self) { @events.push(:pause(Timed { at_ms: @now_ms })) }
 
 pub fn Device.change_to(edit self, setting: Setting) {

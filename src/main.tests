@@ -622,6 +622,36 @@ test "an earlier build's results and batches have their typing time as lit time,
   })
 }
 
+fn three_words(undos_each: Int = 4) -> Device {
+  var device = Device()
+  for _ in 0..3 { device.retype_word(undos_each) }
+  device
+}
+
+test "taking back a word doesn't make its right keys late" with scenarios {
+  with_server(() => {
+    ann = sign_up("ann")
+    reply = ann.post("/sessions", three_words(undos_each: each(4, 1)).body_at(afternoon(0)))
+    expect reply.int_at("totals.useful_selections") == 12
+    expect reply.int_at("totals.late_presses") == 0 and advice(ann) == "not_enough_results"
+  })
+}
+
+// This is a data folder that the fourth edition wrote, when a word's keys were all judged against
+// the next key. Ann has `three_words` on day 0, and someone has joined as lee@clinic.org.
+const fourth_edition_data = embed "fourth_edition_data/"
+
+test "a session keeps the late presses that an earlier build found in its words, and can be sent again"
+    with scenarios {
+  with_data(fourth_edition_data, (ann, _) => {
+    var device = three_words()
+    again = ann.post("/sessions", device.body_at(afternoon(0)))
+    expect again.status() == 200 and again.int_at("totals.late_presses") == 6
+    device.tap([(1, 2)])
+    expect ann.post("/sessions", device.body_at(afternoon(0))).status() == 409
+  })
+}
+
 // Keys at 500 ms, with extra rounds before the last of each `once_in`.
 fn chasing(keys: Int, rounds: Int, once_in: Int) -> Device {
   var device = Device(grid(500))

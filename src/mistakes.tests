@@ -27,6 +27,32 @@ test "a late key is found behind keys that she undid to reach it" {
   expect found(device) == (1, 0, 0)
 }
 
+test "a late key in a word that she takes back is found once she selects another in its place" {
+  var device = Device()
+  device.tap([(0, 2)])
+  device.open_row(2, delay_ms: 450)
+  device.pick_key(2, 4, delay_ms: 80)
+  device.tap([(3, 1)])
+  device.take_back(3)
+  device.tap([(0, 2)])
+  expect found(device) == (0, 0, 0)
+  device.tap([(2, 3), (3, 1)])
+  expect found(device) == (1, 0, 0)
+}
+
+test "a quick key in such a word is a double press unless she selects the same in its place" {
+  var device = Device()
+  device.tap([(0, 2)])
+  device.open_row(2, delay_ms: 450)
+  device.pick_key(2, 0, delay_ms: 100)
+  device.take_back(2)
+  device.tap([(0, 2)])
+  expect found(device) == (0, 1, 0)
+  (column, doubles) = each((0, 0), (3, 1))
+  device.tap([(2, column)])
+  expect found(device) == (0, doubles, 0)
+}
+
 test "a late row is found whether she waits it out or picks a key and undoes that" {
   var device = Device()
   device.open_row(2, delay_ms: 80)

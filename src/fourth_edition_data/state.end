@@ -1,0 +1,2 @@
+
+545806197 7038 9 2 4524
