@@ -269,3 +269,86 @@ test "her misses and late presses are all found, wherever the key is and however
 
   expect found(device) == (late, 0, missed)
 }
+
+type Delay = Int where 0 <= it < 1000
+data Stroke { row: Row, column: Column, row_delay_ms: Delay, key_delay_ms: Delay }
+
+fn strike(edit device: Device, strokes: [Stroke]) {
+  for stroke in strokes {
+    device.open_row(stroke.row, stroke.row_delay_ms)
+    device.pick_key(stroke.row, stroke.column, stroke.key_delay_ms)
+  }
+}
+
+test "a word that she takes back and types again has no mistakes, however she timed it" (
+  kept: List<Stroke>,
+  word: [Stroke; 5],
+) {
+  var device = Device()
+  size = each(2..=5)
+  strike(edit device, kept.first_items(5))
+  strike(edit device, word[..size])
+  device.take_back(size)
+  strike(edit device, word[..size])
+  expect found(device) == (0, 0, 0)
+}
+
+// The keys are close together, so that one is often just after another. A quick press comes after
+// 80 ms, and any other after 600.
+type NearRow = Int where 1 <= it <= 2
+type NearColumn = Int where 0 <= it <= 2
+data Typed { row: NearRow, column: NearColumn, is_row_quick: Bool, is_key_quick: Bool }
+type Undos = Int where 1 <= it <= 4
+type Edit = key(Typed) | two_keys(Typed, Typed) | take_back(Undos)
+
+// What a key that she took back was, given the one that she meant. Returns (late, double).
+fn judge(taken: Typed, meant: Typed?) -> (Int, Int) {
+  if meant is some(key) {
+    if key.row == taken.row and key.column == taken.column { return (0, 0) }
+    if taken.is_row_quick and key.row == taken.row - 1 { return (1, 0) }
+    if taken.is_key_quick and key.row == taken.row and key.column == taken.column - 1 {
+      return (1, 0)
+    }
+  }
+
+  if taken.is_key_quick and taken.column == 0 { (0, 1) } else { (0, 0) }
+}
+
+test "any editing agrees with a plain history of the text" (edits: List<Edit>) {
+  // Each press on a key or the undo key, with the key if it's one, and the text that it left.
+  var device = Device(), presses = List<(Typed?, List<Typed>)>(), text = List<Typed>()
+  var taken = List<(Typed, Int, Int?)>()  // A key, the press that took it, and its place in a word.
+  for change in edits.first_items(30) {
+    keys: List<Typed> = match change {
+      :key(key) => [key]
+      :two_keys(first, second) => [first, second]
+      :take_back(_) => []
+    }
+
+    for key in keys {
+      device.open_row(key.row, if key.is_row_quick { 80 } else { 600 })
+      device.pick_key(key.row, key.column, if key.is_key_quick { 80 } else { 600 })
+      text.push(key)
+      presses.push((key, text))
+    }
+
+    :take_back(undos) = change else continue
+    device.take_back(undos)
+    for _ in 0..undos {
+      key = text.pop() else break
+      taken.push((key, presses.size, if undos > 1 { text.size } else { none }))
+    }
+
+    presses.push((none, text))
+  }
+
+  verdicts = taken.map(((key, press, place)) => {
+    next = presses[press + 1..].first_where(((typed, left)) => {
+      place is none or (typed is not none and place == left.size - 1)
+    })
+
+    judge(key, next?.0)
+  })
+
+  expect found(device) == (verdicts.sum(one => one.0), verdicts.sum(one => one.1), 0)
+}
