@@ -31,10 +31,13 @@
    session.
 10. Once every session is put back, every summary is what it would be if none had been set aside.
 11. A request that names one session never erases any.
+12. A key taken back with a word is never a late press if the next in its place is the same.
 
 ## Other rules
 - An undo doesn't reach into an earlier session. One with nothing left to take back costs time and a
   press, and removes nothing. So a device should keep a message and its corrections in one session.
+- Undos with one `at_ms`, and no press between them, are one press. Several take back a word, even if
+  only one key was left to take.
 - Old results count in every total until she erases them all. What's erased can stay in the data
   folder for a day.
 - A session has an entry for each setting and stage in which she pressed or undid, even if she kept

@@ -10,11 +10,15 @@ const longest_bounce_ms = 400
 // The positions of the presses that made one choice: on a row, on a key, or on each.
 type Choice = List<Size>
 
-// Returns the mistake that each action was, if any.
-pub fn find(actions: [Action]) -> List<Mistake?> {
+// Returns the mistake that each action was, if any. Without `knows_words` it takes every undo for a
+// single one, as earlier editions did.
+pub fn find(actions: [Action], knows_words: Bool = true) -> List<Mistake?> {
   var mistakes: List<Mistake?> = List.filled_by(actions.size, _ => none)
   var standing = List<Choice>(), open_row: Size? = none
   var corrected = List<Choice>()  // These wait for her next key, which shows what she meant.
+
+  // Those that went with a word wait for her next key in their own place in the text.
+  var by_place = Map<Size, Choice>()
   for at, action in actions {
     if action.highlight is none and not action.is_undo {
       if is_bounce(actions, at) { mistakes[at] = :double_press }
@@ -35,8 +39,17 @@ pub fn find(actions: [Action]) -> List<Mistake?> {
     }
 
     if action.is_undo {
-      if standing.pop() is some(undone) { corrected.push(undone) }
+      undone = standing.pop() else continue
+      if knows_words and takes_back_word(actions, at) {
+        by_place[standing.size] = undone
+      } else {
+        corrected.push(undone)
+      }
     } else if action.is_selection() {
+      if by_place.swap_remove(standing.size) is some(replaced) {
+        blame(actions, [replaced], action.key(), edit mistakes)
+      }
+
       standing.push(choice)
     } else {
       open_row = at
@@ -44,8 +57,14 @@ pub fn find(actions: [Action]) -> List<Mistake?> {
   }
 
   if open_row is some(row_at) { corrected.push([row_at]) }
-  blame(actions, corrected, none, edit mistakes)
+  blame(actions, corrected + by_place.values(), none, edit mistakes)
   mistakes
+}
+
+// Whether this undo is one of several that one press sent.
+fn takes_back_word(actions: [Action], at: Size) -> Bool {
+  not recording.is_new_press(actions, at)
+    or (at + 1 < actions.size and not recording.is_new_press(actions, at + 1))
 }
 
 // Each corrected choice is one mistake at most: that of its first press to go astray.

@@ -107,7 +107,7 @@ test "a wrong row just after a knock is a double press, and its key isn't also l
   device.press_after(0)
   device.undo_after(0)
   device.light(1, 0)
-  device.undo_after(0)
+  device.undo_after(1)
   expect found(device) == if knocks { (0, 1, 0) } else { (1, 0, 0) }
 }
 

@@ -5,6 +5,7 @@ import server/http { Request, Response, SignedIn }
 import server/rules
 import server/verbs { Verbs }
 import ./access
+import ./mistakes
 import ./paging { PageWanted }
 import ./recording { Action, Event, Recording }
 import ./setting { Setting }
@@ -58,12 +59,19 @@ const max_clock_lead = 1h
 // Whether a session that has just been read from `events`, as `actions`, is the one that's stored.
 // It's compared on whatever the two editions of the rules read alike.
 fn is_repeat(stored: Session, session: Session, events: [Event], actions: [Action]) -> Bool {
-  if stored.edition == current_edition {
-    return stored.total == session.total and stored.last_setting == session.last_setting
+  var total = session.total
+  if stored.edition <= 4 {
+    blamed = mistakes.find(actions, knows_words: false)
+    total.late_presses = blamed.count(mistake => mistake is some(:late_press))
+    total.double_presses = blamed.count(mistake => mistake is some(:double_press))
+  }
+
+  if stored.edition >= 4 {
+    return stored.total == total and stored.last_setting == session.last_setting
   }
 
   // No earlier edition measured lit time, or took a wait for a rest just because it was dark.
-  var total = Tally { ..session.total, lit_ms: stored.total.lit_ms }
+  total.lit_ms = stored.total.lit_ms
   for action in actions {
     if action.follows_rest() and not action.follows_long_wait() {
       total.typing_ms += action.waited_ms - typing_time.typing_ms(action)

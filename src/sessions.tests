@@ -44,7 +44,7 @@ test "an earlier edition's session is known again, though a pause no longer hide
   total = Tally { ..one_key, typing_ms: 10_500 }
   stored = Session { last_setting: grid(1000), total, edition: each(1, 2) }
   expect repeats(stored, device)
-  expect not repeats(Session { ..stored, edition: each(3, current_edition) }, device)
+  expect not repeats(Session { ..stored, edition: each(3..=current_edition) }, device)
   expect not repeats(Session { ..stored, last_setting: grid(800) }, device)
   expect not repeats(Session { ..stored, total: Tally { ..total, typing_ms: 10_501 } }, device)
 }
@@ -71,7 +71,36 @@ test "an earlier edition's session is known again, though a break in it is now a
   total = Tally { ..now, typing_ms: 58_000, rests: 0, missed_rounds: 1 }
   stored = Session { last_setting: grid(3000), total, edition: each(1, 2, 3) }
   expect now.rests == 1 and repeats(stored, device)
-  expect not repeats(Session { ..stored, edition: current_edition }, device)
+  expect not repeats(Session { ..stored, edition: each(4..=current_edition) }, device)
   expect not repeats(Session { ..stored, total: Tally { ..total, typing_ms: 58_001 } }, device)
   expect not repeats(Session { ..stored, total: Tally { ..total, rests: 1 } }, device)
+}
+
+test "an earlier edition's session is known again, though its words are now judged by place" {
+  var device = Device()
+  device.retype_word()
+  device.open_row(2)
+  device.pick_key(2, 0, delay_ms: 100)
+  device.take_back(2)
+  device.tap([(3, 1), (2, 0)])
+  now = study.examine(device.actions()).total
+  total = Tally { ..now, late_presses: 2, double_presses: 1 }
+  stored = Session { last_setting: grid(1000), total, edition: each(1..=4) }
+  expect now.late_presses == 0 and now.double_presses == 0 and repeats(stored, device)
+  expect not repeats(Session { ..stored, edition: current_edition }, device)
+  expect not repeats(Session { ..stored, total: Tally { ..total, late_presses: 3 } }, device)
+  expect not repeats(Session { ..stored, total: Tally { ..total, double_presses: 0 } }, device)
+}
+
+test "a session from the fourth edition is compared on its lit time too" {
+  var device = Device()
+  device.type_keys(1)
+  stored = Session {
+    last_setting: grid(1000),
+    total: Tally { ..one_key, lit_ms: 4_000 },
+    edition: 4,
+  }
+
+  expect repeats(stored, device)
+  expect not repeats(Session { ..stored, total: Tally { ..one_key, lit_ms: 3_999 } }, device)
 }

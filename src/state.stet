@@ -15,8 +15,9 @@ import ./tally { Measure, Tally }
 
 // `edition` says which rules a session was read by. In the first, a knock ended a wait, and
 // `last_setting` was that of her last press. In the first two, a pause hid where the highlight had
-// been. In the first three, only a long wait was a rest, and lit time wasn't measured. The events
-// are gone, so they can't be read again.
+// been. In the first three, only a long wait was a rest, and lit time wasn't measured. In the first
+// four, the keys of a word that she took back were all judged against her next key. The events are
+// gone, so they can't be read again.
 //
 // Entries are kept in their session's row, since erasing is one change, and would go over its time
 // limit if each had a row of its own.
@@ -41,7 +42,7 @@ pub SessionIndexes is store.Indexes<(Text, Moment), Private<Session>> {
   }
 }
 
-pub const current_edition = 4
+pub const current_edition = 5
 
 // How many pairs of a setting and a stage one member may have results for.
 pub const max_results = 2_000
