@@ -1810,6 +1810,43 @@ test "a mark that races with erasing doesn't bring the session back" with scenar
   })
 }
 
+test "she's asked to try slower once it takes six presses to keep a key" with scenarios {
+  with_pair(pair => {
+    (slips, expected) = each(
+      (List.filled(2, 50), "try_slower 1250"),
+      ([50, 49], "keep"),
+      (List.filled(7, 50), "try_slower 1250"),
+    )
+
+    pair.post_days([tapped(1000, kept: 100)] + slips.map(count => tapped(1000, 0, slips: count)))
+    expect pair.hers(:mistakes).contains(`"late_presses":0,"double_presses":0,"missed_rounds":0`)
+    expect advice(pair.ann) == expected and advice(pair.kim, pair.path) == "keep"
+
+    // Kim hears of it once the slips are in a batch.
+    if slips.size == 7 {
+      pair.post_keys(8, 50)
+      expect advice(pair.kim, pair.path) == "try_slower 1250"
+    }
+  })
+}
+
+test "she's asked to try slower if she can't even hit the right row" with scenarios {
+  with_server(() => {
+    (times, expected) = each((40, "try_slower 1250"), (39, "not_enough_results"))
+    var device = Device()
+    for _ in 0..times {
+      device.open_row(2, delay_ms: 450)
+      device.pass_keys(2, 12)
+    }
+
+    ann = sign_up("ann")
+    reply = ann.post("/sessions", device.body_at(afternoon(0)))
+    expect reply.int_at("totals.presses") == times and reply.int_at("totals.selections") == 0
+    expect times != 40 or reply.int_at("totals.typing_ms") == 566_000
+    expect advice(ann) == expected
+  })
+}
+
 test "a try at erasing one session gets 400 and erases nothing" with scenarios {
   with_pair(pair => {
     for on_day in 0..2 { pair.post(afternoon(on_day), good(1000)) }
