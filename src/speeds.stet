@@ -151,6 +151,15 @@ fn advise(current: Trial, trials: [Trial]) -> Advice {
     result is :more_text(_) | :easier(_)
   }
 
+  // If she works hard for almost no text, she's left as she is only if she can go no slower, or has
+  // well tried both this speed and a slower one.
+  claim if gives_almost_no_text(current.tally) and result.new_setting() is none {
+    current.setting.step_ms == 10_000
+      or (result is :keep
+        and current.tally.is_enough()
+        and trials.any(trial => is_tried_slower(trial, current.setting)))
+  }
+
   if current.tally.is_enough() {
     better = trials.filter(trial => is_better(trial, current))
     if better.max_by(trial => trial.tally.useful_per_minute()?.units else 0) is some(best) {
@@ -167,6 +176,12 @@ fn advise(current: Trial, trials: [Trial]) -> Advice {
   }
 
   if current.tally.is_enough() { :keep } else { :not_enough_results }
+}
+
+spec fn gives_almost_no_text(tally: Tally) -> Bool {
+  tally.typing_ms >= 3 * 60_000
+    and tally.presses >= 40
+    and (tally.useful_selections == 0 or tally.presses / tally.useful_selections >= 6)
 }
 
 pub spec fn is_proven_gain(new: Tally, usual: Tally) -> Bool {

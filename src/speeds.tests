@@ -105,6 +105,37 @@ test "if she's often late, she's asked to try slower until she has" {
   expect advise(current, [current]) == :keep
 }
 
+test "almost no text takes 3 minutes, 40 presses and six for each useful selection" {
+  (typing_ms, presses, useful_selections, is_asked) = each(
+    (180_000, 40, 0, true),
+    (179_999, 40, 0, false),
+    (180_000, 39, 0, false),
+    (180_000, 42, 7, true),
+    (180_000, 41, 7, false),
+  )
+
+  tally = Tally { typing_ms, presses, selections: useful_selections, useful_selections }
+  current = Trial { setting: grid(800), tally }
+  expect advise(current, [current])
+    == if is_asked { :try_slower(grid(1000)) } else { :not_enough_results }
+}
+
+type Few = Int where 0 <= it <= 50
+
+test "almost no text gives way to other advice just as late presses do" (
+  selections: u8,
+  useful: Few,
+  other_useful: u8,
+) {
+  var current = trial(each(800, 9_000, slowest_step_ms), useful)
+  current.tally.selections += selections + 20
+  current.tally.presses = 6 * useful + 2 * (Int(selections) + 20)
+  var late = copy current
+  late.tally.late_presses = late.tally.selections
+  other = trial(each(700, 1000), other_useful, each("abc", "other"))
+  expect compare(current, other) == compare(late, other)
+}
+
 // The same settings, with these as their recent results, as all of them, and as what's left.
 fn tried(recent: [Trial], all: [Trial], left: [Trial]) -> List<Tried> {
   List.filled_by(recent.size, at => Tried {
