@@ -265,7 +265,13 @@ fn is_tried_slower(trial: Trial, setting: Setting) -> Bool {
     and trial.setting.step_ms > setting.step_ms
 }
 
-// Slowing down is safe, so it takes less evidence. It's no cure for double presses.
+// Slowing down is safe, so it takes less evidence. It's no cure for double presses, but it's worth
+// a try if she gets almost no text, whatever the cause.
 fn is_struggling(tally: Tally) -> Bool {
-  tally.selections >= 20 and 5 * (tally.late_presses + tally.missed_rounds) >= tally.selections
+  is_often_late =
+    tally.selections >= 20 and 5 * (tally.late_presses + tally.missed_rounds) >= tally.selections
+  keeps_little = tally.typing_ms >= 180_000
+    and tally.presses >= 40
+    and tally.presses >= 6 * tally.useful_selections
+  is_often_late or keeps_little
 }

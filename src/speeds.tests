@@ -76,7 +76,7 @@ test "a speed at which she undid everything is never suggested" {
   var usual = trial(1000, 200), fast = trial(800, 300)
   usual.tally.useful_selections = 0
   fast.tally.useful_selections = 0
-  expect compare(usual, fast) == :keep
+  expect compare(usual, fast) == :try_slower(grid(1250))
 }
 
 test "the most productive of the better settings is suggested, whatever its layout" {
