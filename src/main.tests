@@ -2168,3 +2168,27 @@ test "whatever is sent in place of the join code, it gets 403 and saves nothing"
     expect scenarios.stored_rows() == before and not since.was_logged(code)
   })
 }
+
+test "a name with an @ in it can't join" with scenarios {
+  with_server(() => {
+    for name in ["kim@clinic.org", "@kim"] {
+      refusal = try_as(name, "/join")
+      expect refusal.status() == 400 and refusal.contains("a name that isn't an email address")
+      expect try_as(name, "/login").status() == 401
+    }
+
+    expect try_as("Kim.Lee", "/join").status() == 200
+    expect sign_up("ann").put("/helpers/Kim.Lee", `{"summaries":["keys"]}`).status() == 200
+
+    start(["JOIN_CODE=blue-kettle-42"])
+    expect try_as("kim@clinic.org", "/join").status() == 403
+    expect try_as("kim@clinic.org", "/join", "blue-kettle-42").status() == 400
+  })
+}
+
+test "someone who joined with an address under an earlier build can still log in and post"
+    with scenarios {
+  with_data(fourth_edition_data, (_, _) => {
+    expect post_session(log_in("lee@clinic.org"), 0, times: 1).status() == 201
+  })
+}
