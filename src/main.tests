@@ -2192,3 +2192,41 @@ test "someone who joined with an address under an earlier build can still log in
     expect post_session(log_in("lee@clinic.org"), 0, times: 1).status() == 201
   })
 }
+
+type NamePart = word | at_sign | domain | symbol(u8) | letter(Char)
+
+fn NamePart.spelled(self) -> Text {
+  match self {
+    :word => "Kim"
+    :at_sign => "@"
+    :domain => "@clinic.org"
+    :symbol(byte) => "{Char(32 + byte % 95)}"
+    :letter(letter) => "{letter}"
+  }
+}
+
+test "whatever name someone joins by, she can share with them" (parts: List<NamePart>)
+    with scenarios {
+  with_server(() => {
+    ann = sign_up("ann")
+    spelled = parts.first_items(5).map(part => part.spelled())
+    is_form = each(true, false)
+    for name in [spelled.join(""), "x{spelled.join("")}@clinic.org"] {
+      before = scenarios.stored_rows()
+      joined = if is_form {
+        anonymous().post("/join", "name={name.percent_encode()}&password=a+long+password", :form)
+      } else {
+        anonymous().post("/join", "\{\"password\":\"a long password\",\"name\":{json.quote(name)}}")
+      }
+
+      if joined.status() != 200 {
+        expect joined.status() == 400 and scenarios.stored_rows() == before
+        continue
+      }
+
+      shared = ann.put("/helpers/{name.percent_encode()}", `{"summaries":["keys"]}`)
+      expect shared.status() == 200 and shared.text_at("id") == joined.text_at("id")
+      expect not name.has('@')
+    }
+  })
+}
