@@ -67,8 +67,7 @@
 - `try_slower` makes the step a quarter longer.
 - The `speeds` and `keys` summaries name her current setting or layout at once, even to a helper.
 - Sharing `time_into_session` also gives away `settings`, which is its sum.
-- Sharing an empty list stops sharing. A helper whose name is an email address can't be found, since
-  addresses aren't confirmed.
+- Sharing an empty list stops sharing.
 - A new password doesn't end any sharing, even if it was set up by someone who had the old one.
 - Adding a device or deleting the account needs the password once a login is ten minutes old.
 - With a join code set, a `POST /join` whose `code` isn't text, or whose body can't be read, gets 403

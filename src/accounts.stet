@@ -46,6 +46,11 @@ fn join(_: Anyone<NoLimit>, request: Request) -> Response {
     fail error.forbidden("joining needs this server's join code", code: "bad_join_code")
   }
 
+  // Addresses aren't confirmed here, so nobody could find such a member to share with.
+  if account.text_in(request, "name").has('@') {
+    fail error.bad_request("choose a name that isn't an email address, with no @", code: "bad_name")
+  }
+
   members.sign_up_by_name(request, database)
 }
 
