@@ -1,13 +1,7 @@
 # Notes
 
 ## Open questions about the spec
-- **Should a helper lose a whole batch when one of its sessions is set aside?** I chose yes. Taking
-  out just that session's part would show a helper the totals of fewer than 50 selections, against
-  rule 1. Keeping the batch would leave the session in their recent results. So the other sessions
-  in that batch leave the helper's `recent` and `progress` too, until it's put back.
-- **May a helper lose more batches than that, for an older session?** Earlier builds didn't save
-  which batch a session went into, so it's worked out from dates and counts. That's exact if they
-  were posted in order. If not, I leave out every batch that may hold the session.
+None.
 
 ## Rules that must always hold
 1. Nobody can get back the order of my keys, even by watching my summaries change. A helper's
