@@ -116,8 +116,28 @@ fn Viewer.entries_set_aside(self, state: State) -> List<Entry> {
       == is_any_set_aside(state, @owner(), conditions, number)
   }
 
+  claim every conditions: Conditions, measure: Measure {
+    entries.count_under(result, conditions, measure)
+      == count_set_aside(her_sessions(state, @owner()), @owner(), conditions, measure)
+  }
+
   var aside = List<Entry>()
+  spec var left = her_sessions(state, @owner())
   for row in state.sessions.all_with_key(it => it.set_aside, @reader.owner) {
+    invariant every key: (Text, Moment) {
+      if _rest.rows_left().has(key) {
+        identical(left.get(key), _rest.rows_left().get(key))
+      } else {
+        not (left.get(key) is some(saved) and @own(saved) is some(session) and session.set_aside)
+      }
+    }
+
+    invariant every conditions: Conditions, measure: Measure {
+      entries.count_under(aside, conditions, measure)
+          + count_set_aside(left, @owner(), conditions, measure)
+        == count_set_aside(her_sessions(state, @owner()), @owner(), conditions, measure)
+    }
+
     invariant every entry in aside {
       is_any_set_aside(state, @owner(), entry.conditions, entry.batch_number)
     }
@@ -133,8 +153,27 @@ fn Viewer.entries_set_aside(self, state: State) -> List<Entry> {
     prove saved_session(state, @owner(), row.key().1) is some(session)
       and session.set_aside
       and identical(session.entries, found)
+    prove identical(left.get(row.key()), some(row.value()))
+    prove left.get(row.key()) is some(saved)
+      and @own(saved) is some(session)
+      and session.set_aside
+      and identical(session.entries, found)
+    prove every conditions: Conditions, measure: Measure {
+      count_set_aside(left, @owner(), conditions, measure)
+        == entries.count_under(found, conditions, measure)
+          + count_set_aside(left.without(row.key()), @owner(), conditions, measure)
+    }
 
+    spec left = left.without(row.key())
     aside.append(found)
+  }
+
+  prove every row in left.entry_list() {
+    not (@own(row.value) is some(session) and session.set_aside)
+  }
+
+  prove every conditions: Conditions, measure: Measure {
+    count_set_aside(left, @owner(), conditions, measure) == 0
   }
 
   aside

@@ -61,6 +61,7 @@ pub fn State.add_session(
   claim @sessions.row((viewer.owner(), started_at)) is some(row)
     and viewer.own(row) is some(saved)
     and are_entries_of(saved.entries, started_at, findings)
+    and (session.total != findings.total or saved.is_in_entries(started_at))
 
   // Its batches are whole, and they and its entries have their numbers.
   claim @sessions.row((viewer.owner(), started_at)) is some(row)
