@@ -38,6 +38,13 @@ fn too_many_settings() -> Text {
   session_of("2020-01-02T00:00:00Z", events)
 }
 
+// As many keys as there's room to take back with one press, and then to type again.
+fn longest_word() -> Text {
+  key = `{"type":"step","at_ms":0,"row":0,"column":0},{"type":"press","at_ms":0}`
+  keys = List.filled(20_000, "{key}")
+  session_of("2020-01-03T00:00:00Z", keys + List.filled(20_000, `{"type":"undo","at_ms":0}`) + keys)
+}
+
 // 500 entries, each of which completes a batch. Four such sessions use all 2,000 settings.
 fn many_entries(number: Int) -> Text {
   layout = `{"name":"wide","rows":16,"columns":16}`
@@ -126,6 +133,9 @@ fn main() {
   server = start()
   again = web.Request { method: "POST", body: :bytes("application/json", session.bytes) }
   if api.request("/sessions", again).status != 200 { panic("the session is lost") }
+
+  retyped = api.post_json<json.Tree>("/sessions", longest_word())
+  if retyped.at("totals").at("double_presses").int() != 0 { panic("a right key was blamed") }
 
   body = too_many_settings()
   too_large = web.Request { method: "POST", body: :bytes("application/json", body.bytes) }
