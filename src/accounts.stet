@@ -47,7 +47,7 @@ fn join(_: Anyone<NoLimit>, request: Request) -> Response {
   }
 
   // Addresses aren't confirmed here, so nobody could find such a member to share with.
-  if account.text_in(request, "name").has('@') {
+  if members.login_in(request, "name").name.has('@') {
     fail error.bad_request("choose a name that isn't an email address, with no @", code: "bad_name")
   }
 

@@ -2186,6 +2186,13 @@ test "a name with an @ in it can't join" with scenarios {
   })
 }
 
+test "joining with no name that can be read gets 400 and bad_name" with scenarios {
+  with_server(() => {
+    refusal = anonymous().post("/join", each("", "nonsense", `{}`, `{"name":5}`))
+    expect refusal.status() == 400 and refusal.text_at("error") == "bad_name"
+  })
+}
+
 test "someone who joined with an address under an earlier build can still log in and post"
     with scenarios {
   with_data(fourth_edition_data, (_, _) => {
