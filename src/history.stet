@@ -46,10 +46,10 @@ pub data History {
   results: List<(Conditions, Results)>,
   dated: List<Entry>,  // The reader's entries, newest first, if the summary uses them.
   recent: Map<Conditions, Tally>,
-  // Each of the results, less the entries that were given as `aside`.
-  left: Map<Conditions, Tally>,
+  left: Map<Conditions, Tally>,  // The results, less those that are set aside.
 }
 
+// Only advice uses `left`, and only her own, so `aside` is empty for anything else.
 pub fn History.new(
   take current: Setting?,
   take results: List<(Conditions, Results)>,
@@ -74,6 +74,7 @@ fn what_is_left(rows: [(Conditions, Results)], aside: [Entry]) -> Map<Conditions
   })
 }
 
+// Whether each tally is that of its row, less the entries in `aside`.
 pub spec fn are_left(
   left: Map<Conditions, Tally>,
   rows: [(Conditions, Results)],

@@ -20,6 +20,7 @@ spec fn is_batched(past: History, state: State, typist: Str) -> Bool {
     and (every (conditions, results) in past.results {
       saved_batches(state, typist, conditions) == results
     })
+    and history.are_left(past.left, past.results, aside: [])
     and every conditions: Conditions {
       saved_batches(state, typist, conditions) is none
         or past.results.any(row => row.0 == conditions)
