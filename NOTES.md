@@ -39,6 +39,8 @@ None.
 - A batch that takes in results from before they were dated gets its date from the later-recorded
   sessions alone, since it isn't known which of the old ones were waiting.
 - `PUT /sessions/:started_at` gets 400 for any field but `set_aside`, and 400 comes before 404.
+- `DELETE /sessions` takes `{}` with any spacing, and a `?` with nothing after it. A body over 64 KiB
+  gets 413 and not 400, and erases nothing.
 - `has_enough_results` in a `settings` row's `recent` is about the sum. Advice goes by each stage.
 - The first two days of the year 0 have no Monday that a date can show, so their week is 0000-01-01.
 - A session is known by its `started_at`. One with the same start and different totals gets 409.
