@@ -30,8 +30,8 @@ None.
 ## Other rules
 - An undo doesn't reach into an earlier session. One with nothing left to take back costs time and a
   press, and removes nothing. So a device should keep a message and its corrections in one session.
-- Undos with one `at_ms`, and no press between them, are one press. Several take back a word, even if
-  only one key was left to take.
+- Undos with one `at_ms` take back a word, even if only one key was left to take. Only a press while
+  the highlight is lit can part them.
 - Old results count in every total until she erases them all. What's erased can stay in the data
   folder for a day.
 - A session has an entry for each setting and stage in which she pressed or undid, even if she kept

@@ -13,6 +13,7 @@ type Choice = List<Size>
 // Returns the mistake that each action was, if any. Without `knows_words` it takes every undo for a
 // single one, as earlier editions did.
 pub fn find(actions: [Action], knows_words: Bool = true) -> List<Mistake?> {
+  in_words = if knows_words { word_undos(actions) } else { Set<Size>() }
   var mistakes: List<Mistake?> = List.filled_by(actions.size, _ => none)
   var standing = List<Choice>(), open_row: Size? = none
   var corrected = List<Choice>()  // These wait for her next key, which shows what she meant.
@@ -40,11 +41,7 @@ pub fn find(actions: [Action], knows_words: Bool = true) -> List<Mistake?> {
 
     if action.is_undo {
       undone = standing.pop() else continue
-      if knows_words and takes_back_word(actions, at) {
-        by_place[standing.size] = undone
-      } else {
-        corrected.push(undone)
-      }
+      if in_words.has(at) { by_place[standing.size] = undone } else { corrected.push(undone) }
     } else if action.is_selection() {
       if by_place.swap_remove(standing.size) is some(replaced) {
         blame(actions, [replaced], action.key(), edit mistakes)
@@ -61,10 +58,19 @@ pub fn find(actions: [Action], knows_words: Bool = true) -> List<Mistake?> {
   mistakes
 }
 
-// Whether this undo is one of several that one press sent.
-fn takes_back_word(actions: [Action], at: Size) -> Bool {
-  not recording.is_new_press(actions, at)
-    or (at + 1 < actions.size and not recording.is_new_press(actions, at + 1))
+// The positions of the undos that came several at a time. A knock among them doesn't part them.
+fn word_undos(actions: [Action]) -> Set<Size> {
+  var found = Set<Size>(), last_undo: Size? = none
+  for at, action in actions {
+    if action.is_knock() { continue }
+    if action.is_undo and last_undo is some(earlier) and actions[earlier].at_ms == action.at_ms {
+      found.extend([earlier, at])
+    }
+
+    last_undo = if action.is_undo { at } else { none }
+  }
+
+  found
 }
 
 // Each corrected choice is one mistake at most: that of its first press to go astray.

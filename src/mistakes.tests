@@ -53,6 +53,18 @@ test "a quick key in such a word is a double press unless she selects the same i
   expect found(device) == (0, doubles, 0)
 }
 
+test "a knock among a word's undos doesn't make single undos of them" {
+  var device = Device()
+  device.light(0)
+  device.light(0, 1)
+  device.press_after(0)
+  device.undo_after(0)
+  device.press_after(0)
+  device.light(0, 0)
+  device.undo_after(0)
+  expect found(device) == (0, 1, 0)
+}
+
 test "a late row is found whether she waits it out or picks a key and undoes that" {
   var device = Device()
   device.open_row(2, delay_ms: 80)

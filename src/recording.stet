@@ -78,15 +78,6 @@ pub fn Action.is_selection(self) -> Bool {
 
 pub fn Action.is_knock(self) -> Bool { not @is_undo and @highlight is none }
 
-// One press can take back a whole word. That arrives as several undos at the same time.
-pub fn is_new_press(actions: [Action], at: Size) -> Bool {
-  require at < actions.size
-
-  if at == 0 { return true }
-  (earlier, action) = (actions[at - 1], actions[at])
-  not (earlier.is_undo and action.is_undo and earlier.at_ms == action.at_ms)
-}
-
 const shortest_rest_ms = 30_000
 
 // On a slow setting, just waiting for the highlight can take half a minute.
