@@ -126,16 +126,13 @@ pub fn Device.change_to(edit self, setting: Setting) {
   @step_ms = setting.step_ms
 }
 
-// `day` counts from 2027-01-01. A test server starts on day 59.
-pub fn Device.recording(self, day: Int = 0) -> Recording {
-  started_at = Moment.from_seconds(1_798_761_600 + day * 86_400)
+// Day 0 is Monday 2024-01-01, and this is 16:00 UTC. A test server starts on 2027-03-01.
+pub fn afternoon(on_day: Int) -> Moment { Moment.from_seconds(1_704_124_800 + on_day * 86_400) }
+
+pub fn Device.recording(self, started_at: Moment = afternoon(0)) -> Recording {
   Recording { started_at, setting: @first_setting, events: @events }
 }
 
 pub fn Device.actions(self) -> List<Action> { @recording().actions() }
 
-pub fn Device.body(self, day: Int = 0) -> Text { json.encode(@recording(day)) }
-
-pub fn Device.body_at(self, started_at: Moment) -> Text {
-  json.encode(Recording { ..@recording(), started_at })
-}
+pub fn Device.body(self, started_at: Moment) -> Text { json.encode(@recording(started_at)) }

@@ -6,7 +6,7 @@ import server/access_test { Customer }
 import server/request_search
 import server/scenarios { Reply, TestClient, anonymous, as_user, day, kill, start, wait }
 import server/two_worlds
-import ./device { Device, grid }
+import ./device { Device, afternoon, grid }
 import ./setting { Layout, Setting }
 import ./summaries { Summary }
 
@@ -25,7 +25,7 @@ fn log_in(name: Str) -> TestClient {
 fn post_session(client: TestClient, on_day: Int, times: Int, step_ms: Int = 1000) -> Reply {
   var device = Device(grid(step_ms, "{client.name}'s grid"))
   device.select(1, 2, times)
-  client.post("/sessions", device.body(on_day))
+  client.post("/sessions", device.body(afternoon(on_day)))
 }
 
 test "a session is recorded once, and survives a crash" with scenarios {
@@ -45,7 +45,7 @@ test "a session is recorded once, and survives a crash" with scenarios {
 test "a start that's finer than a millisecond is still known after a crash" with scenarios {
   with_server(() => {
     ann = sign_up("ann")
-    body = with_events(`{"type":"undo","at_ms":0}`, "2027-01-01T00:00:00.123456789Z")
+    body = with_events(`{"type":"undo","at_ms":0}`, "2024-01-01T16:00:00.123456789Z")
     expect ann.post("/sessions", body).status() == 201
     kill()
     start([])
@@ -61,7 +61,7 @@ test "sessions are listed newest first, in pages" with scenarios {
     expect first.int_at("sessions.size") == 2 and first.int_at("sessions.0.totals.selections") == 3
     second = ann.get("/sessions?from={first.text_at("next")}")
     expect second.int_at("sessions.size") == 1
-    expect second.text_at("sessions.0.started_at") == "2027-01-01T00:00:00.000Z"
+    expect second.text_at("sessions.0.started_at") == "2024-01-01T16:00:00.000Z"
   })
 }
 
@@ -74,7 +74,7 @@ test "summaries total her sessions by setting and by time into the session" with
       device.wait(600_000)
       device.select(1, 2, times: 11)
       device.undo()
-      _ = ann.post("/sessions", device.body(on_day))
+      _ = ann.post("/sessions", device.body(afternoon(on_day)))
     }
 
     _ = post_session(ann, 2, times: 5, step_ms: 400)
@@ -103,7 +103,7 @@ test "a faster speed is suggested only for the stage in which she has done bette
     expect ann.get("/summaries/speeds").body == `{"current":null,"suggestions":[]}`
     var device = Device(grid(1000, "ann's grid"))
     device.select(1, 2, times: 260)
-    _ = ann.post("/sessions", device.body(day: 9))
+    _ = ann.post("/sessions", device.body(afternoon(9)))
 
     // These arrive later, but were typed earlier, so her current speed is still 1000.
     _ = post_session(ann, 0, times: 99, step_ms: 800)
@@ -122,7 +122,7 @@ test "keys to move come from her current layout, at any speed" with scenarios {
     ann = sign_up("ann")
     var other = Device(grid(1000, "other"))
     other.select(4, 5, times: 120)
-    _ = ann.post("/sessions", other.body())
+    _ = ann.post("/sessions", other.body(afternoon(0)))
     _ = post_session(ann, 1, times: 50)
     expect ann.get("/summaries/keys").json_at("has_enough_results") == "false"
     _ = post_session(ann, 2, times: 50, step_ms: 800)
@@ -139,7 +139,7 @@ test "a change of setting after her last key is the one that she ended on" with 
     device.type_keys(1)
     device.wait(1000)
     device.change_to(grid(1500))
-    expect ann.post("/sessions", device.body()).int_at("last_setting.step_ms") == 1500
+    expect ann.post("/sessions", device.body(afternoon(0))).int_at("last_setting.step_ms") == 1500
     expect ann.get("/summaries/speeds").int_at("current.step_ms") == 1500
     expect advice(ann) == "not_enough_results"
     listed = ann.get("/summaries/settings")
@@ -169,7 +169,7 @@ test "a session ends on its last setting, whatever comes before or after" (doing
       }
 
       // Each day's session has one thing more than the day before's.
-      reply = ann.post("/sessions", device.body(on_day))
+      reply = ann.post("/sessions", device.body(afternoon(on_day)))
       if doing is :key | :undo | :knock { has_pressed = true }
       if not has_pressed {
         expect reply.status() == 400 and reply.contains("no_presses")
@@ -200,7 +200,7 @@ fn useful_selections(client: TestClient, path: Str = "/summaries/settings") -> I
   client.get(path).int_at("settings.0.output.useful_selections")
 }
 
-fn with_events(events: Str, started_at: Str = "2027-01-01T00:00:00Z") -> Text {
+fn with_events(events: Str, started_at: Str = "2024-01-01T16:00:00Z") -> Text {
   setting = `{"layout":{"name":"abc","rows":2,"columns":3},"step_ms":1000}`
   "\{\"started_at\":\"{started_at}\",\"setting\":{setting},\"events\":[{events}]}"
 }
@@ -247,7 +247,7 @@ fn varied_session(variety: Variety, pairs: Int) -> Text {
     device.press_after(0)
   }
 
-  device.body()
+  device.body(afternoon(0))
 }
 
 // What the scene itself allocates for one such request varies by a few MB.
@@ -277,7 +277,7 @@ fn post_entries(client: TestClient, on_day: Int, count: Int) -> Reply {
     device.press_after(0)
   }
 
-  client.post("/sessions", device.body(on_day))
+  client.post("/sessions", device.body(afternoon(on_day)))
 }
 
 test "a session that would take her past 100,000 entries gets 409, and changes nothing"
@@ -297,7 +297,7 @@ test "a session that would take her past 100,000 entries gets 409, and changes n
     expect paths.map(path => ann.get(path).body) == before
 
     expect post_entries(ann, 50, 1).status() == 201 and post_entries(ann, 51, 1).status() == 409
-    expect send_mark(ann, "2027-01-01T00:00:00Z").status() == 200
+    expect send_mark(ann, "2024-01-01T16:00:00Z").status() == 200
     expect post_entries(ann, 51, 1).status() == 409
     expect post_entries(ann, 50, 1).status() == 200 and post_entries(bo, 51, 1).status() == 201
     expect ann.delete("/sessions").status() == 204 and post_entries(ann, 51, 1).status() == 201
@@ -419,7 +419,7 @@ fn Sitting.typed(self) -> Device {
 }
 
 fn send_sitting(client: TestClient, on_day: Int, sitting: Sitting) -> Reply {
-  client.post("/sessions", sitting.typed().body(on_day))
+  client.post("/sessions", sitting.typed().body(afternoon(on_day)))
 }
 
 fn post_sitting(client: TestClient, on_day: Int, sitting: Sitting) {
@@ -489,8 +489,8 @@ test "a faster speed isn't advised if she keeps missing a round, in whichever ro
     }
 
     usual.select(row, 0, times: 100)
-    expect ann.post("/sessions", fast.body(day: 0)).status() == 201
-    expect ann.post("/sessions", usual.body(day: 1)).status() == 201
+    expect ann.post("/sessions", fast.body(afternoon(0))).status() == 201
+    expect ann.post("/sessions", usual.body(afternoon(1))).status() == 201
     expect advice(ann) == "keep" and advice(kim, path) == "keep"
   })
 }
@@ -536,7 +536,7 @@ test "a bad spell late in a session doesn't withdraw the offer for its start" wi
     device.type_and_undo(40)
     device.change_to(grid(1000))
     device.type_keys(1)
-    expect ann.post("/sessions", device.body(day: 2)).status() == 201
+    expect ann.post("/sessions", device.body(afternoon(2))).status() == 201
     expect advice(kim, path) == "more_text 800"
     expect kim.get("{path}/speeds").int_at("suggestions.size") == 1
   })
@@ -554,7 +554,7 @@ test "a stage is still listed if its only batch is for a speed that's left out" 
 
 // A key at 3,000 ms and a pause, and then a key that starts at this time. In between, the highlight
 // may come back on for a second.
-fn with_a_break(until_ms: Int, flickers: Bool = false) -> Text {
+fn with_a_break(until_ms: Int, flickers: Bool = false) -> Device {
   var device = Device(grid(3000))
   device.type_keys(1)
   device.pause()
@@ -567,7 +567,7 @@ fn with_a_break(until_ms: Int, flickers: Bool = false) -> Text {
 
   device.wait(until_ms - device.now_ms)
   device.type_keys(1)
-  device.body()
+  device
 }
 
 test "a break of over 30 seconds with the highlight out is a rest on a slow setting"
@@ -576,16 +576,17 @@ test "a break of over 30 seconds with the highlight out is a rest on a slow sett
     (until_ms, flickers, typing_ms, rests) =
       each((57_000, false, 24_000, 1), (42_000, false, 54_000, 0), (45_000, true, 24_000, 1))
     ann = sign_up("ann")
-    reply = ann.post("/sessions", with_a_break(until_ms, flickers))
+    reply = ann.post("/sessions", with_a_break(until_ms, flickers).body(afternoon(0)))
     expect reply.int_at("totals.typing_ms") == typing_ms and reply.int_at("totals.rests") == rests
     expect lit_rate_at(3000, ann) == if flickers { "4.80" } else { "5.00" }
   })
 }
 
 // This is a data folder that the third edition wrote, when a tally had no lit time. Ann has the
-// session with a break until 57,000, and a day later 100 keys at 500 ms, with 12 extra rounds
-// before every tenth. Kim may read `settings` and `speeds`.
+// session with a break until 57,000 at `new_year`, and a day later 100 keys at 500 ms, with 12
+// extra rounds before every tenth. Kim may read `settings` and `speeds`.
 const third_edition_data = embed "third_edition_data/"
+const new_year = Moment.from_seconds(1_798_761_600)  // 2027-01-01T00:00:00Z
 
 fn with_data(files: [(Str, [u8])], scene: fn(TestClient, TestClient)) {
   scenarios.run(main, autostart: false, () => {
@@ -598,12 +599,12 @@ fn with_data(files: [(Str, [u8])], scene: fn(TestClient, TestClient)) {
 test "a session that an earlier build recorded keeps its totals, and can be sent again"
     with scenarios {
   with_data(third_edition_data, (ann, _) => {
-    again = ann.post("/sessions", with_a_break(57_000))
+    again = ann.post("/sessions", with_a_break(57_000).body(new_year))
     expect again.status() == 200
     expect again.json_at("totals")
       == `{"presses":4,"selections":2,"useful_selections":2,"typing_ms":69000,"rests":0,`
         + `"late_presses":0,"double_presses":0,"missed_rounds":0}`
-    expect ann.post("/sessions", with_a_break(57_001)).status() == 409
+    expect ann.post("/sessions", with_a_break(57_001).body(new_year)).status() == 409
     expect rate_at(3000, ann) == "1.74" and lit_rate_at(3000, ann) == "1.74"
   })
 }
@@ -612,10 +613,14 @@ test "an earlier build's results and batches have their typing time as lit time,
     with scenarios {
   with_data(third_edition_data, (ann, kim) => {
     path = "/shared/{kim.get("/shared").text_at("typists.0.id")}"
-    expect ann.post("/sessions", chasing(100, rounds: 12, once_in: 10).body(day: 1)).status() == 200
+    expect ann.post("/sessions", chasing(100, rounds: 12, once_in: 10).body(new_year + day))
+        .status()
+      == 200
     expect lit_rate_at(500, ann) == "30.00" and lit_rate_at(500, kim, path) == "30.00"
 
-    expect ann.post("/sessions", chasing(100, rounds: 12, once_in: 10).body(day: 2)).status() == 201
+    expect ann.post("/sessions", chasing(100, rounds: 12, once_in: 10).body(new_year + day * 2))
+        .status()
+      == 201
     kill()
     start([])
     expect lit_rate_at(500, ann) == "17.14" and lit_rate_at(500, kim, path) == "17.14"
@@ -631,7 +636,7 @@ fn three_words(undos_each: Int = 4) -> Device {
 test "taking back a word doesn't make its right keys late" with scenarios {
   with_server(() => {
     ann = sign_up("ann")
-    reply = ann.post("/sessions", three_words(undos_each: each(4, 1)).body_at(afternoon(0)))
+    reply = ann.post("/sessions", three_words(undos_each: each(4, 1)).body(afternoon(0)))
     expect reply.int_at("totals.useful_selections") == 12
     expect reply.int_at("totals.late_presses") == 0 and advice(ann) == "not_enough_results"
   })
@@ -645,10 +650,10 @@ test "a session keeps the late presses that an earlier build found in its words,
     with scenarios {
   with_data(fourth_edition_data, (ann, _) => {
     var device = three_words()
-    again = ann.post("/sessions", device.body_at(afternoon(0)))
+    again = ann.post("/sessions", device.body(afternoon(0)))
     expect again.status() == 200 and again.int_at("totals.late_presses") == 6
     device.tap([(1, 2)])
-    expect ann.post("/sessions", device.body_at(afternoon(0))).status() == 409
+    expect ann.post("/sessions", device.body(afternoon(0))).status() == 409
   })
 }
 
@@ -671,8 +676,9 @@ test "each stage has its own rate for lit time, and a helper's comes from the ba
     var device = chasing(100, rounds: 12, once_in: 10)
     device.wait(100_000)
     device.type_keys(1)
-    expect ann.post("/sessions", device.body(day: 0)).status() == 201
-    expect ann.post("/sessions", chasing(20, rounds: 0, once_in: 1).body(day: 1)).status() == 201
+    expect ann.post("/sessions", device.body(afternoon(0))).status() == 201
+    expect ann.post("/sessions", chasing(20, rounds: 0, once_in: 1).body(afternoon(1))).status()
+      == 201
 
     (hers, kims) = (ann.get("/summaries/time_into_session"), kim.get("{path}/time_into_session"))
     expect hers.json_at("stages.0.output.useful_per_lit_minute") == "13.33"
@@ -688,7 +694,7 @@ fn after_sessions(sessions: [Device], scene: fn(TestClient, TestClient, Str)) {
     (ann, kim) = (sign_up("ann"), sign_up("kim"))
     path = share(ann, kim, [:speeds, :settings])
     for on_day, device in sessions {
-      expect ann.post("/sessions", device.body(on_day)).status() == 201
+      expect ann.post("/sessions", device.body(afternoon(on_day))).status() == 201
     }
 
     post_sitting(ann, sessions.size, Sitting { step_ms: 1000, kept: 100 })
@@ -927,15 +933,12 @@ fn with_pair(scene: fn(Pair)) {
   })
 }
 
-// Day 0 is Monday 2024-01-01, and this is 16:00 UTC.
-fn afternoon(on_day: Int) -> Moment { Moment.from_seconds(1_704_124_800 + on_day * 86_400) }
-
 fn good(step_ms: Int) -> Sitting { Sitting { step_ms, kept: 100 } }
 
 fn bad(step_ms: Int) -> Sitting { Sitting { step_ms, kept: 50, undone: 25 } }
 
 fn Pair.post(self, started_at: Moment, sitting: Sitting, status: Int = 201) {
-  expect @ann.post("/sessions", sitting.typed().body_at(started_at)).status() == status
+  expect @ann.post("/sessions", sitting.typed().body(started_at)).status() == status
 }
 
 fn Pair.hers(self, summary: Summary) -> Reply { @ann.get("/summaries/{summary.name}") }
@@ -1082,7 +1085,7 @@ test "progress gives the first 1,000 rows, with a week's settings in the order o
     }
 
     for on_day in [7, 0, 14] {
-      expect ann.post("/sessions", device.body_at(afternoon(on_day))).status() == 201
+      expect ann.post("/sessions", device.body(afternoon(on_day))).status() == 201
     }
 
     (progress, mistakes) = (ann.get("/summaries/progress"), ann.get("/summaries/mistakes"))
@@ -1113,7 +1116,7 @@ test "a stage is still listed when her current setting has nothing recent in it"
     var device = Device()
     device.wait(600_000)
     device.type_keys(100)
-    expect pair.ann.post("/sessions", device.body_at(afternoon(0))).status() == 201
+    expect pair.ann.post("/sessions", device.body(afternoon(0))).status() == 201
     expect pair.advice() == "keep"
     pair.post(afternoon(91), good(1000))
     reply = pair.both(:speeds)
@@ -1158,7 +1161,7 @@ test "each stage has its own recent results, and a setting's are their sum" with
     var device = good(1000).typed()
     device.wait(200_000)
     device.type_keys(60)
-    expect pair.ann.post("/sessions", device.body_at(afternoon(0))).status() == 201
+    expect pair.ann.post("/sessions", device.body(afternoon(0))).status() == 201
     for on_day in 1..=3 { pair.post(afternoon(on_day), good(1000)) }
     stages = pair.both(:time_into_session)
     expect figures(stages, "stages.0.recent") == "300 at 15.00"
@@ -1316,7 +1319,7 @@ test "whatever fails, sessions that race are each in her entries once, and in on
     with scenarios {
   with_pair(pair => {
     sitting = Sitting { step_ms: 1000, kept: 20 }
-    bodies = [0, 7, 14].map(on_day => sitting.typed().body_at(afternoon(on_day)))
+    bodies = [0, 7, 14].map(on_day => sitting.typed().body(afternoon(on_day)))
     _ = simulate(() => tasks.map_index(4, i => pair.ann.post("/sessions", bodies[i % 3])))
     for body in bodies {
       expect pair.ann.post("/sessions", body).status() is 200 | 201
@@ -1349,7 +1352,7 @@ fn Pair.everything(self) -> List<(Text, Text)> {
 test "a mark changes nothing else in a session, and lasts until she puts it back or erases it"
     with scenarios {
   with_pair(pair => {
-    body = good(1000).typed().body_at(afternoon(0))
+    body = good(1000).typed().body(afternoon(0))
     posted = pair.ann.post("/sessions", body)
     expect posted.json_at("set_aside") == "false"
     marked = posted.body.replace(`"set_aside":false`, `"set_aside":true`)
@@ -1416,7 +1419,7 @@ test "only she can mark a session, and only by its start and with true or false"
     }
 
     // Kim's own session with that start is another one.
-    expect pair.kim.post("/sessions", good(1000).typed().body_at(afternoon(0))).status() == 201
+    expect pair.kim.post("/sessions", good(1000).typed().body(afternoon(0))).status() == 201
     expect send_mark(pair.kim, started_at).status() == 200
     expect ann.get("/sessions").json_at("sessions.0.set_aside") == "false"
   })
@@ -1516,7 +1519,7 @@ fn tapped(step_ms: Int, kept: Int, slips: Int = 0) -> Device {
 
 fn Pair.post_days(self, days: [Device]) {
   for on_day, device in days {
-    expect @ann.post("/sessions", device.body_at(afternoon(on_day))).status() == 201
+    expect @ann.post("/sessions", device.body(afternoon(on_day))).status() == 201
   }
 }
 
@@ -1628,7 +1631,7 @@ test "a session is set aside in each of its settings and stages, and in no other
     device.type_keys(60)
     device.change_to(grid(800))
     device.type_keys(60)
-    expect pair.ann.post("/sessions", device.body_at(afternoon(1))).status() == 201
+    expect pair.ann.post("/sessions", device.body(afternoon(1))).status() == 201
     expect weeks(pair.both(:progress)).size == 3
     pair.set_aside(1)
     expect weeks(pair.both(:progress)) == ["2024-01-01, 900: 100 at 16.67"]
@@ -1772,9 +1775,8 @@ test "she's sent faster just if her results support it both with and without wha
 test "whatever fails, a mark that was accepted is kept, as sessions race with it" with scenarios {
   with_pair(pair => {
     pair.post_keys(0, 20)
-    bodies = [0, 7, 14].map(
-      on_day => Sitting { step_ms: 1000, kept: 20 }.typed().body_at(afternoon(on_day))
-    )
+    bodies =
+      [0, 7, 14].map(on_day => Sitting { step_ms: 1000, kept: 20 }.typed().body(afternoon(on_day)))
     replies = simulate(() => tasks.map_index(4, i => {
       if i == 3 {
         send_mark(pair.ann, "{afternoon(0)}")
@@ -1840,7 +1842,7 @@ test "she's asked to try slower if she can't even hit the right row" with scenar
     }
 
     ann = sign_up("ann")
-    reply = ann.post("/sessions", device.body_at(afternoon(0)))
+    reply = ann.post("/sessions", device.body(afternoon(0)))
     expect reply.int_at("totals.presses") == times and reply.int_at("totals.selections") == 0
     expect times != 40 or reply.int_at("totals.typing_ms") == 566_000
     expect advice(ann) == expected
@@ -1924,7 +1926,7 @@ test "whatever else comes with a request to erase, it gets 400 and erases nothin
 fn say(client: TestClient, keys: [(Int, Int)], on_day: Int = 0) -> Reply {
   var device = Device(grid(500))
   for (row, column) in keys { device.select(row, column) }
-  client.post("/sessions", device.body(on_day))
+  client.post("/sessions", device.body(afternoon(on_day)))
 }
 
 test "reordering the keys within a stage changes no reply, even to her" with scenarios {
@@ -1947,13 +1949,13 @@ fn logged_for(keys: [(Int, Int)]) -> Text {
     var device = Device(grid(500))
     for (row, column) in keys { device.select(row, column) }
     for status in [201, 200] {
-      expect ann.post("/sessions", device.body()).status() == status
+      expect ann.post("/sessions", device.body(afternoon(0))).status() == status
     }
 
     device.undo()
-    expect ann.post("/sessions", device.body()).status() == 409
+    expect ann.post("/sessions", device.body(afternoon(0))).status() == 409
     device.light(5, keys[0].1)
-    expect ann.post("/sessions", device.body()).status() == 400
+    expect ann.post("/sessions", device.body(afternoon(0))).status() == 400
     for summary in Summary.all { expect ann.get("/summaries/{summary.name}").status() == 200 }
     wait(1m)
     logged = "{since.log_lines().join("\n")}\n{since.output()}"
@@ -2004,7 +2006,7 @@ fn post_bursts(client: TestClient, on_day: Int, step_ms: Int, bursts: Int, keys_
     }
   }
 
-  expect client.post("/sessions", device.body(on_day)).status() == 201
+  expect client.post("/sessions", device.body(afternoon(on_day))).status() == 201
 }
 
 test "nor can a helper who already has figures, a faster offer and a swap" with scenarios {
@@ -2036,9 +2038,9 @@ test "a helper can't tell which of a batch's short sessions was set aside" with 
     }
 
     seen = ["01", "02", "03"].map(date => {
-      expect send_mark(pair.ann, "2027-01-{date}T00:00:00Z").status() == 200
+      expect send_mark(pair.ann, "2024-01-{date}T16:00:00Z").status() == 200
       bodies = Summary.all.map(summary => pair.kims(summary).body)
-      expect send_mark(pair.ann, "2027-01-{date}T00:00:00Z", false).status() == 200
+      expect send_mark(pair.ann, "2024-01-{date}T16:00:00Z", false).status() == 200
       bodies
     })
 
@@ -2059,9 +2061,9 @@ fn set_up_customer(name: Str) -> Customer {
   device.pause()
   device.change_to(grid(800, "{name}'s grid"))
   device.select(0, 1)
-  expect owner.post("/sessions", device.body()).status() == 201
+  expect owner.post("/sessions", device.body(afternoon(0))).status() == 201
   for set_aside in [true, false] {
-    expect send_mark(owner, "{device.recording().started_at}", set_aside).status() == 200
+    expect send_mark(owner, "{afternoon(0)}", set_aside).status() == 200
   }
 
   expect owner.post("/devices", "label={name}&password={name}+password", :form).status() == 201
