@@ -136,3 +136,16 @@ pub fn Device.recording(self, started_at: Moment = afternoon(0)) -> Recording {
 pub fn Device.actions(self) -> List<Action> { @recording().actions() }
 
 pub fn Device.body(self, started_at: Moment) -> Text { json.encode(@recording(started_at)) }
+
+// A session of keys that she keeps, and then keys that she undoes at once.
+pub fn typed(step_ms: Int, kept: Int = 0, undone: Int = 0) -> Device {
+  var device = Device(grid(step_ms))
+  device.type_keys(kept)
+  device.type_and_undo(undone)
+  device
+}
+
+// These two take as long as each other, but a bad day gives half the text.
+pub fn good(step_ms: Int) -> Device { typed(step_ms, kept: 100) }
+
+pub fn bad(step_ms: Int) -> Device { typed(step_ms, kept: 50, undone: 25) }

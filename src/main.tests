@@ -6,7 +6,7 @@ import server/access_test { Customer }
 import server/request_search
 import server/scenarios { Reply, TestClient, anonymous, as_user, day, kill, start, wait }
 import server/two_worlds
-import ./device { Device, afternoon, grid }
+import ./device { Device, afternoon, bad, good, grid, typed }
 import ./setting { Layout, Setting }
 import ./summaries { Summary }
 
@@ -21,24 +21,26 @@ fn log_in(name: Str) -> TestClient {
     .with_login(anonymous().post("/login", "name={name}&password={name}+password", :form))
 }
 
-// Posts a session in which she selects one key this many times.
-fn post_session(client: TestClient, on_day: Int, times: Int, step_ms: Int = 1000) -> Reply {
-  var device = Device(grid(step_ms, "{client.name}'s grid"))
-  device.select(1, 2, times)
-  client.post("/sessions", device.body(afternoon(on_day)))
+fn send(client: TestClient, started_at: Moment, session: Device) -> Reply {
+  client.post("/sessions", session.body(started_at))
+}
+
+// Sends a session that has to be accepted as a new one.
+fn post(client: TestClient, started_at: Moment, session: Device) {
+  expect send(client, started_at, session).status() == 201
 }
 
 test "a session is recorded once, and survives a crash" with scenarios {
   with_server(() => {
     ann = sign_up("ann")
-    first = post_session(ann, 0, times: 3)
+    first = send(ann, afternoon(0), typed(1000, kept: 3))
     expect first.status() == 201 and first.int_at("totals.selections") == 3
 
     kill()
     start([])
-    again = post_session(ann, 0, times: 3)
+    again = send(ann, afternoon(0), typed(1000, kept: 3))
     expect again.status() == 200 and again.body == first.body
-    expect post_session(ann, 0, times: 4).status() == 409
+    expect send(ann, afternoon(0), typed(1000, kept: 4)).status() == 409
   })
 }
 
@@ -56,7 +58,7 @@ test "a start that's finer than a millisecond is still known after a crash" with
 test "sessions are listed newest first, in pages" with scenarios {
   with_server(() => {
     ann = sign_up("ann")
-    for on_day in [1, 2, 0] { _ = post_session(ann, on_day, times: on_day + 1) }
+    for on_day in [1, 2, 0] { post(ann, afternoon(on_day), typed(1000, kept: on_day + 1)) }
     first = ann.get("/sessions?limit=2")
     expect first.int_at("sessions.size") == 2 and first.int_at("sessions.0.totals.selections") == 3
     second = ann.get("/sessions?from={first.text_at("next")}")
@@ -74,10 +76,12 @@ test "summaries total her sessions by setting and by time into the session" with
       device.wait(600_000)
       device.select(1, 2, times: 11)
       device.undo()
-      _ = ann.post("/sessions", device.body(afternoon(on_day)))
+      post(ann, afternoon(on_day), device)
     }
 
-    _ = post_session(ann, 2, times: 5, step_ms: 400)
+    var brief = Device(grid(400, "ann's grid"))
+    brief.select(1, 2, times: 5)
+    post(ann, afternoon(2), brief)
     ranked = ann.get("/summaries/settings")
     expect ranked.json_at("settings.0.output")
       == `{"useful_selections":100,"typing_ms":470000,"useful_per_minute":12.77,`
@@ -101,14 +105,12 @@ test "a faster speed is suggested only for the stage in which she has done bette
   with_server(() => {
     ann = sign_up("ann")
     expect ann.get("/summaries/speeds").body == `{"current":null,"suggestions":[]}`
-    var device = Device(grid(1000, "ann's grid"))
-    device.select(1, 2, times: 260)
-    _ = ann.post("/sessions", device.body(afternoon(9)))
+    post(ann, afternoon(9), typed(1000, kept: 260))
 
     // These arrive later, but were typed earlier, so her current speed is still 1000.
-    _ = post_session(ann, 0, times: 99, step_ms: 800)
+    post(ann, afternoon(0), typed(800, kept: 99))
     expect ann.get("/summaries/speeds").text_at("suggestions.0.advice") == "keep"
-    _ = post_session(ann, 1, times: 1, step_ms: 800)
+    post(ann, afternoon(1), typed(800, kept: 1))
     reply = ann.get("/summaries/speeds")
     expect reply.int_at("current.step_ms") == 1000 and reply.int_at("suggestions.size") == 2
     expect reply.text_at("suggestions.0.advice") == "more_text"
@@ -122,10 +124,10 @@ test "keys to move come from her current layout, at any speed" with scenarios {
     ann = sign_up("ann")
     var other = Device(grid(1000, "other"))
     other.select(4, 5, times: 120)
-    _ = ann.post("/sessions", other.body(afternoon(0)))
-    _ = post_session(ann, 1, times: 50)
+    post(ann, afternoon(0), other)
+    post(ann, afternoon(1), typed(1000, kept: 50))
     expect ann.get("/summaries/keys").json_at("has_enough_results") == "false"
-    _ = post_session(ann, 2, times: 50, step_ms: 800)
+    post(ann, afternoon(2), typed(800, kept: 50))
     expect ann.get("/summaries/keys").json_at("swaps")
       == `[{"move":{"row":1,"column":2},"swap_with":{"row":0,"column":0},`
         + `"steps_saved_per_100_keys":300.00}]`
@@ -139,7 +141,7 @@ test "a change of setting after her last key is the one that she ended on" with 
     device.type_keys(1)
     device.wait(1000)
     device.change_to(grid(1500))
-    expect ann.post("/sessions", device.body(afternoon(0))).int_at("last_setting.step_ms") == 1500
+    expect send(ann, afternoon(0), device).int_at("last_setting.step_ms") == 1500
     expect ann.get("/summaries/speeds").int_at("current.step_ms") == 1500
     expect advice(ann) == "not_enough_results"
     listed = ann.get("/summaries/settings")
@@ -169,7 +171,7 @@ test "a session ends on its last setting, whatever comes before or after" (doing
       }
 
       // Each day's session has one thing more than the day before's.
-      reply = ann.post("/sessions", device.body(afternoon(on_day)))
+      reply = send(ann, afternoon(on_day), device)
       if doing is :key | :undo | :knock { has_pressed = true }
       if not has_pressed {
         expect reply.status() == 400 and reply.contains("no_presses")
@@ -261,7 +263,7 @@ test "a session that's too varied to keep costs no more to refuse than a plain o
     (plain, varied) = (varied_session(variety, 1), varied_session(variety, each(2_001, 5_000)))
 
     // The plain one is refused at the last moment, because its start is taken.
-    expect post_session(ann, 0, times: 1).status() == 201
+    post(ann, afternoon(0), typed(1000, kept: 1))
     usual = sim.bytes_allocated(() => expect ann.post("/sessions", plain).status() == 409)
     cost = sim.bytes_allocated(() => expect bo.post("/sessions", varied).status() == 409)
     expect cost <= usual + scene_noise
@@ -270,14 +272,14 @@ test "a session that's too varied to keep costs no more to refuse than a plain o
 }
 
 // A press in each of this many settings.
-fn post_entries(client: TestClient, on_day: Int, count: Int) -> Reply {
+fn with_entries(count: Int) -> Device {
   var device = Device()
   for pair in 0..count {
     device.change_to(grid(1000 + pair))
     device.press_after(0)
   }
 
-  client.post("/sessions", device.body(afternoon(on_day)))
+  device
 }
 
 test "a session that would take her past 100,000 entries gets 409, and changes nothing"
@@ -285,29 +287,35 @@ test "a session that would take her past 100,000 entries gets 409, and changes n
   set_time_limit(2m)
   with_server(() => {
     (ann, bo) = (sign_up("ann"), sign_up("bo"))
-    for on_day in 0..49 { expect post_entries(ann, on_day, 2_000).status() == 201 }
-    expect post_entries(ann, 49, 1_999).status() == 201
+    for on_day in 0..49 { post(ann, afternoon(on_day), with_entries(2_000)) }
+    post(ann, afternoon(49), with_entries(1_999))
     kill()
     start([])
 
     paths = ["/sessions", "/summaries/settings"]
     before = paths.map(path => ann.get(path).body)
-    refusal = post_entries(ann, 50, 2)
+    refusal = send(ann, afternoon(50), with_entries(2))
     expect refusal.status() == 409 and refusal.contains("too many entries")
     expect paths.map(path => ann.get(path).body) == before
 
-    expect post_entries(ann, 50, 1).status() == 201 and post_entries(ann, 51, 1).status() == 409
+    post(ann, afternoon(50), with_entries(1))
+    expect send(ann, afternoon(51), with_entries(1)).status() == 409
     expect send_mark(ann, "2024-01-01T16:00:00Z").status() == 200
-    expect post_entries(ann, 51, 1).status() == 409
-    expect post_entries(ann, 50, 1).status() == 200 and post_entries(bo, 51, 1).status() == 201
-    expect ann.delete("/sessions").status() == 204 and post_entries(ann, 51, 1).status() == 201
+    expect send(ann, afternoon(51), with_entries(1)).status() == 409
+    expect send(ann, afternoon(50), with_entries(1)).status() == 200
+    post(bo, afternoon(51), with_entries(1))
+    expect ann.delete("/sessions").status() == 204
+    post(ann, afternoon(51), with_entries(1))
   })
 }
 
 test "when a session is posted twice at once, only one is recorded" with scenarios {
   with_server(() => {
     ann = sign_up("ann")
-    statuses = simulate(only: [], () => tasks.map_index(2, _ => post_session(ann, 0, 1).status()))
+    statuses = simulate(
+      only: [],
+      () => tasks.map_index(2, _ => send(ann, afternoon(0), typed(1000, kept: 1)).status()),
+    )
     expect statuses.sorted() == [200, 201] and useful_selections(ann) == 1
   })
 }
@@ -315,8 +323,8 @@ test "when a session is posted twice at once, only one is recorded" with scenari
 test "whatever fails, an accepted session is kept and a retry doesn't count twice" with scenarios {
   with_server(() => {
     ann = sign_up("ann")
-    replies = simulate(() => tasks.map_index(3, i => post_session(ann, i, times: 1)))
-    retries = tasks.map_index(3, i => post_session(ann, i, times: 1))
+    replies = simulate(() => tasks.map_index(3, i => send(ann, afternoon(i), typed(1000, kept: 1))))
+    retries = tasks.map_index(3, i => send(ann, afternoon(i), typed(1000, kept: 1)))
     for i, retry in retries {
       expect retry.status() == 200 or (retry.status() == 201 and replies[i].end is not :status(201))
     }
@@ -330,7 +338,8 @@ test "a device's key can only post sessions, until it's revoked" with scenarios 
     (ann, _) = (sign_up("ann"), sign_up("kim"))
     added = ann.post("/devices", `{"label":"tablet"}`)
     tablet = as_user("ann").with_login(added, token_at: "key")
-    expect post_session(tablet, 0, times: 2).status() == 201 and useful_selections(ann) == 2
+    post(tablet, afternoon(0), typed(1000, kept: 2))
+    expect useful_selections(ann) == 2
     for path in ["/sessions", "/summaries/keys", "/helpers", "/shared", "/devices"] {
       expect tablet.get(path).status() == 401
     }
@@ -340,7 +349,7 @@ test "a device's key can only post sessions, until it's revoked" with scenarios 
 
     expect ann.get("/devices").text_at("devices.0.id") == added.text_at("id")
     expect ann.delete("/devices/{added.text_at("id")}").status() == 204
-    expect post_session(tablet, 1, times: 2).status() == 401
+    expect send(tablet, afternoon(1), typed(1000, kept: 2)).status() == 401
   })
 }
 
@@ -362,7 +371,7 @@ fn readable(helper: TestClient, path: Str) -> List<Summary> {
 test "a helper reads just what she chose, until she takes it back" with scenarios {
   with_server(() => {
     (ann, kim, bo) = (sign_up("ann"), sign_up("kim"), sign_up("bo"))
-    _ = post_session(ann, 0, times: 100)
+    post(ann, afternoon(0), good(1000))
     path = share(ann, kim, [:keys, :mistakes])
     expect readable(kim, path) == [:mistakes, :keys] and readable(bo, path) == []
     for summary in Summary.all {
@@ -395,35 +404,17 @@ test "a helper who keeps watching sees nothing move until a batch is full" with 
   with_server(() => {
     (ann, kim) = (sign_up("ann"), sign_up("kim"))
     path = share(ann, kim, Summary.all)
-    _ = post_session(ann, 0, times: 100)
+    post(ann, afternoon(0), good(1000))
     before = Summary.all.map(summary => kim.get("{path}/{summary.name}").body)
     for on_day in 1..=7 {
-      _ = post_session(ann, on_day, times: 7)
+      post(ann, afternoon(on_day), typed(1000, kept: 7))
       expect Summary.all.map(summary => kim.get("{path}/{summary.name}").body) == before
     }
 
     expect useful_selections(ann) == 149
-    _ = post_session(ann, 8, times: 1)
+    post(ann, afternoon(8), typed(1000, kept: 1))
     expect useful_selections(kim, "{path}/settings") == 150
   })
-}
-
-// A session of keys that she kept, and then keys that she undid at once.
-data Sitting { step_ms: Int, kept: Int = 0, undone: Int = 0 }
-
-fn Sitting.typed(self) -> Device {
-  var device = Device(grid(@step_ms))
-  device.type_keys(@kept)
-  device.type_and_undo(@undone)
-  device
-}
-
-fn send_sitting(client: TestClient, on_day: Int, sitting: Sitting) -> Reply {
-  client.post("/sessions", sitting.typed().body(afternoon(on_day)))
-}
-
-fn post_sitting(client: TestClient, on_day: Int, sitting: Sitting) {
-  expect send_sitting(client, on_day, sitting).status() == 201
 }
 
 // The advice for the first stage, such as "keep" or "more_text 800".
@@ -455,21 +446,18 @@ fn figure_at(name: Str, step_ms: Int, client: TestClient, path: Str) -> Text? {
 
 // Ann posts these on successive days, and then 100 keys at 1000 ms. The scene gets her, Kim, and
 // the path under which Kim reads her summaries.
-fn back_at_1000(sittings: [Sitting], scene: fn(TestClient, TestClient, Str)) {
+fn back_at_1000(sessions: [Device], scene: fn(TestClient, TestClient, Str)) {
   with_server(() => {
     (ann, kim) = (sign_up("ann"), sign_up("kim"))
     path = share(ann, kim, [:speeds, :settings])
-    for on_day, sitting in sittings { post_sitting(ann, on_day, sitting) }
-    post_sitting(ann, sittings.size, Sitting { step_ms: 1000, kept: 100 })
+    for on_day, session in sessions { post(ann, afternoon(on_day), session) }
+    post(ann, afternoon(sessions.size), good(1000))
     scene(ann, kim, path)
   })
 }
 
-const good_day = Sitting { step_ms: 800, kept: 100 }
-const bad_day = Sitting { step_ms: 800, undone: 40 }
-
 test "a bad day withdraws a helper's faster advice, though it fills no batch" with scenarios {
-  back_at_1000([good_day, bad_day], (ann, kim, path) => {
+  back_at_1000([good(800), typed(800, undone: 40)], (ann, kim, path) => {
     expect advice(ann) == "keep" and advice(kim, path) == "keep"
     expect rate_at(800, ann) == "10.42" and rate_at(800, kim, path) == "18.75"
   })
@@ -489,54 +477,54 @@ test "a faster speed isn't advised if she keeps missing a round, in whichever ro
     }
 
     usual.select(row, 0, times: 100)
-    expect ann.post("/sessions", fast.body(afternoon(0))).status() == 201
-    expect ann.post("/sessions", usual.body(afternoon(1))).status() == 201
+    post(ann, afternoon(0), fast)
+    post(ann, afternoon(1), usual)
     expect advice(ann) == "keep" and advice(kim, path) == "keep"
   })
 }
 
 test "a slip that leaves the faster speed ahead doesn't withdraw it" with scenarios {
-  back_at_1000([good_day, Sitting { step_ms: 800, undone: 1 }], (ann, kim, path) => {
+  back_at_1000([good(800), typed(800, undone: 1)], (ann, kim, path) => {
     expect advice(ann) == "more_text 800" and advice(kim, path) == "more_text 800"
     expect rate_at(800, ann) == "18.38" and rate_at(800, kim, path) == "18.75"
   })
 }
 
 test "the next best speed takes the place of one that's withdrawn" with scenarios {
-  back_at_1000([good_day, bad_day, Sitting { step_ms: 900, kept: 100 }], (ann, kim, path) => {
+  back_at_1000([good(800), typed(800, undone: 40), good(900)], (ann, kim, path) => {
     expect advice(ann) == "more_text 900" and advice(kim, path) == "more_text 900"
   })
 }
 
 test "a helper isn't offered a faster speed until the batches support it too" with scenarios {
-  sittings = [Sitting { step_ms: 800, kept: 60 }, Sitting { step_ms: 800, kept: 40 }]
-  back_at_1000(sittings, (ann, kim, path) => {
+  sessions = [typed(800, kept: 60), typed(800, kept: 40)]
+  back_at_1000(sessions, (ann, kim, path) => {
     expect advice(ann) == "more_text 800" and advice(kim, path) == "keep"
   })
 }
 
 test "an offer goes and comes back between batches, and no figure moves with it" with scenarios {
-  back_at_1000([good_day], (ann, kim, path) => {
+  back_at_1000([good(800)], (ann, kim, path) => {
     _ = share(ann, kim, Summary.all)
     figures = Summary.all.filter(summary => summary != :speeds)
     before = figures.map(summary => kim.get("{path}/{summary.name}").body)
-    post_sitting(ann, 2, bad_day)
-    post_sitting(ann, 3, Sitting { step_ms: 1000, kept: 1 })
+    post(ann, afternoon(2), typed(800, undone: 40))
+    post(ann, afternoon(3), typed(1000, kept: 1))
     expect advice(kim, path) == "keep"
-    post_sitting(ann, 4, Sitting { step_ms: 1000, undone: 60 })
+    post(ann, afternoon(4), typed(1000, undone: 60))
     expect advice(kim, path) == "more_text 800"
     expect figures.map(summary => kim.get("{path}/{summary.name}").body) == before
   })
 }
 
 test "a bad spell late in a session doesn't withdraw the offer for its start" with scenarios {
-  back_at_1000([good_day], (ann, kim, path) => {
+  back_at_1000([good(800)], (ann, kim, path) => {
     var device = Device(grid(800))
     device.wait(600_000)
     device.type_and_undo(40)
     device.change_to(grid(1000))
     device.type_keys(1)
-    expect ann.post("/sessions", device.body(afternoon(2))).status() == 201
+    post(ann, afternoon(2), device)
     expect advice(kim, path) == "more_text 800"
     expect kim.get("{path}/speeds").int_at("suggestions.size") == 1
   })
@@ -546,8 +534,8 @@ test "a stage is still listed if its only batch is for a speed that's left out" 
   with_server(() => {
     (ann, kim) = (sign_up("ann"), sign_up("kim"))
     path = share(ann, kim, [:speeds])
-    post_sitting(ann, 0, good_day)
-    post_sitting(ann, 1, Sitting { step_ms: 1000, kept: 1 })
+    post(ann, afternoon(0), good(800))
+    post(ann, afternoon(1), typed(1000, kept: 1))
     expect advice(kim, path) == "not_enough_results"
   })
 }
@@ -576,7 +564,7 @@ test "a break of over 30 seconds with the highlight out is a rest on a slow sett
     (until_ms, flickers, typing_ms, rests) =
       each((57_000, false, 24_000, 1), (42_000, false, 54_000, 0), (45_000, true, 24_000, 1))
     ann = sign_up("ann")
-    reply = ann.post("/sessions", with_a_break(until_ms, flickers).body(afternoon(0)))
+    reply = send(ann, afternoon(0), with_a_break(until_ms, flickers))
     expect reply.int_at("totals.typing_ms") == typing_ms and reply.int_at("totals.rests") == rests
     expect lit_rate_at(3000, ann) == if flickers { "4.80" } else { "5.00" }
   })
@@ -599,12 +587,12 @@ fn with_data(files: [(Str, [u8])], scene: fn(TestClient, TestClient)) {
 test "a session that an earlier build recorded keeps its totals, and can be sent again"
     with scenarios {
   with_data(third_edition_data, (ann, _) => {
-    again = ann.post("/sessions", with_a_break(57_000).body(new_year))
+    again = send(ann, new_year, with_a_break(57_000))
     expect again.status() == 200
     expect again.json_at("totals")
       == `{"presses":4,"selections":2,"useful_selections":2,"typing_ms":69000,"rests":0,`
         + `"late_presses":0,"double_presses":0,"missed_rounds":0}`
-    expect ann.post("/sessions", with_a_break(57_001).body(new_year)).status() == 409
+    expect send(ann, new_year, with_a_break(57_001)).status() == 409
     expect rate_at(3000, ann) == "1.74" and lit_rate_at(3000, ann) == "1.74"
   })
 }
@@ -613,14 +601,10 @@ test "an earlier build's results and batches have their typing time as lit time,
     with scenarios {
   with_data(third_edition_data, (ann, kim) => {
     path = "/shared/{kim.get("/shared").text_at("typists.0.id")}"
-    expect ann.post("/sessions", chasing(100, rounds: 12, once_in: 10).body(new_year + day))
-        .status()
-      == 200
+    expect send(ann, new_year + day, chasing(100, rounds: 12, once_in: 10)).status() == 200
     expect lit_rate_at(500, ann) == "30.00" and lit_rate_at(500, kim, path) == "30.00"
 
-    expect ann.post("/sessions", chasing(100, rounds: 12, once_in: 10).body(new_year + day * 2))
-        .status()
-      == 201
+    post(ann, new_year + day * 2, chasing(100, rounds: 12, once_in: 10))
     kill()
     start([])
     expect lit_rate_at(500, ann) == "17.14" and lit_rate_at(500, kim, path) == "17.14"
@@ -636,7 +620,7 @@ fn three_words(undos_each: Int = 4) -> Device {
 test "taking back a word doesn't make its right keys late" with scenarios {
   with_server(() => {
     ann = sign_up("ann")
-    reply = ann.post("/sessions", three_words(undos_each: each(4, 1)).body(afternoon(0)))
+    reply = send(ann, afternoon(0), three_words(undos_each: each(4, 1)))
     expect reply.int_at("totals.useful_selections") == 12
     expect reply.int_at("totals.late_presses") == 0 and advice(ann) == "not_enough_results"
   })
@@ -650,10 +634,10 @@ test "a session keeps the late presses that an earlier build found in its words,
     with scenarios {
   with_data(fourth_edition_data, (ann, _) => {
     var device = three_words()
-    again = ann.post("/sessions", device.body(afternoon(0)))
+    again = send(ann, afternoon(0), device)
     expect again.status() == 200 and again.int_at("totals.late_presses") == 6
     device.tap([(1, 2)])
-    expect ann.post("/sessions", device.body(afternoon(0))).status() == 409
+    expect send(ann, afternoon(0), device).status() == 409
   })
 }
 
@@ -676,9 +660,8 @@ test "each stage has its own rate for lit time, and a helper's comes from the ba
     var device = chasing(100, rounds: 12, once_in: 10)
     device.wait(100_000)
     device.type_keys(1)
-    expect ann.post("/sessions", device.body(afternoon(0))).status() == 201
-    expect ann.post("/sessions", chasing(20, rounds: 0, once_in: 1).body(afternoon(1))).status()
-      == 201
+    post(ann, afternoon(0), device)
+    post(ann, afternoon(1), chasing(20, rounds: 0, once_in: 1))
 
     (hers, kims) = (ann.get("/summaries/time_into_session"), kim.get("{path}/time_into_session"))
     expect hers.json_at("stages.0.output.useful_per_lit_minute") == "13.33"
@@ -693,11 +676,9 @@ fn after_sessions(sessions: [Device], scene: fn(TestClient, TestClient, Str)) {
   with_server(() => {
     (ann, kim) = (sign_up("ann"), sign_up("kim"))
     path = share(ann, kim, [:speeds, :settings])
-    for on_day, device in sessions {
-      expect ann.post("/sessions", device.body(afternoon(on_day))).status() == 201
-    }
+    for on_day, device in sessions { post(ann, afternoon(on_day), device) }
 
-    post_sitting(ann, sessions.size, Sitting { step_ms: 1000, kept: 100 })
+    post(ann, afternoon(sessions.size), good(1000))
     scene(ann, kim, path)
   })
 }
@@ -794,13 +775,18 @@ table Pace | step_ms: Int {
 }
 
 table Outcome | kept: Int | undone: Int {
-  bad         | 0         | 40
+  only_slips  | 0         | 40
   mixed       | 30        | 10
-  slip        | 0         | 1
-  good        | 60        | 0
+  one_slip    | 0         | 1
+  no_slips    | 60        | 0
 }
 
 type Days = List<(Pace, Outcome)> where 1 <= it.size <= 6
+
+// A plain model of a session that `typed` makes.
+data Sitting { step_ms: Int, kept: Int = 0, undone: Int = 0 }
+
+fn Sitting.device(self) -> Device { typed(@step_ms, @kept, @undone) }
 
 // Her useful selections and typing time at one speed.
 fn add_up(sittings: [Sitting], step_ms: Int) -> (Int, Int) {
@@ -833,7 +819,7 @@ test "whatever her days are like, nobody is sent faster against her results" (da
     }
 
     for on_day, sitting in sittings {
-      post_sitting(ann, on_day, sitting)
+      post(ann, afternoon(on_day), sitting.device())
       expect_supported(ann.get("/summaries/speeds"), sittings[..on_day + 1])
       expect_supported(kim.get("{path}/speeds"), sittings[..on_day + 1])
     }
@@ -862,13 +848,13 @@ test "the server agrees with a plain list of her sessions, and of the batches" (
   with_server(() => {
     (ann, kim) = (sign_up("ann"), sign_up("kim"))
     path = share(ann, kim, [:settings])
-    post_sitting(kim, 0, Sitting { step_ms: 800, kept: 1 })
+    post(kim, afternoon(0), typed(800, kept: 1))
     var accepted = Map<Int, Sitting>(), batched = Map<Int, (Int, Int)>()
     for errand in errands {
       match errand {
         :post(on_day, pace, outcome) => {
           sitting = Sitting { step_ms: pace.step_ms, kept: outcome.kept, undone: outcome.undone }
-          status = send_sitting(ann, on_day, sitting).status()
+          status = send(ann, afternoon(on_day), sitting.device()).status()
           if accepted.get(on_day) is some(earlier) {
             expect status == if earlier == sitting { 200 } else { 409 }
           } else {
@@ -877,7 +863,7 @@ test "the server agrees with a plain list of her sessions, and of the batches" (
           }
         }
         :post_again(on_day) => if accepted.get(on_day) is some(sitting) {
-          expect send_sitting(ann, on_day, sitting).status() == 200
+          expect send(ann, afternoon(on_day), sitting.device()).status() == 200
         }
         :erase => {
           expect ann.delete("/sessions").status() == 204
@@ -913,7 +899,7 @@ test "sessions that race with each other and with erasing are each counted whole
       _ = tasks.map_index(5, i => match i {
         0 => expect ann.delete("/sessions").status() == 204
         1 => expect shown(kim, path).all((_, sums) => sums == (60, 240_000))
-        else => post_sitting(ann, i, Sitting { step_ms: 1000, kept: 20 })
+        else => post(ann, afternoon(i), typed(1000, kept: 20))
       })
     })
 
@@ -931,14 +917,6 @@ fn with_pair(scene: fn(Pair)) {
     (ann, kim) = (sign_up("ann"), sign_up("kim"))
     scene(Pair { ann, kim, path: share(ann, kim, Summary.all) })
   })
-}
-
-fn good(step_ms: Int) -> Sitting { Sitting { step_ms, kept: 100 } }
-
-fn bad(step_ms: Int) -> Sitting { Sitting { step_ms, kept: 50, undone: 25 } }
-
-fn Pair.post(self, started_at: Moment, sitting: Sitting, status: Int = 201) {
-  expect @ann.post("/sessions", sitting.typed().body(started_at)).status() == status
 }
 
 fn Pair.hers(self, summary: Summary) -> Reply { @ann.get("/summaries/{summary.name}") }
@@ -976,7 +954,8 @@ fn weeks(reply: Reply) -> List<Text> {
 fn Pair.slow_down(self, bad_days: Int, is_newest_first: Bool = false) {
   for nth in 0..=30 + bad_days {
     on_day = if is_newest_first { 30 + bad_days - nth } else { nth }
-    @post(
+    post(
+      @ann,
       afternoon(on_day),
       if on_day == 0 { good(1200) } else if on_day <= 30 { good(1000) } else { bad(1000) },
     )
@@ -1001,7 +980,7 @@ test "after a good month, bad days show in her recent results, in whichever orde
 test "if she slows down by herself, her good month doesn't send her back" with scenarios {
   with_pair(pair => {
     pair.slow_down(bad_days: 2)
-    pair.post(afternoon(33), good(1200))
+    post(pair.ann, afternoon(33), good(1200))
     expect pair.advice() == "keep"
     expect weeks(pair.both(:progress)) == [
       "2024-01-29, 1000: 400 at 12.00",
@@ -1018,7 +997,7 @@ test "if she slows down by herself, her good month doesn't send her back" with s
 test "progress is shared only by choice, and is erased with her results" with scenarios {
   with_pair(pair => {
     pair.slow_down(bad_days: 2)
-    pair.post(afternoon(33), good(1200))
+    post(pair.ann, afternoon(33), good(1200))
     bo = sign_up("bo")
     older = Summary.all.filter(summary => summary != :progress)
     expect readable(bo, share(pair.ann, bo, older)) == older
@@ -1032,7 +1011,7 @@ test "progress is shared only by choice, and is erased with her results" with sc
     expect pair.both(:progress).body == `{"weeks":[]}`
 
     // Nothing is left of the dates either.
-    pair.post(afternoon(-200), good(1000))
+    post(pair.ann, afternoon(-200), good(1000))
     expect weeks(pair.both(:progress)) == ["2023-06-12, 1000: 100 at 15.00"]
   })
 }
@@ -1042,11 +1021,11 @@ test "her week is the one that a session started in, and a helper's is that of a
   with_pair(pair => {
     starts = [afternoon(6) + 7h + 59m, afternoon(7)]
     first = each(0, 1)
-    pair.post(starts[first], Sitting { step_ms: 1000, kept: 30 })
+    post(pair.ann, starts[first], typed(1000, kept: 30))
     expect pair.kims(:progress).body == `{"weeks":[]}`
     kill()
     start([])
-    pair.post(starts[1 - first], Sitting { step_ms: 1000, kept: 30 })
+    post(pair.ann, starts[1 - first], typed(1000, kept: 30))
     expect weeks(pair.hers(:progress))
       == ["2024-01-08, 1000: 30 at 15.00", "2024-01-01, 1000: 30 at 15.00"]
     expect weeks(pair.kims(:progress)) == ["2024-01-08, 1000: 60 at 15.00"]
@@ -1084,9 +1063,7 @@ test "progress gives the first 1,000 rows, with a week's settings in the order o
       device.press_after(0)
     }
 
-    for on_day in [7, 0, 14] {
-      expect ann.post("/sessions", device.body(afternoon(on_day))).status() == 201
-    }
+    for on_day in [7, 0, 14] { post(ann, afternoon(on_day), device) }
 
     (progress, mistakes) = (ann.get("/summaries/progress"), ann.get("/summaries/mistakes"))
     expect progress.int_at("weeks.size") == 1_000
@@ -1100,10 +1077,10 @@ test "progress gives the first 1,000 rows, with a week's settings in the order o
 test "a few good days at a faster speed don't outweigh all her results there" with scenarios {
   with_pair(pair => {
     for on_day in 0..=8 {
-      pair.post(afternoon(on_day), if on_day <= 5 { bad(800) } else { good(800) })
+      post(pair.ann, afternoon(on_day), if on_day <= 5 { bad(800) } else { good(800) })
     }
 
-    pair.post(afternoon(9), good(1000))
+    post(pair.ann, afternoon(9), good(1000))
     stages = pair.both(:time_into_session)
     expect figures(stages, "stages.0.recent") == "300 at 18.75"
     expect figures(stages, "stages.0.output") == "600 at 12.50"
@@ -1116,9 +1093,9 @@ test "a stage is still listed when her current setting has nothing recent in it"
     var device = Device()
     device.wait(600_000)
     device.type_keys(100)
-    expect pair.ann.post("/sessions", device.body(afternoon(0))).status() == 201
+    post(pair.ann, afternoon(0), device)
     expect pair.advice() == "keep"
-    pair.post(afternoon(91), good(1000))
+    post(pair.ann, afternoon(91), good(1000))
     reply = pair.both(:speeds)
     expect reply.text_at("suggestions.0.advice") == "keep"
       and reply.int_at("suggestions.1.from_minute") == 10
@@ -1129,8 +1106,8 @@ test "a stage is still listed when her current setting has nothing recent in it"
 test "results stay recent for 90 days after her newest, whatever today's date is" with scenarios {
   with_pair(pair => {
     (late, recent, expected) = each((0s, "100 at 18.75", "more_text 800"), (1s, "null", "keep"))
-    pair.post(afternoon(0), good(800))
-    pair.post(afternoon(90) + late, good(1000))
+    post(pair.ann, afternoon(0), good(800))
+    post(pair.ann, afternoon(90) + late, good(1000))
     by_setting = pair.both(:settings)
     expect figures(by_setting, "settings.0.recent") == recent
     expect figures(by_setting, "settings.0.output") == "100 at 18.75"
@@ -1141,13 +1118,13 @@ test "results stay recent for 90 days after her newest, whatever today's date is
 
 test "a session that completes no batch can age her results, but not a helper's" with scenarios {
   with_pair(pair => {
-    pair.post(afternoon(0), good(800))
-    pair.post(afternoon(1), good(1000))
+    post(pair.ann, afternoon(0), good(800))
+    post(pair.ann, afternoon(1), good(1000))
     expect pair.advice() == "more_text 800"
     shown = Summary.all.filter(summary => summary != :speeds)
     before = shown.map(summary => pair.kims(summary).body)
 
-    pair.post(afternoon(91), Sitting { step_ms: 1000, kept: 1 })
+    post(pair.ann, afternoon(91), typed(1000, kept: 1))
     expect figures(pair.hers(:settings), "settings.0.recent") == "null"
     expect figures(pair.kims(:settings), "settings.0.recent") == "100 at 18.75"
     expect weeks(pair.hers(:progress))[0] == "2024-04-01, 1000: 1 at 15.00"
@@ -1158,11 +1135,11 @@ test "a session that completes no batch can age her results, but not a helper's"
 
 test "each stage has its own recent results, and a setting's are their sum" with scenarios {
   with_pair(pair => {
-    var device = good(1000).typed()
+    var device = good(1000)
     device.wait(200_000)
     device.type_keys(60)
-    expect pair.ann.post("/sessions", device.body(afternoon(0))).status() == 201
-    for on_day in 1..=3 { pair.post(afternoon(on_day), good(1000)) }
+    post(pair.ann, afternoon(0), device)
+    for on_day in 1..=3 { post(pair.ann, afternoon(on_day), good(1000)) }
     stages = pair.both(:time_into_session)
     expect figures(stages, "stages.0.recent") == "300 at 15.00"
     expect figures(stages, "stages.1.recent") == "60 at 15.00"
@@ -1176,7 +1153,8 @@ test "each stage has its own recent results, and a setting's are their sum" with
 // This is a data folder from before results were dated. Ann has `undated_sessions`, and Kim may
 // read the five summaries that there were.
 const undated_data = embed "undated_data/"
-const undated_sessions = [good(800), good(1000), Sitting { step_ms: 1000, kept: 30 }]
+
+fn undated_sessions() -> List<Device> { [good(800), good(1000), typed(1000, kept: 30)] }
 
 fn with_undated_data(scene: fn(Pair)) {
   with_data(undated_data, (ann, kim) => {
@@ -1190,7 +1168,10 @@ test "undated results are in every total but aren't recent, and those that were 
     expect pair.kims(:progress).status() == 404
     _ = share(pair.ann, pair.kim, Summary.all)
     before = Summary.all.map(summary => (pair.hers(summary).body, pair.kims(summary).body))
-    for on_day, sitting in undated_sessions { pair.post(afternoon(on_day), sitting, status: 200) }
+    for on_day, session in undated_sessions() {
+      expect send(pair.ann, afternoon(on_day), session).status() == 200
+    }
+
     expect Summary.all.map(summary => (pair.hers(summary).body, pair.kims(summary).body)) == before
     for (summary, rows) in [(Summary.settings, "settings"), (:time_into_session, "stages")] {
       for (reply, usual) in [
@@ -1205,7 +1186,7 @@ test "undated results are in every total but aren't recent, and those that were 
     }
 
     expect pair.advice() == "not_enough_results" and weeks(pair.both(:progress)) == []
-    pair.post(afternoon(7), Sitting { step_ms: 1000, kept: 20 })
+    post(pair.ann, afternoon(7), typed(1000, kept: 20))
     expect figures(pair.hers(:settings), "settings.1.recent") == "20 at 15.00"
     expect figures(pair.kims(:settings), "settings.1.recent") == "50 at 15.00"
     expect weeks(pair.hers(:progress)) == ["2024-01-08, 1000: 20 at 15.00"]
@@ -1279,7 +1260,8 @@ test "recent results and progress agree with plain lists of entries, and hers do
 ) with scenarios {
   with_pair(pair => {
     // She starts with enough results at each speed, so that there's advice to check.
-    at_first = Pace.all.map(pace => Visit { when: :sunday, pace, outcome: :good, is_thrice: true })
+    at_first =
+      Pace.all.map(pace => Visit { when: :sunday, pace, outcome: :no_slips, is_thrice: true })
     all = (at_first + visits).flat_map(
       visit => List.filled(if visit.is_thrice { 3 } else { 1 }, visit)
     )
@@ -1288,7 +1270,7 @@ test "recent results and progress agree with plain lists of entries, and hers do
       step_ms = visit.pace.step_ms
       sitting = Sitting { step_ms, kept: visit.outcome.kept, undone: visit.outcome.undone }
       entry = Dated { date: afternoon(visit.when.day) + 1s * at, sittings: [sitting] }
-      pair.post(entry.date, sitting)
+      post(pair.ann, entry.date, sitting.device())
       hers.push(entry)
       waiting.push(entry)
       batch = waiting.filter(other => other.sittings[0].step_ms == step_ms)
@@ -1310,7 +1292,7 @@ test "recent results and progress agree with plain lists of entries, and hers do
 
     before = Summary.all.map(summary => pair.hers(summary).body)
     expect pair.ann.delete("/sessions").status() == 204
-    for entry in reverse hers { pair.post(entry.date, entry.sittings[0]) }
+    for entry in reverse hers { post(pair.ann, entry.date, entry.sittings[0].device()) }
     expect Summary.all.map(summary => pair.hers(summary).body) == before
   })
 }
@@ -1318,8 +1300,7 @@ test "recent results and progress agree with plain lists of entries, and hers do
 test "whatever fails, sessions that race are each in her entries once, and in one batch"
     with scenarios {
   with_pair(pair => {
-    sitting = Sitting { step_ms: 1000, kept: 20 }
-    bodies = [0, 7, 14].map(on_day => sitting.typed().body(afternoon(on_day)))
+    bodies = [0, 7, 14].map(on_day => typed(1000, kept: 20).body(afternoon(on_day)))
     _ = simulate(() => tasks.map_index(4, i => pair.ann.post("/sessions", bodies[i % 3])))
     for body in bodies {
       expect pair.ann.post("/sessions", body).status() is 200 | 201
@@ -1352,7 +1333,7 @@ fn Pair.everything(self) -> List<(Text, Text)> {
 test "a mark changes nothing else in a session, and lasts until she puts it back or erases it"
     with scenarios {
   with_pair(pair => {
-    body = good(1000).typed().body(afternoon(0))
+    body = good(1000).body(afternoon(0))
     posted = pair.ann.post("/sessions", body)
     expect posted.json_at("set_aside") == "false"
     marked = posted.body.replace(`"set_aside":false`, `"set_aside":true`)
@@ -1396,7 +1377,7 @@ test "a session is found by its start in any form that it could be posted in" wi
 
 test "only she can mark a session, and only by its start and with true or false" with scenarios {
   with_pair(pair => {
-    pair.post(afternoon(0), good(1000))
+    post(pair.ann, afternoon(0), good(1000))
     (ann, started_at) = (pair.ann, "2024-01-01T16:00:00Z")
     tablet = as_user("ann").with_login(ann.post("/devices", `{"label":"tablet"}`), token_at: "key")
     expect send_mark(ann, "2024-01-01T16:00:01Z").status() == 404
@@ -1419,7 +1400,7 @@ test "only she can mark a session, and only by its start and with true or false"
     }
 
     // Kim's own session with that start is another one.
-    expect pair.kim.post("/sessions", good(1000).typed().body(afternoon(0))).status() == 201
+    post(pair.kim, afternoon(0), good(1000))
     expect send_mark(pair.kim, started_at).status() == 200
     expect ann.get("/sessions").json_at("sessions.0.set_aside") == "false"
   })
@@ -1428,9 +1409,9 @@ test "only she can mark a session, and only by its start and with true or false"
 test "marking an undated session changes no summary, even if it's in a dated batch" with scenarios {
   with_undated_data(pair => {
     _ = share(pair.ann, pair.kim, Summary.all)
-    pair.post(afternoon(7), Sitting { step_ms: 1000, kept: 20 })
+    post(pair.ann, afternoon(7), typed(1000, kept: 20))
     before = pair.everything()
-    for on_day in 0..undated_sessions.size {
+    for on_day in 0..undated_sessions().size {
       pair.set_aside(on_day)
       expect pair.everything() == before
     }
@@ -1440,8 +1421,8 @@ test "marking an undated session changes no summary, even if it's in a dated bat
 test "a session that's set aside leaves her own recent results and progress, but not her totals"
     with scenarios {
   with_pair(pair => {
-    pair.post(afternoon(0), Sitting { step_ms: 1000, kept: 30 })
-    pair.post(afternoon(7), Sitting { step_ms: 1000, kept: 5, undone: 5 })
+    post(pair.ann, afternoon(0), typed(1000, kept: 30))
+    post(pair.ann, afternoon(7), typed(1000, kept: 5, undone: 5))
     pair.set_aside(7)
     expect figures(pair.hers(:settings), "settings.0.recent") == "30 at 15.00"
     expect figures(pair.hers(:settings), "settings.0.output") == "35 at 11.67"
@@ -1453,11 +1434,11 @@ test "bad days that are set aside still count against a faster speed in all her 
     with scenarios {
   with_pair(pair => {
     for on_day in 0..=6 {
-      pair.post(afternoon(on_day), if on_day == 0 { good(800) } else { bad(800) })
+      post(pair.ann, afternoon(on_day), if on_day == 0 { good(800) } else { bad(800) })
       if on_day > 0 { pair.set_aside(on_day) }
     }
 
-    pair.post(afternoon(7), good(1000))
+    post(pair.ann, afternoon(7), good(1000))
     expect figures(pair.hers(:settings), "settings.1.recent") == "100 at 18.75"
     expect pair.advice() == "keep"
   })
@@ -1495,8 +1476,8 @@ test "setting bad days aside lets older results take their place, and putting th
 
 test "someone else's fast session isn't advised once it's set aside" with scenarios {
   with_pair(pair => {
-    pair.post(afternoon(0), good(600))
-    pair.post(afternoon(1), good(1000))
+    post(pair.ann, afternoon(0), good(600))
+    post(pair.ann, afternoon(1), good(1000))
     expect pair.advice() == "more_text 600"
     expect send_mark(pair.ann, "2024-01-01T16:00:00.000Z").status() == 200
     expect pair.advice() == "keep"
@@ -1506,28 +1487,13 @@ test "someone else's fast session isn't advised once it's set aside" with scenar
   })
 }
 
-// Keys that she keeps, and then keys that she undoes at once, with each press after 450 ms.
-fn tapped(step_ms: Int, kept: Int, slips: Int = 0) -> Device {
-  var device = Device(grid(step_ms))
-  for key in 0..kept + slips {
-    device.tap([(1, 2)])
-    if key >= kept { device.take_back(1) }
-  }
-
-  device
-}
-
 fn Pair.post_days(self, days: [Device]) {
-  for on_day, device in days {
-    expect @ann.post("/sessions", device.body(afternoon(on_day))).status() == 201
-  }
+  for on_day, device in days { post(@ann, afternoon(on_day), device) }
 }
 
 // Five bad days at 800 ms, this many good ones, and then a good day at 1000 ms.
 fn after_five_bad_days(good_days: Int) -> List<Device> {
-  List.filled(5, tapped(800, kept: 50, slips: 25))
-    + List.filled(good_days, tapped(800, kept: 100))
-    + [tapped(1000, kept: 100)]
+  List.filled(5, bad(800)) + List.filled(good_days, good(800)) + [good(1000)]
 }
 
 test "someone else's good days don't make up for her bad ones, once they're set aside"
@@ -1552,8 +1518,8 @@ test "nor does setting her bad days aside leave a few good ones to send her fast
 
 test "the 90 days count from the newest entry that isn't set aside" with scenarios {
   with_pair(pair => {
-    pair.post(afternoon(0), good(800))
-    for on_day in [1, 91] { pair.post(afternoon(on_day), good(1000)) }
+    post(pair.ann, afternoon(0), good(800))
+    for on_day in [1, 91] { post(pair.ann, afternoon(on_day), good(1000)) }
     expect pair.advice() == "keep" and figures(pair.both(:settings), "settings.0.recent") == "null"
     pair.set_aside(91)
     expect figures(pair.both(:settings), "settings.0.recent") == "100 at 18.75"
@@ -1564,26 +1530,22 @@ test "the 90 days count from the newest entry that isn't set aside" with scenari
 test "with her only session set aside, nothing is recent, but it still gives her current setting"
     with scenarios {
   with_pair(pair => {
-    pair.post(afternoon(0), good(1000))
+    post(pair.ann, afternoon(0), good(1000))
     pair.set_aside(0)
     for _ in 0..2 {
       expect figures(pair.both(:settings), "settings.0.recent") == "null"
       expect pair.both(:progress).body == `{"weeks":[]}`
       expect pair.both(:speeds).int_at("current.step_ms") == 1000
       expect pair.advice() == "not_enough_results"
-      pair.post(afternoon(0), good(1000), status: 200)
+      expect send(pair.ann, afternoon(0), good(1000)).status() == 200
       kill()
       start([])
     }
 
     expect pair.ann.delete("/sessions").status() == 204
-    pair.post(afternoon(0), good(1000))
+    post(pair.ann, afternoon(0), good(1000))
     expect weeks(pair.both(:progress)) == ["2024-01-01, 1000: 100 at 15.00"]
   })
-}
-
-fn Pair.post_keys(self, on_day: Int, kept: Int) {
-  @post(afternoon(on_day), Sitting { step_ms: 1000, kept })
 }
 
 test "a helper loses the whole batch that a session is in, and so can't subtract to find a short one"
@@ -1591,7 +1553,7 @@ test "a helper loses the whole batch that a session is in, and so can't subtract
   with_pair(pair => {
     // The first three make a batch, whose dates lie either side of the next one's.
     for (on_day, kept) in [(0, 1), (21, 2), (1, 100), (7, 30), (14, 30)] {
-      pair.post_keys(on_day, kept)
+      post(pair.ann, afternoon(on_day), typed(1000, kept))
     }
 
     before = pair.everything()
@@ -1608,13 +1570,13 @@ test "a helper loses the whole batch that a session is in, and so can't subtract
 test "a session that's set aside while it waits still fills its batch, which shows once it's put back"
     with scenarios {
   with_pair(pair => {
-    pair.post_keys(7, 100)
-    pair.post_keys(0, 1)
+    post(pair.ann, afternoon(7), good(1000))
+    post(pair.ann, afternoon(0), typed(1000, kept: 1))
     before = Summary.all.map(summary => pair.kims(summary).body)
     pair.set_aside(0)
     expect Summary.all.map(summary => pair.kims(summary).body) == before
 
-    pair.post_keys(14, 49)
+    post(pair.ann, afternoon(14), typed(1000, kept: 49))
     expect figures(pair.kims(:settings), "settings.0.output") == "150 at 15.00"
     expect figures(pair.kims(:settings), "settings.0.recent") == "100 at 15.00"
     pair.put_back(0)
@@ -1625,13 +1587,13 @@ test "a session that's set aside while it waits still fills its batch, which sho
 
 test "a session is set aside in each of its settings and stages, and in no other" with scenarios {
   with_pair(pair => {
-    pair.post(afternoon(0), good(900))
-    var device = good(1000).typed()
+    post(pair.ann, afternoon(0), good(900))
+    var device = good(1000)
     device.wait(200_000)
     device.type_keys(60)
     device.change_to(grid(800))
     device.type_keys(60)
-    expect pair.ann.post("/sessions", device.body(afternoon(1))).status() == 201
+    post(pair.ann, afternoon(1), device)
     expect weeks(pair.both(:progress)).size == 3
     pair.set_aside(1)
     expect weeks(pair.both(:progress)) == ["2024-01-01, 900: 100 at 16.67"]
@@ -1648,8 +1610,8 @@ test "a session from before batches were numbered takes just its own batch from 
   with_data(unnumbered_data, (ann, kim) => {
     pair = Pair { ann, kim, path: "/shared/{kim.get("/shared").text_at("typists.0.id")}" }
     expect ann.get("/sessions").json_at("sessions.0.set_aside") == "false"
-    pair.post_keys(28, 40)
-    pair.post_keys(35, 80)
+    post(pair.ann, afternoon(28), typed(1000, kept: 40))
+    post(pair.ann, afternoon(35), typed(1000, kept: 80))
     before = pair.everything()
     all = weeks(pair.kims(:progress))
     expect all.size == 5
@@ -1688,7 +1650,7 @@ test "whatever she sets aside, summaries agree with plain lists, and putting all
     // Bo posts the same sessions, and never marks one.
     (bo, jo) = (sign_up("bo"), sign_up("jo"))
     unmarked = Pair { ann: bo, kim: jo, path: share(bo, jo, Summary.all) }
-    at_first = (Pace.all[..] + Pace.all).map(pace => Turn.post(:sunday, pace, :good))
+    at_first = (Pace.all[..] + Pace.all).map(pace => Turn.post(:sunday, pace, :no_slips))
     var posted = List<Dated>(), waiting = List<Dated>(), batches = List<List<Dated>>()
     var aside = List<Moment>()
     for at, turn in at_first + [Turn.post(:monday, :slow, :mixed)] + turns {
@@ -1696,7 +1658,7 @@ test "whatever she sets aside, summaries agree with plain lists, and putting all
         :post(when, pace, outcome) => {
           sitting = Sitting { step_ms: pace.step_ms, kept: outcome.kept, undone: outcome.undone }
           session = Dated { date: afternoon(when.day) + 1s * at, sittings: [sitting] }
-          for typist in [pair, unmarked] { typist.post(session.date, sitting) }
+          for typist in [pair.ann, bo] { post(typist, session.date, sitting.device()) }
           posted.push(session)
           waiting.push(session)
           batch = waiting.filter(other => other.sittings[0].step_ms == pace.step_ms)
@@ -1754,12 +1716,14 @@ test "she's sent faster just if her results support it both with and without wha
   with_pair(pair => {
     // She has a spell of each kind of day. Her recent results then favor 800 ms, so the spells
     // decide.
-    kinds =
-      [800, 1000].flat_map(step_ms => [good(step_ms), Sitting { step_ms, kept: 50, undone: 12 }])
+    kinds = [800, 1000].flat_map(step_ms => [
+      Sitting { step_ms, kept: 100 },
+      Sitting { step_ms, kept: 50, undone: 12 },
+    ])
     spells = List.filled_by(4, kind => List.filled(lengths[kind], kinds[kind])).join([])
-    lately = List.filled(3, good(800)) + List.filled(3, good(1000))
+    lately = [800, 1000].flat_map(step_ms => List.filled(3, Sitting { step_ms, kept: 100 }))
     all = spells + lately
-    for on_day, sitting in all { pair.post(afternoon(on_day), sitting) }
+    for on_day, sitting in all { post(pair.ann, afternoon(on_day), sitting.device()) }
 
     // Each bit says whether one spell is set aside.
     for bits in 0..16 {
@@ -1774,9 +1738,8 @@ test "she's sent faster just if her results support it both with and without wha
 
 test "whatever fails, a mark that was accepted is kept, as sessions race with it" with scenarios {
   with_pair(pair => {
-    pair.post_keys(0, 20)
-    bodies =
-      [0, 7, 14].map(on_day => Sitting { step_ms: 1000, kept: 20 }.typed().body(afternoon(on_day)))
+    post(pair.ann, afternoon(0), typed(1000, kept: 20))
+    bodies = [0, 7, 14].map(on_day => typed(1000, kept: 20).body(afternoon(on_day)))
     replies = simulate(() => tasks.map_index(4, i => {
       if i == 3 {
         send_mark(pair.ann, "{afternoon(0)}")
@@ -1800,7 +1763,7 @@ test "whatever fails, a mark that was accepted is kept, as sessions race with it
 
 test "a mark that races with erasing doesn't bring the session back" with scenarios {
   with_pair(pair => {
-    pair.post_keys(0, 1)
+    post(pair.ann, afternoon(0), typed(1000, kept: 1))
     simulate(only: [], () => {
       _ = tasks.map_index(3, i => match i {
         0 => expect pair.ann.delete("/sessions").status() == 204
@@ -1820,13 +1783,13 @@ test "she's asked to try slower once it takes six presses to keep a key" with sc
       (List.filled(7, 50), "try_slower 1250"),
     )
 
-    pair.post_days([tapped(1000, kept: 100)] + slips.map(count => tapped(1000, 0, slips: count)))
+    pair.post_days([good(1000)] + slips.map(count => typed(1000, undone: count)))
     expect pair.hers(:mistakes).contains(`"late_presses":0,"double_presses":0,"missed_rounds":0`)
     expect advice(pair.ann) == expected and advice(pair.kim, pair.path) == "keep"
 
     // Kim hears of it once the slips are in a batch.
     if slips.size == 7 {
-      pair.post_keys(8, 50)
+      post(pair.ann, afternoon(8), typed(1000, kept: 50))
       expect advice(pair.kim, pair.path) == "try_slower 1250"
     }
   })
@@ -1842,7 +1805,7 @@ test "she's asked to try slower if she can't even hit the right row" with scenar
     }
 
     ann = sign_up("ann")
-    reply = ann.post("/sessions", device.body(afternoon(0)))
+    reply = send(ann, afternoon(0), device)
     expect reply.int_at("totals.presses") == times and reply.int_at("totals.selections") == 0
     expect times != 40 or reply.int_at("totals.typing_ms") == 566_000
     expect advice(ann) == expected
@@ -1851,7 +1814,7 @@ test "she's asked to try slower if she can't even hit the right row" with scenar
 
 test "a try at erasing one session gets 400 and erases nothing" with scenarios {
   with_pair(pair => {
-    for on_day in 0..2 { pair.post(afternoon(on_day), good(1000)) }
+    for on_day in 0..2 { post(pair.ann, afternoon(on_day), good(1000)) }
     before = (pair.ann.get("/sessions").body, pair.everything())
     for (path, body) in [
       ("/sessions?started_at=2024-01-01T16:00:00Z", ""),
@@ -1885,7 +1848,7 @@ fn send_naming(client: TestClient, method: Str, path: Str, naming: Naming, start
 test "a request that names one session erases none, wherever it's sent and however it names it"
     with scenarios {
   with_pair(pair => {
-    for on_day in 0..2 { pair.post_keys(on_day, 1) }
+    for on_day in 0..2 { post(pair.ann, afternoon(on_day), typed(1000, kept: 1)) }
     before = pair.ann.get("/sessions").body
     (path, naming) = (each("/sessions", "/me", "/helpers/kim", "/devices"), each(Naming.all))
 
@@ -1905,7 +1868,7 @@ test "whatever else comes with a request to erase, it gets 400 and erases nothin
     with scenarios {
   with_server(() => {
     ann = sign_up("ann")
-    _ = post_session(ann, 0, times: 1)
+    post(ann, afternoon(0), typed(1000, kept: 1))
     before = ann.get("/sessions").body
     refusal = match extra {
       :query(name, value) => {
@@ -1923,17 +1886,18 @@ test "whatever else comes with a request to erase, it gets 400 and erases nothin
   })
 }
 
-fn say(client: TestClient, keys: [(Int, Int)], on_day: Int = 0) -> Reply {
+fn saying(keys: [(Int, Int)]) -> Device {
   var device = Device(grid(500))
   for (row, column) in keys { device.select(row, column) }
-  client.post("/sessions", device.body(afternoon(on_day)))
+  device
 }
 
 test "reordering the keys within a stage changes no reply, even to her" with scenarios {
   with_server(() => {
     (ann, bo) = (sign_up("ann"), sign_up("bo"))
     keys = List.filled_by(120, i => (i * i % 5, i * 7 % 6))
-    expect say(ann, keys).body == say(bo, keys.sorted()).body
+    expect send(ann, afternoon(0), saying(keys)).body
+      == send(bo, afternoon(0), saying(keys.sorted())).body
     for path in Summary.all.map(summary => "/summaries/{summary.name}") + ["/sessions"] {
       expect ann.get(path).body == bo.get(path).body
     }
@@ -1946,16 +1910,13 @@ fn logged_for(keys: [(Int, Int)]) -> Text {
   with_server(() => {
     ann = sign_up("ann")
     since = scenarios.checkpoint()
-    var device = Device(grid(500))
-    for (row, column) in keys { device.select(row, column) }
-    for status in [201, 200] {
-      expect ann.post("/sessions", device.body(afternoon(0))).status() == status
-    }
+    var device = saying(keys)
+    for status in [201, 200] { expect send(ann, afternoon(0), device).status() == status }
 
     device.undo()
-    expect ann.post("/sessions", device.body(afternoon(0))).status() == 409
+    expect send(ann, afternoon(0), device).status() == 409
     device.light(5, keys[0].1)
-    expect ann.post("/sessions", device.body(afternoon(0))).status() == 400
+    expect send(ann, afternoon(0), device).status() == 400
     for summary in Summary.all { expect ann.get("/summaries/{summary.name}").status() == 200 }
     wait(1m)
     logged = "{since.log_lines().join("\n")}\n{since.output()}"
@@ -1975,7 +1936,7 @@ test "the log is the same whichever keys she chose" with scenarios {
 // `two_worlds` makes up an outsider's writes from the ones that it has seen.
 fn try_own_writes(outsider: TestClient) {
   expect outsider.post("/devices", `{"label":"tablet"}`).status() == 201
-  expect say(outsider, [(0, 0)]).status() == 201
+  post(outsider, afternoon(0), saying([(0, 0)]))
   _ = outsider.put("/me/password", `{"password":"a wrong guess","new_password":"a new password"}`)
 }
 
@@ -1988,15 +1949,15 @@ test "a helper with every summary can't tell one short message from another" wit
     _ = worlds.secretly_either(
       owner: ann,
       outsiders: [kim],
-      () => say(ann, [(1, 0), (0, 1)]),
-      () => say(ann, [(1, 1)]),
+      () => send(ann, afternoon(0), saying([(1, 0), (0, 1)])),
+      () => send(ann, afternoon(0), saying([(1, 1)])),
     )
     worlds.also_get(Summary.all.map(summary => "{path}/{summary.name}"))
   })
 }
 
-// Posts this many bursts of keys, half a minute apart, so that a large session has few numbers.
-fn post_bursts(client: TestClient, on_day: Int, step_ms: Int, bursts: Int, keys_each: Int) {
+// This many bursts of keys, half a minute apart, so that a large session has few numbers.
+fn in_bursts(step_ms: Int, bursts: Int, keys_each: Int) -> Device {
   var device = Device(grid(step_ms))
   for _ in 0..bursts {
     device.wait(30_000)
@@ -2006,7 +1967,7 @@ fn post_bursts(client: TestClient, on_day: Int, step_ms: Int, bursts: Int, keys_
     }
   }
 
-  expect client.post("/sessions", device.body(afternoon(on_day))).status() == 201
+  device
 }
 
 test "nor can a helper who already has figures, a faster offer and a swap" with scenarios {
@@ -2015,13 +1976,13 @@ test "nor can a helper who already has figures, a faster offer and a swap" with 
     (ann, kim) = (sign_up("ann"), sign_up("kim"))
     path = share(ann, kim, Summary.all)
     try_own_writes(kim)
-    post_bursts(ann, 0, step_ms: 400, bursts: 6, keys_each: 20)
-    post_bursts(ann, 1, step_ms: 500, bursts: 6, keys_each: 17)
+    post(ann, afternoon(0), in_bursts(step_ms: 400, bursts: 6, keys_each: 20))
+    post(ann, afternoon(1), in_bursts(step_ms: 500, bursts: 6, keys_each: 17))
     _ = worlds.secretly_either(
       owner: ann,
       outsiders: [kim],
-      () => say(ann, [(1, 0), (0, 1)], on_day: 2),
-      () => say(ann, [(1, 1)], on_day: 2),
+      () => send(ann, afternoon(2), saying([(1, 0), (0, 1)])),
+      () => send(ann, afternoon(2), saying([(1, 1)])),
     )
 
     expect advice(kim, path) == "more_text 400" and useful_selections(kim, "{path}/settings") == 120
@@ -2032,9 +1993,12 @@ test "nor can a helper who already has figures, a faster offer and a swap" with 
 
 test "a helper can't tell which of a batch's short sessions was set aside" with scenarios {
   with_pair(pair => {
-    for (on_day, keys) in [(0, [(1, 0)]), (1, [(4, 5)])] { _ = say(pair.ann, keys, on_day) }
+    for (on_day, keys) in [(0, [(1, 0)]), (1, [(4, 5)])] {
+      post(pair.ann, afternoon(on_day), saying(keys))
+    }
+
     for on_day in 2..=3 {
-      post_bursts(pair.ann, on_day, step_ms: 500, bursts: 3, keys_each: 20)
+      post(pair.ann, afternoon(on_day), in_bursts(step_ms: 500, bursts: 3, keys_each: 20))
     }
 
     seen = ["01", "02", "03"].map(date => {
@@ -2061,7 +2025,7 @@ fn set_up_customer(name: Str) -> Customer {
   device.pause()
   device.change_to(grid(800, "{name}'s grid"))
   device.select(0, 1)
-  expect owner.post("/sessions", device.body(afternoon(0))).status() == 201
+  post(owner, afternoon(0), device)
   for set_aside in [true, false] {
     expect send_mark(owner, "{afternoon(0)}", set_aside).status() == 200
   }
@@ -2086,7 +2050,13 @@ test "no sequence of requests breaks a rule" (seed: request_search.Seed) with sc
 test "nobody else can tell that Ann has typed" with scenarios {
   two_worlds.run(with_server, worlds => {
     (ann, bo) = (set_up_customer("ann").people[0], set_up_customer("bo").people[0])
-    _ = worlds.secretly(owner: ann, outsiders: [bo, anonymous()], () => post_session(ann, 1, 2))
+    var device = Device(grid(1000, "ann's grid"))
+    device.select(1, 2, times: 2)
+    _ = worlds.secretly(
+      owner: ann,
+      outsiders: [bo, anonymous()],
+      () => send(ann, afternoon(1), device),
+    )
   })
 }
 
@@ -2198,7 +2168,7 @@ test "joining with no name that can be read gets 400 and bad_name" with scenario
 test "someone who joined with an address under an earlier build can still log in and post"
     with scenarios {
   with_data(fourth_edition_data, (_, _) => {
-    expect post_session(log_in("lee@clinic.org"), 0, times: 1).status() == 201
+    post(log_in("lee@clinic.org"), afternoon(0), typed(1000, kept: 1))
   })
 }
 
