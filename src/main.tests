@@ -30,6 +30,74 @@ fn post(client: TestClient, started_at: Moment, session: Device) {
   expect send(client, started_at, session).status() == 201
 }
 
+// Returns the path under which the helper reads her summaries.
+fn share(typist: TestClient, helper: TestClient, summaries: [Summary]) -> Text {
+  chosen = json.object().put("summaries", summaries.map(summary => "{summary.name}")).finish()
+  expect typist.put("/helpers/{helper.name}", chosen).status() == 200
+  "/shared/{helper.get("/shared").text_at("typists.0.id")}"
+}
+
+// Ann, and her helper Kim, who reads her summaries under `path`.
+data Pair { ann: TestClient, kim: TestClient, path: Text }
+
+// The usual scene. Ann shares every summary with Kim, and posts one session on each day from day 0.
+fn with_pair(days: [Device] = [], scene: fn(Pair)) {
+  with_server(() => {
+    (ann, kim) = (sign_up("ann"), sign_up("kim"))
+    path = share(ann, kim, Summary.all)
+    for on_day, session in days { post(ann, afternoon(on_day), session) }
+    scene(Pair { ann, kim, path })
+  })
+}
+
+// Starts the server on a data folder that an earlier build wrote, where both have already joined.
+fn with_old_data(files: [(Str, [u8])], scene: fn(Pair)) {
+  scenarios.run(main, autostart: false, () => {
+    for (name, bytes) in files { scenarios.write_file("data/{name}", bytes) }
+    start([])
+    login = anonymous().post("/login", "name=ann&password=ann+password", :form)
+    ann = as_user("ann").with_login(login)
+    scene(Pair { ann, kim: log_in("kim"), path: "/shared/{login.text_at("id")}" })
+  })
+}
+
+fn Pair.hers(self, summary: Summary) -> Reply { @ann.get("/summaries/{summary.name}") }
+
+fn Pair.kims(self, summary: Summary) -> Reply { @kim.get("{@path}/{summary.name}") }
+
+// A summary that they both get alike.
+fn Pair.both(self, summary: Summary) -> Reply {
+  reply = @hers(summary)
+  expect @kims(summary).body == reply.body
+  reply
+}
+
+// The advice for the first stage in a reply to `speeds`, such as "keep" or "more_text 800".
+fn advice(reply: Reply) -> Text {
+  name = reply.text_at("suggestions.0.advice")
+  if reply.json_at("suggestions.0.change_to") == "null" { return name }
+  "{name} {reply.int_at("suggestions.0.change_to.step_ms")}"
+}
+
+// These four read a reply to `settings`.
+fn useful_selections(reply: Reply) -> Int { reply.int_at("settings.0.output.useful_selections") }
+
+fn rate_at(step_ms: Int, reply: Reply) -> Text? { figure_at("useful_per_minute", step_ms, reply) }
+
+fn lit_rate_at(step_ms: Int, reply: Reply) -> Text? {
+  figure_at("useful_per_lit_minute", step_ms, reply)
+}
+
+fn figure_at(name: Str, step_ms: Int, reply: Reply) -> Text? {
+  for at in 0..reply.int_at("settings.size") {
+    if reply.int_at("settings.{at}.setting.step_ms") == step_ms {
+      return reply.json_at("settings.{at}.output.{name}")
+    }
+  }
+
+  none
+}
+
 test "a session is recorded once, and survives a crash" with scenarios {
   with_server(() => {
     ann = sign_up("ann")
@@ -135,16 +203,15 @@ test "keys to move come from her current layout, at any speed" with scenarios {
 }
 
 test "a change of setting after her last key is the one that she ended on" with scenarios {
-  with_server(() => {
-    ann = sign_up("ann")
+  with_pair(pair => {
     var device = Device()
     device.type_keys(1)
     device.wait(1000)
     device.change_to(grid(1500))
-    expect send(ann, afternoon(0), device).int_at("last_setting.step_ms") == 1500
-    expect ann.get("/summaries/speeds").int_at("current.step_ms") == 1500
-    expect advice(ann) == "not_enough_results"
-    listed = ann.get("/summaries/settings")
+    expect send(pair.ann, afternoon(0), device).int_at("last_setting.step_ms") == 1500
+    expect pair.hers(:speeds).int_at("current.step_ms") == 1500
+    expect advice(pair.hers(:speeds)) == "not_enough_results"
+    listed = pair.hers(:settings)
     expect listed.int_at("settings.size") == 1
     expect listed.int_at("settings.0.setting.step_ms") == 1000
   })
@@ -154,9 +221,7 @@ type Doing = key | undo | knock | pause | change(Pace, Bool)  // True for anothe
 
 test "a session ends on its last setting, whatever comes before or after" (doings: List<Doing>)
     with scenarios {
-  with_server(() => {
-    (ann, kim) = (sign_up("ann"), sign_up("kim"))
-    path = share(ann, kim, Summary.all)
+  with_pair(pair => {
     var device = Device(), last = grid(1000), has_pressed = false
     for on_day, doing in doings.first_items(12) {
       match doing {
@@ -171,7 +236,7 @@ test "a session ends on its last setting, whatever comes before or after" (doing
       }
 
       // Each day's session has one thing more than the day before's.
-      reply = send(ann, afternoon(on_day), device)
+      reply = send(pair.ann, afternoon(on_day), device)
       if doing is :key | :undo | :knock { has_pressed = true }
       if not has_pressed {
         expect reply.status() == 400 and reply.contains("no_presses")
@@ -179,7 +244,7 @@ test "a session ends on its last setting, whatever comes before or after" (doing
       }
 
       expect reply.json_at("last_setting") == json.encode(last)
-      for (reader, under) in [(ann, "/summaries"), (kim, path[..])] {
+      for (reader, under) in [(pair.ann, "/summaries"), (pair.kim, pair.path[..])] {
         expect reader.get("{under}/speeds").json_at("current") == json.encode(last)
         expect reader.get("{under}/keys").json_at("layout") == json.encode(last.layout)
       }
@@ -196,10 +261,6 @@ test "a session with no time or no useful keys has no rates" with scenarios {
       `"useful_per_minute":null,"useful_per_lit_minute":null,"presses_per_useful":null`
     )
   })
-}
-
-fn useful_selections(client: TestClient, path: Str = "/summaries/settings") -> Int {
-  client.get(path).int_at("settings.0.output.useful_selections")
 }
 
 fn with_events(events: Str, started_at: Str = "2024-01-01T16:00:00Z") -> Text {
@@ -310,36 +371,34 @@ test "a session that would take her past 100,000 entries gets 409, and changes n
 }
 
 test "when a session is posted twice at once, only one is recorded" with scenarios {
-  with_server(() => {
-    ann = sign_up("ann")
+  with_pair(pair => {
     statuses = simulate(
       only: [],
-      () => tasks.map_index(2, _ => send(ann, afternoon(0), typed(1000, kept: 1)).status()),
+      () => tasks.map_index(2, _ => send(pair.ann, afternoon(0), typed(1000, kept: 1)).status()),
     )
-    expect statuses.sorted() == [200, 201] and useful_selections(ann) == 1
+    expect statuses.sorted() == [200, 201] and useful_selections(pair.hers(:settings)) == 1
   })
 }
 
 test "whatever fails, an accepted session is kept and a retry doesn't count twice" with scenarios {
-  with_server(() => {
-    ann = sign_up("ann")
-    replies = simulate(() => tasks.map_index(3, i => send(ann, afternoon(i), typed(1000, kept: 1))))
-    retries = tasks.map_index(3, i => send(ann, afternoon(i), typed(1000, kept: 1)))
+  with_pair(pair => {
+    replies =
+      simulate(() => tasks.map_index(3, i => send(pair.ann, afternoon(i), typed(1000, kept: 1))))
+    retries = tasks.map_index(3, i => send(pair.ann, afternoon(i), typed(1000, kept: 1)))
     for i, retry in retries {
       expect retry.status() == 200 or (retry.status() == 201 and replies[i].end is not :status(201))
     }
 
-    expect useful_selections(ann) == 3
+    expect useful_selections(pair.hers(:settings)) == 3
   })
 }
 
 test "a device's key can only post sessions, until it's revoked" with scenarios {
-  with_server(() => {
-    (ann, _) = (sign_up("ann"), sign_up("kim"))
-    added = ann.post("/devices", `{"label":"tablet"}`)
+  with_pair(pair => {
+    added = pair.ann.post("/devices", `{"label":"tablet"}`)
     tablet = as_user("ann").with_login(added, token_at: "key")
     post(tablet, afternoon(0), typed(1000, kept: 2))
-    expect useful_selections(ann) == 2
+    expect useful_selections(pair.hers(:settings)) == 2
     for path in ["/sessions", "/summaries/keys", "/helpers", "/shared", "/devices"] {
       expect tablet.get(path).status() == 401
     }
@@ -347,17 +406,10 @@ test "a device's key can only post sessions, until it's revoked" with scenarios 
     expect tablet.put("/helpers/kim", `{"summaries":["keys"]}`).status() == 401
     expect tablet.delete("/sessions").status() == 401
 
-    expect ann.get("/devices").text_at("devices.0.id") == added.text_at("id")
-    expect ann.delete("/devices/{added.text_at("id")}").status() == 204
+    expect pair.ann.get("/devices").text_at("devices.0.id") == added.text_at("id")
+    expect pair.ann.delete("/devices/{added.text_at("id")}").status() == 204
     expect send(tablet, afternoon(1), typed(1000, kept: 2)).status() == 401
   })
-}
-
-// Returns the path under which the helper reads her summaries.
-fn share(typist: TestClient, helper: TestClient, summaries: [Summary]) -> Text {
-  chosen = json.object().put("summaries", summaries.map(summary => "{summary.name}")).finish()
-  expect typist.put("/helpers/{helper.name}", chosen).status() == 200
-  "/shared/{helper.get("/shared").text_at("typists.0.id")}"
 }
 
 fn readable(helper: TestClient, path: Str) -> List<Summary> {
@@ -392,81 +444,37 @@ test "a helper reads just what she chose, until she takes it back" with scenario
 }
 
 test "someone who takes a helper's old name gets nothing" with scenarios {
-  with_server(() => {
-    (ann, kim) = (sign_up("ann"), sign_up("kim"))
-    path = share(ann, kim, Summary.all)
-    expect kim.delete("/me").status() == 204
-    expect readable(sign_up("kim"), path) == [] and ann.get("/helpers").int_at("helpers.size") == 0
+  with_pair(pair => {
+    expect pair.kim.delete("/me").status() == 204
+    expect readable(sign_up("kim"), pair.path) == []
+    expect pair.ann.get("/helpers").int_at("helpers.size") == 0
   })
 }
 
 test "a helper who keeps watching sees nothing move until a batch is full" with scenarios {
-  with_server(() => {
-    (ann, kim) = (sign_up("ann"), sign_up("kim"))
-    path = share(ann, kim, Summary.all)
-    post(ann, afternoon(0), good(1000))
-    before = Summary.all.map(summary => kim.get("{path}/{summary.name}").body)
+  with_pair([good(1000)], pair => {
+    before = Summary.all.map(summary => pair.kims(summary).body)
     for on_day in 1..=7 {
-      post(ann, afternoon(on_day), typed(1000, kept: 7))
-      expect Summary.all.map(summary => kim.get("{path}/{summary.name}").body) == before
+      post(pair.ann, afternoon(on_day), typed(1000, kept: 7))
+      expect Summary.all.map(summary => pair.kims(summary).body) == before
     }
 
-    expect useful_selections(ann) == 149
-    post(ann, afternoon(8), typed(1000, kept: 1))
-    expect useful_selections(kim, "{path}/settings") == 150
-  })
-}
-
-// The advice for the first stage, such as "keep" or "more_text 800".
-fn advice(client: TestClient, path: Str = "/summaries") -> Text {
-  reply = client.get("{path}/speeds")
-  name = reply.text_at("suggestions.0.advice")
-  if reply.json_at("suggestions.0.change_to") == "null" { return name }
-  "{name} {reply.int_at("suggestions.0.change_to.step_ms")}"
-}
-
-fn rate_at(step_ms: Int, client: TestClient, path: Str = "/summaries") -> Text? {
-  figure_at("useful_per_minute", step_ms, client, path)
-}
-
-fn lit_rate_at(step_ms: Int, client: TestClient, path: Str = "/summaries") -> Text? {
-  figure_at("useful_per_lit_minute", step_ms, client, path)
-}
-
-fn figure_at(name: Str, step_ms: Int, client: TestClient, path: Str) -> Text? {
-  reply = client.get("{path}/settings")
-  for at in 0..reply.int_at("settings.size") {
-    if reply.int_at("settings.{at}.setting.step_ms") == step_ms {
-      return reply.json_at("settings.{at}.output.{name}")
-    }
-  }
-
-  none
-}
-
-// Ann posts these on successive days, and then 100 keys at 1000 ms. The scene gets her, Kim, and
-// the path under which Kim reads her summaries.
-fn back_at_1000(sessions: [Device], scene: fn(TestClient, TestClient, Str)) {
-  with_server(() => {
-    (ann, kim) = (sign_up("ann"), sign_up("kim"))
-    path = share(ann, kim, [:speeds, :settings])
-    for on_day, session in sessions { post(ann, afternoon(on_day), session) }
-    post(ann, afternoon(sessions.size), good(1000))
-    scene(ann, kim, path)
+    expect useful_selections(pair.hers(:settings)) == 149
+    post(pair.ann, afternoon(8), typed(1000, kept: 1))
+    expect useful_selections(pair.kims(:settings)) == 150
   })
 }
 
 test "a bad day withdraws a helper's faster advice, though it fills no batch" with scenarios {
-  back_at_1000([good(800), typed(800, undone: 40)], (ann, kim, path) => {
-    expect advice(ann) == "keep" and advice(kim, path) == "keep"
-    expect rate_at(800, ann) == "10.42" and rate_at(800, kim, path) == "18.75"
+  with_pair([good(800), typed(800, undone: 40), good(1000)], pair => {
+    expect advice(pair.both(:speeds)) == "keep"
+    expect rate_at(800, pair.hers(:settings)) == "10.42"
+    expect rate_at(800, pair.kims(:settings)) == "18.75"
   })
 }
 
 test "a faster speed isn't advised if she keeps missing a round, in whichever row" with scenarios {
-  with_server(() => {
-    (ann, kim) = (sign_up("ann"), sign_up("kim"))
-    path = share(ann, kim, [:speeds])
+  with_pair(pair => {
     row = each(3, 4)
     var fast = Device(grid(500)), usual = Device(grid(1000))
     for _ in 0..50 {
@@ -477,66 +485,62 @@ test "a faster speed isn't advised if she keeps missing a round, in whichever ro
     }
 
     usual.select(row, 0, times: 100)
-    post(ann, afternoon(0), fast)
-    post(ann, afternoon(1), usual)
-    expect advice(ann) == "keep" and advice(kim, path) == "keep"
+    post(pair.ann, afternoon(0), fast)
+    post(pair.ann, afternoon(1), usual)
+    expect advice(pair.both(:speeds)) == "keep"
   })
 }
 
 test "a slip that leaves the faster speed ahead doesn't withdraw it" with scenarios {
-  back_at_1000([good(800), typed(800, undone: 1)], (ann, kim, path) => {
-    expect advice(ann) == "more_text 800" and advice(kim, path) == "more_text 800"
-    expect rate_at(800, ann) == "18.38" and rate_at(800, kim, path) == "18.75"
+  with_pair([good(800), typed(800, undone: 1), good(1000)], pair => {
+    expect advice(pair.both(:speeds)) == "more_text 800"
+    expect rate_at(800, pair.hers(:settings)) == "18.38"
+    expect rate_at(800, pair.kims(:settings)) == "18.75"
   })
 }
 
 test "the next best speed takes the place of one that's withdrawn" with scenarios {
-  back_at_1000([good(800), typed(800, undone: 40), good(900)], (ann, kim, path) => {
-    expect advice(ann) == "more_text 900" and advice(kim, path) == "more_text 900"
+  with_pair([good(800), typed(800, undone: 40), good(900), good(1000)], pair => {
+    expect advice(pair.both(:speeds)) == "more_text 900"
   })
 }
 
 test "a helper isn't offered a faster speed until the batches support it too" with scenarios {
-  sessions = [typed(800, kept: 60), typed(800, kept: 40)]
-  back_at_1000(sessions, (ann, kim, path) => {
-    expect advice(ann) == "more_text 800" and advice(kim, path) == "keep"
+  days = [typed(800, kept: 60), typed(800, kept: 40), good(1000)]
+  with_pair(days, pair => {
+    expect advice(pair.hers(:speeds)) == "more_text 800" and advice(pair.kims(:speeds)) == "keep"
   })
 }
 
 test "an offer goes and comes back between batches, and no figure moves with it" with scenarios {
-  back_at_1000([good(800)], (ann, kim, path) => {
-    _ = share(ann, kim, Summary.all)
+  with_pair([good(800), good(1000)], pair => {
     figures = Summary.all.filter(summary => summary != :speeds)
-    before = figures.map(summary => kim.get("{path}/{summary.name}").body)
-    post(ann, afternoon(2), typed(800, undone: 40))
-    post(ann, afternoon(3), typed(1000, kept: 1))
-    expect advice(kim, path) == "keep"
-    post(ann, afternoon(4), typed(1000, undone: 60))
-    expect advice(kim, path) == "more_text 800"
-    expect figures.map(summary => kim.get("{path}/{summary.name}").body) == before
+    before = figures.map(summary => pair.kims(summary).body)
+    post(pair.ann, afternoon(2), typed(800, undone: 40))
+    post(pair.ann, afternoon(3), typed(1000, kept: 1))
+    expect advice(pair.kims(:speeds)) == "keep"
+    post(pair.ann, afternoon(4), typed(1000, undone: 60))
+    expect advice(pair.kims(:speeds)) == "more_text 800"
+    expect figures.map(summary => pair.kims(summary).body) == before
   })
 }
 
 test "a bad spell late in a session doesn't withdraw the offer for its start" with scenarios {
-  back_at_1000([good(800)], (ann, kim, path) => {
+  with_pair([good(800), good(1000)], pair => {
     var device = Device(grid(800))
     device.wait(600_000)
     device.type_and_undo(40)
     device.change_to(grid(1000))
     device.type_keys(1)
-    post(ann, afternoon(2), device)
-    expect advice(kim, path) == "more_text 800"
-    expect kim.get("{path}/speeds").int_at("suggestions.size") == 1
+    post(pair.ann, afternoon(2), device)
+    expect advice(pair.kims(:speeds)) == "more_text 800"
+    expect pair.kims(:speeds).int_at("suggestions.size") == 1
   })
 }
 
 test "a stage is still listed if its only batch is for a speed that's left out" with scenarios {
-  with_server(() => {
-    (ann, kim) = (sign_up("ann"), sign_up("kim"))
-    path = share(ann, kim, [:speeds])
-    post(ann, afternoon(0), good(800))
-    post(ann, afternoon(1), typed(1000, kept: 1))
-    expect advice(kim, path) == "not_enough_results"
+  with_pair([good(800), typed(1000, kept: 1)], pair => {
+    expect advice(pair.kims(:speeds)) == "not_enough_results"
   })
 }
 
@@ -560,13 +564,12 @@ fn with_a_break(until_ms: Int, flickers: Bool = false) -> Device {
 
 test "a break of over 30 seconds with the highlight out is a rest on a slow setting"
     with scenarios {
-  with_server(() => {
+  with_pair(pair => {
     (until_ms, flickers, typing_ms, rests) =
       each((57_000, false, 24_000, 1), (42_000, false, 54_000, 0), (45_000, true, 24_000, 1))
-    ann = sign_up("ann")
-    reply = send(ann, afternoon(0), with_a_break(until_ms, flickers))
+    reply = send(pair.ann, afternoon(0), with_a_break(until_ms, flickers))
     expect reply.int_at("totals.typing_ms") == typing_ms and reply.int_at("totals.rests") == rests
-    expect lit_rate_at(3000, ann) == if flickers { "4.80" } else { "5.00" }
+    expect lit_rate_at(3000, pair.hers(:settings)) == if flickers { "4.80" } else { "5.00" }
   })
 }
 
@@ -576,38 +579,32 @@ test "a break of over 30 seconds with the highlight out is a rest on a slow sett
 const third_edition_data = embed "third_edition_data/"
 const new_year = Moment.from_seconds(1_798_761_600)  // 2027-01-01T00:00:00Z
 
-fn with_data(files: [(Str, [u8])], scene: fn(TestClient, TestClient)) {
-  scenarios.run(main, autostart: false, () => {
-    for (name, bytes) in files { scenarios.write_file("data/{name}", bytes) }
-    start([])
-    scene(log_in("ann"), log_in("kim"))
-  })
-}
-
 test "a session that an earlier build recorded keeps its totals, and can be sent again"
     with scenarios {
-  with_data(third_edition_data, (ann, _) => {
-    again = send(ann, new_year, with_a_break(57_000))
+  with_old_data(third_edition_data, pair => {
+    again = send(pair.ann, new_year, with_a_break(57_000))
     expect again.status() == 200
     expect again.json_at("totals")
       == `{"presses":4,"selections":2,"useful_selections":2,"typing_ms":69000,"rests":0,`
         + `"late_presses":0,"double_presses":0,"missed_rounds":0}`
-    expect send(ann, new_year, with_a_break(57_001)).status() == 409
-    expect rate_at(3000, ann) == "1.74" and lit_rate_at(3000, ann) == "1.74"
+    expect send(pair.ann, new_year, with_a_break(57_001)).status() == 409
+    expect rate_at(3000, pair.hers(:settings)) == "1.74"
+    expect lit_rate_at(3000, pair.hers(:settings)) == "1.74"
   })
 }
 
 test "an earlier build's results and batches have their typing time as lit time, and go on from there"
     with scenarios {
-  with_data(third_edition_data, (ann, kim) => {
-    path = "/shared/{kim.get("/shared").text_at("typists.0.id")}"
-    expect send(ann, new_year + day, chasing(100, rounds: 12, once_in: 10)).status() == 200
-    expect lit_rate_at(500, ann) == "30.00" and lit_rate_at(500, kim, path) == "30.00"
+  with_old_data(third_edition_data, pair => {
+    expect send(pair.ann, new_year + day, chasing(100, rounds: 12, once_in: 10)).status() == 200
+    expect lit_rate_at(500, pair.hers(:settings)) == "30.00"
+    expect lit_rate_at(500, pair.kims(:settings)) == "30.00"
 
-    post(ann, new_year + day * 2, chasing(100, rounds: 12, once_in: 10))
+    post(pair.ann, new_year + day * 2, chasing(100, rounds: 12, once_in: 10))
     kill()
     start([])
-    expect lit_rate_at(500, ann) == "17.14" and lit_rate_at(500, kim, path) == "17.14"
+    expect lit_rate_at(500, pair.hers(:settings)) == "17.14"
+    expect lit_rate_at(500, pair.kims(:settings)) == "17.14"
   })
 }
 
@@ -618,11 +615,11 @@ fn three_words(undos_each: Int = 4) -> Device {
 }
 
 test "taking back a word doesn't make its right keys late" with scenarios {
-  with_server(() => {
-    ann = sign_up("ann")
-    reply = send(ann, afternoon(0), three_words(undos_each: each(4, 1)))
+  with_pair(pair => {
+    reply = send(pair.ann, afternoon(0), three_words(undos_each: each(4, 1)))
     expect reply.int_at("totals.useful_selections") == 12
-    expect reply.int_at("totals.late_presses") == 0 and advice(ann) == "not_enough_results"
+    expect reply.int_at("totals.late_presses") == 0
+    expect advice(pair.hers(:speeds)) == "not_enough_results"
   })
 }
 
@@ -632,12 +629,12 @@ const fourth_edition_data = embed "fourth_edition_data/"
 
 test "a session keeps the late presses that an earlier build found in its words, and can be sent again"
     with scenarios {
-  with_data(fourth_edition_data, (ann, _) => {
+  with_old_data(fourth_edition_data, pair => {
     var device = three_words()
-    again = send(ann, afternoon(0), device)
+    again = send(pair.ann, afternoon(0), device)
     expect again.status() == 200 and again.int_at("totals.late_presses") == 6
     device.tap([(1, 2)])
-    expect send(ann, afternoon(0), device).status() == 409
+    expect send(pair.ann, afternoon(0), device).status() == 409
   })
 }
 
@@ -654,16 +651,14 @@ fn chasing(keys: Int, rounds: Int, once_in: Int) -> Device {
 
 test "each stage has its own rate for lit time, and a helper's comes from the batches"
     with scenarios {
-  with_server(() => {
-    (ann, kim) = (sign_up("ann"), sign_up("kim"))
-    path = share(ann, kim, [:time_into_session])
+  with_pair(pair => {
     var device = chasing(100, rounds: 12, once_in: 10)
     device.wait(100_000)
     device.type_keys(1)
-    post(ann, afternoon(0), device)
-    post(ann, afternoon(1), chasing(20, rounds: 0, once_in: 1))
+    post(pair.ann, afternoon(0), device)
+    post(pair.ann, afternoon(1), chasing(20, rounds: 0, once_in: 1))
 
-    (hers, kims) = (ann.get("/summaries/time_into_session"), kim.get("{path}/time_into_session"))
+    (hers, kims) = (pair.hers(:time_into_session), pair.kims(:time_into_session))
     expect hers.json_at("stages.0.output.useful_per_lit_minute") == "13.33"
     expect hers.json_at("stages.1.output.useful_per_lit_minute") == "30.00"
     expect kims.json_at("stages.0.output.useful_per_lit_minute") == "12.00"
@@ -671,24 +666,14 @@ test "each stage has its own rate for lit time, and a helper's comes from the ba
   })
 }
 
-// Like `back_at_1000`, for any sessions.
-fn after_sessions(sessions: [Device], scene: fn(TestClient, TestClient, Str)) {
-  with_server(() => {
-    (ann, kim) = (sign_up("ann"), sign_up("kim"))
-    path = share(ann, kim, [:speeds, :settings])
-    for on_day, device in sessions { post(ann, afternoon(on_day), device) }
-
-    post(ann, afternoon(sessions.size), good(1000))
-    scene(ann, kim, path)
-  })
-}
-
 test "a faster speed isn't advised if long chases left her with less text" with scenarios {
-  after_sessions([chasing(100, rounds: 12, once_in: 10)], (ann, kim, path) => {
-    expect rate_at(500, ann) == "30.00" and lit_rate_at(500, ann) == "12.00"
-    expect rate_at(1000, ann) == "15.00" and lit_rate_at(1000, ann) == "15.00"
-    expect ann.get("/summaries/settings").int_at("settings.0.setting.step_ms") == 500
-    expect advice(ann) == "keep" and advice(kim, path) == "keep"
+  with_pair([chasing(100, rounds: 12, once_in: 10), good(1000)], pair => {
+    expect rate_at(500, pair.hers(:settings)) == "30.00"
+    expect lit_rate_at(500, pair.hers(:settings)) == "12.00"
+    expect rate_at(1000, pair.hers(:settings)) == "15.00"
+    expect lit_rate_at(1000, pair.hers(:settings)) == "15.00"
+    expect pair.hers(:settings).int_at("settings.0.setting.step_ms") == 500
+    expect advice(pair.both(:speeds)) == "keep"
   })
 }
 
@@ -701,17 +686,18 @@ test "rests with the highlight out don't count against a faster speed" with scen
     device.type_keys(1)
   }
 
-  after_sessions([device], (ann, kim, path) => {
-    expect rate_at(500, ann) == "30.00" and lit_rate_at(500, ann) == "30.00"
-    expect advice(ann) == "more_text 500" and advice(kim, path) == "more_text 500"
+  with_pair([device, good(1000)], pair => {
+    expect rate_at(500, pair.hers(:settings)) == "30.00"
+    expect lit_rate_at(500, pair.hers(:settings)) == "30.00"
+    expect advice(pair.both(:speeds)) == "more_text 500"
   })
 }
 
 test "a faster speed has to give at least as much text for each minute of lit time" with scenarios {
   (rounds, lit_rate, expected) = each((40, "15.00", "more_text 500"), (41, "14.81", "keep"))
-  after_sessions([chasing(100, rounds, once_in: 50)], (ann, kim, path) => {
-    expect lit_rate_at(500, ann) == lit_rate
-    expect advice(ann) == expected and advice(kim, path) == expected
+  with_pair([chasing(100, rounds, once_in: 50), good(1000)], pair => {
+    expect lit_rate_at(500, pair.hers(:settings)) == lit_rate
+    expect advice(pair.both(:speeds)) == expected
   })
 }
 
@@ -720,24 +706,25 @@ test "a long rest with the highlight moving counts for just two minutes against 
   device.type_keys(49)
   device.pass_rows(5 * 144)
   device.type_keys(51)
-  after_sessions([device], (ann, kim, path) => {
-    expect lit_rate_at(500, ann) == "18.79"
-    expect advice(ann) == "more_text 500" and advice(kim, path) == "more_text 500"
+  with_pair([device, good(1000)], pair => {
+    expect lit_rate_at(500, pair.hers(:settings)) == "18.79"
+    expect advice(pair.both(:speeds)) == "more_text 500"
   })
 }
 
 test "chases withdraw a helper's faster advice, though they fill no batch" with scenarios {
-  sessions = [chasing(100, rounds: 0, once_in: 1), chasing(5, rounds: 20, once_in: 1)]
-  after_sessions(sessions, (ann, kim, path) => {
-    expect lit_rate_at(500, ann) == "13.70" and lit_rate_at(500, kim, path) == "30.00"
-    expect advice(ann) == "keep" and advice(kim, path) == "keep"
+  days = [chasing(100, rounds: 0, once_in: 1), chasing(5, rounds: 20, once_in: 1), good(1000)]
+  with_pair(days, pair => {
+    expect lit_rate_at(500, pair.hers(:settings)) == "13.70"
+    expect lit_rate_at(500, pair.kims(:settings)) == "30.00"
+    expect advice(pair.both(:speeds)) == "keep"
   })
 }
 
 test "a helper isn't offered a faster speed while chases spoil its batches" with scenarios {
-  sessions = [chasing(100, rounds: 41, once_in: 50), chasing(10, rounds: 0, once_in: 1)]
-  after_sessions(sessions, (ann, kim, path) => {
-    expect advice(ann) == "more_text 500" and advice(kim, path) == "keep"
+  days = [chasing(100, rounds: 41, once_in: 50), chasing(10, rounds: 0, once_in: 1), good(1000)]
+  with_pair(days, pair => {
+    expect advice(pair.hers(:speeds)) == "more_text 500" and advice(pair.kims(:speeds)) == "keep"
   })
 }
 
@@ -763,9 +750,7 @@ test "however she's held up, she's sent faster just if a stopwatch on the highli
 
   // As many keys took 400 seconds at 1000 ms.
   expected = if lit_ms <= 400_000 { "more_text 500" } else { "keep" }
-  after_sessions([device], (ann, kim, path) => {
-    expect advice(ann) == expected and advice(kim, path) == expected
-  })
+  with_pair([device, good(1000)], pair => expect advice(pair.both(:speeds)) == expected)
 }
 
 table Pace | step_ms: Int {
@@ -805,9 +790,7 @@ fn expect_supported(reply: Reply, sittings: [Sitting]) {
 
 test "whatever her days are like, nobody is sent faster against her results" (days: Days)
     with scenarios {
-  with_server(() => {
-    (ann, kim) = (sign_up("ann"), sign_up("kim"))
-    path = share(ann, kim, [:speeds])
+  with_pair(pair => {
     var sittings = Pace.all.map(pace => Sitting { step_ms: pace.step_ms, kept: 100 })
     for (pace, outcome) in days {
       sittings.push(Sitting { step_ms: pace.step_ms, kept: outcome.kept, undone: outcome.undone })
@@ -819,9 +802,9 @@ test "whatever her days are like, nobody is sent faster against her results" (da
     }
 
     for on_day, sitting in sittings {
-      post(ann, afternoon(on_day), sitting.device())
-      expect_supported(ann.get("/summaries/speeds"), sittings[..on_day + 1])
-      expect_supported(kim.get("{path}/speeds"), sittings[..on_day + 1])
+      post(pair.ann, afternoon(on_day), sitting.device())
+      expect_supported(pair.hers(:speeds), sittings[..on_day + 1])
+      expect_supported(pair.kims(:speeds), sittings[..on_day + 1])
     }
   })
 }
@@ -831,8 +814,7 @@ type Errand = post(Day, Pace, Outcome) | post_again(Day) | erase | crash
 type Errands = List<Errand> where it.size <= 10
 
 // The useful selections and typing time at each speed.
-fn shown(client: TestClient, path: Str = "/summaries") -> Map<Int, (Int, Int)> {
-  reply = client.get("{path}/settings")
+fn shown(reply: Reply) -> Map<Int, (Int, Int)> {
   var found = Map<Int, (Int, Int)>()
   for at in 0..reply.int_at("settings.size") {
     output = "settings.{at}.output"
@@ -845,16 +827,14 @@ fn shown(client: TestClient, path: Str = "/summaries") -> Map<Int, (Int, Int)> {
 
 test "the server agrees with a plain list of her sessions, and of the batches" (errands: Errands)
     with scenarios {
-  with_server(() => {
-    (ann, kim) = (sign_up("ann"), sign_up("kim"))
-    path = share(ann, kim, [:settings])
-    post(kim, afternoon(0), typed(800, kept: 1))
+  with_pair(pair => {
+    post(pair.kim, afternoon(0), typed(800, kept: 1))
     var accepted = Map<Int, Sitting>(), batched = Map<Int, (Int, Int)>()
     for errand in errands {
       match errand {
         :post(on_day, pace, outcome) => {
           sitting = Sitting { step_ms: pace.step_ms, kept: outcome.kept, undone: outcome.undone }
-          status = send(ann, afternoon(on_day), sitting.device()).status()
+          status = send(pair.ann, afternoon(on_day), sitting.device()).status()
           if accepted.get(on_day) is some(earlier) {
             expect status == if earlier == sitting { 200 } else { 409 }
           } else {
@@ -863,10 +843,10 @@ test "the server agrees with a plain list of her sessions, and of the batches" (
           }
         }
         :post_again(on_day) => if accepted.get(on_day) is some(sitting) {
-          expect send(ann, afternoon(on_day), sitting.device()).status() == 200
+          expect send(pair.ann, afternoon(on_day), sitting.device()).status() == 200
         }
         :erase => {
-          expect ann.delete("/sessions").status() == 204
+          expect pair.ann.delete("/sessions").status() == 204
           accepted.clear()
           batched.clear()
         }
@@ -882,57 +862,29 @@ test "the server agrees with a plain list of her sessions, and of the batches" (
         if sums.0 >= (batched.get(step_ms)?.0 else 0) + 50 { batched[step_ms] = sums }
       }
 
-      expect shown(ann) == all and shown(kim, path) == batched
-      expect ann.get("/sessions").int_at("sessions.size") == accepted.size
+      expect shown(pair.hers(:settings)) == all and shown(pair.kims(:settings)) == batched
+      expect pair.ann.get("/sessions").int_at("sessions.size") == accepted.size
     }
 
-    expect shown(kim) == Map.of_pairs([(800, (1, 3_200))])
+    expect shown(pair.kim.get("/summaries/settings")) == Map.of_pairs([(800, (1, 3_200))])
   })
 }
 
 test "sessions that race with each other and with erasing are each counted whole, or gone"
     with scenarios {
-  with_server(() => {
-    (ann, kim) = (sign_up("ann"), sign_up("kim"))
-    path = share(ann, kim, [:settings])
+  with_pair(pair => {
     simulate(only: [], () => {
       _ = tasks.map_index(5, i => match i {
-        0 => expect ann.delete("/sessions").status() == 204
-        1 => expect shown(kim, path).all((_, sums) => sums == (60, 240_000))
-        else => post(ann, afternoon(i), typed(1000, kept: 20))
+        0 => expect pair.ann.delete("/sessions").status() == 204
+        1 => expect shown(pair.kims(:settings)).all((_, sums) => sums == (60, 240_000))
+        else => post(pair.ann, afternoon(i), typed(1000, kept: 20))
       })
     })
 
-    left = ann.get("/sessions").int_at("sessions.size")
-    expect (shown(ann).get(1000) else (0, 0)) == (20 * left, 80_000 * left)
-    expect shown(kim, path).get(1000) == if left == 3 { (60, 240_000) } else { none }
+    left = pair.ann.get("/sessions").int_at("sessions.size")
+    expect (shown(pair.hers(:settings)).get(1000) else (0, 0)) == (20 * left, 80_000 * left)
+    expect shown(pair.kims(:settings)).get(1000) == if left == 3 { (60, 240_000) } else { none }
   })
-}
-
-// Ann, and Kim, who may read every summary under `path`.
-data Pair { ann: TestClient, kim: TestClient, path: Text }
-
-fn with_pair(scene: fn(Pair)) {
-  with_server(() => {
-    (ann, kim) = (sign_up("ann"), sign_up("kim"))
-    scene(Pair { ann, kim, path: share(ann, kim, Summary.all) })
-  })
-}
-
-fn Pair.hers(self, summary: Summary) -> Reply { @ann.get("/summaries/{summary.name}") }
-
-fn Pair.kims(self, summary: Summary) -> Reply { @kim.get("{@path}/{summary.name}") }
-
-// A summary that they both get alike.
-fn Pair.both(self, summary: Summary) -> Reply {
-  reply = @hers(summary)
-  expect @kims(summary).body == reply.body
-  reply
-}
-
-fn Pair.advice(self) -> Text {
-  _ = @both(:speeds)
-  advice(@ann)
 }
 
 // The useful selections and their rate, such as "100 at 15.00".
@@ -973,7 +925,8 @@ test "after a good month, bad days show in her recent results, in whichever orde
       and figures(stages, "stages.0.output") == output
     expect figures(stages, "stages.1.recent") == "100 at 12.50"
     expect by_setting.json_at("settings.0.recent") == stages.json_at("stages.0.recent")
-    expect pair.advice() == if bad_days == 1 { "easier 1200" } else { "more_text 1200" }
+    expect advice(pair.both(:speeds))
+      == if bad_days == 1 { "easier 1200" } else { "more_text 1200" }
   })
 }
 
@@ -981,7 +934,7 @@ test "if she slows down by herself, her good month doesn't send her back" with s
   with_pair(pair => {
     pair.slow_down(bad_days: 2)
     post(pair.ann, afternoon(33), good(1200))
-    expect pair.advice() == "keep"
+    expect advice(pair.both(:speeds)) == "keep"
     expect weeks(pair.both(:progress)) == [
       "2024-01-29, 1000: 400 at 12.00",
       "2024-01-29, 1200: 100 at 12.50",
@@ -1075,16 +1028,11 @@ test "progress gives the first 1,000 rows, with a week's settings in the order o
 }
 
 test "a few good days at a faster speed don't outweigh all her results there" with scenarios {
-  with_pair(pair => {
-    for on_day in 0..=8 {
-      post(pair.ann, afternoon(on_day), if on_day <= 5 { bad(800) } else { good(800) })
-    }
-
-    post(pair.ann, afternoon(9), good(1000))
+  with_pair(List.filled(6, bad(800)) + List.filled(3, good(800)) + [good(1000)], pair => {
     stages = pair.both(:time_into_session)
     expect figures(stages, "stages.0.recent") == "300 at 18.75"
     expect figures(stages, "stages.0.output") == "600 at 12.50"
-    expect pair.advice() == "keep"
+    expect advice(pair.both(:speeds)) == "keep"
   })
 }
 
@@ -1094,7 +1042,7 @@ test "a stage is still listed when her current setting has nothing recent in it"
     device.wait(600_000)
     device.type_keys(100)
     post(pair.ann, afternoon(0), device)
-    expect pair.advice() == "keep"
+    expect advice(pair.both(:speeds)) == "keep"
     post(pair.ann, afternoon(91), good(1000))
     reply = pair.both(:speeds)
     expect reply.text_at("suggestions.0.advice") == "keep"
@@ -1112,15 +1060,13 @@ test "results stay recent for 90 days after her newest, whatever today's date is
     expect figures(by_setting, "settings.0.recent") == recent
     expect figures(by_setting, "settings.0.output") == "100 at 18.75"
     expect figures(pair.both(:time_into_session), "stages.0.recent") == recent
-    expect pair.advice() == expected
+    expect advice(pair.both(:speeds)) == expected
   })
 }
 
 test "a session that completes no batch can age her results, but not a helper's" with scenarios {
-  with_pair(pair => {
-    post(pair.ann, afternoon(0), good(800))
-    post(pair.ann, afternoon(1), good(1000))
-    expect pair.advice() == "more_text 800"
+  with_pair([good(800), good(1000)], pair => {
+    expect advice(pair.both(:speeds)) == "more_text 800"
     shown = Summary.all.filter(summary => summary != :speeds)
     before = shown.map(summary => pair.kims(summary).body)
 
@@ -1129,7 +1075,7 @@ test "a session that completes no batch can age her results, but not a helper's"
     expect figures(pair.kims(:settings), "settings.0.recent") == "100 at 18.75"
     expect weeks(pair.hers(:progress))[0] == "2024-04-01, 1000: 1 at 15.00"
     expect shown.map(summary => pair.kims(summary).body) == before
-    expect pair.advice() == "keep"
+    expect advice(pair.both(:speeds)) == "keep"
   })
 }
 
@@ -1156,15 +1102,9 @@ const undated_data = embed "undated_data/"
 
 fn undated_sessions() -> List<Device> { [good(800), good(1000), typed(1000, kept: 30)] }
 
-fn with_undated_data(scene: fn(Pair)) {
-  with_data(undated_data, (ann, kim) => {
-    scene(Pair { ann, kim, path: "/shared/{kim.get("/shared").text_at("typists.0.id")}" })
-  })
-}
-
 test "undated results are in every total but aren't recent, and those that were waiting join the next batch"
     with scenarios {
-  with_undated_data(pair => {
+  with_old_data(undated_data, pair => {
     expect pair.kims(:progress).status() == 404
     _ = share(pair.ann, pair.kim, Summary.all)
     before = Summary.all.map(summary => (pair.hers(summary).body, pair.kims(summary).body))
@@ -1185,7 +1125,7 @@ test "undated results are in every total but aren't recent, and those that were 
       }
     }
 
-    expect pair.advice() == "not_enough_results" and weeks(pair.both(:progress)) == []
+    expect advice(pair.both(:speeds)) == "not_enough_results" and weeks(pair.both(:progress)) == []
     post(pair.ann, afternoon(7), typed(1000, kept: 20))
     expect figures(pair.hers(:settings), "settings.1.recent") == "20 at 15.00"
     expect figures(pair.kims(:settings), "settings.1.recent") == "50 at 15.00"
@@ -1376,8 +1316,7 @@ test "a session is found by its start in any form that it could be posted in" wi
 }
 
 test "only she can mark a session, and only by its start and with true or false" with scenarios {
-  with_pair(pair => {
-    post(pair.ann, afternoon(0), good(1000))
+  with_pair([good(1000)], pair => {
     (ann, started_at) = (pair.ann, "2024-01-01T16:00:00Z")
     tablet = as_user("ann").with_login(ann.post("/devices", `{"label":"tablet"}`), token_at: "key")
     expect send_mark(ann, "2024-01-01T16:00:01Z").status() == 404
@@ -1407,7 +1346,7 @@ test "only she can mark a session, and only by its start and with true or false"
 }
 
 test "marking an undated session changes no summary, even if it's in a dated batch" with scenarios {
-  with_undated_data(pair => {
+  with_old_data(undated_data, pair => {
     _ = share(pair.ann, pair.kim, Summary.all)
     post(pair.ann, afternoon(7), typed(1000, kept: 20))
     before = pair.everything()
@@ -1440,7 +1379,7 @@ test "bad days that are set aside still count against a faster speed in all her 
 
     post(pair.ann, afternoon(7), good(1000))
     expect figures(pair.hers(:settings), "settings.1.recent") == "100 at 18.75"
-    expect pair.advice() == "keep"
+    expect advice(pair.both(:speeds)) == "keep"
   })
 }
 
@@ -1448,7 +1387,7 @@ test "setting bad days aside lets older results take their place, and putting th
     with scenarios {
   with_pair(pair => {
     pair.slow_down(bad_days: 2, is_newest_first: each(false, true))
-    expect pair.advice() == "more_text 1200"
+    expect advice(pair.both(:speeds)) == "more_text 1200"
     before = pair.everything()
     totals = [pair.both(:mistakes).body, pair.both(:keys).body]
     for (on_day, recent, expected) in [
@@ -1461,7 +1400,7 @@ test "setting bad days aside lets older results take their place, and putting th
         expect figures(pair.both(summary), "{row}.output") == "3100 at 14.53"
       }
 
-      expect pair.advice() == expected
+      expect advice(pair.both(:speeds)) == expected
       expect [pair.both(:mistakes).body, pair.both(:keys).body] == totals
     }
 
@@ -1475,20 +1414,14 @@ test "setting bad days aside lets older results take their place, and putting th
 }
 
 test "someone else's fast session isn't advised once it's set aside" with scenarios {
-  with_pair(pair => {
-    post(pair.ann, afternoon(0), good(600))
-    post(pair.ann, afternoon(1), good(1000))
-    expect pair.advice() == "more_text 600"
+  with_pair([good(600), good(1000)], pair => {
+    expect advice(pair.both(:speeds)) == "more_text 600"
     expect send_mark(pair.ann, "2024-01-01T16:00:00.000Z").status() == 200
-    expect pair.advice() == "keep"
+    expect advice(pair.both(:speeds)) == "keep"
     expect figures(pair.both(:settings), "settings.0.recent") == "null"
     expect figures(pair.both(:settings), "settings.0.output") == "100 at 25.00"
     expect weeks(pair.both(:progress)) == ["2024-01-01, 1000: 100 at 15.00"]
   })
-}
-
-fn Pair.post_days(self, days: [Device]) {
-  for on_day, device in days { post(@ann, afternoon(on_day), device) }
 }
 
 // Five bad days at 800 ms, this many good ones, and then a good day at 1000 ms.
@@ -1498,45 +1431,42 @@ fn after_five_bad_days(good_days: Int) -> List<Device> {
 
 test "someone else's good days don't make up for her bad ones, once they're set aside"
     with scenarios {
-  with_pair(pair => {
-    pair.post_days(after_five_bad_days(25))
-    expect pair.advice() == "more_text 800"
+  with_pair(after_five_bad_days(25), pair => {
+    expect advice(pair.both(:speeds)) == "more_text 800"
     for on_day in 8..=29 { pair.set_aside(on_day) }
-    expect pair.advice() == "keep"
+    expect advice(pair.both(:speeds)) == "keep"
     for on_day in 8..=29 { pair.put_back(on_day) }
-    expect pair.advice() == "more_text 800"
+    expect advice(pair.both(:speeds)) == "more_text 800"
   })
 }
 
 test "nor does setting her bad days aside leave a few good ones to send her faster" with scenarios {
-  with_pair(pair => {
-    pair.post_days(after_five_bad_days(3))
+  with_pair(after_five_bad_days(3), pair => {
     for on_day in 0..5 { pair.set_aside(on_day) }
-    expect pair.advice() == "keep"
+    expect advice(pair.both(:speeds)) == "keep"
   })
 }
 
 test "the 90 days count from the newest entry that isn't set aside" with scenarios {
-  with_pair(pair => {
-    post(pair.ann, afternoon(0), good(800))
-    for on_day in [1, 91] { post(pair.ann, afternoon(on_day), good(1000)) }
-    expect pair.advice() == "keep" and figures(pair.both(:settings), "settings.0.recent") == "null"
+  with_pair([good(800), good(1000)], pair => {
+    post(pair.ann, afternoon(91), good(1000))
+    expect advice(pair.both(:speeds)) == "keep"
+    expect figures(pair.both(:settings), "settings.0.recent") == "null"
     pair.set_aside(91)
     expect figures(pair.both(:settings), "settings.0.recent") == "100 at 18.75"
-    expect pair.advice() == "more_text 800"
+    expect advice(pair.both(:speeds)) == "more_text 800"
   })
 }
 
 test "with her only session set aside, nothing is recent, but it still gives her current setting"
     with scenarios {
-  with_pair(pair => {
-    post(pair.ann, afternoon(0), good(1000))
+  with_pair([good(1000)], pair => {
     pair.set_aside(0)
     for _ in 0..2 {
       expect figures(pair.both(:settings), "settings.0.recent") == "null"
       expect pair.both(:progress).body == `{"weeks":[]}`
       expect pair.both(:speeds).int_at("current.step_ms") == 1000
-      expect pair.advice() == "not_enough_results"
+      expect advice(pair.both(:speeds)) == "not_enough_results"
       expect send(pair.ann, afternoon(0), good(1000)).status() == 200
       kill()
       start([])
@@ -1586,8 +1516,7 @@ test "a session that's set aside while it waits still fills its batch, which sho
 }
 
 test "a session is set aside in each of its settings and stages, and in no other" with scenarios {
-  with_pair(pair => {
-    post(pair.ann, afternoon(0), good(900))
+  with_pair([good(900)], pair => {
     var device = good(1000)
     device.wait(200_000)
     device.type_keys(60)
@@ -1607,9 +1536,8 @@ const unnumbered_data = embed "unnumbered_data/"
 
 test "a session from before batches were numbered takes just its own batch from a helper"
     with scenarios {
-  with_data(unnumbered_data, (ann, kim) => {
-    pair = Pair { ann, kim, path: "/shared/{kim.get("/shared").text_at("typists.0.id")}" }
-    expect ann.get("/sessions").json_at("sessions.0.set_aside") == "false"
+  with_old_data(unnumbered_data, pair => {
+    expect pair.ann.get("/sessions").json_at("sessions.0.set_aside") == "false"
     post(pair.ann, afternoon(28), typed(1000, kept: 40))
     post(pair.ann, afternoon(35), typed(1000, kept: 80))
     before = pair.everything()
@@ -1689,7 +1617,8 @@ test "whatever she sets aside, summaries agree with plain lists, and putting all
         }
       }
 
-      expect shown(pair.ann) == shown(bo) and shown(pair.kim, pair.path) == shown(jo, unmarked.path)
+      expect shown(pair.hers(:settings)) == shown(unmarked.hers(:settings))
+      expect shown(pair.kims(:settings)) == shown(unmarked.kims(:settings))
     }
 
     for date in aside { pair.mark(date, false) }
@@ -1730,15 +1659,14 @@ test "she's sent faster just if her results support it both with and without wha
       aside = [0, 1, 2, 3].filter(kind => (bits >> kind) % 2 == 1).map(kind => kinds[kind])
       for on_day, sitting in spells { pair.mark(afternoon(on_day), aside.has(sitting)) }
       left = spells.filter(sitting => not aside.has(sitting)) + lately
-      expect pair.advice()
+      expect advice(pair.both(:speeds))
         == if is_800_better(all) and is_800_better(left) { "more_text 800" } else { "keep" }
     }
   })
 }
 
 test "whatever fails, a mark that was accepted is kept, as sessions race with it" with scenarios {
-  with_pair(pair => {
-    post(pair.ann, afternoon(0), typed(1000, kept: 20))
+  with_pair([typed(1000, kept: 20)], pair => {
     bodies = [0, 7, 14].map(on_day => typed(1000, kept: 20).body(afternoon(on_day)))
     replies = simulate(() => tasks.map_index(4, i => {
       if i == 3 {
@@ -1762,8 +1690,7 @@ test "whatever fails, a mark that was accepted is kept, as sessions race with it
 }
 
 test "a mark that races with erasing doesn't bring the session back" with scenarios {
-  with_pair(pair => {
-    post(pair.ann, afternoon(0), typed(1000, kept: 1))
+  with_pair([typed(1000, kept: 1)], pair => {
     simulate(only: [], () => {
       _ = tasks.map_index(3, i => match i {
         0 => expect pair.ann.delete("/sessions").status() == 204
@@ -1776,27 +1703,26 @@ test "a mark that races with erasing doesn't bring the session back" with scenar
 }
 
 test "she's asked to try slower once it takes six presses to keep a key" with scenarios {
-  with_pair(pair => {
-    (slips, expected) = each(
-      (List.filled(2, 50), "try_slower 1250"),
-      ([50, 49], "keep"),
-      (List.filled(7, 50), "try_slower 1250"),
-    )
+  (slips, expected) = each(
+    (List.filled(2, 50), "try_slower 1250"),
+    ([50, 49], "keep"),
+    (List.filled(7, 50), "try_slower 1250"),
+  )
 
-    pair.post_days([good(1000)] + slips.map(count => typed(1000, undone: count)))
+  with_pair([good(1000)] + slips.map(count => typed(1000, undone: count)), pair => {
     expect pair.hers(:mistakes).contains(`"late_presses":0,"double_presses":0,"missed_rounds":0`)
-    expect advice(pair.ann) == expected and advice(pair.kim, pair.path) == "keep"
+    expect advice(pair.hers(:speeds)) == expected and advice(pair.kims(:speeds)) == "keep"
 
     // Kim hears of it once the slips are in a batch.
     if slips.size == 7 {
       post(pair.ann, afternoon(8), typed(1000, kept: 50))
-      expect advice(pair.kim, pair.path) == "try_slower 1250"
+      expect advice(pair.kims(:speeds)) == "try_slower 1250"
     }
   })
 }
 
 test "she's asked to try slower if she can't even hit the right row" with scenarios {
-  with_server(() => {
+  with_pair(pair => {
     (times, expected) = each((40, "try_slower 1250"), (39, "not_enough_results"))
     var device = Device()
     for _ in 0..times {
@@ -1804,17 +1730,15 @@ test "she's asked to try slower if she can't even hit the right row" with scenar
       device.pass_keys(2, 12)
     }
 
-    ann = sign_up("ann")
-    reply = send(ann, afternoon(0), device)
+    reply = send(pair.ann, afternoon(0), device)
     expect reply.int_at("totals.presses") == times and reply.int_at("totals.selections") == 0
     expect times != 40 or reply.int_at("totals.typing_ms") == 566_000
-    expect advice(ann) == expected
+    expect advice(pair.hers(:speeds)) == expected
   })
 }
 
 test "a try at erasing one session gets 400 and erases nothing" with scenarios {
-  with_pair(pair => {
-    for on_day in 0..2 { post(pair.ann, afternoon(on_day), good(1000)) }
+  with_pair(List.filled(2, good(1000)), pair => {
     before = (pair.ann.get("/sessions").body, pair.everything())
     for (path, body) in [
       ("/sessions?started_at=2024-01-01T16:00:00Z", ""),
@@ -1847,8 +1771,7 @@ fn send_naming(client: TestClient, method: Str, path: Str, naming: Naming, start
 
 test "a request that names one session erases none, wherever it's sent and however it names it"
     with scenarios {
-  with_pair(pair => {
-    for on_day in 0..2 { post(pair.ann, afternoon(on_day), typed(1000, kept: 1)) }
+  with_pair(List.filled(2, typed(1000, kept: 1)), pair => {
     before = pair.ann.get("/sessions").body
     (path, naming) = (each("/sessions", "/me", "/helpers/kim", "/devices"), each(Naming.all))
 
@@ -1985,7 +1908,8 @@ test "nor can a helper who already has figures, a faster offer and a swap" with 
       () => send(ann, afternoon(2), saying([(1, 1)])),
     )
 
-    expect advice(kim, path) == "more_text 400" and useful_selections(kim, "{path}/settings") == 120
+    expect advice(kim.get("{path}/speeds")) == "more_text 400"
+    expect useful_selections(kim.get("{path}/settings")) == 120
     expect kim.get("{path}/keys").int_at("swaps.size") == 1
     worlds.also_get(Summary.all.map(summary => "{path}/{summary.name}"))
   })
@@ -2167,7 +2091,7 @@ test "joining with no name that can be read gets 400 and bad_name" with scenario
 
 test "someone who joined with an address under an earlier build can still log in and post"
     with scenarios {
-  with_data(fourth_edition_data, (_, _) => {
+  with_old_data(fourth_edition_data, _ => {
     post(log_in("lee@clinic.org"), afternoon(0), typed(1000, kept: 1))
   })
 }
