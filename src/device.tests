@@ -149,3 +149,39 @@ pub fn typed(step_ms: Int, kept: Int = 0, undone: Int = 0) -> Device {
 pub fn good(step_ms: Int) -> Device { typed(step_ms, kept: 100) }
 
 pub fn bad(step_ms: Int) -> Device { typed(step_ms, kept: 50, undone: 25) }
+
+// A key at 3,000 ms and a pause, and then a key that starts at this time. In between, the highlight
+// may come back on for a second.
+pub fn with_a_break(until_ms: Int, flickers: Bool = false) -> Device {
+  var device = Device(grid(3000))
+  device.type_keys(1)
+  device.pause()
+  if flickers {
+    device.wait(16_000)
+    device.light(0)
+    device.wait(1000)
+    device.pause()
+  }
+
+  device.wait(until_ms - device.now_ms)
+  device.type_keys(1)
+  device
+}
+
+// Three words, each of which she takes back and types again with another last key.
+pub fn three_words(undos_each: Int = 4) -> Device {
+  var device = Device()
+  for _ in 0..3 { device.retype_word(undos_each) }
+  device
+}
+
+// Keys at 500 ms, with extra rounds before the last of each `once_in`.
+pub fn chasing(keys: Int, rounds: Int, once_in: Int) -> Device {
+  var device = Device(grid(500))
+  for key in 1..=keys {
+    if key % once_in == 0 { device.pass_rows(5 * rounds) }
+    device.type_keys(1)
+  }
+
+  device
+}

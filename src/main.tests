@@ -6,48 +6,19 @@ import server/access_test { Customer }
 import server/request_search
 import server/scenarios { Reply, TestClient, anonymous, as_user, day, kill, start, wait }
 import server/two_worlds
-import ./device { Device, afternoon, bad, good, grid, typed }
+import ./device { Device, afternoon, bad, chasing, good, grid, three_words, typed, with_a_break }
 import ./setting { Layout, Setting }
 import ./summaries { Summary }
-
-fn with_server(scenario: fn()) { scenarios.run(main, scenario) }
-
-fn sign_up(name: Str) -> TestClient {
-  as_user(name).with_login(anonymous().post("/join", "name={name}&password={name}+password", :form))
+import ./scenes/model {
+  Dated, Outcome, Pace, Sitting, When, add_up, as_entry, expect_from, expect_supported,
+  plain_recent,
 }
-
-fn log_in(name: Str) -> TestClient {
-  as_user(name)
-    .with_login(anonymous().post("/login", "name={name}&password={name}+password", :form))
+import ./scenes/replies {
+  advice, figures, lit_rate_at, rate_at, settings_in, shown, useful_selections, weeks,
 }
-
-fn send(client: TestClient, started_at: Moment, session: Device) -> Reply {
-  client.post("/sessions", session.body(started_at))
-}
-
-// Sends a session that has to be accepted as a new one.
-fn post(client: TestClient, started_at: Moment, session: Device) {
-  expect send(client, started_at, session).status() == 201
-}
-
-// Returns the path under which the helper reads her summaries.
-fn share(typist: TestClient, helper: TestClient, summaries: [Summary]) -> Text {
-  chosen = json.object().put("summaries", summaries.map(summary => "{summary.name}")).finish()
-  expect typist.put("/helpers/{helper.name}", chosen).status() == 200
-  "/shared/{helper.get("/shared").text_at("typists.0.id")}"
-}
-
-// Ann, and her helper Kim, who reads her summaries under `path`.
-data Pair { ann: TestClient, kim: TestClient, path: Text }
-
-// The usual scene. Ann shares every summary with Kim, and posts one session on each day from day 0.
-fn with_pair(days: [Device] = [], scene: fn(Pair)) {
-  with_server(() => {
-    (ann, kim) = (sign_up("ann"), sign_up("kim"))
-    path = share(ann, kim, Summary.all)
-    for on_day, session in days { post(ann, afternoon(on_day), session) }
-    scene(Pair { ann, kim, path })
-  })
+import ./scenes/set_up {
+  Pair, log_in, post, readable, send, send_mark, share, sign_up, with_events, with_pair,
+  with_server,
 }
 
 // Starts the server on a data folder that an earlier build wrote, where both have already joined.
@@ -59,43 +30,6 @@ fn with_old_data(files: [(Str, [u8])], scene: fn(Pair)) {
     ann = as_user("ann").with_login(login)
     scene(Pair { ann, kim: log_in("kim"), path: "/shared/{login.text_at("id")}" })
   })
-}
-
-fn Pair.hers(self, summary: Summary) -> Reply { @ann.get("/summaries/{summary.name}") }
-
-fn Pair.kims(self, summary: Summary) -> Reply { @kim.get("{@path}/{summary.name}") }
-
-// A summary that they both get alike.
-fn Pair.both(self, summary: Summary) -> Reply {
-  reply = @hers(summary)
-  expect @kims(summary).body == reply.body
-  reply
-}
-
-// The advice for the first stage in a reply to `speeds`, such as "keep" or "more_text 800".
-fn advice(reply: Reply) -> Text {
-  name = reply.text_at("suggestions.0.advice")
-  if reply.json_at("suggestions.0.change_to") == "null" { return name }
-  "{name} {reply.int_at("suggestions.0.change_to.step_ms")}"
-}
-
-// These four read a reply to `settings`.
-fn useful_selections(reply: Reply) -> Int { reply.int_at("settings.0.output.useful_selections") }
-
-fn rate_at(step_ms: Int, reply: Reply) -> Text? { figure_at("useful_per_minute", step_ms, reply) }
-
-fn lit_rate_at(step_ms: Int, reply: Reply) -> Text? {
-  figure_at("useful_per_lit_minute", step_ms, reply)
-}
-
-fn figure_at(name: Str, step_ms: Int, reply: Reply) -> Text? {
-  for at in 0..reply.int_at("settings.size") {
-    if reply.int_at("settings.{at}.setting.step_ms") == step_ms {
-      return reply.json_at("settings.{at}.output.{name}")
-    }
-  }
-
-  none
 }
 
 test "a session is recorded once, and survives a crash" with scenarios {
@@ -263,11 +197,6 @@ test "a session with no time or no useful keys has no rates" with scenarios {
   })
 }
 
-fn with_events(events: Str, started_at: Str = "2024-01-01T16:00:00Z") -> Text {
-  setting = `{"layout":{"name":"abc","rows":2,"columns":3},"step_ms":1000}`
-  "\{\"started_at\":\"{started_at}\",\"setting\":{setting},\"events\":[{events}]}"
-}
-
 test "a session that can't have happened is refused, and so is one with letters" with scenarios {
   with_server(() => {
     ann = sign_up("ann")
@@ -412,14 +341,6 @@ test "a device's key can only post sessions, until it's revoked" with scenarios 
   })
 }
 
-fn readable(helper: TestClient, path: Str) -> List<Summary> {
-  Summary.all.filter(summary => {
-    status = helper.get("{path}/{summary.name}").status()
-    expect status == 200 or status == 404
-    status == 200
-  })
-}
-
 test "a helper reads just what she chose, until she takes it back" with scenarios {
   with_server(() => {
     (ann, kim, bo) = (sign_up("ann"), sign_up("kim"), sign_up("bo"))
@@ -544,24 +465,6 @@ test "a stage is still listed if its only batch is for a speed that's left out" 
   })
 }
 
-// A key at 3,000 ms and a pause, and then a key that starts at this time. In between, the highlight
-// may come back on for a second.
-fn with_a_break(until_ms: Int, flickers: Bool = false) -> Device {
-  var device = Device(grid(3000))
-  device.type_keys(1)
-  device.pause()
-  if flickers {
-    device.wait(16_000)
-    device.light(0)
-    device.wait(1000)
-    device.pause()
-  }
-
-  device.wait(until_ms - device.now_ms)
-  device.type_keys(1)
-  device
-}
-
 test "a break of over 30 seconds with the highlight out is a rest on a slow setting"
     with scenarios {
   with_pair(pair => {
@@ -608,12 +511,6 @@ test "an earlier build's results and batches have their typing time as lit time,
   })
 }
 
-fn three_words(undos_each: Int = 4) -> Device {
-  var device = Device()
-  for _ in 0..3 { device.retype_word(undos_each) }
-  device
-}
-
 test "taking back a word doesn't make its right keys late" with scenarios {
   with_pair(pair => {
     reply = send(pair.ann, afternoon(0), three_words(undos_each: each(4, 1)))
@@ -636,17 +533,6 @@ test "a session keeps the late presses that an earlier build found in its words,
     device.tap([(1, 2)])
     expect send(pair.ann, afternoon(0), device).status() == 409
   })
-}
-
-// Keys at 500 ms, with extra rounds before the last of each `once_in`.
-fn chasing(keys: Int, rounds: Int, once_in: Int) -> Device {
-  var device = Device(grid(500))
-  for key in 1..=keys {
-    if key % once_in == 0 { device.pass_rows(5 * rounds) }
-    device.type_keys(1)
-  }
-
-  device
 }
 
 test "each stage has its own rate for lit time, and a helper's comes from the batches"
@@ -753,40 +639,7 @@ test "however she's held up, she's sent faster just if a stopwatch on the highli
   with_pair([device, good(1000)], pair => expect advice(pair.both(:speeds)) == expected)
 }
 
-table Pace | step_ms: Int {
-  fast     | 800
-  middling | 900
-  slow     | 1000
-}
-
-table Outcome | kept: Int | undone: Int {
-  only_slips  | 0         | 40
-  mixed       | 30        | 10
-  one_slip    | 0         | 1
-  no_slips    | 60        | 0
-}
-
 type Days = List<(Pace, Outcome)> where 1 <= it.size <= 6
-
-// A plain model of a session that `typed` makes.
-data Sitting { step_ms: Int, kept: Int = 0, undone: Int = 0 }
-
-fn Sitting.device(self) -> Device { typed(@step_ms, @kept, @undone) }
-
-// Her useful selections and typing time at one speed.
-fn add_up(sittings: [Sitting], step_ms: Int) -> (Int, Int) {
-  matching = sittings.filter(sitting => sitting.step_ms == step_ms)
-  steps = matching.sum(sitting => 4 * sitting.kept + 8 * sitting.undone)
-  (matching.sum(sitting => sitting.kept), steps * step_ms)
-}
-
-fn expect_supported(reply: Reply, sittings: [Sitting]) {
-  if reply.json_at("suggestions.0.change_to") == "null" { return }
-  (from, to) = (reply.int_at("current.step_ms"), reply.int_at("suggestions.0.change_to.step_ms"))
-  (usual, usual_ms) = add_up(sittings, from)
-  (new, new_ms) = add_up(sittings, to)
-  expect to >= from or 100 * new * usual_ms >= 105 * usual * new_ms
-}
 
 test "whatever her days are like, nobody is sent faster against her results" (days: Days)
     with scenarios {
@@ -812,18 +665,6 @@ test "whatever her days are like, nobody is sent faster against her results" (da
 type Day = Int where 0 <= it < 4
 type Errand = post(Day, Pace, Outcome) | post_again(Day) | erase | crash
 type Errands = List<Errand> where it.size <= 10
-
-// The useful selections and typing time at each speed.
-fn shown(reply: Reply) -> Map<Int, (Int, Int)> {
-  var found = Map<Int, (Int, Int)>()
-  for at in 0..reply.int_at("settings.size") {
-    output = "settings.{at}.output"
-    found[reply.int_at("settings.{at}.setting.step_ms")] =
-      (reply.int_at("{output}.useful_selections"), reply.int_at("{output}.typing_ms"))
-  }
-
-  found
-}
 
 test "the server agrees with a plain list of her sessions, and of the batches" (errands: Errands)
     with scenarios {
@@ -885,33 +726,6 @@ test "sessions that race with each other and with erasing are each counted whole
     expect (shown(pair.hers(:settings)).get(1000) else (0, 0)) == (20 * left, 80_000 * left)
     expect shown(pair.kims(:settings)).get(1000) == if left == 3 { (60, 240_000) } else { none }
   })
-}
-
-// The useful selections and their rate, such as "100 at 15.00".
-fn figures(reply: Reply, path: Str) -> Text {
-  if reply.json_at(path) == "null" { return "null" }
-  "{reply.int_at("{path}.useful_selections")} at {reply.json_at("{path}.useful_per_minute")}"
-}
-
-// Each row of `progress`, such as "2024-01-08, 1000: 100 at 15.00".
-fn weeks(reply: Reply) -> List<Text> {
-  List.filled_by(reply.int_at("weeks.size"), at => {
-    (week, step_ms) = (reply.text_at("weeks.{at}.week"), reply.int_at("weeks.{at}.setting.step_ms"))
-    "{week}, {step_ms}: {figures(reply, "weeks.{at}.output")}"
-  })
-}
-
-// A good day at 1200 ms, 30 good days at 1000 ms, and then this many bad ones. They're posted in
-// either order.
-fn Pair.slow_down(self, bad_days: Int, is_newest_first: Bool = false) {
-  for nth in 0..=30 + bad_days {
-    on_day = if is_newest_first { 30 + bad_days - nth } else { nth }
-    post(
-      @ann,
-      afternoon(on_day),
-      if on_day == 0 { good(1200) } else if on_day <= 30 { good(1000) } else { bad(1000) },
-    )
-  }
 }
 
 test "after a good month, bad days show in her recent results, in whichever order they're posted"
@@ -999,11 +813,6 @@ test "weeks go by UTC, however long ago they were" with scenarios {
       expect ann.get("/summaries/progress").text_at("weeks.0.week") == week
     }
   })
-}
-
-fn settings_in(reply: Reply, rows: Str) -> List<Setting> {
-  parsed = json.parse(reply.body)
-  parsed.at(rows).items().map(row => row.at("setting").decode<Setting>())
 }
 
 test "progress gives the first 1,000 rows, with a week's settings in the order of mistakes"
@@ -1134,66 +943,8 @@ test "undated results are in every total but aren't recent, and those that were 
   })
 }
 
-// The days lie either side of the end of a week, and of 90 days apart.
-table When | day: Int {
-  first    | 0
-  sunday   | 6
-  monday   | 7
-  day_90   | 90
-  day_97   | 97
-}
-
 data Visit { when: When, pace: Pace, outcome: Outcome, is_thrice: Bool }
 type Visits = List<Visit> where 1 <= it.size <= 6
-
-// A plain model of an entry. All of its sessions have one speed.
-data Dated { date: Moment, sittings: List<Sitting> }
-
-fn plain_recent(dated: [Dated]) -> List<Sitting> {
-  var taken = List<Sitting>()
-  newest_first = dated.sorted_by(entry => entry.date).reversed()
-  for entry in newest_first {
-    step_ms = entry.sittings[0].step_ms
-    selections = taken.sum(one => if one.step_ms == step_ms { one.kept + one.undone } else { 0 })
-    has_enough = selections >= 300 and add_up(taken, step_ms).1 >= 180_000
-    if not has_enough and entry.date + day * 90 >= newest_first[0].date {
-      taken.extend(entry.sittings)
-    }
-  }
-
-  taken
-}
-
-fn sums_at(reply: Reply, path: Str) -> (Int, Int) {
-  if reply.json_at(path) == "null" { return (0, 0) }
-  (reply.int_at("{path}.useful_selections"), reply.int_at("{path}.typing_ms"))
-}
-
-fn expect_from(dated: [Dated], by_setting: Reply, progress: Reply) {
-  for at, setting in settings_in(by_setting, "settings") {
-    expect sums_at(by_setting, "settings.{at}.recent")
-      == add_up(plain_recent(dated), setting.step_ms)
-  }
-
-  var rows = List<(Text, Int, (Int, Int))>()
-  for (monday, week) in [
-    (91, "2024-04-01"),
-    (84, "2024-03-25"),
-    (7, "2024-01-08"),
-    (0, "2024-01-01"),
-  ] {
-    within_week = dated.filter(entry => afternoon(monday) <= entry.date < afternoon(monday + 7))
-    for pace in Pace.all {
-      sums = add_up(within_week.flat_map(entry => entry.sittings), pace.step_ms)
-      if sums != (0, 0) { rows.push((week, pace.step_ms, sums)) }
-    }
-  }
-
-  expect rows == List.filled_by(progress.int_at("weeks.size"), at => {
-    step_ms = progress.int_at("weeks.{at}.setting.step_ms")
-    (progress.text_at("weeks.{at}.week"), step_ms, sums_at(progress, "weeks.{at}.output"))
-  })
-}
 
 test "recent results and progress agree with plain lists of entries, and hers don't depend on the order of posting" (
   visits: Visits,
@@ -1250,24 +1001,6 @@ test "whatever fails, sessions that race are each in her entries once, and in on
       == ["15", "08", "01"].map(monday => "2024-01-{monday}, 1000: 20 at 15.00")
     expect weeks(pair.kims(:progress)) == ["2024-01-15, 1000: 60 at 15.00"]
   })
-}
-
-fn send_mark(client: TestClient, started_at: Str, set_aside: Bool = true) -> Reply {
-  client.put("/sessions/{started_at}", json.object().put("set_aside", set_aside).finish())
-}
-
-fn Pair.mark(self, started_at: Moment, set_aside: Bool) {
-  reply = send_mark(@ann, "{started_at}", set_aside)
-  expect reply.status() == 200 and reply.json_at("set_aside") == "{set_aside}"
-}
-
-fn Pair.set_aside(self, on_day: Int) { @mark(afternoon(on_day), true) }
-
-fn Pair.put_back(self, on_day: Int) { @mark(afternoon(on_day), false) }
-
-// Her six summaries, each with Kim's.
-fn Pair.everything(self) -> List<(Text, Text)> {
-  Summary.all.map(summary => (@hers(summary).body, @kims(summary).body))
 }
 
 test "a mark changes nothing else in a session, and lasts until she puts it back or erases it"
@@ -1564,12 +1297,6 @@ test "a session from before batches were numbered takes just its own batch from 
 // Posts a session, or marks one of those that have been posted.
 type Turn = post(When, Pace, Outcome) | mark(u8, Bool)
 type Turns = List<Turn> where it.size <= 12
-
-// A plain model of a batch, which is the sessions that went into it.
-fn as_entry(batch: [Dated]) -> Dated {
-  date = batch.map(session => session.date).max() else panic("it has a session")
-  Dated { date, sittings: batch.flat_map(session => session.sittings) }
-}
 
 test "whatever she sets aside, summaries agree with plain lists, and putting all back leaves no trace" (
   turns: Turns,
