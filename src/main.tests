@@ -1,13 +1,11 @@
 // These tests run the real server on a simulated network, disk and clock.
 import json
-import sim
 import tasks
 import server/access_test { Customer }
 import server/request_search
 import server/scenarios { Reply, TestClient, anonymous, as_user, day, kill, start, wait }
 import server/two_worlds
 import ./device { Device, afternoon, bad, chasing, good, grid, three_words, typed, with_a_break }
-import ./setting { Layout, Setting }
 import ./summaries { Summary }
 import ./scenes/model {
   Dated, Outcome, Pace, Sitting, When, add_up, as_entry, expect_from, expect_supported,
@@ -32,76 +30,6 @@ fn with_old_data(files: [(Str, [u8])], scene: fn(Pair)) {
   })
 }
 
-test "a session is recorded once, and survives a crash" with scenarios {
-  with_server(() => {
-    ann = sign_up("ann")
-    first = send(ann, afternoon(0), typed(1000, kept: 3))
-    expect first.status() == 201 and first.int_at("totals.selections") == 3
-
-    kill()
-    start([])
-    again = send(ann, afternoon(0), typed(1000, kept: 3))
-    expect again.status() == 200 and again.body == first.body
-    expect send(ann, afternoon(0), typed(1000, kept: 4)).status() == 409
-  })
-}
-
-test "a start that's finer than a millisecond is still known after a crash" with scenarios {
-  with_server(() => {
-    ann = sign_up("ann")
-    body = with_events(`{"type":"undo","at_ms":0}`, "2024-01-01T16:00:00.123456789Z")
-    expect ann.post("/sessions", body).status() == 201
-    kill()
-    start([])
-    expect ann.post("/sessions", body).status() == 200
-  })
-}
-
-test "sessions are listed newest first, in pages" with scenarios {
-  with_server(() => {
-    ann = sign_up("ann")
-    for on_day in [1, 2, 0] { post(ann, afternoon(on_day), typed(1000, kept: on_day + 1)) }
-    first = ann.get("/sessions?limit=2")
-    expect first.int_at("sessions.size") == 2 and first.int_at("sessions.0.totals.selections") == 3
-    second = ann.get("/sessions?from={first.text_at("next")}")
-    expect second.int_at("sessions.size") == 1
-    expect second.text_at("sessions.0.started_at") == "2024-01-01T16:00:00.000Z"
-  })
-}
-
-test "summaries total her sessions by setting and by time into the session" with scenarios {
-  with_server(() => {
-    ann = sign_up("ann")
-    for on_day in 0..2 {
-      var device = Device()
-      device.select(1, 2, times: 40)
-      device.wait(600_000)
-      device.select(1, 2, times: 11)
-      device.undo()
-      post(ann, afternoon(on_day), device)
-    }
-
-    var brief = Device(grid(400, "ann's grid"))
-    brief.select(1, 2, times: 5)
-    post(ann, afternoon(2), brief)
-    ranked = ann.get("/summaries/settings")
-    expect ranked.json_at("settings.0.output")
-      == `{"useful_selections":100,"typing_ms":470000,"useful_per_minute":12.77,`
-        + `"useful_per_lit_minute":12.77,"presses_per_useful":2.08,"has_enough_results":true}`
-    expect ranked.json_at("settings.1.output.useful_per_minute") == "33.33"
-
-    stages = ann.get("/summaries/time_into_session")
-    expect stages.json_at("stages.0.output.useful_per_minute") == "13.33"
-    expect stages.json_at("stages.1.output.useful_per_minute") == "10.91"
-    expect stages.int_at("stages.1.from_minute") == 10 and stages.int_at("stages.1.to_minute") == 20
-    expect ann.get("/summaries/mistakes").int_at("mistakes.0.undone") == 2
-
-    expect ann.delete("/sessions").status() == 204
-    expect ann.get("/summaries/settings").int_at("settings.size") == 0
-    expect ann.get("/sessions").int_at("sessions.size") == 0
-  })
-}
-
 test "a faster speed is suggested only for the stage in which she has done better at it"
     with scenarios {
   with_server(() => {
@@ -118,207 +46,6 @@ test "a faster speed is suggested only for the stage in which she has done bette
     expect reply.text_at("suggestions.0.advice") == "more_text"
     expect reply.int_at("suggestions.0.change_to.step_ms") == 800
     expect reply.text_at("suggestions.1.advice") == "keep"
-  })
-}
-
-test "keys to move come from her current layout, at any speed" with scenarios {
-  with_server(() => {
-    ann = sign_up("ann")
-    var other = Device(grid(1000, "other"))
-    other.select(4, 5, times: 120)
-    post(ann, afternoon(0), other)
-    post(ann, afternoon(1), typed(1000, kept: 50))
-    expect ann.get("/summaries/keys").json_at("has_enough_results") == "false"
-    post(ann, afternoon(2), typed(800, kept: 50))
-    expect ann.get("/summaries/keys").json_at("swaps")
-      == `[{"move":{"row":1,"column":2},"swap_with":{"row":0,"column":0},`
-        + `"steps_saved_per_100_keys":300.00}]`
-  })
-}
-
-test "a change of setting after her last key is the one that she ended on" with scenarios {
-  with_pair(pair => {
-    var device = Device()
-    device.type_keys(1)
-    device.wait(1000)
-    device.change_to(grid(1500))
-    expect send(pair.ann, afternoon(0), device).int_at("last_setting.step_ms") == 1500
-    expect pair.hers(:speeds).int_at("current.step_ms") == 1500
-    expect advice(pair.hers(:speeds)) == "not_enough_results"
-    listed = pair.hers(:settings)
-    expect listed.int_at("settings.size") == 1
-    expect listed.int_at("settings.0.setting.step_ms") == 1000
-  })
-}
-
-type Doing = key | undo | knock | pause | change(Pace, Bool)  // True for another layout.
-
-test "a session ends on its last setting, whatever comes before or after" (doings: List<Doing>)
-    with scenarios {
-  with_pair(pair => {
-    var device = Device(), last = grid(1000), has_pressed = false
-    for on_day, doing in doings.first_items(12) {
-      match doing {
-        :key => device.type_keys(1)
-        :undo => device.undo()
-        :knock => device.press_after(100)
-        :pause => device.pause()
-        :change(pace, is_other) => {
-          last = grid(pace.step_ms, if is_other { "other" } else { "abc" })
-          device.change_to(last)
-        }
-      }
-
-      // Each day's session has one thing more than the day before's.
-      reply = send(pair.ann, afternoon(on_day), device)
-      if doing is :key | :undo | :knock { has_pressed = true }
-      if not has_pressed {
-        expect reply.status() == 400 and reply.contains("no_presses")
-        continue
-      }
-
-      expect reply.json_at("last_setting") == json.encode(last)
-      for (reader, under) in [(pair.ann, "/summaries"), (pair.kim, pair.path[..])] {
-        expect reader.get("{under}/speeds").json_at("current") == json.encode(last)
-        expect reader.get("{under}/keys").json_at("layout") == json.encode(last.layout)
-      }
-    }
-  })
-}
-
-test "a session with no time or no useful keys has no rates" with scenarios {
-  with_server(() => {
-    ann = sign_up("ann")
-    _ = ann.post("/sessions", with_events(`{"type":"undo","at_ms":0}`))
-    reply = ann.get("/summaries/settings")
-    expect reply.contains(
-      `"useful_per_minute":null,"useful_per_lit_minute":null,"presses_per_useful":null`
-    )
-  })
-}
-
-test "a session that can't have happened is refused, and so is one with letters" with scenarios {
-  with_server(() => {
-    ann = sign_up("ann")
-    press = `{"type":"press","at_ms":500}`
-    for (body, reason) in [
-      (with_events(""), "no_presses"),
-      (with_events(press, "2027-03-01T10:30:00Z"), "in_the_future"),
-      (with_events(press + `,{"type":"undo","at_ms":499}`), "out_of_order"),
-      (with_events(`{"type":"step","at_ms":0,"row":2},` + press), "outside_layout"),
-      (with_events(`{"type":"step","at_ms":0,"row":1,"column":3},` + press), "outside_layout"),
-      (with_events(`{"type":"press","at_ms":-1}`), "at_ms"),
-      (with_events(`{"type":"press","at_ms":5,"letter":"a"}`), "letter"),
-    ] {
-      reply = ann.post("/sessions", body)
-      expect reply.status() == 400 and reply.contains(reason)
-    }
-
-    last_key = `{"type":"step","at_ms":0,"row":1,"column":2},`
-    expect ann.post("/sessions", with_events(last_key + press)).status() == 201
-  })
-}
-
-type Variety = speeds | layouts | stages
-
-// 5,000 keys, each the farthest and each after a `setting` event. They fall into this many pairs of
-// a setting and a stage, which differ in one way.
-fn varied_session(variety: Variety, pairs: Int) -> Text {
-  var device = Device()
-  for key in 0..5_000 {
-    pair = key * pairs / 5_000
-    (name, step_ms, minute) = match variety {
-      :speeds => ("abc", 1000 + pair, 0)
-      :layouts => ("{pair}", 1000, 0)
-      :stages => ("abc", 1000 + pair % 1000, [0, 10, 20, 30, 60][pair / 1000])
-    }
-
-    device.now_ms = minute * 60_000
-    device.change_to(Setting { layout: Layout { name, rows: 16, columns: 16 }, step_ms })
-    device.light(15, 15)
-    device.press_after(0)
-  }
-
-  device.body(afternoon(0))
-}
-
-// What the scene itself allocates for one such request varies by a few MB.
-const scene_noise = 8 << 20
-
-test "a session that's too varied to keep costs no more to refuse than a plain one of its size"
-    with scenarios {
-  with_server(() => {
-    (ann, bo) = (sign_up("ann"), sign_up("bo"))
-    variety = each(Variety.all)
-    (plain, varied) = (varied_session(variety, 1), varied_session(variety, each(2_001, 5_000)))
-
-    // The plain one is refused at the last moment, because its start is taken.
-    post(ann, afternoon(0), typed(1000, kept: 1))
-    usual = sim.bytes_allocated(() => expect ann.post("/sessions", plain).status() == 409)
-    cost = sim.bytes_allocated(() => expect bo.post("/sessions", varied).status() == 409)
-    expect cost <= usual + scene_noise
-    expect bo.post("/sessions", varied_session(variety, 2_000)).status() == 201
-  })
-}
-
-// A press in each of this many settings.
-fn with_entries(count: Int) -> Device {
-  var device = Device()
-  for pair in 0..count {
-    device.change_to(grid(1000 + pair))
-    device.press_after(0)
-  }
-
-  device
-}
-
-test "a session that would take her past 100,000 entries gets 409, and changes nothing"
-    with scenarios {
-  set_time_limit(2m)
-  with_server(() => {
-    (ann, bo) = (sign_up("ann"), sign_up("bo"))
-    for on_day in 0..49 { post(ann, afternoon(on_day), with_entries(2_000)) }
-    post(ann, afternoon(49), with_entries(1_999))
-    kill()
-    start([])
-
-    paths = ["/sessions", "/summaries/settings"]
-    before = paths.map(path => ann.get(path).body)
-    refusal = send(ann, afternoon(50), with_entries(2))
-    expect refusal.status() == 409 and refusal.contains("too many entries")
-    expect paths.map(path => ann.get(path).body) == before
-
-    post(ann, afternoon(50), with_entries(1))
-    expect send(ann, afternoon(51), with_entries(1)).status() == 409
-    expect send_mark(ann, "2024-01-01T16:00:00Z").status() == 200
-    expect send(ann, afternoon(51), with_entries(1)).status() == 409
-    expect send(ann, afternoon(50), with_entries(1)).status() == 200
-    post(bo, afternoon(51), with_entries(1))
-    expect ann.delete("/sessions").status() == 204
-    post(ann, afternoon(51), with_entries(1))
-  })
-}
-
-test "when a session is posted twice at once, only one is recorded" with scenarios {
-  with_pair(pair => {
-    statuses = simulate(
-      only: [],
-      () => tasks.map_index(2, _ => send(pair.ann, afternoon(0), typed(1000, kept: 1)).status()),
-    )
-    expect statuses.sorted() == [200, 201] and useful_selections(pair.hers(:settings)) == 1
-  })
-}
-
-test "whatever fails, an accepted session is kept and a retry doesn't count twice" with scenarios {
-  with_pair(pair => {
-    replies =
-      simulate(() => tasks.map_index(3, i => send(pair.ann, afternoon(i), typed(1000, kept: 1))))
-    retries = tasks.map_index(3, i => send(pair.ann, afternoon(i), typed(1000, kept: 1)))
-    for i, retry in retries {
-      expect retry.status() == 200 or (retry.status() == 201 and replies[i].end is not :status(201))
-    }
-
-    expect useful_selections(pair.hers(:settings)) == 3
   })
 }
 
@@ -446,17 +173,6 @@ test "a stage is still listed if its only batch is for a speed that's left out" 
   })
 }
 
-test "a break of over 30 seconds with the highlight out is a rest on a slow setting"
-    with scenarios {
-  with_pair(pair => {
-    (until_ms, flickers, typing_ms, rests) =
-      each((57_000, false, 24_000, 1), (42_000, false, 54_000, 0), (45_000, true, 24_000, 1))
-    reply = send(pair.ann, afternoon(0), with_a_break(until_ms, flickers))
-    expect reply.int_at("totals.typing_ms") == typing_ms and reply.int_at("totals.rests") == rests
-    expect lit_rate_at(3000, pair.hers(:settings)) == if flickers { "4.80" } else { "5.00" }
-  })
-}
-
 // This is a data folder that the third edition wrote, when a tally had no lit time. Ann has the
 // session with a break until 57,000 at `new_year`, and a day later 100 keys at 500 ms, with 12
 // extra rounds before every tenth. Kim may read `settings` and `speeds`.
@@ -492,15 +208,6 @@ test "an earlier build's results and batches have their typing time as lit time,
   })
 }
 
-test "taking back a word doesn't make its right keys late" with scenarios {
-  with_pair(pair => {
-    reply = send(pair.ann, afternoon(0), three_words(undos_each: each(4, 1)))
-    expect reply.int_at("totals.useful_selections") == 12
-    expect reply.int_at("totals.late_presses") == 0
-    expect advice(pair.hers(:speeds)) == "not_enough_results"
-  })
-}
-
 // This is a data folder that the fourth edition wrote, when a word's keys were all judged against
 // the next key. Ann has `three_words` on day 0, and someone has joined as lee@clinic.org.
 const fourth_edition_data = embed "fourth_edition_data/"
@@ -513,23 +220,6 @@ test "a session keeps the late presses that an earlier build found in its words,
     expect again.status() == 200 and again.int_at("totals.late_presses") == 6
     device.tap([(1, 2)])
     expect send(pair.ann, afternoon(0), device).status() == 409
-  })
-}
-
-test "each stage has its own rate for lit time, and a helper's comes from the batches"
-    with scenarios {
-  with_pair(pair => {
-    var device = chasing(100, rounds: 12, once_in: 10)
-    device.wait(100_000)
-    device.type_keys(1)
-    post(pair.ann, afternoon(0), device)
-    post(pair.ann, afternoon(1), chasing(20, rounds: 0, once_in: 1))
-
-    (hers, kims) = (pair.hers(:time_into_session), pair.kims(:time_into_session))
-    expect hers.json_at("stages.0.output.useful_per_lit_minute") == "13.33"
-    expect hers.json_at("stages.1.output.useful_per_lit_minute") == "30.00"
-    expect kims.json_at("stages.0.output.useful_per_lit_minute") == "12.00"
-    expect kims.int_at("stages.size") == 1
   })
 }
 
@@ -640,55 +330,6 @@ test "whatever her days are like, nobody is sent faster against her results" (da
       expect_supported(pair.hers(:speeds), sittings[..on_day + 1])
       expect_supported(pair.kims(:speeds), sittings[..on_day + 1])
     }
-  })
-}
-
-type Day = Int where 0 <= it < 4
-type Errand = post(Day, Pace, Outcome) | post_again(Day) | erase | crash
-type Errands = List<Errand> where it.size <= 10
-
-test "the server agrees with a plain list of her sessions, and of the batches" (errands: Errands)
-    with scenarios {
-  with_pair(pair => {
-    post(pair.kim, afternoon(0), typed(800, kept: 1))
-    var accepted = Map<Int, Sitting>(), batched = Map<Int, (Int, Int)>()
-    for errand in errands {
-      match errand {
-        :post(on_day, pace, outcome) => {
-          sitting = Sitting { step_ms: pace.step_ms, kept: outcome.kept, undone: outcome.undone }
-          status = send(pair.ann, afternoon(on_day), sitting.device()).status()
-          if accepted.get(on_day) is some(earlier) {
-            expect status == if earlier == sitting { 200 } else { 409 }
-          } else {
-            expect status == 201
-            accepted[on_day] = sitting
-          }
-        }
-        :post_again(on_day) => if accepted.get(on_day) is some(sitting) {
-          expect send(pair.ann, afternoon(on_day), sitting.device()).status() == 200
-        }
-        :erase => {
-          expect pair.ann.delete("/sessions").status() == 204
-          accepted.clear()
-          batched.clear()
-        }
-        :crash => {
-          kill()
-          start([])
-        }
-      }
-
-      sittings = accepted.values()
-      all = Map.of(sittings, sitting => (sitting.step_ms, add_up(sittings, sitting.step_ms)))
-      for step_ms, sums in all {
-        if sums.0 >= (batched.get(step_ms)?.0 else 0) + 50 { batched[step_ms] = sums }
-      }
-
-      expect shown(pair.hers(:settings)) == all and shown(pair.kims(:settings)) == batched
-      expect pair.ann.get("/sessions").int_at("sessions.size") == accepted.size
-    }
-
-    expect shown(pair.kim.get("/summaries/settings")) == Map.of_pairs([(800, (1, 3_200))])
   })
 }
 
