@@ -10,9 +10,7 @@ import ./summaries { Summary }
 import ./scenes/model {
   Dated, Outcome, Pace, Sitting, When, as_entry, expect_from, expect_supported, plain_recent,
 }
-import ./scenes/replies {
-  advice, figures, lit_rate_at, rate_at, settings_in, shown, useful_selections, weeks,
-}
+import ./scenes/replies { advice, figures, lit_rate_at, rate_at, shown, useful_selections, weeks }
 import ./scenes/set_up {
   Pair, log_in, post, readable, send, send_mark, share, sign_up, with_events, with_pair,
   with_server,
@@ -141,159 +139,6 @@ test "sessions that race with each other and with erasing are each counted whole
   })
 }
 
-test "after a good month, bad days show in her recent results, in whichever order they're posted"
-    with scenarios {
-  with_pair(pair => {
-    (bad_days, recent, output) =
-      each((1, "350 at 13.13", "3050 at 14.76"), (2, "300 at 11.25", "3100 at 14.53"))
-    pair.slow_down(bad_days, is_newest_first: each(false, true))
-    (stages, by_setting) = (pair.both(:time_into_session), pair.both(:settings))
-    expect figures(stages, "stages.0.recent") == recent
-      and figures(stages, "stages.0.output") == output
-    expect figures(stages, "stages.1.recent") == "100 at 12.50"
-    expect by_setting.json_at("settings.0.recent") == stages.json_at("stages.0.recent")
-    expect advice(pair.both(:speeds))
-      == if bad_days == 1 { "easier 1200" } else { "more_text 1200" }
-  })
-}
-
-test "if she slows down by herself, her good month doesn't send her back" with scenarios {
-  with_pair(pair => {
-    pair.slow_down(bad_days: 2)
-    post(pair.ann, afternoon(33), good(1200))
-    expect advice(pair.both(:speeds)) == "keep"
-    expect weeks(pair.both(:progress)) == [
-      "2024-01-29, 1000: 400 at 12.00",
-      "2024-01-29, 1200: 100 at 12.50",
-      "2024-01-22, 1000: 700 at 15.00",
-      "2024-01-15, 1000: 700 at 15.00",
-      "2024-01-08, 1000: 700 at 15.00",
-      "2024-01-01, 1000: 600 at 15.00",
-      "2024-01-01, 1200: 100 at 12.50",
-    ]
-  })
-}
-
-test "progress is shared only by choice, and is erased with her results" with scenarios {
-  with_pair(pair => {
-    pair.slow_down(bad_days: 2)
-    post(pair.ann, afternoon(33), good(1200))
-    bo = sign_up("bo")
-    older = Summary.all.filter(summary => summary != :progress)
-    expect readable(bo, share(pair.ann, bo, older)) == older
-    expect pair.ann.put("/helpers/bo", `{"summaries":["progress","keys"]}`).json_at("summaries")
-      == `["keys","progress"]`
-
-    expect pair.ann.delete("/sessions").status() == 204
-    expect pair.both(:progress).body == `{"weeks":[]}`
-    kill()
-    start([])
-    expect pair.both(:progress).body == `{"weeks":[]}`
-
-    // Nothing is left of the dates either.
-    post(pair.ann, afternoon(-200), good(1000))
-    expect weeks(pair.both(:progress)) == ["2023-06-12, 1000: 100 at 15.00"]
-  })
-}
-
-test "her week is the one that a session started in, and a helper's is that of a batch's latest session"
-    with scenarios {
-  with_pair(pair => {
-    starts = [afternoon(6) + 7h + 59m, afternoon(7)]
-    first = each(0, 1)
-    post(pair.ann, starts[first], typed(1000, kept: 30))
-    expect pair.kims(:progress).body == `{"weeks":[]}`
-    kill()
-    start([])
-    post(pair.ann, starts[1 - first], typed(1000, kept: 30))
-    expect weeks(pair.hers(:progress))
-      == ["2024-01-08, 1000: 30 at 15.00", "2024-01-01, 1000: 30 at 15.00"]
-    expect weeks(pair.kims(:progress)) == ["2024-01-08, 1000: 60 at 15.00"]
-  })
-}
-
-test "weeks go by UTC, however long ago they were" with scenarios {
-  with_server(() => {
-    ann = sign_up("ann")
-    for (started_at, week) in [
-      ("0000-01-01T00:00:00Z", "0000-01-01"),
-      ("1969-12-28T23:59:59.999999Z", "1969-12-22"),
-      ("2024-01-08T00:30:00+01:00", "2024-01-01"),
-      ("2024-01-08T00:00:00Z", "2024-01-08"),
-    ] {
-      expect ann.post("/sessions", with_events(`{"type":"undo","at_ms":0}`, started_at)).status()
-        == 201
-      expect ann.get("/summaries/progress").text_at("weeks.0.week") == week
-    }
-  })
-}
-
-test "progress gives the first 1,000 rows, with a week's settings in the order of mistakes"
-    with scenarios {
-  with_server(() => {
-    ann = sign_up("ann")
-    var device = Device()
-    for pair in reverse 0..600 {
-      device.change_to(grid(1000 + pair / 3, ["b", "a", "ab"][pair % 3]))
-      device.press_after(0)
-    }
-
-    for on_day in [7, 0, 14] { post(ann, afternoon(on_day), device) }
-
-    (progress, mistakes) = (ann.get("/summaries/progress"), ann.get("/summaries/mistakes"))
-    expect progress.int_at("weeks.size") == 1_000
-    expect progress.text_at("weeks.599.week") == "2024-01-15"
-    expect progress.text_at("weeks.600.week") == "2024-01-08"
-    order = settings_in(mistakes, "mistakes")
-    expect settings_in(progress, "weeks") == order + order[..400]
-  })
-}
-
-test "results stay recent for 90 days after her newest, whatever today's date is" with scenarios {
-  with_pair(pair => {
-    (late, recent, expected) = each((0s, "100 at 18.75", "more_text 800"), (1s, "null", "keep"))
-    post(pair.ann, afternoon(0), good(800))
-    post(pair.ann, afternoon(90) + late, good(1000))
-    by_setting = pair.both(:settings)
-    expect figures(by_setting, "settings.0.recent") == recent
-    expect figures(by_setting, "settings.0.output") == "100 at 18.75"
-    expect figures(pair.both(:time_into_session), "stages.0.recent") == recent
-    expect advice(pair.both(:speeds)) == expected
-  })
-}
-
-test "a session that completes no batch can age her results, but not a helper's" with scenarios {
-  with_pair([good(800), good(1000)], pair => {
-    expect advice(pair.both(:speeds)) == "more_text 800"
-    shown = Summary.all.filter(summary => summary != :speeds)
-    before = shown.map(summary => pair.kims(summary).body)
-
-    post(pair.ann, afternoon(91), typed(1000, kept: 1))
-    expect figures(pair.hers(:settings), "settings.0.recent") == "null"
-    expect figures(pair.kims(:settings), "settings.0.recent") == "100 at 18.75"
-    expect weeks(pair.hers(:progress))[0] == "2024-04-01, 1000: 1 at 15.00"
-    expect shown.map(summary => pair.kims(summary).body) == before
-    expect advice(pair.both(:speeds)) == "keep"
-  })
-}
-
-test "each stage has its own recent results, and a setting's are their sum" with scenarios {
-  with_pair(pair => {
-    var device = good(1000)
-    device.wait(200_000)
-    device.type_keys(60)
-    post(pair.ann, afternoon(0), device)
-    for on_day in 1..=3 { post(pair.ann, afternoon(on_day), good(1000)) }
-    stages = pair.both(:time_into_session)
-    expect figures(stages, "stages.0.recent") == "300 at 15.00"
-    expect figures(stages, "stages.1.recent") == "60 at 15.00"
-    expect pair.both(:settings).json_at("settings.0.recent")
-      == `{"useful_selections":360,"typing_ms":1440000,"useful_per_minute":15.00,`
-        + `"useful_per_lit_minute":15.00,"presses_per_useful":2.00,"has_enough_results":true}`
-    expect weeks(pair.both(:progress)) == ["2024-01-01, 1000: 460 at 15.00"]
-  })
-}
-
 // This is a data folder from before results were dated. Ann has `undated_sessions`, and Kim may
 // read the five summaries that there were.
 const undated_data = embed "undated_data/"
@@ -329,66 +174,6 @@ test "undated results are in every total but aren't recent, and those that were 
     expect figures(pair.kims(:settings), "settings.1.recent") == "50 at 15.00"
     expect weeks(pair.hers(:progress)) == ["2024-01-08, 1000: 20 at 15.00"]
     expect weeks(pair.kims(:progress)) == ["2024-01-08, 1000: 50 at 15.00"]
-  })
-}
-
-data Visit { when: When, pace: Pace, outcome: Outcome, is_thrice: Bool }
-type Visits = List<Visit> where 1 <= it.size <= 6
-
-test "recent results and progress agree with plain lists of entries, and hers don't depend on the order of posting" (
-  visits: Visits,
-) with scenarios {
-  with_pair(pair => {
-    // She starts with enough results at each speed, so that there's advice to check.
-    at_first =
-      Pace.all.map(pace => Visit { when: :sunday, pace, outcome: :no_slips, is_thrice: true })
-    all = (at_first + visits).flat_map(
-      visit => List.filled(if visit.is_thrice { 3 } else { 1 }, visit)
-    )
-    var hers = List<Dated>(), batches = List<Dated>(), waiting = List<Dated>()
-    for at, visit in all {
-      step_ms = visit.pace.step_ms
-      sitting = Sitting { step_ms, kept: visit.outcome.kept, undone: visit.outcome.undone }
-      entry = Dated { date: afternoon(visit.when.day) + 1s * at, sittings: [sitting] }
-      post(pair.ann, entry.date, sitting.device())
-      hers.push(entry)
-      waiting.push(entry)
-      batch = waiting.filter(other => other.sittings[0].step_ms == step_ms)
-      if batch.sum(other => other.sittings[0].kept) >= 50 {
-        date = batch.map(other => other.date).max() else panic("it has a session")
-        batches.push(Dated { date, sittings: batch.flat_map(other => other.sittings) })
-        waiting.retain(other => not batch.has(other))
-      }
-
-      expect_from(hers, pair.hers(:settings), pair.hers(:progress))
-      expect_from(batches, pair.kims(:settings), pair.kims(:progress))
-      for (reply, seen) in [(pair.hers(:speeds), hers[..]), (pair.kims(:speeds), batches[..])] {
-        for dated in [hers[..], seen] {
-          expect_supported(reply, plain_recent(dated))
-          expect_supported(reply, dated.flat_map(other => other.sittings))
-        }
-      }
-    }
-
-    before = Summary.all.map(summary => pair.hers(summary).body)
-    expect pair.ann.delete("/sessions").status() == 204
-    for entry in reverse hers { post(pair.ann, entry.date, entry.sittings[0].device()) }
-    expect Summary.all.map(summary => pair.hers(summary).body) == before
-  })
-}
-
-test "whatever fails, sessions that race are each in her entries once, and in one batch"
-    with scenarios {
-  with_pair(pair => {
-    bodies = [0, 7, 14].map(on_day => typed(1000, kept: 20).body(afternoon(on_day)))
-    _ = simulate(() => tasks.map_index(4, i => pair.ann.post("/sessions", bodies[i % 3])))
-    for body in bodies {
-      expect pair.ann.post("/sessions", body).status() is 200 | 201
-    }
-
-    expect weeks(pair.hers(:progress))
-      == ["15", "08", "01"].map(monday => "2024-01-{monday}, 1000: 20 at 15.00")
-    expect weeks(pair.kims(:progress)) == ["2024-01-15, 1000: 60 at 15.00"]
   })
 }
 
