@@ -105,9 +105,9 @@ pub fn Device.tap(edit self, keys: [(Int, Int)]) {
 }
 
 // Presses the undo key in the same way, and that one press sends this many undos.
-pub fn Device.take_back(edit self, count: Int) {
-  @open_row(4, delay_ms: 450)
-  @light(4, 0)
+pub fn Device.take_back(edit self, count: Int, undo_row: Int = 4) {
+  @open_row(undo_row, delay_ms: 450)
+  @light(undo_row, 0)
   @wait(450)
   for _ in 0..count { @undo_after(0) }
 }

@@ -1,7 +1,7 @@
 // Joining, logging in, leaving, and a device's key.
 import json
 import server/scenarios { Reply, anonymous, as_user, day, start, wait }
-import ../device { afternoon, typed }
+import ../device { Device, afternoon, typed }
 import ../main
 import ./replies { useful_selections }
 import ./set_up { log_in, post, send, sign_up, with_pair, with_server }
@@ -165,5 +165,18 @@ test "a device's key can only post sessions, until it's revoked" with scenarios 
     expect pair.ann.get("/devices").text_at("devices.0.id") == added.text_at("id")
     expect pair.ann.delete("/devices/{added.text_at("id")}").status() == 204
     expect send(tablet, afternoon(1), typed(1000, kept: 2)).status() == 401
+  })
+}
+
+test "logging out ends just that login, and not a device key that it made" with scenarios {
+  var device = Device()
+  device.tap(List.filled(100, (1, 2)))
+  with_pair(pair => {
+    second = log_in("ann")
+    tablet =
+      as_user("ann").with_login(second.post("/devices", `{"label":"tablet"}`), token_at: "key")
+    expect second.post("/logout", "").status() == 204
+    expect second.get("/sessions").status() == 401 and pair.ann.get("/sessions").status() == 200
+    post(tablet, afternoon(0), device)
   })
 }

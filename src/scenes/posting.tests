@@ -73,6 +73,15 @@ test "a start that's finer than a millisecond is still known after a crash" with
   })
 }
 
+test "the same events with another start are another session" with scenarios {
+  var device = Device()
+  device.tap(List.filled(100, (1, 2)))
+  with_pair([device], pair => {
+    post(pair.ann, afternoon(0) + 1ms, device)
+    expect useful_selections(pair.hers(:settings)) == 200
+  })
+}
+
 test "sessions are listed newest first, in pages" with scenarios {
   with_server(() => {
     ann = sign_up("ann")

@@ -49,3 +49,32 @@ test "a helper who keeps watching sees nothing move until a batch is full" with 
     expect useful_selections(pair.kims(:settings)) == 150
   })
 }
+
+test "she can share only known summaries, and only with another member" with scenarios {
+  with_server(() => {
+    (ann, _) = (sign_up("ann"), sign_up("kim"))
+    chosen = `{"summaries":["keys","settings","keys"]}`
+    expect ann.put("/helpers/ann", chosen).status() == 400
+    expect ann.put("/helpers/nobody", chosen).status() == 404
+    expect ann.delete("/helpers/kim").status() == 404
+    expect ann.put("/helpers/kim", chosen).json_at("summaries") == `["settings","keys"]`
+    expect ann.put("/helpers/kim", `{"summaries":["speeds","letters"]}`).status() == 400
+    expect ann.get("/helpers").json_at("helpers.0.summaries") == `["settings","keys"]`
+  })
+}
+
+test "those who share with a helper are listed in pages" with scenarios {
+  with_pair(pair => {
+    for name in ["bo", "cy"] { _ = share(sign_up(name), pair.kim, [:speeds]) }
+    first = pair.kim.get("/shared?limit=2")
+    second = pair.kim.get("/shared?limit=2&from={first.text_at("next")}")
+    expect first.int_at("typists.size") == 2 and second.int_at("typists.size") == 1
+    expect not second.contains(`"next"`)
+    names =
+      [(first, 0), (first, 1), (second, 0)].map(((page, at)) => page.text_at("typists.{at}.name"))
+    expect names.sorted() == ["ann", "bo", "cy"]
+    for (limit, status) in [(200, 200), (0, 400), (201, 400)] {
+      expect pair.kim.get("/shared?limit={limit}").status() == status
+    }
+  })
+}

@@ -1,13 +1,27 @@
 // The summaries of all her results: rates, rests, mistakes and keys.
 import server/scenarios { kill, start }
 import ../device { Device, afternoon, chasing, grid, three_words, typed, with_a_break }
+import ../summaries { Summary }
 import ./model { Outcome, Pace, Sitting, add_up }
-import ./replies { advice, lit_rate_at, shown }
+import ./replies { advice, lit_rate_at, shown, useful_selections }
 import ./set_up { post, send, sign_up, with_events, with_pair, with_server }
 
 type Day = Int where 0 <= it < 4
 type Errand = post(Day, Pace, Outcome) | post_again(Day) | erase | crash
 type Errands = List<Errand> where it.size <= 10
+
+test "with no sessions, each of her summaries is empty" with scenarios {
+  with_pair(pair => {
+    expect Summary.all.map(summary => pair.hers(summary).body) == [
+      `{"settings":[]}`,
+      `{"stages":[]}`,
+      `{"mistakes":[]}`,
+      `{"current":null,"suggestions":[]}`,
+      `{"layout":null,"has_enough_results":false,"swaps":[]}`,
+      `{"weeks":[]}`,
+    ]
+  })
+}
 
 test "summaries total her sessions by setting and by time into the session" with scenarios {
   with_server(() => {
@@ -147,5 +161,40 @@ test "the server agrees with a plain list of her sessions, and of the batches" (
     }
 
     expect shown(pair.kim.get("/summaries/settings")) == Map.of_pairs([(800, (1, 3_200))])
+  })
+}
+
+test "an undo key in row 0 brings late presses that she didn't make" with scenarios {
+  var device = Device()
+  for _ in 0..25 {
+    device.tap([(1, 2), (1, 3)])
+    for _ in 0..2 { device.take_back(1, undo_row: 0) }
+    device.tap([(3, 3)])
+  }
+
+  with_pair([device], pair => {
+    expect useful_selections(pair.hers(:settings)) == 25
+    expect pair.hers(:mistakes).int_at("mistakes.0.late_presses") == 25
+    expect advice(pair.hers(:speeds)) == "try_slower 1250"
+  })
+}
+
+test "a knock among a word's undos makes two presses of them, but they're still one word"
+    with scenarios {
+  (knocks, presses, double_presses) = each((false, 10, 0), (true, 12, 1))
+  var device = Device()
+  device.tap([(0, 2)])
+  device.open_row(2, delay_ms: 450)
+  device.pick_key(2, 4, delay_ms: 80)
+  device.take_back(1)
+  if knocks { device.press_after(0) }
+  device.undo_after(0)
+  device.tap([(0, 2), (2, 3)])
+  with_pair(pair => {
+    reply = send(pair.ann, afternoon(0), device)
+    expect reply.int_at("totals.presses") == presses
+    expect reply.int_at("totals.useful_selections") == 2
+    expect reply.int_at("totals.late_presses") == 1
+    expect reply.int_at("totals.double_presses") == double_presses
   })
 }
