@@ -10,10 +10,9 @@ const longest_bounce_ms = 400
 // The positions of the presses that made one choice: on a row, on a key, or on each.
 type Choice = List<Size>
 
-// Returns the mistake that each action was, if any. Without `knows_words` it takes every undo for a
-// single one, as earlier editions did.
-pub fn find(actions: [Action], knows_words: Bool = true) -> List<Mistake?> {
-  in_words = if knows_words { word_undos(actions) } else { Set<Size>() }
+// Returns the mistake that each action was, if any. `in_words` has the positions of the undos that
+// took back a word.
+pub fn find(actions: [Action], in_words: Set<Size>) -> List<Mistake?> {
   var mistakes: List<Mistake?> = List.filled_by(actions.size, _ => none)
   var standing = List<Choice>(), open_row: Size? = none
   var corrected = List<Choice>()  // These wait for her next key, which shows what she meant.
@@ -56,21 +55,6 @@ pub fn find(actions: [Action], knows_words: Bool = true) -> List<Mistake?> {
   if open_row is some(row_at) { corrected.push([row_at]) }
   blame(actions, corrected + by_place.values(), none, edit mistakes)
   mistakes
-}
-
-// The positions of the undos that came several at a time. A knock among them doesn't part them.
-fn word_undos(actions: [Action]) -> Set<Size> {
-  var found = Set<Size>(), last_undo: Size? = none
-  for at, action in actions {
-    if action.is_knock() { continue }
-    if action.is_undo and last_undo is some(earlier) and actions[earlier].at_ms == action.at_ms {
-      found.extend([earlier, at])
-    }
-
-    last_undo = if action.is_undo { at } else { none }
-  }
-
-  found
 }
 
 // Each corrected choice is one mistake at most: that of its first press to go astray.

@@ -61,7 +61,7 @@ const max_clock_lead = 1h
 fn is_repeat(stored: Session, session: Session, events: [Event], actions: [Action]) -> Bool {
   var total = session.total
   if stored.edition <= 4 {
-    blamed = mistakes.find(actions, knows_words: false)
+    blamed = mistakes.find(actions, in_words: Set())
     total.late_presses = blamed.count(mistake => mistake is some(:late_press))
     total.double_presses = blamed.count(mistake => mistake is some(:double_press))
   }

@@ -9,15 +9,6 @@ import ./timeline
 import ./typing_time
 import ./undos
 
-// One press can take back a whole word. That arrives as several undos at the same time.
-fn is_new_press(actions: [Action], at: Size) -> Bool {
-  require at < actions.size
-
-  if at == 0 { return true }
-  (earlier, action) = (actions[at - 1], actions[at])
-  not (earlier.is_undo and action.is_undo and earlier.at_ms == action.at_ms)
-}
-
 // Returns a tally for each action.
 fn score(actions: [Action]) -> List<Tally> {
   claim result.size == actions.size
@@ -31,10 +22,10 @@ fn score(actions: [Action]) -> List<Tally> {
       and tally.rests == if typing_time.is_rest(actions[at]) { 1 } else { 0 }
   }
 
-  blamed = mistakes.find(actions)
+  blamed = mistakes.find(actions, undos.in_words(actions))
   kept = Set.of(undos.kept_selections(actions))
   List.filled_by(actions.size, at => Tally {
-    presses: one_if(is_new_press(actions, at)),
+    presses: one_if(undos.is_new_press(actions, at)),
     selections: one_if(actions[at].is_selection()),
     useful_selections: one_if(kept.has(at)),
     typing_ms: typing_time.typing_ms(actions[at]),

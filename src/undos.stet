@@ -1,4 +1,4 @@
-// Which selections end up in the finished text.
+// Which selections end up in the finished text, and which undos came together.
 import ./recording { Action }
 
 // Her selections minus her undos, over the actions before `end`.
@@ -38,4 +38,35 @@ pub fn kept_selections(actions: [Action]) -> List<Size> {
   }
 
   kept
+}
+
+// One press can take back a whole word, which arrives as several undos with one `at_ms`. The next
+// two functions both look for those, and differ only over a knock that falls between them.
+
+// For counting presses. A knock parts a word's undos here, so the one after it is a press of its
+// own, though `in_words` keeps them together.
+pub fn is_new_press(actions: [Action], at: Size) -> Bool {
+  require at < actions.size
+
+  at == 0 or not are_undos_at_once(actions[at - 1], actions[at])
+}
+
+// For blaming mistakes: the positions of the undos that took back a word. A knock doesn't change
+// what she meant, so it doesn't part them here, as it does in `is_new_press`.
+pub fn in_words(actions: [Action]) -> Set<Size> {
+  var found = Set<Size>(), previous: Size? = none
+  for at, action in actions {
+    if action.is_knock() { continue }
+    if previous is some(earlier) and are_undos_at_once(actions[earlier], action) {
+      found.extend([earlier, at])
+    }
+
+    previous = at
+  }
+
+  found
+}
+
+fn are_undos_at_once(earlier: Action, later: Action) -> Bool {
+  earlier.is_undo and later.is_undo and earlier.at_ms == later.at_ms
 }
