@@ -7,68 +7,90 @@ pub type Mistake = late_press | double_press
 
 const longest_bounce_ms = 400
 
-// The positions of the presses that made one choice: on a row, on a key, or on each.
-type Choice = List<Size>
-
 // Returns the mistake that each action was, if any. `in_words` has the positions of the undos that
 // took back a word.
 pub fn find(actions: [Action], in_words: Set<Size>) -> List<Mistake?> {
-  var mistakes: List<Mistake?> = List.filled_by(actions.size, _ => none)
-  var standing = List<Choice>(), open_row: Size? = none
-  var corrected = List<Choice>()  // These wait for her next key, which shows what she meant.
+  var mistakes: List<Mistake?> = List.filled_by(actions.size, at => {
+    if actions[at].is_knock() and is_bounce(actions, at) { :double_press } else { none }
+  })
 
-  // Those that went with a word wait for her next key in their own place in the text.
-  var by_place = Map<Size, Choice>()
-  for at, action in actions {
-    if action.highlight is none and not action.is_undo {
-      if is_bounce(actions, at) { mistakes[at] = :double_press }
-      continue
+  (rows, next_key) = (follow_rows(actions), next_keys(actions))
+  for at in rows.abandoned { mistakes[at] = explain(actions, at, meant: next_key[at]) }
+  for Undone { selected_at, undone_at, replacement } in follow_text(actions) {
+    // A word's keys can't all have been meant for her next key, so each has its own replacement.
+    meant = if in_words.has(undone_at) { replacement } else { next_key[undone_at] }
+
+    // A selection is one mistake at most: that of its first press to go astray.
+    if rows.opened_for[selected_at] is some(row_at) {
+      mistakes[row_at] = explain(actions, row_at, meant)
+      if mistakes[row_at] is not none { continue }
     }
 
-    var choice: Choice = [at]
-    if open_row.take() is some(row_at) {
-      if leads_to(actions[row_at], action.key()) {
-        choice = [row_at, at]
-      } else {
-        corrected.push([row_at])
-      }
-    }
-
-    if action.key() is some(key) {
-      blame(actions, replace(edit corrected, []), key, edit mistakes)
-    }
-
-    if action.is_undo {
-      undone = standing.pop() else continue
-      if in_words.has(at) { by_place[standing.size] = undone } else { corrected.push(undone) }
-    } else if action.is_selection() {
-      if by_place.swap_remove(standing.size) is some(replaced) {
-        blame(actions, [replaced], action.key(), edit mistakes)
-      }
-
-      standing.push(choice)
-    } else {
-      open_row = at
-    }
+    mistakes[selected_at] = explain(actions, selected_at, meant)
   }
 
-  if open_row is some(row_at) { corrected.push([row_at]) }
-  blame(actions, corrected + by_place.values(), none, edit mistakes)
   mistakes
 }
 
-// Each corrected choice is one mistake at most: that of its first press to go astray.
-fn blame(actions: [Action], corrected: [Choice], meant: Key?, edit mistakes: List<Mistake?>) {
-  for choice in corrected {
-    for at in choice {
-      if leads_to(actions[at], meant) { continue }
-      mistakes[at] = explain(actions, at, meant)
-      if mistakes[at] is not none { break }
-    }
-  }
+// The positions of her presses on rows.
+data Rows {
+  opened_for: List<Size?>,  // For each action on a key, the press that had just opened its row.
+  abandoned: List<Size>,    // Those that she didn't follow with a key in that row.
 }
 
+fn follow_rows(actions: [Action]) -> Rows {
+  var rows = Rows { opened_for: List.filled(actions.size, none), abandoned: [] }
+  var open_row: Size? = none
+  for at, action in actions {
+    if action.is_knock() { continue }
+    if open_row.take() is some(row_at) {
+      if leads_to(actions[row_at], action.key()) {
+        rows.opened_for[at] = row_at
+      } else {
+        rows.abandoned.push(row_at)
+      }
+    }
+
+    if not action.is_undo and action.key() is none { open_row = at }
+  }
+
+  if open_row is some(row_at) { rows.abandoned.push(row_at) }
+  rows
+}
+
+// A selection that she took back. Its replacement is the next key that she selected in the same
+// place in the text.
+data Undone { selected_at: Size, undone_at: Size, replacement: Key? = none }
+
+fn follow_text(actions: [Action]) -> List<Undone> {
+  var text = List<Size>(), undone = List<Undone>()
+
+  // Which of `undone` have no replacement yet. She'll reach the last first.
+  var gaps = List<Size>()
+  for at, action in actions {
+    if action.is_undo {
+      selected_at = text.pop() else continue
+      gaps.push(undone.size)
+      undone.push(Undone { selected_at, undone_at: at })
+    } else if action.is_selection() {
+      if gaps.pop() is some(gap) { undone[gap].replacement = action.key() }
+      text.push(at)
+    }
+  }
+
+  undone
+}
+
+// For each action, the first key that she chose after it. That can be the undo key.
+fn next_keys(actions: [Action]) -> List<Key?> {
+  var keys: List<Key?> = List.filled(actions.size, none)
+  for at in reverse 1..actions.size { keys[at - 1] = actions[at].key() else keys[at] }
+  keys
+}
+
+// What was wrong with a press that she corrected, if anything, given the key that she meant.
 fn explain(actions: [Action], at: Size, meant: Key?) -> Mistake? {
+  if leads_to(actions[at], meant) { return none }
   if meant is some(key) and just_missed(actions[at], key) { return :late_press }
   if is_bounce(actions, at) { :double_press } else { none }
 }
