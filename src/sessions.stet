@@ -5,16 +5,15 @@ import server/http { Request, Response, SignedIn }
 import server/rules
 import server/verbs { Verbs }
 import ./access
-import ./mistakes
+import ./editions
 import ./paging { PageWanted }
-import ./recording { Action, Event, Recording }
+import ./recording { Recording }
 import ./setting { Setting }
-import ./state { current_edition, database, max_results, Session, State }
+import ./state { database, max_results, Session, State }
 import ./study
 import ./summaries { Summary }
 import ./tally { Tally }
 import ./timeline
-import ./typing_time
 
 // `sensitive` keeps the library from storing a hash of the body, against which a message could be
 // guessed. This is the only route that accepts a device's key.
@@ -56,48 +55,6 @@ fn describe(started_at: Moment, session: Session) -> SessionResponse {
 // ones.
 const max_clock_lead = 1h
 
-// Whether a session that has just been read from `events`, as `actions`, is the one that's stored.
-// It's compared on whatever the two editions of the rules read alike.
-fn is_repeat(stored: Session, session: Session, events: [Event], actions: [Action]) -> Bool {
-  var total = session.total
-  if stored.edition <= 4 {
-    blamed = mistakes.find(actions, in_words: Set())
-    total.late_presses = blamed.count(mistake => mistake is some(:late_press))
-    total.double_presses = blamed.count(mistake => mistake is some(:double_press))
-  }
-
-  if stored.edition >= 4 {
-    return stored.total == total and stored.last_setting == session.last_setting
-  }
-
-  // No earlier edition measured lit time, or took a wait for a rest just because it was dark.
-  total.lit_ms = stored.total.lit_ms
-  for action in actions {
-    if action.follows_rest() and not action.follows_long_wait() {
-      total.typing_ms += action.waited_ms - typing_time.typing_ms(action)
-      total.rests -= 1
-      total.missed_rounds = stored.total.missed_rounds
-    }
-  }
-
-  if stored.edition <= 2 and events.any(event => event is :pause(_)) {
-    Tally { late_presses, double_presses, missed_rounds, .. } = stored.total
-    total = Tally { ..total, late_presses, double_presses, missed_rounds }
-  }
-
-  if stored.edition >= 2 {
-    return stored.total == total and stored.last_setting == session.last_setting
-  }
-
-  // The first edition also timed knocks differently, and ended on the setting of her last press.
-  if actions.any(action => action.is_knock()) {
-    Tally { typing_ms, rests, missed_rounds, .. } = stored.total
-    total = Tally { ..total, typing_ms, rests, missed_rounds }
-  }
-
-  stored.total == total and actions.last()?.setting == stored.last_setting
-}
-
 // A session is known by when it started, so a device can always send one again.
 fn record(caller: SignedIn<Text>, request: Request, recording: Recording) -> Response {
   // What's saved is what was found in this recording.
@@ -133,10 +90,10 @@ fn record(caller: SignedIn<Text>, request: Request, recording: Recording) -> Res
   last_setting = recording.last_setting()
   database.write(request, rules.caller(caller).ignore_idempotency_key(), (state, tx) => {
     viewer = access.writer_for(tx)
-    session = Session { last_setting, total: findings.total, edition: current_edition }
+    session = Session { last_setting, total: findings.total, edition: editions.current }
     if state.sessions.get((tx.user_id, started_at)) is some(stored) {
       recorded = viewer.read(stored)
-      if not is_repeat(recorded, session, recording.events, actions) {
+      if not editions.is_repeat(recorded, session, recording.events, actions) {
         fail error.conflict("a different session started at that time", code: "start_taken")
       }
 

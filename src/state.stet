@@ -13,18 +13,12 @@ import ./study { Findings }
 import ./summaries { Summary }
 import ./tally { Measure, Tally }
 
-// `edition` says which rules a session was read by. In the first, a knock ended a wait, and
-// `last_setting` was that of her last press. In the first two, a pause hid where the highlight had
-// been. In the first three, only a long wait was a rest, and lit time wasn't measured. In the first
-// four, the keys of a word that she took back were all judged against her next key. The events are
-// gone, so they can't be read again.
-//
 // Entries are kept in their session's row, since erasing is one change, and would go over its time
 // limit if each had a row of its own.
 pub data Session {
   last_setting: Setting,
   total: Tally,
-  edition: Int = 1,
+  edition: Int = 1,           // Which rules its events were read by (src/editions.stet).
   entries: List<Entry> = [],  // It has none if it was recorded before results were dated.
   batches: List<Entry> = [],  // The helpers' entries that it completed.
   set_aside: Bool = false,    // This is all that can change once it's saved.
@@ -41,8 +35,6 @@ pub SessionIndexes is store.Indexes<(Text, Moment), Private<Session>> {
     if row.read_for_index(@set_aside).set_aside { @set_aside.add(key.0) }
   }
 }
-
-pub const current_edition = 5
 
 // How many pairs of a setting and a stage one member may have results for.
 pub const max_results = 2_000

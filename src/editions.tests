@@ -1,15 +1,19 @@
 import ./device { Device, grid }
+import ./study
 
 fn repeats(stored: Session, device: Device) -> Bool {
   actions = device.actions()
   session = Session {
     last_setting: device.recording().last_setting(),
     total: study.examine(actions).total,
-    edition: current_edition,
+    edition: current,
   }
 
   is_repeat(stored, session, device.recording().events, actions)
 }
+
+// The current edition is read from the last row, and changes are reverted from there.
+expect Change.all.map(change => change.edition).is_sorted()
 
 const one_key = Tally { presses: 2, selections: 1, useful_selections: 1, typing_ms: 4_000 }
 
@@ -20,7 +24,7 @@ test "a session from the first edition is known again, though its knocks now cou
   total = Tally { ..one_key, presses: 3, typing_ms: 24_000 }
   stored = Session { last_setting: grid(1000), total }
   expect repeats(stored, device)
-  expect not repeats(Session { ..stored, edition: current_edition }, device)
+  expect not repeats(Session { ..stored, edition: current }, device)
   device.type_keys(1)
   expect not repeats(stored, device)
 }
@@ -31,7 +35,7 @@ test "a session from the first edition is known again, though it now ends on ano
   device.change_to(grid(1500))
   stored = Session { last_setting: grid(1000), total: one_key }
   expect repeats(stored, device)
-  expect not repeats(Session { ..stored, edition: current_edition }, device)
+  expect not repeats(Session { ..stored, edition: current }, device)
   expect not repeats(Session { ..stored, last_setting: grid(800) }, device)
   expect not repeats(Session { ..stored, total: Tally { ..one_key, typing_ms: 4_001 } }, device)
 }
@@ -44,7 +48,7 @@ test "an earlier edition's session is known again, though a pause no longer hide
   total = Tally { ..one_key, typing_ms: 10_500 }
   stored = Session { last_setting: grid(1000), total, edition: each(1, 2) }
   expect repeats(stored, device)
-  expect not repeats(Session { ..stored, edition: each(3..=current_edition) }, device)
+  expect not repeats(Session { ..stored, edition: each(3..=current) }, device)
   expect not repeats(Session { ..stored, last_setting: grid(800) }, device)
   expect not repeats(Session { ..stored, total: Tally { ..total, typing_ms: 10_501 } }, device)
 }
@@ -71,7 +75,7 @@ test "an earlier edition's session is known again, though a break in it is now a
   total = Tally { ..now, typing_ms: 58_000, rests: 0, missed_rounds: 1 }
   stored = Session { last_setting: grid(3000), total, edition: each(1, 2, 3) }
   expect now.rests == 1 and repeats(stored, device)
-  expect not repeats(Session { ..stored, edition: each(4..=current_edition) }, device)
+  expect not repeats(Session { ..stored, edition: each(4..=current) }, device)
   expect not repeats(Session { ..stored, total: Tally { ..total, typing_ms: 58_001 } }, device)
   expect not repeats(Session { ..stored, total: Tally { ..total, rests: 1 } }, device)
 }
@@ -87,7 +91,7 @@ test "an earlier edition's session is known again, though its words are now judg
   total = Tally { ..now, late_presses: 2, double_presses: 1 }
   stored = Session { last_setting: grid(1000), total, edition: each(1..=4) }
   expect now.late_presses == 0 and now.double_presses == 0 and repeats(stored, device)
-  expect not repeats(Session { ..stored, edition: current_edition }, device)
+  expect not repeats(Session { ..stored, edition: current }, device)
   expect not repeats(Session { ..stored, total: Tally { ..total, late_presses: 3 } }, device)
   expect not repeats(Session { ..stored, total: Tally { ..total, double_presses: 0 } }, device)
 }
