@@ -6,7 +6,7 @@ import server/account
 import server/http { Anyone, NoLimit, Request, Response, SignedIn }
 import server/members
 import server/verbs { Verbs }
-import ./sessions
+import ./erasing
 import ./state { database, State }
 
 pub fn add_routes(edit router: http.Router<Text>) {
@@ -72,14 +72,6 @@ fn change_password(caller: SignedIn<Text>, request: Request) -> Response {
 // Ten minutes after logging in, a member has to send their password to do this.
 fn leave(caller: SignedIn<Text>, request: Request, body: http.Body) -> Response {
   password = account.password_if_sent(request)
-  names_a_session = request.target().contains("started_at")
-    or account.text_if_sent(request, "started_at") is not none
-    or sessions.parse_start(body.bytes.utf8() else "") is not none
-  error.check(
-    not names_a_session,
-    "this route erases the account and all sessions, but one session can be set aside",
-    code: "erases_all",
-  )
-
+  erasing.refuse_a_named_session(request, body)
   members.delete_account(request, caller, password, database, password_grace: 600s)
 }

@@ -34,6 +34,9 @@ pub type Events = List<Event> where it.size <= 100_000
 pub data Recording { started_at: Moment, setting: Setting, events: Events }
 pub Recording is Json
 
+// Reads a start just as a recording's is read, which can be in years that `time.parse` refuses.
+pub fn parse_start(text: Str) -> Moment? { json.try_decode<Moment>(json.quote(text)) }
+
 // The setting that the session ended on, whether or not she typed with it.
 pub fn Recording.last_setting(self) -> Setting {
   claim result == timeline.setting_before(self, @events.size)

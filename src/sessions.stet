@@ -6,6 +6,7 @@ import server/rules
 import server/verbs { Verbs }
 import ./access
 import ./editions
+import ./erasing
 import ./paging { PageWanted }
 import ./recording { Recording }
 import ./setting { Setting }
@@ -25,13 +26,13 @@ const upload = http.Options {
 }
 
 // Erasing 50,000 sessions and their entries is one change, which takes over the usual 250 ms.
-const erasing = http.Options { cpu: 5s }
+const long_change = http.Options { cpu: 5s }
 
 pub fn add_routes(edit router: http.Router<Text>) {
   router.with(upload, group => group.write("POST /sessions", record))
   router.read("GET /sessions", list)
   router.write("PUT /sessions/:started_at", mark)
-  router.with(erasing, group => group.write("DELETE /sessions", start_afresh))
+  router.with(long_change, group => group.write("DELETE /sessions", start_afresh))
   router.read("GET /summaries/:summary", summarize)
 }
 
@@ -119,44 +120,25 @@ fn list(caller: SignedIn<Text>, request: Request, wanted: PageWanted) -> Session
   })
 }
 
-// It's read just as a recording's start is, which can be in years that `time.parse` refuses.
-pub fn parse_start(text: Str) -> Moment? { json.try_decode<Moment>(json.quote(text)) }
-
 data Mark is Json { set_aside: Bool }
 
 fn mark(caller: SignedIn<Text>, request: Request, started_at: Str, wanted: Mark) -> Response {
   claim before State.mark_session(_, _, _, set_aside) { set_aside == wanted.set_aside }
 
-  start =
-    parse_start(started_at) else fail error.bad_request("started_at isn't a time", code: "bad_time")
+  start = recording.parse_start(started_at)
+    else fail error.bad_request("started_at isn't a time", code: "bad_time")
   database.write(request, caller, (state, tx) => {
     session = error.found(state.mark_session(access.writer_for(tx), start, wanted.set_aside))
     http.json_of(200, describe(start, session))
   })
 }
 
-data NoFields is Json {}
-
-// Sessions can't be erased singly, since their results have been added together. Whatever is sent
-// along may be meant to pick some out, so it's refused.
 fn start_afresh(caller: SignedIn<Text>, request: Request, body: http.Body) -> Response {
-  query = request.target().cut('?').1 else ""
-  error.check(
-    query.is_empty() and is_empty_body(body.bytes),
-    "this route erases all sessions and takes no input, but one session can be set aside",
-    code: "erases_all",
-  )
-
+  erasing.refuse_any_input(request, body)
   database.write(request, caller, (state, tx) => {
     state.erase_typing(tx.user_id)
     http.empty(204)
   })
-}
-
-fn is_empty_body(body: [u8]) -> Bool {
-  if body.is_empty() { return true }
-  _ = json.decode_strict<NoFields>(body) catch _ { return false }
-  true
 }
 
 fn summarize(caller: SignedIn<Text>, request: Request, summary: Summary) -> Response {
