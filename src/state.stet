@@ -69,6 +69,158 @@ pub fn State.remove_member(edit self, edit tx: Tx, _member_id: Str) {
   for key in @grants.all_with_key(it => it.helper, tx.user_id).keys() { @grants.remove(key) }
 }
 
+pub State is saved_state.Stored {
+  keeps_members = true
+
+  fn rules(before: State, after: State, edit tx: Tx) {
+    // A new table won't compile until it's listed here.
+    State { sessions, results, grants } = after
+
+    kept_own_sessions = tx.keeps_rule(
+      "a member can change only their own sessions",
+      changes_only_own_sessions(before, after, tx.user_id),
+    )
+    proved require kept_own_sessions
+
+    kept_own_results = tx.keeps_rule(
+      "a member can change only their own results",
+      changes_only_own_results(before, after, tx.user_id),
+    )
+    proved require kept_own_results
+
+    // Her sessions have been added together, so they can only be erased together. These rules hold
+    // for every change but that.
+    if not after.has_no_typing(tx.user_id) {
+      viewer = access.writer_for(tx)
+      kept_sessions = tx.keeps_rule(
+        "a session stays until she erases everything",
+        sessions_stay(before, after, viewer),
+      )
+      proved require kept_sessions
+
+      kept_sum = tx.keeps_rule(
+        "her results gain just what her new sessions have",
+        Measure.all.all(measure => gains_match(before, after, viewer, measure)),
+      )
+      proved require kept_sum
+
+      kept_entries = tx.keeps_rule(
+        "a new session counts once in her entries",
+        all_new_sessions(before, after, viewer, (start, session) => session.is_in_entries(start)),
+      )
+      proved require kept_entries
+
+      kept_batches = tx.keeps_rule(
+        "what a helper sees moves only in batches",
+        results_move_by_batches(before, after, viewer),
+      )
+      proved require kept_batches
+
+      kept_whole = tx.keeps_rule(
+        "a helper's entries are whole batches",
+        all_new_sessions(before, after, viewer, (_, session) => {
+          session.batches.all(batch => is_whole_batch(before, after, viewer, batch))
+        }),
+      )
+      proved require kept_whole
+
+      kept_numbers = tx.keeps_rule(
+        "an entry has the number of its batch",
+        all_new_sessions(
+          before,
+          after,
+          viewer,
+          (_, session) => session.is_numbered(before, viewer),
+        ),
+      )
+      proved require kept_numbers
+    }
+
+    kept_own_grants = tx.keeps_rule(
+      "only a typist can share her summaries",
+      changes_only_own_grants(before, after, tx.user_id),
+    )
+    proved require kept_own_grants
+
+    tx.guard_rule(
+      "a member has at most 50,000 sessions",
+      sessions.count_under(tx.user_id) <= 50_000,
+      message: "You have too many sessions.",
+    )
+
+    tx.guard_rule(
+      "a member has at most 2,000 rows of results",
+      results.count_under(tx.user_id) <= max_results,
+      message: "You have tried too many settings.",
+    )
+
+    tx.guard_rule(
+      "a member has at most 100,000 entries",
+      sessions.sum_by(it => it.entries, tx.user_id) <= 100_000,
+      message: "You have too many entries.",
+    )
+
+    tx.guard_rule(
+      "a member has at most 100 helpers",
+      grants.count_under(tx.user_id) <= 100,
+      message: "You have too many helpers.",
+    )
+
+    if not tx.skips_proof {
+      proved require if before.adds_up() { after.adds_up() }
+    }
+  }
+}
+
+fn changes_only_own_sessions(before: State, after: State, member: Str) -> Bool {
+  after.sessions.all_changes(before.sessions, ((owner, _), _, _) => owner == member)
+    and after.sessions.all_new_values(before.sessions, row => row.owner, id => id == member)
+}
+
+fn changes_only_own_results(before: State, after: State, member: Str) -> Bool {
+  after.results.all_changes(before.results, ((owner, _), _, _) => owner == member)
+    and after.results.all_new_values(before.results, row => row.owner, id => id == member)
+}
+
+// A helper who leaves takes their grants with them.
+fn changes_only_own_grants(before: State, after: State, member: Str) -> Bool {
+  after.grants.all_changes(before.grants, ((typist, helper), _, grant) => {
+    typist == member or (helper == member and grant is none)
+  })
+}
+
+fn State.has_no_typing(self, member: Str) -> Bool {
+  @sessions.count_under(member) == 0 and @results.count_under(member) == 0
+}
+
+// Whether each session that was there before still is, with at most its mark changed.
+fn sessions_stay(before: State, after: State, viewer: Viewer) -> Bool {
+  after.sessions.all_changes(before.sessions, (_, was, now) => {
+    earlier = was else return true
+    now is some(later) and is_same_session(viewer, earlier, later)
+  })
+}
+
+// Whether `holds` is true of each session that the change adds, and its start. A row that was
+// already there is left to `sessions_stay`.
+fn all_new_sessions(
+  before: State,
+  after: State,
+  viewer: Viewer,
+  holds: fn(Moment, Session) -> Bool,
+) -> Bool {
+  after.sessions.all_changes(before.sessions, ((_, started_at), was, now) => {
+    was is not none
+      or (now is some(row) and viewer.own(row) is some(session) and holds(started_at, session))
+  })
+}
+
+fn results_move_by_batches(before: State, after: State, viewer: Viewer) -> Bool {
+  after.results.all_changes(before.results, (_, was, now) => {
+    now is some(row) and moves_by_batches(viewer, was, row)
+  })
+}
+
 // Whether the two rows have the same session, set aside or not.
 fn is_same_session(viewer: Viewer, was: Private<Session>, now: Private<Session>) -> Bool {
   viewer.own(was) is some(earlier)
@@ -117,109 +269,4 @@ fn State.next_batch(self, viewer: Viewer, conditions: Conditions) -> Int {
 fn Session.is_numbered(self, before: State, viewer: Viewer) -> Bool {
   @entries.all(entry => entry.batch_number == before.next_batch(viewer, entry.conditions))
     and @batches.all(batch => batch.batch_number == before.next_batch(viewer, batch.conditions))
-}
-
-pub State is saved_state.Stored {
-  keeps_members = true
-
-  fn rules(before: State, after: State, edit tx: Tx) {
-    // A new table won't compile until it's listed here.
-    State { sessions, results, grants } = after
-
-    own_sessions = sessions.all_changes(before.sessions, ((owner, _), _, _) => owner == tx.user_id)
-      and sessions.all_new_values(before.sessions, row => row.owner, id => id == tx.user_id)
-    kept_own_sessions = tx.keeps_rule("a member can change only their own sessions", own_sessions)
-    proved require kept_own_sessions
-
-    own_results = results.all_changes(before.results, ((owner, _), _, _) => owner == tx.user_id)
-      and results.all_new_values(before.results, row => row.owner, id => id == tx.user_id)
-    kept_own_results = tx.keeps_rule("a member can change only their own results", own_results)
-    proved require kept_own_results
-
-    // Her sessions have been added together, so they can only be erased together.
-    has_nothing = sessions.count_under(tx.user_id) == 0 and results.count_under(tx.user_id) == 0
-    viewer = access.writer_for(tx)
-    sessions_stay = has_nothing or sessions.all_changes(before.sessions, (_, was, now) => {
-      earlier = was else return true
-      now is some(later) and is_same_session(viewer, earlier, later)
-    })
-
-    kept_sessions = tx.keeps_rule("a session stays until she erases everything", sessions_stay)
-    proved require kept_sessions
-
-    gains_agree =
-      has_nothing or Measure.all.all(measure => gains_match(before, after, viewer, measure))
-    kept_sum = tx.keeps_rule("her results gain just what her new sessions have", gains_agree)
-    proved require kept_sum
-
-    in_entries = has_nothing
-      or sessions.all_changes(before.sessions, ((_, started_at), was, now) => {
-        if was is not none { return true }
-        now is some(row) and viewer.own(row) is some(session) and session.is_in_entries(started_at)
-      })
-
-    kept_entries = tx.keeps_rule("a new session counts once in her entries", in_entries)
-    proved require kept_entries
-
-    in_batches = has_nothing or results.all_changes(before.results, (_, was, now) => {
-      now is some(row) and moves_by_batches(viewer, was, row)
-    })
-
-    kept_batches = tx.keeps_rule("what a helper sees moves only in batches", in_batches)
-    proved require kept_batches
-
-    are_batches = has_nothing or sessions.all_changes(before.sessions, (_, was, now) => {
-      if was is not none { return true }
-      now is some(row)
-        and viewer.own(row) is some(session)
-        and session.batches.all(batch => is_whole_batch(before, after, viewer, batch))
-    })
-
-    kept_whole = tx.keeps_rule("a helper's entries are whole batches", are_batches)
-    proved require kept_whole
-
-    are_numbered = has_nothing or sessions.all_changes(before.sessions, (_, was, now) => {
-      if was is not none { return true }
-      now is some(row) and viewer.own(row) is some(session) and session.is_numbered(before, viewer)
-    })
-
-    kept_numbers = tx.keeps_rule("an entry has the number of its batch", are_numbered)
-    proved require kept_numbers
-
-    // A helper who leaves takes their grants with them.
-    own_grants = grants.all_changes(before.grants, ((typist, helper), _, grant) => {
-      typist == tx.user_id or (helper == tx.user_id and grant is none)
-    })
-
-    kept_own_grants = tx.keeps_rule("only a typist can share her summaries", own_grants)
-    proved require kept_own_grants
-
-    tx.guard_rule(
-      "a member has at most 50,000 sessions",
-      sessions.count_under(tx.user_id) <= 50_000,
-      message: "You have too many sessions.",
-    )
-
-    tx.guard_rule(
-      "a member has at most 2,000 rows of results",
-      results.count_under(tx.user_id) <= max_results,
-      message: "You have tried too many settings.",
-    )
-
-    tx.guard_rule(
-      "a member has at most 100,000 entries",
-      sessions.sum_by(it => it.entries, tx.user_id) <= 100_000,
-      message: "You have too many entries.",
-    )
-
-    tx.guard_rule(
-      "a member has at most 100 helpers",
-      grants.count_under(tx.user_id) <= 100,
-      message: "You have too many helpers.",
-    )
-
-    if not tx.skips_proof {
-      proved require if before.adds_up() { after.adds_up() }
-    }
-  }
 }
