@@ -1,8 +1,16 @@
 // What a summary has to be made from, in terms of the saved rows. Only claims use this.
-part of access
+import server/private_rows { Private }
+import ./entries { Entry }
+import ./history { Conditions, History, Results, is_in_order }
+import ./pool { Pool }
+import ./setting { Setting }
+import ./speeds
+import ./state { Session, State }
+import ./summaries { Speeds, Summary }
+import ./tally { Measure, Tally }
 
 // Whether it has her current setting, and all of her results for each setting and stage.
-spec fn is_recorded(past: History, state: State, typist: Str) -> Bool {
+pub spec fn is_recorded(past: History, state: State, typist: Str) -> Bool {
   is_current(past.current, state, typist)
     and is_in_order(past.results)
     and (every (conditions, results) in past.results {
@@ -14,7 +22,7 @@ spec fn is_recorded(past: History, state: State, typist: Str) -> Bool {
 }
 
 // The same for her batches. A setting and stage that has had none isn't even listed.
-spec fn is_batched(past: History, state: State, typist: Str) -> Bool {
+pub spec fn is_batched(past: History, state: State, typist: Str) -> Bool {
   is_current(past.current, state, typist)
     and is_in_order(past.results)
     and (every (conditions, results) in past.results {
@@ -29,7 +37,7 @@ spec fn is_batched(past: History, state: State, typist: Str) -> Bool {
 
 // Whether its entries are what `part` gives for her saved sessions, and its recent results are
 // found from those. The two summaries that use no entries are given none.
-spec fn is_dated(
+pub spec fn is_dated(
   past: History,
   summary: Summary,
   state: State,
@@ -45,7 +53,12 @@ spec fn is_dated(
 }
 
 // The same for a helper, whose entries are the batches that are left.
-spec fn is_dated_by_batches(past: History, summary: Summary, state: State, typist: Str) -> Bool {
+pub spec fn is_dated_by_batches(
+  past: History,
+  summary: Summary,
+  state: State,
+  typist: Str,
+) -> Bool {
   past.has_recent()
     and if summary is :mistakes | :keys {
       past.dated.is_empty()
@@ -56,7 +69,7 @@ spec fn is_dated_by_batches(past: History, summary: Summary, state: State, typis
 
 // Each is a whole saved batch. It's left out if it has the number of an entry that's set aside, and
 // otherwise only if its setting and stage has such an entry with no number.
-spec fn are_batches_left(dated: [Entry], state: State, typist: Str) -> Bool {
+pub spec fn are_batches_left(dated: [Entry], state: State, typist: Str) -> Bool {
   every batch: Entry {
     saved = times_in(her_sessions(state, typist), typist, session => session.batches, batch)
     if batch.batch_number is not none
@@ -69,7 +82,7 @@ spec fn are_batches_left(dated: [Entry], state: State, typist: Str) -> Bool {
   }
 }
 
-spec fn is_any_set_aside(
+pub spec fn is_any_set_aside(
   state: State,
   typist: Str,
   conditions: Conditions,
@@ -84,7 +97,7 @@ spec fn is_any_set_aside(
   }
 }
 
-spec fn are_saved(
+pub spec fn are_saved(
   dated: [Entry],
   state: State,
   typist: Str,
@@ -95,11 +108,11 @@ spec fn are_saved(
   }
 }
 
-spec fn her_sessions(state: State, typist: Str) -> SpecMap<(Text, Moment), Private<Session>> {
+pub spec fn her_sessions(state: State, typist: Str) -> SpecMap<(Text, Moment), Private<Session>> {
   state.sessions.contents().filter((key, _) => key.0 == typist)
 }
 
-spec fn times_in(
+pub spec fn times_in(
   sessions: SpecMap<(Text, Moment), Private<Session>>,
   typist: Str,
   part: pure fn(Session) -> List<Entry>,
@@ -117,7 +130,7 @@ spec fn times_in(
 // Whether the advice starts from her current setting, and only goes faster where all of her saved
 // results for that stage show that she gets more text for her typing time, and no less for lit
 // time. They have to show that without the sessions that are set aside, too.
-spec fn is_safe_advice(advice: Speeds, state: State, typist: Str) -> Bool {
+pub spec fn is_safe_advice(advice: Speeds, state: State, typist: Str) -> Bool {
   is_current(advice.current, state, typist) and every suggestion in advice.suggestions {
     from_minute = suggestion.from_minute
     advice.current is some(current)
@@ -146,7 +159,7 @@ spec fn is_left(tally: Tally, state: State, typist: Str, conditions: Conditions)
   }
 }
 
-spec fn count_set_aside(
+pub spec fn count_set_aside(
   sessions: SpecMap<(Text, Moment), Private<Session>>,
   typist: Str,
   conditions: Conditions,
@@ -162,7 +175,7 @@ spec fn count_set_aside(
 }
 
 // Whether this is the setting that her latest session ended on, or none if she has no session.
-spec fn is_current(setting: Setting?, state: State, typist: Str) -> Bool {
+pub spec fn is_current(setting: Setting?, state: State, typist: Str) -> Bool {
   if setting is none {
     return every start: Moment { state.sessions.row((typist, start)) is none }
   }
@@ -174,17 +187,17 @@ spec fn is_current(setting: Setting?, state: State, typist: Str) -> Bool {
   }
 }
 
-spec fn is_latest(start: Moment, state: State, typist: Str) -> Bool {
+pub spec fn is_latest(start: Moment, state: State, typist: Str) -> Bool {
   every other: Moment {
     other <= start or state.sessions.row((typist, other)) is none
   }
 }
 
-spec fn saved_session(state: State, typist: Str, start: Moment) -> Session? {
+pub spec fn saved_session(state: State, typist: Str, start: Moment) -> Session? {
   (try state.sessions.row((typist, start))).read(private_rows.read_as(typist))
 }
 
-spec fn saved_pool(state: State, typist: Str, conditions: Conditions) -> Pool? {
+pub spec fn saved_pool(state: State, typist: Str, conditions: Conditions) -> Pool? {
   (try state.results.row((typist, conditions))).read(private_rows.read_as(typist))
 }
 

@@ -1,0 +1,210 @@
+// Gathers what a summary is made from, out of one typist's saved rows. It reads them only through
+// the Viewer that src/access.stet gives it, and decides nothing about who may have one.
+import ./access { Viewer }
+import ./entries { Entry }
+import ./history { Conditions, is_in_order }
+import ./pool { Pool }
+import ./setting { Setting }
+import ./state { Session, State }
+import ./stored_history {
+  are_batches_left, are_saved, count_set_aside, her_sessions, is_any_set_aside, is_current,
+  is_latest, saved_pool, saved_session, times_in,
+}
+import ./summaries { Summary }
+import ./tally { Measure }
+import ./unnumbered
+
+pub fn current_setting(viewer: Viewer, state: State) -> Setting? {
+  claim is_current(result, state, viewer.owner())
+
+  latest = state.sessions.all().under(viewer.owner()).reversed().limit(1).to_list()
+  (key, stored) = try latest.first()
+  prove is_latest(key.1, state, viewer.owner())
+  viewer.read(stored).last_setting
+}
+
+pub fn saved_pools(viewer: Viewer, state: State) -> List<(Conditions, Pool)> {
+  claim every (conditions, pool) in result { saved_pool(state, viewer.owner(), conditions) == pool }
+  claim every conditions: Conditions {
+    saved_pool(state, viewer.owner(), conditions) is none or result.any(row => row.0 == conditions)
+  }
+
+  claim is_in_order(result)
+
+  rows = state.results.all().under(viewer.owner()).to_list()
+  rows.map((((_, conditions), stored)) => (conditions, viewer.read(stored)))
+}
+
+pub fn entries_left(session: Session) -> List<Entry> {
+  claim if session.set_aside { result.is_empty() } else { result == session.entries }
+
+  if session.set_aside { [] } else { session.entries }
+}
+
+// What `part` gives for each of her sessions, or nothing if the summary has no use for it.
+pub fn dated(
+  viewer: Viewer,
+  state: State,
+  summary: Summary,
+  part: pure fn(Session) -> List<Entry>,
+) -> List<Entry> {
+  claim if summary is :mistakes | :keys {
+    result.is_empty()
+  } else {
+    are_saved(result, state, viewer.owner(), part)
+  }
+
+  if not summary.uses_entries() { return [] }
+  var gathered = List<Entry>()
+  spec var left = her_sessions(state, viewer.owner())
+  for row in state.sessions.all().under(viewer.owner()) {
+    invariant every key: (Text, Moment) { identical(left.get(key), _rest.rows_left().get(key)) }
+    invariant every entry: Entry {
+      gathered.count_of(entry) + times_in(left, viewer.owner(), part, entry)
+        == times_in(her_sessions(state, viewer.owner()), viewer.owner(), part, entry)
+    }
+
+    found =
+      row.read(stored => part(viewer.own(stored) else panic("the row belongs to someone else")))
+    prove identical(left.get(row.key()), some(row.value()))
+    prove row.value().owner == viewer.owner()
+    prove left.get(row.key()) is some(saved)
+      and viewer.own(saved) is some(session)
+      and identical(part(session), found)
+    prove every entry: Entry {
+      times_in(left, viewer.owner(), part, entry)
+        == found.count_of(entry) + times_in(left.without(row.key()), viewer.owner(), part, entry)
+    }
+
+    spec left = left.without(row.key())
+    gathered.append(found)
+  }
+
+  gathered
+}
+
+pub fn entries_set_aside(viewer: Viewer, state: State) -> List<Entry> {
+  claim every conditions: Conditions, number: Int? {
+    result.any(entry => entry.conditions == conditions and entry.batch_number == number)
+      == is_any_set_aside(state, viewer.owner(), conditions, number)
+  }
+
+  claim every conditions: Conditions, measure: Measure {
+    entries.count_under(result, conditions, measure)
+      == count_set_aside(her_sessions(state, viewer.owner()), viewer.owner(), conditions, measure)
+  }
+
+  var aside = List<Entry>()
+  spec var left = her_sessions(state, viewer.owner())
+  for row in state.sessions.all_with_key(it => it.set_aside, viewer.owner()) {
+    invariant every key: (Text, Moment) {
+      if _rest.rows_left().has(key) {
+        identical(left.get(key), _rest.rows_left().get(key))
+      } else {
+        not (left.get(key) is some(saved)
+          and viewer.own(saved) is some(session)
+          and session.set_aside)
+      }
+    }
+
+    invariant every conditions: Conditions, measure: Measure {
+      entries.count_under(aside, conditions, measure)
+          + count_set_aside(left, viewer.owner(), conditions, measure)
+        == count_set_aside(her_sessions(state, viewer.owner()), viewer.owner(), conditions, measure)
+    }
+
+    invariant every entry in aside {
+      is_any_set_aside(state, viewer.owner(), entry.conditions, entry.batch_number)
+    }
+
+    invariant every start: Moment {
+      if saved_session(state, viewer.owner(), start) is some(session) and session.set_aside {
+        _rest.rows_left().has((viewer.owner(), start))
+          or session.entries.all(entry => aside.has(entry))
+      }
+    }
+
+    found =
+      row.read(stored => viewer.own(stored)?.entries else panic("the row belongs to someone else"))
+    prove row.key().0 == viewer.owner()
+    prove saved_session(state, viewer.owner(), row.key().1) is some(session)
+      and session.set_aside
+      and identical(session.entries, found)
+    prove identical(left.get(row.key()), some(row.value()))
+    prove left.get(row.key()) is some(saved)
+      and viewer.own(saved) is some(session)
+      and session.set_aside
+      and identical(session.entries, found)
+    prove every conditions: Conditions, measure: Measure {
+      count_set_aside(left, viewer.owner(), conditions, measure)
+        == entries.count_under(found, conditions, measure)
+          + count_set_aside(left.without(row.key()), viewer.owner(), conditions, measure)
+    }
+
+    spec left = left.without(row.key())
+    aside.append(found)
+  }
+
+  prove every row in left.entry_list() {
+    not (viewer.own(row.value) is some(session) and session.set_aside)
+  }
+
+  prove every conditions: Conditions, measure: Measure {
+    count_set_aside(left, viewer.owner(), conditions, measure) == 0
+  }
+
+  aside
+}
+
+// The batches that no session that's set aside is part of. Taking just that session out of a batch
+// would show a helper the totals of fewer than 50 selections, so the whole batch goes.
+pub fn batches_left(
+  viewer: Viewer,
+  state: State,
+  summary: Summary,
+  pools: [(Conditions, Pool)],
+) -> List<Entry> {
+  claim if summary is :mistakes | :keys {
+    result.is_empty()
+  } else {
+    are_batches_left(result, state, viewer.owner())
+  }
+
+  if not summary.uses_entries() { return [] }
+  aside = entries_set_aside(viewer, state)
+  if aside.is_empty() {
+    return dated(viewer, state, summary, session => session.batches)
+  }
+
+  numbers = Set.of(aside.filter_map(entry => (entry.conditions, try entry.batch_number)))
+  suspected = suspects(viewer, state, aside, pools)
+  var batches = dated(viewer, state, summary, session => session.batches)
+  batches.retain(batch => {
+    not (batch.batch_number is some(number) and numbers.has((batch.conditions, number)))
+      and not suspected.has((batch.conditions, batch.date))
+  })
+
+  batches
+}
+
+// The batches that may hold those entries in `aside` that have no batch number.
+fn suspects(
+  viewer: Viewer,
+  state: State,
+  aside: [Entry],
+  pools: [(Conditions, Pool)],
+) -> Set<(Conditions, Moment)> {
+  claim every (conditions, _) in result {
+    aside.any(entry => entry.conditions == conditions and entry.batch_number is none)
+  }
+
+  wanted =
+    aside.filter_map(entry => if entry.batch_number is none { entry.conditions } else { none })
+  if wanted.is_empty() { return Set() }
+  var parts = unnumbered.Parts(wanted)
+  for row in state.sessions.all().under(viewer.owner()) {
+    row.read(stored => parts.add(viewer.own(stored) else panic("the row belongs to someone else")))
+  }
+
+  parts.suspects(pools)
+}
