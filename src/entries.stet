@@ -16,6 +16,15 @@ pub data Entry {
   batch_number: Int? = none,
 }
 
+// Tells a batch from the others of its setting and stage. One that has no number goes by its date,
+// which none of the others has.
+pub type BatchId = numbered(Int) | unnumbered(Moment)
+
+// For an entry that's a batch.
+pub fn Entry.batch_id(self) -> BatchId {
+  if @batch_number is some(number) { :numbered(number) } else { :unnumbered(@date) }
+}
+
 const longest_age = 2160h  // 90 days
 
 // Whether there's so much here that nothing older is needed.

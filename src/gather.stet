@@ -1,7 +1,7 @@
 // Gathers what a summary is made from, out of one typist's saved rows. It reads them only through
 // the Viewer that src/access.stet gives it, and decides nothing about who may have one.
 import ./access { Viewer }
-import ./entries { Entry }
+import ./entries { BatchId, Entry }
 import ./history { Conditions, is_in_order }
 import ./pool { Pool }
 import ./setting { Setting }
@@ -176,15 +176,33 @@ pub fn batches_left(
     return dated(viewer, state, summary, session => session.batches)
   }
 
-  numbers = Set.of(aside.filter_map(entry => (entry.conditions, try entry.batch_number)))
-  suspected = suspects(viewer, state, aside, pools)
+  lost = lost_batches(viewer, state, aside, pools)
   var batches = dated(viewer, state, summary, session => session.batches)
-  batches.retain(batch => {
-    not (batch.batch_number is some(number) and numbers.has((batch.conditions, number)))
-      and not suspected.has((batch.conditions, batch.date))
-  })
-
+  batches.retain(batch => not lost.has((batch.conditions, batch.batch_id())))
   batches
+}
+
+// The batches that a helper loses to the entries in `aside`. An entry that has a number costs them
+// just that batch, and one that has none costs them every batch that may hold it.
+fn lost_batches(
+  viewer: Viewer,
+  state: State,
+  aside: [Entry],
+  pools: [(Conditions, Pool)],
+) -> Set<(Conditions, BatchId)> {
+  claim every entry in aside {
+    if entry.batch_number is some(number) { result.has((entry.conditions, :numbered(number))) }
+  }
+
+  claim every (conditions, id) in result {
+    any entry in aside {
+      entry.conditions == conditions
+        and if entry.batch_number is some(number) { id == :numbered(number) }
+    }
+  }
+
+  known = aside.filter_map(entry => (entry.conditions, BatchId.numbered(try entry.batch_number)))
+  Set.of(known).union(suspects(viewer, state, aside, pools))
 }
 
 // The batches that may hold those entries in `aside` that have no batch number.
@@ -193,7 +211,7 @@ fn suspects(
   state: State,
   aside: [Entry],
   pools: [(Conditions, Pool)],
-) -> Set<(Conditions, Moment)> {
+) -> Set<(Conditions, BatchId)> {
   claim every (conditions, _) in result {
     aside.any(entry => entry.conditions == conditions and entry.batch_number is none)
   }

@@ -1,6 +1,7 @@
 // Which batches may hold a set-aside session that was saved before batches were numbered. The order
 // of posting wasn't saved either, so this is worked out from dates and counts of presses. It's
 // exact if such sessions were posted in order, and otherwise it can name too many batches.
+import ./entries { BatchId }
 import ./history { Conditions }
 import ./pool { Pool }
 import ./state { Session }
@@ -8,7 +9,8 @@ import ./state { Session }
 // One session's part in a setting and stage.
 data Part { date: Moment, presses: Int, batch_number: Int?, set_aside: Bool, completed: Completed? }
 
-data Completed { date: Moment, presses: Int }  // The batch that a part completed.
+// The batch that a part completed.
+data Completed { id: BatchId, date: Moment, presses: Int }
 
 pub type Parts { by_conditions: Map<Conditions, List<Part>> }
 
@@ -19,7 +21,10 @@ pub fn Parts.new(wanted: [Conditions]) -> Parts {
 
 pub fn Parts.add(edit self, session: Session) {
   completed = Map.of(session.batches, batch => {
-    (batch.conditions, Completed { date: batch.date, presses: batch.tally.presses })
+    (
+      batch.conditions,
+      Completed { id: batch.batch_id(), date: batch.date, presses: batch.tally.presses },
+    )
   })
 
   for entry in session.entries {
@@ -34,54 +39,70 @@ pub fn Parts.add(edit self, session: Session) {
   }
 }
 
-// Each batch is named by its date, which no other batch of its setting and stage has.
-pub fn Parts.suspects(self, pools: [(Conditions, Pool)]) -> Set<(Conditions, Moment)> {
-  var found = Set<(Conditions, Moment)>()
+pub fn Parts.suspects(self, pools: [(Conditions, Pool)]) -> Set<(Conditions, BatchId)> {
+  var found = Set<(Conditions, BatchId)>()
   for (conditions, pool) in pools {
     parts = @by_conditions.get(conditions) else continue
-    for date in suspect_dates(parts, pool) { found.add((conditions, date)) }
+    for id in suspect_batches(parts, pool) { found.add((conditions, id)) }
   }
 
   found
 }
 
-// A part that was left waiting, or a batch that took in presses that were waiting.
-data Move { date: Moment, is_batch: Bool, presses: Int, set_aside: Bool = false }
+// What changes the count of presses that are waiting for a batch.
+type Flow =
+  | waits(presses: Int, set_aside: Bool)    // A part that completed no batch.
+  | takes_in(presses: Int, batch: BatchId)  // A batch that took in presses that were waiting.
 
-fn suspect_dates(parts: [Part], pool: Pool) -> List<Moment> {
-  var dates = List<Moment>(), moves = List<Move>()
-  for part in parts {
-    if part.batch_number is not none { continue }
-    if part.completed is some(batch) {
-      if part.set_aside { dates.push(batch.date) }
-      presses = batch.presses - part.presses
-      if presses > 0 {
-        moves.push(Move { date: batch.date, is_batch: true, presses })
-      }
-    } else {
-      Part { date, presses, set_aside, .. } = part
-      moves.push(Move { date, is_batch: false, presses, set_aside })
-    }
-  }
+fn suspect_batches(parts: [Part], pool: Pool) -> List<BatchId> {
+  // A part that completed a batch is certainly in it.
+  var suspects = parts.filter_map(part => {
+    if part.batch_number is none and part.set_aside { part.completed?.id } else { none }
+  })
 
   // No batch is dated before a part of it. So once the batches up to some date have taken in as
   // many presses as were left waiting up to then, no later batch holds any of those.
-  moves.sort_by(move => (move.date, move.is_batch))
   var waiting = undated_presses(parts, pool), is_in_doubt = false
-  for move in moves {
-    waiting += if move.is_batch { -move.presses } else { move.presses }
-    if move.set_aside { is_in_doubt = true }
-    if move.is_batch and is_in_doubt { dates.push(move.date) }
+  for (_, flow) in flows_by_date(parts) {
+    match flow {
+      :waits(presses, set_aside) => {
+        waiting += presses
+        if set_aside { is_in_doubt = true }
+      }
+      :takes_in(presses, batch) => {
+        waiting -= presses
+        if is_in_doubt { suspects.push(batch) }
+      }
+    }
+
     if waiting == 0 { is_in_doubt = false }
   }
 
   // What was still waiting went into the first batch that has a number.
   if is_in_doubt {
-    numbered = parts.filter_map(part => (try part.batch_number, try part.completed?.date))
-    if numbered.min() is some((_, date)) { dates.push(date) }
+    numbers =
+      parts.filter_map(part => if part.completed is none { none } else { part.batch_number })
+    if numbers.min() is some(first) { suspects.push(:numbered(first)) }
   }
 
-  dates
+  suspects
+}
+
+// The flows of the parts that have no number. A batch comes after the part that gave it its date.
+fn flows_by_date(parts: [Part]) -> List<(Moment, Flow)> {
+  var flows = List<(Moment, Flow)>()
+  for part in parts {
+    if part.batch_number is not none { continue }
+    if part.completed is some(batch) {
+      presses = batch.presses - part.presses
+      if presses > 0 { flows.push((batch.date, :takes_in(presses, batch.id))) }
+    } else {
+      flows.push((part.date, :waits(part.presses, part.set_aside)))
+    }
+  }
+
+  flows.sort_by(((date, flow)) => (date, flow is :takes_in(_, _)))
+  flows
 }
 
 // The presses that were waiting for a batch when results began to be dated.

@@ -19,10 +19,10 @@ table Length | kept: Int {
 data Posted { build: Build, day: u8, length: Length, set_aside: Bool }
 type Postings = List<Posted> where it.size <= 14
 
-// Saves these in turn. Returns the dates of the batches that are suspected, and of those that
+// Saves these in turn. Returns the batches that are suspected, and those that
 // really hold an unnumbered session that's set aside.
-fn suspected_and_real(postings: [Posted]) -> (Set<Moment>, Set<Moment>) {
-  var pool = Pool(), parts = Parts([usual]), real = Set<Moment>(), holds_one = false
+fn suspected_and_real(postings: [Posted]) -> (Set<BatchId>, Set<BatchId>) {
+  var pool = Pool(), parts = Parts([usual]), real = Set<BatchId>(), holds_one = false
   for at, posted in postings {
     (date, kept) = (Moment.from_seconds(Int(posted.day) * 86_400 + at), posted.length.kept)
     tally = Tally { presses: 2 * kept + 1, useful_selections: kept }
@@ -47,15 +47,16 @@ fn suspected_and_real(postings: [Posted]) -> (Set<Moment>, Set<Moment>) {
 
     if posted.set_aside and batch_number is none { holds_one = true }
     if pool.add(date, Results { tally }) is some(batch) {
-      session.batches.push(Entry { ..entry, date: batch.date, tally: batch.tally })
-      if holds_one { real.add(batch.date) }
+      completed = Entry { ..entry, date: batch.date, tally: batch.tally }
+      session.batches.push(completed)
+      if holds_one { real.add(completed.batch_id()) }
       holds_one = false
     }
 
     parts.add(session)
   }
 
-  (Set.of(parts.suspects([(usual, pool)]).map(((_, date)) => date)), real)
+  (Set.of(parts.suspects([(usual, pool)]).map(((_, id)) => id)), real)
 }
 
 fn by_build(postings: [Posted]) -> List<Posted> { postings.sorted_by(posted => Int(posted.build)) }
