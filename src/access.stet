@@ -2,7 +2,7 @@
 import server/http
 import server/private_rows { Private, Reader }
 import server/saved_state { Tx }
-import ./gather { entries_left }
+import ./gather { entries_that_count }
 import ./history { History }
 import ./pool
 import ./state { State }
@@ -47,7 +47,7 @@ pub fn own_summary(state: State, caller: http.SignedIn<Text>, summary: Summary) 
   }
 
   claim before Summary.of(_, past, recorded) {
-    identical(past, recorded) and is_dated(past, summary, state, caller.id, entries_left)
+    identical(past, recorded) and is_dated(past, summary, state, caller.id, entries_that_count)
   }
 
   claim last Summary.of returned reply and identical(reply, result)
@@ -57,7 +57,7 @@ pub fn own_summary(state: State, caller: http.SignedIn<Text>, summary: Summary) 
   past = History(
     gather.current_setting(viewer, state),
     pool.all_results(gather.saved_pools(viewer, state)),
-    gather.dated(viewer, state, summary, entries_left),
+    gather.dated(viewer, state, summary, entries_that_count),
     aside: if summary == :speeds { gather.entries_set_aside(viewer, state) } else { [] },
   )
 
@@ -82,7 +82,7 @@ pub fn shared_summary(
 
   claim before Summary.of(_, past, recorded) {
     is_dated_by_batches(past, summary, state, typist)
-      and (summary != :speeds or is_dated(recorded, summary, state, typist, entries_left))
+      and (summary != :speeds or is_dated(recorded, summary, state, typist, entries_that_count))
   }
 
   claim if result is some(sent) { last Summary.of returned reply and identical(reply, sent) }
@@ -92,9 +92,14 @@ pub fn shared_summary(
   if not grant.summaries.has(summary) { return none }
   viewer = Viewer { reader: private_rows.read_as(typist) }
   (current, pools) = (gather.current_setting(viewer, state), gather.saved_pools(viewer, state))
-  batches = gather.batches_left(viewer, state, summary, pools)
+  batches = gather.batches_that_count(viewer, state, summary, pools)
   batched = History(current, pool.released_results(pools), batches, aside: [])
-  hers = if summary == :speeds { gather.dated(viewer, state, summary, entries_left) } else { [] }
+  hers = if summary == :speeds {
+    gather.dated(viewer, state, summary, entries_that_count)
+  } else {
+    []
+  }
+
   aside = if summary == :speeds { gather.entries_set_aside(viewer, state) } else { [] }
 
   summary.of(batched, recorded: History(current, pool.all_results(pools), hers, aside))

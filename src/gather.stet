@@ -7,7 +7,7 @@ import ./pool { Pool }
 import ./setting { Setting }
 import ./state { Session, State }
 import ./stored_history {
-  are_batches_left, are_saved, count_set_aside, her_sessions, is_any_set_aside, is_current,
+  are_batches_that_count, are_saved, count_set_aside, her_sessions, is_any_set_aside, is_current,
   is_latest, saved_pool, saved_session, times_in,
 }
 import ./summaries { Summary }
@@ -35,7 +35,7 @@ pub fn saved_pools(viewer: Viewer, state: State) -> List<(Conditions, Pool)> {
   rows.map((((_, conditions), stored)) => (conditions, viewer.read(stored)))
 }
 
-pub fn entries_left(session: Session) -> List<Entry> {
+pub fn entries_that_count(session: Session) -> List<Entry> {
   claim if session.set_aside { result.is_empty() } else { result == session.entries }
 
   if session.set_aside { [] } else { session.entries }
@@ -56,27 +56,31 @@ pub fn dated(
 
   if not summary.uses_entries() { return [] }
   var gathered = List<Entry>()
-  spec var left = her_sessions(state, viewer.owner())
+  spec var unvisited = her_sessions(state, viewer.owner())
   for row in state.sessions.all().under(viewer.owner()) {
-    invariant every key: (Text, Moment) { identical(left.get(key), _rest.rows_left().get(key)) }
+    invariant every key: (Text, Moment) {
+      identical(unvisited.get(key), _rest.rows_left().get(key))
+    }
+
     invariant every entry: Entry {
-      gathered.count_of(entry) + times_in(left, viewer.owner(), part, entry)
+      gathered.count_of(entry) + times_in(unvisited, viewer.owner(), part, entry)
         == times_in(her_sessions(state, viewer.owner()), viewer.owner(), part, entry)
     }
 
     found =
       row.read(stored => part(viewer.own(stored) else panic("the row belongs to someone else")))
-    prove identical(left.get(row.key()), some(row.value()))
+    prove identical(unvisited.get(row.key()), some(row.value()))
     prove row.value().owner == viewer.owner()
-    prove left.get(row.key()) is some(saved)
+    prove unvisited.get(row.key()) is some(saved)
       and viewer.own(saved) is some(session)
       and identical(part(session), found)
     prove every entry: Entry {
-      times_in(left, viewer.owner(), part, entry)
-        == found.count_of(entry) + times_in(left.without(row.key()), viewer.owner(), part, entry)
+      times_in(unvisited, viewer.owner(), part, entry)
+        == found.count_of(entry)
+          + times_in(unvisited.without(row.key()), viewer.owner(), part, entry)
     }
 
-    spec left = left.without(row.key())
+    spec unvisited = unvisited.without(row.key())
     gathered.append(found)
   }
 
@@ -95,13 +99,13 @@ pub fn entries_set_aside(viewer: Viewer, state: State) -> List<Entry> {
   }
 
   var aside = List<Entry>()
-  spec var left = her_sessions(state, viewer.owner())
+  spec var unvisited = her_sessions(state, viewer.owner())
   for row in state.sessions.all_with_key(it => it.set_aside, viewer.owner()) {
     invariant every key: (Text, Moment) {
       if _rest.rows_left().has(key) {
-        identical(left.get(key), _rest.rows_left().get(key))
+        identical(unvisited.get(key), _rest.rows_left().get(key))
       } else {
-        not (left.get(key) is some(saved)
+        not (unvisited.get(key) is some(saved)
           and viewer.own(saved) is some(session)
           and session.set_aside)
       }
@@ -109,7 +113,7 @@ pub fn entries_set_aside(viewer: Viewer, state: State) -> List<Entry> {
 
     invariant every conditions: Conditions, measure: Measure {
       entries.count_under(aside, conditions, measure)
-          + count_set_aside(left, viewer.owner(), conditions, measure)
+          + count_set_aside(unvisited, viewer.owner(), conditions, measure)
         == count_set_aside(her_sessions(state, viewer.owner()), viewer.owner(), conditions, measure)
     }
 
@@ -130,27 +134,27 @@ pub fn entries_set_aside(viewer: Viewer, state: State) -> List<Entry> {
     prove saved_session(state, viewer.owner(), row.key().1) is some(session)
       and session.set_aside
       and identical(session.entries, found)
-    prove identical(left.get(row.key()), some(row.value()))
-    prove left.get(row.key()) is some(saved)
+    prove identical(unvisited.get(row.key()), some(row.value()))
+    prove unvisited.get(row.key()) is some(saved)
       and viewer.own(saved) is some(session)
       and session.set_aside
       and identical(session.entries, found)
     prove every conditions: Conditions, measure: Measure {
-      count_set_aside(left, viewer.owner(), conditions, measure)
+      count_set_aside(unvisited, viewer.owner(), conditions, measure)
         == entries.count_under(found, conditions, measure)
-          + count_set_aside(left.without(row.key()), viewer.owner(), conditions, measure)
+          + count_set_aside(unvisited.without(row.key()), viewer.owner(), conditions, measure)
     }
 
-    spec left = left.without(row.key())
+    spec unvisited = unvisited.without(row.key())
     aside.append(found)
   }
 
-  prove every row in left.entry_list() {
+  prove every row in unvisited.entry_list() {
     not (viewer.own(row.value) is some(session) and session.set_aside)
   }
 
   prove every conditions: Conditions, measure: Measure {
-    count_set_aside(left, viewer.owner(), conditions, measure) == 0
+    count_set_aside(unvisited, viewer.owner(), conditions, measure) == 0
   }
 
   aside
@@ -158,7 +162,7 @@ pub fn entries_set_aside(viewer: Viewer, state: State) -> List<Entry> {
 
 // The batches that no session that's set aside is part of. Taking just that session out of a batch
 // would show a helper the totals of fewer than 50 selections, so the whole batch goes.
-pub fn batches_left(
+pub fn batches_that_count(
   viewer: Viewer,
   state: State,
   summary: Summary,
@@ -167,7 +171,7 @@ pub fn batches_left(
   claim if summary is :mistakes | :keys {
     result.is_empty()
   } else {
-    are_batches_left(result, state, viewer.owner())
+    are_batches_that_count(result, state, viewer.owner())
   }
 
   if not summary.uses_entries() { return [] }

@@ -46,10 +46,10 @@ pub data History {
   results: List<(Conditions, Results)>,
   dated: List<Entry>,  // The reader's entries, newest first, if the summary uses them.
   recent: Map<Conditions, Tally>,
-  left: Map<Conditions, Tally>,  // The results, less those that are set aside.
+  not_set_aside: Map<Conditions, Tally>,  // The results, less those that are set aside.
 }
 
-// Only advice uses `left`, and only her own, so `aside` is empty for anything else.
+// Only advice uses `not_set_aside`, and only her own, so `aside` is empty for anything else.
 pub fn History.new(
   take current: Setting?,
   take results: List<(Conditions, Results)>,
@@ -58,15 +58,15 @@ pub fn History.new(
 ) -> History {
   claim result.current == current and identical(result.results, results)
   claim is_permutation(result.dated, old dated) and result.has_recent()
-  claim are_left(result.left, result.results, aside)
+  claim are_less_set_aside(result.not_set_aside, result.results, aside)
 
   dated.sort_by_int(entry => -entry.date.micros())
-  left = what_is_left(results, aside)
-  History { current, results, recent: entries.recent(dated), dated, left }
+  not_set_aside = less_set_aside(results, aside)
+  History { current, results, recent: entries.recent(dated), dated, not_set_aside }
 }
 
-fn what_is_left(rows: [(Conditions, Results)], aside: [Entry]) -> Map<Conditions, Tally> {
-  claim are_left(result, rows, aside)
+fn less_set_aside(rows: [(Conditions, Results)], aside: [Entry]) -> Map<Conditions, Tally> {
+  claim are_less_set_aside(result, rows, aside)
 
   totals = entries.by_conditions(aside)
   Map.of(rows, ((conditions, results)) => {
@@ -75,12 +75,12 @@ fn what_is_left(rows: [(Conditions, Results)], aside: [Entry]) -> Map<Conditions
 }
 
 // Whether each tally is that of its row, less the entries in `aside`.
-pub spec fn are_left(
-  left: Map<Conditions, Tally>,
+pub spec fn are_less_set_aside(
+  not_set_aside: Map<Conditions, Tally>,
   rows: [(Conditions, Results)],
   aside: [Entry],
 ) -> Bool {
-  every conditions, tally in left {
+  every conditions, tally in not_set_aside {
     any row in rows {
       row.0 == conditions and every measure: Measure {
         tally.of(measure) + entries.count_under(aside, conditions, measure)

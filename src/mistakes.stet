@@ -102,8 +102,8 @@ fn leads_to(press: Action, key: Key?) -> Bool {
 // Whether the highlight had left `key`, or its row, less than half a step before.
 fn just_missed(press: Action, key: Key) -> Bool {
   lit = press.highlight else return false
-  left = lit.previous else return false
-  left.spot.covers(key) and 2 * (press.at_ms - left.at_ms) < press.setting.step_ms
+  departure = lit.previous else return false
+  departure.spot.covers(key) and 2 * (press.at_ms - departure.at_ms) < press.setting.step_ms
 }
 
 fn is_bounce(actions: [Action], at: Size) -> Bool {

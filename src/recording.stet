@@ -106,7 +106,7 @@ fn Scanner.move(edit self, step: Step) {
   if @went_out?.spot != step.spot() {
     @go_out(step.at_ms)
     @previous = @went_out
-    if @previous is some(left) { @passed.increment(left.spot) }
+    if @previous is some(departure) { @passed.increment(departure.spot) }
   }
 
   @went_out = none

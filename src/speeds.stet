@@ -3,17 +3,20 @@
 import ./setting { Setting, slowest_step_ms }
 import ./tally { Tally }
 
-// One setting's results in a stage. If none are recent, that tally is empty. `left` is all of them,
-// less those that are set aside.
-pub data Tried { setting: Setting, recent: Tally, all: Tally, left: Tally }
+// One setting's results in a stage, added up in each way that advice looks at them. If none are
+// recent, that tally is empty.
+pub data TrackRecord { setting: Setting, recent: Tally, all: Tally, not_set_aside: Tally }
 
-data Trial { setting: Setting, tally: Tally }
+// Just one of those tallies, to compare with another setting's.
+data Sample { setting: Setting, tally: Tally }
 
-fn Tried.recently(self) -> Trial { Trial { setting: @setting, tally: @recent } }
+fn TrackRecord.recently(self) -> Sample { Sample { setting: @setting, tally: @recent } }
 
-fn Tried.in_all(self) -> Trial { Trial { setting: @setting, tally: @all } }
+fn TrackRecord.in_all(self) -> Sample { Sample { setting: @setting, tally: @all } }
 
-fn Tried.in_what_is_left(self) -> Trial { Trial { setting: @setting, tally: @left } }
+fn TrackRecord.without_set_aside(self) -> Sample {
+  Sample { setting: @setting, tally: @not_set_aside }
+}
 
 pub type Advice =
   | more_text(Setting)
@@ -31,15 +34,15 @@ pub fn Advice.new_setting(self) -> Setting? {
 
 // The advice for one stage, which goes by the recent results in `shown`. That has what the reader
 // may see, which for a helper is the batches, and `recorded` has her own results.
-pub fn suggest(current: Setting, shown: [Tried], recorded: [Tried]) -> Advice {
+pub fn suggest(current: Setting, shown: [TrackRecord], recorded: [TrackRecord]) -> Advice {
   // Whoever is reading, a faster setting has to have done better in both.
   claim if result.new_setting() is some(setting) and setting.step_ms < current.step_ms {
     supports(shown, setting, current) and supports(recorded, setting, current)
   }
 
   // If a setting has done better in both, the reader hears of a better one.
-  claim if are_distinct(shown) and are_distinct(recorded) and any tried in shown {
-    supports(shown, tried.setting, current) and supports(recorded, tried.setting, current)
+  claim if are_distinct(shown) and are_distinct(recorded) and any track in shown {
+    supports(shown, track.setting, current) and supports(recorded, track.setting, current)
   } {
     result is :more_text(_) | :easier(_)
   }
@@ -48,55 +51,60 @@ pub fn suggest(current: Setting, shown: [Tried], recorded: [Tried]) -> Advice {
   // the advice.
   claim if are_distinct(shown) and are_distinct(recorded) {
     result == advise(
-      tried_at(shown, current).recently(),
-      offers(current, shown, recorded).map(tried => tried.recently()),
+      track_at(shown, current).recently(),
+      offers(current, shown, recorded).map(track => track.recently()),
     )
   }
 
   (by_shown, by_recorded) = (confirmed(current, shown), confirmed(current, recorded))
-  offered = shown.filter(tried => {
-    tried.setting.step_ms >= current.step_ms
-      or (by_shown.has(tried.setting) and by_recorded.has(tried.setting))
+  offered = shown.filter(track => {
+    track.setting.step_ms >= current.step_ms
+      or (by_shown.has(track.setting) and by_recorded.has(track.setting))
   })
 
   prove if are_distinct(shown) and are_distinct(recorded) {
     identical(offered, offers(current, shown, recorded))
   }
 
-  advise(tried_at(shown, current).recently(), offered.map(tried => tried.recently()))
+  advise(track_at(shown, current).recently(), offered.map(track => track.recently()))
 }
 
 // The settings that are better than `current` recently, in all, and in all that isn't set aside.
-fn confirmed(current: Setting, all_tried: [Tried]) -> Set<Setting> {
+fn confirmed(current: Setting, tracks: [TrackRecord]) -> Set<Setting> {
   claim every setting: Setting {
     if setting.step_ms < current.step_ms and result.has(setting) {
-      supports(all_tried, setting, current)
+      supports(tracks, setting, current)
     }
   }
 
   claim every setting: Setting {
-    if are_distinct(all_tried) and supports(all_tried, setting, current) { result.has(setting) }
+    if are_distinct(tracks) and supports(tracks, setting, current) { result.has(setting) }
   }
 
-  usual = tried_at(all_tried, current)
-  if not (usual.recent.is_enough() and usual.all.is_enough() and usual.left.is_enough()) {
+  usual = track_at(tracks, current)
+  if not (usual.recent.is_enough() and usual.all.is_enough() and usual.not_set_aside.is_enough()) {
     return Set()
   }
 
-  better = all_tried.filter(
-    tried => is_better(tried.recently(), usual.recently())
-      and is_better(tried.in_all(), usual.in_all())
-      and is_better(tried.in_what_is_left(), usual.in_what_is_left())
+  better = tracks.filter(
+    track => is_better(track.recently(), usual.recently())
+      and is_better(track.in_all(), usual.in_all())
+      and is_better(track.without_set_aside(), usual.without_set_aside())
   )
-  Set.of(better.map(tried => tried.setting))
+  Set.of(better.map(track => track.setting))
 }
 
 // Two sets of results that pass and fail the same faster settings lead to the same advice.
-pub proof fn only_verdicts_matter(current: Setting, shown: [Tried], one: [Tried], other: [Tried]) {
+pub proof fn only_verdicts_matter(
+  current: Setting,
+  shown: [TrackRecord],
+  one: [TrackRecord],
+  other: [TrackRecord],
+) {
   require are_distinct(shown) and are_distinct(one) and are_distinct(other)
-  require every tried in shown {
-    tried.setting.step_ms >= current.step_ms
-      or supports(one, tried.setting, current) == supports(other, tried.setting, current)
+  require every track in shown {
+    track.setting.step_ms >= current.step_ms
+      or supports(one, track.setting, current) == supports(other, track.setting, current)
   }
 
   claim if suggest(current, shown, one) returns first
@@ -105,49 +113,49 @@ pub proof fn only_verdicts_matter(current: Setting, shown: [Tried], one: [Tried]
   }
 }
 
-fn tried_at(all_tried: [Tried], setting: Setting) -> Tried {
-  all_tried.first_where(tried => tried.setting == setting)
-    else Tried { setting, recent: Tally {}, all: Tally {}, left: Tally {} }
+fn track_at(tracks: [TrackRecord], setting: Setting) -> TrackRecord {
+  tracks.first_where(track => track.setting == setting)
+    else TrackRecord { setting, recent: Tally {}, all: Tally {}, not_set_aside: Tally {} }
 }
 
-pub spec fn are_distinct(all_tried: [Tried]) -> Bool {
-  all_tried.all_distinct(tried => tried.setting)
+pub spec fn are_distinct(tracks: [TrackRecord]) -> Bool {
+  tracks.all_distinct(track => track.setting)
 }
 
-spec fn offers(current: Setting, shown: [Tried], recorded: [Tried]) -> [Tried] {
+spec fn offers(current: Setting, shown: [TrackRecord], recorded: [TrackRecord]) -> [TrackRecord] {
   shown.filter(
-    tried => tried.setting.step_ms >= current.step_ms
-      or (supports(shown, tried.setting, current) and supports(recorded, tried.setting, current))
+    track => track.setting.step_ms >= current.step_ms
+      or (supports(shown, track.setting, current) and supports(recorded, track.setting, current))
   )
 }
 
-pub spec fn supports(all_tried: [Tried], setting: Setting, current: Setting) -> Bool {
-  any new in all_tried, usual in all_tried {
+pub spec fn supports(tracks: [TrackRecord], setting: Setting, current: Setting) -> Bool {
+  any new in tracks, usual in tracks {
     new.setting == setting
       and usual.setting == current
       and is_proven_gain(new.recent, usual.recent)
       and is_proven_gain(new.all, usual.all)
-      and is_proven_gain(new.left, usual.left)
+      and is_proven_gain(new.not_set_aside, usual.not_set_aside)
       and (setting.step_ms >= current.step_ms
         or not (is_worse_while_lit(new.recent, usual.recent)
           or is_worse_while_lit(new.all, usual.all)
-          or is_worse_while_lit(new.left, usual.left)))
+          or is_worse_while_lit(new.not_set_aside, usual.not_set_aside)))
   }
 }
 
-// `trials` has her results on each setting that she has tried.
-fn advise(current: Trial, trials: [Trial]) -> Advice {
+// `samples` has her results on each setting that she has tried.
+fn advise(current: Sample, samples: [Sample]) -> Advice {
   // She's never sent faster unless she has really tried that setting, and got more text from it.
   claim if result.new_setting() is some(setting) and setting.step_ms < current.setting.step_ms {
-    any trial in trials {
-      trial.setting == setting
-        and is_proven_gain(trial.tally, current.tally)
-        and not is_worse_while_lit(trial.tally, current.tally)
+    any sample in samples {
+      sample.setting == setting
+        and is_proven_gain(sample.tally, current.tally)
+        and not is_worse_while_lit(sample.tally, current.tally)
     }
   }
 
   // If a well-tried setting is better, she hears of one.
-  claim if current.tally.is_enough() and trials.any(trial => is_better(trial, current)) {
+  claim if current.tally.is_enough() and samples.any(sample => is_better(sample, current)) {
     result is :more_text(_) | :easier(_)
   }
 
@@ -157,17 +165,17 @@ fn advise(current: Trial, trials: [Trial]) -> Advice {
     current.setting.step_ms == 10_000
       or (result is :keep
         and current.tally.is_enough()
-        and trials.any(trial => is_tried_slower(trial, current.setting)))
+        and samples.any(sample => is_tried_slower(sample, current.setting)))
   }
 
   if current.tally.is_enough() {
-    better = trials.filter(trial => is_better(trial, current))
-    if better.max_by(trial => trial.tally.useful_per_minute()?.units else 0) is some(best) {
+    better = samples.filter(sample => is_better(sample, current))
+    if better.max_by(sample => sample.tally.useful_per_minute()?.units else 0) is some(best) {
       if gives_more_text(best.tally, current.tally) { return :more_text(best.setting) }
       return :easier(best.setting)
     }
 
-    if trials.any(trial => is_tried_slower(trial, current.setting)) { return :keep }
+    if samples.any(sample => is_tried_slower(sample, current.setting)) { return :keep }
   }
 
   if is_struggling(current.tally) and current.setting.step_ms < slowest_step_ms {
@@ -203,18 +211,18 @@ pub spec fn is_worse_while_lit(new: Tally, usual: Tally) -> Bool {
   new.useful_selections * usual.lit_ms < usual.useful_selections * new.lit_ms
 }
 
-fn is_better(trial: Trial, current: Trial) -> Bool {
-  claim if current.tally.is_enough() and trial.setting.step_ms < current.setting.step_ms {
+fn is_better(sample: Sample, current: Sample) -> Bool {
+  claim if current.tally.is_enough() and sample.setting.step_ms < current.setting.step_ms {
     result
-      == (is_proven_gain(trial.tally, current.tally)
-        and not is_worse_while_lit(trial.tally, current.tally))
+      == (is_proven_gain(sample.tally, current.tally)
+        and not is_worse_while_lit(sample.tally, current.tally))
   }
 
-  trial.tally.is_enough()
-    and trial.tally.useful_selections > 0
-    and (gives_more_text(trial.tally, current.tally) or is_easier(trial, current))
-    and (trial.setting.step_ms >= current.setting.step_ms
-      or has_lit_rate(trial.tally, current.tally))
+  sample.tally.is_enough()
+    and sample.tally.useful_selections > 0
+    and (gives_more_text(sample.tally, current.tally) or is_easier(sample, current))
+    and (sample.setting.step_ms >= current.setting.step_ms
+      or has_lit_rate(sample.tally, current.tally))
 }
 
 fn gives_more_text(new: Tally, usual: Tally) -> Bool {
@@ -225,11 +233,11 @@ fn gives_more_text(new: Tally, usual: Tally) -> Bool {
 
 // A little text is worth giving up for far fewer presses, and speed that gains nothing isn't worth
 // keeping.
-fn is_easier(trial: Trial, current: Trial) -> Bool {
-  (new, usual) = (trial.tally, current.tally)
-  if trial.setting.step_ms < current.setting.step_ms { return false }
+fn is_easier(sample: Sample, current: Sample) -> Bool {
+  (new, usual) = (sample.tally, current.tally)
+  if sample.setting.step_ms < current.setting.step_ms { return false }
   if has_rate(new, usual, percent: 90) and has_effort(new, usual, percent: 90) { return true }
-  trial.setting.step_ms > current.setting.step_ms
+  sample.setting.step_ms > current.setting.step_ms
     and has_rate(new, usual, percent: 100)
     and has_effort(new, usual, percent: 110)
 }
@@ -259,10 +267,10 @@ fn has_few_more_stalls(new: Tally, usual: Tally) -> Bool {
     <= (10 * i128(usual.missed_rounds + usual.rests) + usual.selections) * new.selections
 }
 
-fn is_tried_slower(trial: Trial, setting: Setting) -> Bool {
-  trial.tally.is_enough()
-    and trial.setting.layout == setting.layout
-    and trial.setting.step_ms > setting.step_ms
+fn is_tried_slower(sample: Sample, setting: Setting) -> Bool {
+  sample.tally.is_enough()
+    and sample.setting.layout == setting.layout
+    and sample.setting.step_ms > setting.step_ms
 }
 
 // Slowing down is safe, so it takes less evidence. It's no cure for double presses, but it's worth

@@ -28,7 +28,7 @@ pub spec fn is_batched(past: History, state: State, typist: Str) -> Bool {
     and (every (conditions, results) in past.results {
       saved_batches(state, typist, conditions) == results
     })
-    and history.are_left(past.left, past.results, aside: [])
+    and history.are_less_set_aside(past.not_set_aside, past.results, aside: [])
     and every conditions: Conditions {
       saved_batches(state, typist, conditions) is none
         or past.results.any(row => row.0 == conditions)
@@ -52,7 +52,7 @@ pub spec fn is_dated(
     }
 }
 
-// The same for a helper, whose entries are the batches that are left.
+// The same for a helper, whose entries are the batches that count.
 pub spec fn is_dated_by_batches(
   past: History,
   summary: Summary,
@@ -63,13 +63,13 @@ pub spec fn is_dated_by_batches(
     and if summary is :mistakes | :keys {
       past.dated.is_empty()
     } else {
-      are_batches_left(past.dated, state, typist)
+      are_batches_that_count(past.dated, state, typist)
     }
 }
 
 // Each is a whole saved batch. It's left out if it has the number of an entry that's set aside, and
 // otherwise only if its setting and stage has such an entry with no number.
-pub spec fn are_batches_left(dated: [Entry], state: State, typist: Str) -> Bool {
+pub spec fn are_batches_that_count(dated: [Entry], state: State, typist: Str) -> Bool {
   every batch: Entry {
     saved = times_in(her_sessions(state, typist), typist, session => session.batches, batch)
     if batch.batch_number is not none
@@ -139,11 +139,14 @@ pub spec fn is_safe_advice(advice: Speeds, state: State, typist: Str) -> Bool {
           and saved_pool(state, typist, Conditions { setting: current, from_minute }) is some(usual)
           and speeds.is_proven_gain(new.all.tally, usual.all.tally)
           and not speeds.is_worse_while_lit(new.all.tally, usual.all.tally)
-          and any new_left: Tally, usual_left: Tally {
-            is_left(new_left, state, typist, Conditions { setting, from_minute })
-              and is_left(usual_left, state, typist, Conditions { setting: current, from_minute })
-              and speeds.is_proven_gain(new_left, usual_left)
-              and not speeds.is_worse_while_lit(new_left, usual_left)
+          and any new_not_aside: Tally, usual_not_aside: Tally {
+            is_less_set_aside(new_not_aside, state, typist, Conditions { setting, from_minute })
+              and is_less_set_aside(usual_not_aside, state, typist, Conditions {
+                setting: current,
+                from_minute,
+              })
+              and speeds.is_proven_gain(new_not_aside, usual_not_aside)
+              and not speeds.is_worse_while_lit(new_not_aside, usual_not_aside)
           }
       } else {
         true
@@ -152,7 +155,7 @@ pub spec fn is_safe_advice(advice: Speeds, state: State, typist: Str) -> Bool {
 }
 
 // Whether it's all of her results in this setting and stage, less those that are set aside.
-spec fn is_left(tally: Tally, state: State, typist: Str, conditions: Conditions) -> Bool {
+spec fn is_less_set_aside(tally: Tally, state: State, typist: Str, conditions: Conditions) -> Bool {
   saved_pool(state, typist, conditions) is some(pool) and every measure: Measure {
     tally.of(measure) + count_set_aside(her_sessions(state, typist), typist, conditions, measure)
       == pool.all.tally.of(measure)

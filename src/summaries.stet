@@ -8,7 +8,7 @@ import ./entries
 import ./history { Conditions, History, count_at }
 import ./key_moves { Swap }
 import ./setting { Layout, Setting }
-import ./speeds { Advice, Tried }
+import ./speeds { Advice, TrackRecord }
 import ./tally { Ratio, Tally }
 
 pub type Summary = settings | time_into_session | mistakes | speeds | keys | progress
@@ -221,24 +221,24 @@ Suggestion is Json { writes_null = true }
 pub data Speeds { current: Setting?, suggestions: List<Suggestion> }
 Speeds is Json { writes_null = true }
 
-fn tried_in(past: History, from_minute: Int) -> List<Tried> {
-  claim every tried in result {
+fn tracks_in(past: History, from_minute: Int) -> List<TrackRecord> {
+  claim every track in result {
     past.results.any(
-      row => row.0.setting == tried.setting
+      row => row.0.setting == track.setting
         and row.0.from_minute == from_minute
-        and row.1.tally == tried.all
-        and (past.recent.get(row.0) else Tally {}) == tried.recent
-        and (past.left.get(row.0) else Tally {}) == tried.left
+        and row.1.tally == track.all
+        and (past.recent.get(row.0) else Tally {}) == track.recent
+        and (past.not_set_aside.get(row.0) else Tally {}) == track.not_set_aside
     )
   }
 
   claim every (conditions, results) in past.results {
     conditions.from_minute != from_minute
       or result.any(
-        tried => tried.setting == conditions.setting
-          and tried.all == results.tally
-          and tried.recent == (past.recent.get(conditions) else Tally {})
-          and tried.left == (past.left.get(conditions) else Tally {})
+        track => track.setting == conditions.setting
+          and track.all == results.tally
+          and track.recent == (past.recent.get(conditions) else Tally {})
+          and track.not_set_aside == (past.not_set_aside.get(conditions) else Tally {})
       )
   }
 
@@ -246,11 +246,11 @@ fn tried_in(past: History, from_minute: Int) -> List<Tried> {
 
   rows = past.results.filter(((conditions, _)) => conditions.from_minute == from_minute)
   prove if history.is_in_order(past.results) { history.is_in_order(rows) }
-  rows.map(((conditions, results)) => Tried {
+  rows.map(((conditions, results)) => TrackRecord {
     setting: conditions.setting,
     recent: past.recent.get(conditions) else Tally {},
     all: results.tally,
-    left: past.left.get(conditions) else Tally {},
+    not_set_aside: past.not_set_aside.get(conditions) else Tally {},
   })
 }
 
@@ -271,10 +271,10 @@ pub spec fn does_better(
       and past.recent.get(usual.0) is some(recent_usual)
       and speeds.is_proven_gain(recent_new, recent_usual)
       and not speeds.is_worse_while_lit(recent_new, recent_usual)
-      and past.left.get(new.0) is some(left_new)
-      and past.left.get(usual.0) is some(left_usual)
-      and speeds.is_proven_gain(left_new, left_usual)
-      and not speeds.is_worse_while_lit(left_new, left_usual)
+      and past.not_set_aside.get(new.0) is some(new_not_aside)
+      and past.not_set_aside.get(usual.0) is some(usual_not_aside)
+      and speeds.is_proven_gain(new_not_aside, usual_not_aside)
+      and not speeds.is_worse_while_lit(new_not_aside, usual_not_aside)
   }
 }
 
@@ -319,10 +319,10 @@ fn suggest_for(
     suggestion.from_minute == from_minute and is_supported(suggestion, current, past, recorded)
   }
 
-  shown = tried_in(past, from_minute)
+  shown = tracks_in(past, from_minute)
   if shown.is_empty() { return none }
 
-  advice = speeds.suggest(current, shown, tried_in(recorded, from_minute))
+  advice = speeds.suggest(current, shown, tracks_in(recorded, from_minute))
   Suggestion {
     from_minute,
     to_minute: history.stage_end(from_minute),

@@ -62,9 +62,9 @@ proof fn same_suggestion(
     identical(first, second)
   }
 
-  if tried_in(past, from_minute) returns shown
-      and tried_in(one, from_minute) returns in_one
-      and tried_in(other, from_minute) returns in_other {
+  if tracks_in(past, from_minute) returns shown
+      and tracks_in(one, from_minute) returns in_one
+      and tracks_in(other, from_minute) returns in_other {
     speeds.only_verdicts_matter(current, shown, in_one, in_other)
   }
 }

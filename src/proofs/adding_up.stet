@@ -46,20 +46,20 @@ proof fn sums_after_erasing(
 // Rows that count for nothing can be removed without changing a sum.
 proof fn sum_ignores_zeros<K: Key, V>(
   all: SpecMap<K, V>,
-  left: SpecMap<K, V>,
+  kept: SpecMap<K, V>,
   count: fn(V) -> Int,
 ) {
   require every key: K {
-    identical(left.get(key), all.get(key))
-      or (left.get(key) is none and all.get(key) is some(row) and count(row) == 0)
+    identical(kept.get(key), all.get(key))
+      or (kept.get(key) is none and all.get(key) is some(row) and count(row) == 0)
   }
 
   decreases all.size()
 
-  claim left.entry_list().sum(entry => count(entry.value))
+  claim kept.entry_list().sum(entry => count(entry.value))
     == all.entry_list().sum(entry => count(entry.value))
 
   if all.entry_list().first() is some(first) {
-    sum_ignores_zeros(all.without(first.key), left.without(first.key), count)
+    sum_ignores_zeros(all.without(first.key), kept.without(first.key), count)
   }
 }

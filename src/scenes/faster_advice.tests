@@ -303,9 +303,13 @@ test "she's sent faster just if her results support it both with and without wha
     for bits in 0..16 {
       aside = [0, 1, 2, 3].filter(kind => (bits >> kind) % 2 == 1).map(kind => kinds[kind])
       for on_day, sitting in spells { pair.mark(afternoon(on_day), aside.has(sitting)) }
-      left = spells.filter(sitting => not aside.has(sitting)) + lately
+      not_set_aside = spells.filter(sitting => not aside.has(sitting)) + lately
       expect advice(pair.both(:speeds))
-        == if is_800_better(all) and is_800_better(left) { "more_text 800" } else { "keep" }
+        == if is_800_better(all) and is_800_better(not_set_aside) {
+          "more_text 800"
+        } else {
+          "keep"
+        }
     }
   })
 }
