@@ -3,8 +3,6 @@ import server/http
 import server/private_rows { Private, Reader }
 import server/saved_state { Tx }
 import ./gather { entries_that_count }
-import ./history { History }
-import ./pool
 import ./state { State }
 import ./stored_history { is_batched, is_dated, is_dated_by_batches, is_recorded, is_safe_advice }
 import ./summaries { Speeds, Summary }
@@ -53,14 +51,7 @@ pub fn own_summary(state: State, caller: http.SignedIn<Text>, summary: Summary) 
   claim last Summary.of returned reply and identical(reply, result)
   claim before http.json_of<Speeds>(_, advice) { is_safe_advice(advice, state, caller.id) }
 
-  viewer = viewer_for(caller)
-  past = History(
-    gather.current_setting(viewer, state),
-    pool.all_results(gather.saved_pools(viewer, state)),
-    gather.dated(viewer, state, summary, entries_that_count),
-    aside: if summary == :speeds { gather.entries_set_aside(viewer, state) } else { [] },
-  )
-
+  past = gather.for_typist(viewer_for(caller), state, summary)
   summary.of(past, recorded: past)
 }
 
@@ -91,16 +82,7 @@ pub fn shared_summary(
   grant = try state.grants.get((typist, caller.id))
   if not grant.summaries.has(summary) { return none }
   viewer = Viewer { reader: private_rows.read_as(typist) }
-  (current, pools) = (gather.current_setting(viewer, state), gather.saved_pools(viewer, state))
-  batches = gather.batches_that_count(viewer, state, summary, pools)
-  batched = History(current, pool.released_results(pools), batches, aside: [])
-  hers = if summary == :speeds {
-    gather.dated(viewer, state, summary, entries_that_count)
-  } else {
-    []
-  }
-
-  aside = if summary == :speeds { gather.entries_set_aside(viewer, state) } else { [] }
-
-  summary.of(batched, recorded: History(current, pool.all_results(pools), hers, aside))
+  (batched, hers) = gather.for_helper(viewer, state, summary)
+  proof stored_history.supported_advice_is_safe(batched, hers, state, typist)
+  summary.of(batched, recorded: hers)
 }

@@ -2,19 +2,71 @@
 // the Viewer that src/access.stet gives it, and decides nothing about who may have one.
 import ./access { Viewer }
 import ./entries { BatchId, Entry }
-import ./history { Conditions, is_in_order }
+import ./history { Conditions, History, is_in_order }
 import ./pool { Pool }
 import ./setting { Setting }
 import ./state { Session, State }
 import ./stored_history {
-  are_batches_that_count, are_saved, count_set_aside, her_sessions, is_any_set_aside, is_current,
-  is_latest, saved_pool, saved_session, times_in,
+  are_batches_that_count, are_saved, count_set_aside, her_sessions, is_any_set_aside, is_batched,
+  is_current, is_dated, is_dated_by_batches, is_latest, is_recorded, saved_pool, saved_session,
+  times_in,
 }
 import ./summaries { Summary }
 import ./tally { Measure }
 import ./unnumbered
 
-pub fn current_setting(viewer: Viewer, state: State) -> Setting? {
+// How much has to be gathered. Each takes in the one before, and costs more.
+type Depth = totals | entries | advice
+
+table depth_of(summary: Summary) -> Depth {
+  :mistakes or :keys                           => :totals
+  :settings or :time_into_session or :progress => :entries
+  :speeds                                      => :advice
+}
+
+// What she sees in one of her own summaries.
+pub fn for_typist(viewer: Viewer, state: State, summary: Summary) -> History {
+  claim is_recorded(result, state, viewer.owner())
+  claim is_dated(result, summary, state, viewer.owner(), entries_that_count)
+
+  (current, pools) = (current_setting(viewer, state), saved_pools(viewer, state))
+  her_history(viewer, state, current, pools, depth_of(summary))
+}
+
+// Returns her batches, which are what a helper sees in a summary, and then her own results. Those
+// can only rule out a faster setting, so they're gathered in full only for advice.
+pub fn for_helper(viewer: Viewer, state: State, summary: Summary) -> (History, History) {
+  claim is_batched(result.0, state, viewer.owner())
+  claim is_dated_by_batches(result.0, summary, state, viewer.owner())
+  claim is_recorded(result.1, state, viewer.owner())
+  claim summary != :speeds or is_dated(result.1, summary, state, viewer.owner(), entries_that_count)
+
+  (current, pools) = (current_setting(viewer, state), saved_pools(viewer, state))
+  depth = depth_of(summary)
+  batches = if depth == :totals { [] } else { batches_that_count(viewer, state, pools) }
+  batched = History(current, pool.released_results(pools), batches)
+  (
+    batched,
+    her_history(viewer, state, current, pools, if depth == :advice { depth } else { :totals }),
+  )
+}
+
+fn her_history(
+  viewer: Viewer,
+  state: State,
+  current: Setting?,
+  pools: [(Conditions, Pool)],
+  depth: Depth,
+) -> History {
+  results = pool.all_results(pools)
+  if depth == :totals { return History(current, results, dated: []) }
+  counted = dated(viewer, state, entries_that_count)
+  if depth == :entries { return History(current, results, counted) }
+  not_set_aside = history.less_set_aside(results, entries_set_aside(viewer, state))
+  History(current, results, counted, not_set_aside)
+}
+
+fn current_setting(viewer: Viewer, state: State) -> Setting? {
   claim is_current(result, state, viewer.owner())
 
   latest = state.sessions.all().under(viewer.owner()).reversed().limit(1).to_list()
@@ -23,7 +75,7 @@ pub fn current_setting(viewer: Viewer, state: State) -> Setting? {
   viewer.read(stored).last_setting
 }
 
-pub fn saved_pools(viewer: Viewer, state: State) -> List<(Conditions, Pool)> {
+fn saved_pools(viewer: Viewer, state: State) -> List<(Conditions, Pool)> {
   claim every (conditions, pool) in result { saved_pool(state, viewer.owner(), conditions) == pool }
   claim every conditions: Conditions {
     saved_pool(state, viewer.owner(), conditions) is none or result.any(row => row.0 == conditions)
@@ -41,20 +93,10 @@ pub fn entries_that_count(session: Session) -> List<Entry> {
   if session.set_aside { [] } else { session.entries }
 }
 
-// What `part` gives for each of her sessions, or nothing if the summary has no use for it.
-pub fn dated(
-  viewer: Viewer,
-  state: State,
-  summary: Summary,
-  part: pure fn(Session) -> List<Entry>,
-) -> List<Entry> {
-  claim if summary is :mistakes | :keys {
-    result.is_empty()
-  } else {
-    are_saved(result, state, viewer.owner(), part)
-  }
+// What `part` gives for each of her sessions.
+fn dated(viewer: Viewer, state: State, part: pure fn(Session) -> List<Entry>) -> List<Entry> {
+  claim are_saved(result, state, viewer.owner(), part)
 
-  if not summary.uses_entries() { return [] }
   var gathered = List<Entry>()
   spec var unvisited = her_sessions(state, viewer.owner())
   for row in state.sessions.all().under(viewer.owner()) {
@@ -87,7 +129,7 @@ pub fn dated(
   gathered
 }
 
-pub fn entries_set_aside(viewer: Viewer, state: State) -> List<Entry> {
+fn entries_set_aside(viewer: Viewer, state: State) -> List<Entry> {
   claim every conditions: Conditions, number: Int? {
     result.any(entry => entry.conditions == conditions and entry.batch_number == number)
       == is_any_set_aside(state, viewer.owner(), conditions, number)
@@ -162,26 +204,14 @@ pub fn entries_set_aside(viewer: Viewer, state: State) -> List<Entry> {
 
 // The batches that no session that's set aside is part of. Taking just that session out of a batch
 // would show a helper the totals of fewer than 50 selections, so the whole batch goes.
-pub fn batches_that_count(
-  viewer: Viewer,
-  state: State,
-  summary: Summary,
-  pools: [(Conditions, Pool)],
-) -> List<Entry> {
-  claim if summary is :mistakes | :keys {
-    result.is_empty()
-  } else {
-    are_batches_that_count(result, state, viewer.owner())
-  }
+fn batches_that_count(viewer: Viewer, state: State, pools: [(Conditions, Pool)]) -> List<Entry> {
+  claim are_batches_that_count(result, state, viewer.owner())
 
-  if not summary.uses_entries() { return [] }
   aside = entries_set_aside(viewer, state)
-  if aside.is_empty() {
-    return dated(viewer, state, summary, session => session.batches)
-  }
+  if aside.is_empty() { return dated(viewer, state, session => session.batches) }
 
   lost = lost_batches(viewer, state, aside, pools)
-  var batches = dated(viewer, state, summary, session => session.batches)
+  var batches = dated(viewer, state, session => session.batches)
   batches.retain(batch => not lost.has((batch.conditions, batch.batch_id())))
   batches
 }

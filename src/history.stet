@@ -46,26 +46,27 @@ pub data History {
   results: List<(Conditions, Results)>,
   dated: List<Entry>,  // The reader's entries, newest first, if the summary uses them.
   recent: Map<Conditions, Tally>,
-  not_set_aside: Map<Conditions, Tally>,  // The results, less those that are set aside.
+
+  // Her results less those of the sessions that are set aside. Only advice needs them, so this is
+  // empty in any other history, and no faster setting can pass on it then.
+  not_set_aside: Map<Conditions, Tally>,
 }
 
-// Only advice uses `not_set_aside`, and only her own, so `aside` is empty for anything else.
 pub fn History.new(
   take current: Setting?,
   take results: List<(Conditions, Results)>,
   take dated: List<Entry>,
-  aside: [Entry],
+  take not_set_aside: Map<Conditions, Tally> = Map(),
 ) -> History {
   claim result.current == current and identical(result.results, results)
   claim is_permutation(result.dated, old dated) and result.has_recent()
-  claim are_less_set_aside(result.not_set_aside, result.results, aside)
+  claim identical(result.not_set_aside, not_set_aside)
 
   dated.sort_by_int(entry => -entry.date.micros())
-  not_set_aside = less_set_aside(results, aside)
   History { current, results, recent: entries.recent(dated), dated, not_set_aside }
 }
 
-fn less_set_aside(rows: [(Conditions, Results)], aside: [Entry]) -> Map<Conditions, Tally> {
+pub fn less_set_aside(rows: [(Conditions, Results)], aside: [Entry]) -> Map<Conditions, Tally> {
   claim are_less_set_aside(result, rows, aside)
 
   totals = entries.by_conditions(aside)

@@ -4,7 +4,8 @@ import ./setting { Setting, slowest_step_ms }
 import ./tally { Tally }
 
 // One setting's results in a stage, added up in each way that advice looks at them. If none are
-// recent, that tally is empty.
+// recent, that tally is empty. Only her own results have `not_set_aside`, and a helper's leave it
+// empty.
 pub data TrackRecord { setting: Setting, recent: Tally, all: Tally, not_set_aside: Tally }
 
 // Just one of those tallies, to compare with another setting's.
@@ -37,12 +38,12 @@ pub fn Advice.new_setting(self) -> Setting? {
 pub fn suggest(current: Setting, shown: [TrackRecord], recorded: [TrackRecord]) -> Advice {
   // Whoever is reading, a faster setting has to have done better in both.
   claim if result.new_setting() is some(setting) and setting.step_ms < current.step_ms {
-    supports(shown, setting, current) and supports(recorded, setting, current)
+    shows_gain(shown, setting, current) and supports(recorded, setting, current)
   }
 
   // If a setting has done better in both, the reader hears of a better one.
   claim if are_distinct(shown) and are_distinct(recorded) and any track in shown {
-    supports(shown, track.setting, current) and supports(recorded, track.setting, current)
+    shows_gain(shown, track.setting, current) and supports(recorded, track.setting, current)
   } {
     result is :more_text(_) | :easier(_)
   }
@@ -56,17 +57,17 @@ pub fn suggest(current: Setting, shown: [TrackRecord], recorded: [TrackRecord]) 
     )
   }
 
-  (by_shown, by_recorded) = (confirmed(current, shown), confirmed(current, recorded))
+  (usual, by_recorded) = (track_at(shown, current), confirmed(current, recorded))
   offered = shown.filter(track => {
     track.setting.step_ms >= current.step_ms
-      or (by_shown.has(track.setting) and by_recorded.has(track.setting))
+      or (beats(track, usual) and by_recorded.has(track.setting))
   })
 
   prove if are_distinct(shown) and are_distinct(recorded) {
     identical(offered, offers(current, shown, recorded))
   }
 
-  advise(track_at(shown, current).recently(), offered.map(track => track.recently()))
+  advise(usual.recently(), offered.map(track => track.recently()))
 }
 
 // The settings that are better than `current` recently, in all, and in all that isn't set aside.
@@ -82,16 +83,19 @@ fn confirmed(current: Setting, tracks: [TrackRecord]) -> Set<Setting> {
   }
 
   usual = track_at(tracks, current)
-  if not (usual.recent.is_enough() and usual.all.is_enough() and usual.not_set_aside.is_enough()) {
-    return Set()
-  }
-
+  if not usual.not_set_aside.is_enough() { return Set() }
   better = tracks.filter(
-    track => is_better(track.recently(), usual.recently())
-      and is_better(track.in_all(), usual.in_all())
-      and is_better(track.without_set_aside(), usual.without_set_aside())
+    track => beats(track, usual) and is_better(track.without_set_aside(), usual.without_set_aside())
   )
   Set.of(better.map(track => track.setting))
+}
+
+// Whether it's better both recently and in all.
+fn beats(track: TrackRecord, usual: TrackRecord) -> Bool {
+  usual.recent.is_enough()
+    and usual.all.is_enough()
+    and is_better(track.recently(), usual.recently())
+    and is_better(track.in_all(), usual.in_all())
 }
 
 // Two sets of results that pass and fail the same faster settings lead to the same advice.
@@ -125,10 +129,24 @@ pub spec fn are_distinct(tracks: [TrackRecord]) -> Bool {
 spec fn offers(current: Setting, shown: [TrackRecord], recorded: [TrackRecord]) -> [TrackRecord] {
   shown.filter(
     track => track.setting.step_ms >= current.step_ms
-      or (supports(shown, track.setting, current) and supports(recorded, track.setting, current))
+      or (shows_gain(shown, track.setting, current) and supports(recorded, track.setting, current))
   )
 }
 
+// What the reader's results have to show, recently and in all.
+spec fn shows_gain(tracks: [TrackRecord], setting: Setting, current: Setting) -> Bool {
+  any new in tracks, usual in tracks {
+    new.setting == setting
+      and usual.setting == current
+      and is_proven_gain(new.recent, usual.recent)
+      and is_proven_gain(new.all, usual.all)
+      and (setting.step_ms >= current.step_ms
+        or not (is_worse_while_lit(new.recent, usual.recent)
+          or is_worse_while_lit(new.all, usual.all)))
+  }
+}
+
+// What her own have to show, which is the same without the sessions that are set aside too.
 pub spec fn supports(tracks: [TrackRecord], setting: Setting, current: Setting) -> Bool {
   any new in tracks, usual in tracks {
     new.setting == setting

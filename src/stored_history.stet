@@ -9,12 +9,16 @@ import ./state { Session, State }
 import ./summaries { Speeds, Summary }
 import ./tally { Measure, Tally }
 
-// Whether it has her current setting, and all of her results for each setting and stage.
+// Whether it has her current setting, and all of her results for each setting and stage. Any that
+// it has as `not_set_aside` have to be just that.
 pub spec fn is_recorded(past: History, state: State, typist: Str) -> Bool {
   is_current(past.current, state, typist)
     and is_in_order(past.results)
     and (every (conditions, results) in past.results {
       saved_pool(state, typist, conditions)?.all == results
+    })
+    and (every conditions, tally in past.not_set_aside {
+      is_less_set_aside(tally, state, typist, conditions)
     })
     and every conditions: Conditions {
       saved_pool(state, typist, conditions) is none or past.results.any(row => row.0 == conditions)
@@ -28,7 +32,7 @@ pub spec fn is_batched(past: History, state: State, typist: Str) -> Bool {
     and (every (conditions, results) in past.results {
       saved_batches(state, typist, conditions) == results
     })
-    and history.are_less_set_aside(past.not_set_aside, past.results, aside: [])
+    and past.not_set_aside.is_empty()
     and every conditions: Conditions {
       saved_batches(state, typist, conditions) is none
         or past.results.any(row => row.0 == conditions)
@@ -151,6 +155,15 @@ pub spec fn is_safe_advice(advice: Speeds, state: State, typist: Str) -> Bool {
       } else {
         true
       }
+  }
+}
+
+// What a summary claims of the histories that it's given then holds of the saved rows.
+pub proof fn supported_advice_is_safe(past: History, recorded: History, state: State, typist: Str) {
+  require is_current(past.current, state, typist) and is_recorded(recorded, state, typist)
+
+  claim every advice: Speeds {
+    if advice.are_supported(past, recorded) { is_safe_advice(advice, state, typist) }
   }
 }
 

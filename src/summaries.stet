@@ -14,11 +14,6 @@ import ./tally { Ratio, Tally }
 pub type Summary = settings | time_into_session | mistakes | speeds | keys | progress
 pub Summary is Json
 
-pub table Summary.uses_entries(self) -> Bool {
-  :settings or :time_into_session or :speeds or :progress => true
-  :mistakes or :keys                                      => false
-}
-
 // `past` is what the reader may see. `recorded` has all of her results, even those that no batch
 // has taken in, so it's only for ruling out a faster setting.
 pub fn Summary.of(self, past: History, recorded: History) -> Response {
@@ -254,6 +249,21 @@ fn tracks_in(past: History, from_minute: Int) -> List<TrackRecord> {
   })
 }
 
+// Whether the reader's recent results in this stage, and all of them, each show that `setting`
+// gives more text than `current` for her typing time, and no less for its lit time.
+spec fn looks_better(past: History, from_minute: Int, setting: Setting, current: Setting) -> Bool {
+  any new in past.results, usual in past.results {
+    new.0 == Conditions { setting, from_minute }
+      and usual.0 == Conditions { setting: current, from_minute }
+      and speeds.is_proven_gain(new.1.tally, usual.1.tally)
+      and not speeds.is_worse_while_lit(new.1.tally, usual.1.tally)
+      and past.recent.get(new.0) is some(recent_new)
+      and past.recent.get(usual.0) is some(recent_usual)
+      and speeds.is_proven_gain(recent_new, recent_usual)
+      and not speeds.is_worse_while_lit(recent_new, recent_usual)
+  }
+}
+
 // Whether her recent results in this stage, all of them, and all that aren't set aside each show
 // that `setting` gives more text than `current` for her typing time, and no less for its lit time.
 pub spec fn does_better(
@@ -288,7 +298,7 @@ fn suggest_speeds(past: History, recorded: History) -> Speeds {
   Speeds { current, suggestions }
 }
 
-spec fn Speeds.are_supported(self, past: History, recorded: History) -> Bool {
+pub spec fn Speeds.are_supported(self, past: History, recorded: History) -> Bool {
   @current == past.current and every suggestion in @suggestions {
     past.current is some(current) and is_supported(suggestion, current, past, recorded)
   }
@@ -301,7 +311,7 @@ spec fn is_supported(
   recorded: History,
 ) -> Bool {
   if suggestion.change_to is some(setting) and setting.step_ms < current.step_ms {
-    does_better(past, suggestion.from_minute, setting, current)
+    looks_better(past, suggestion.from_minute, setting, current)
       and does_better(recorded, suggestion.from_minute, setting, current)
   } else {
     true
