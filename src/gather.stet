@@ -45,10 +45,8 @@ pub fn for_helper(viewer: Viewer, state: State, summary: Summary) -> (History, H
   depth = depth_of(summary)
   batches = if depth == :totals { [] } else { batches_that_count(viewer, state, pools) }
   batched = History(current, pool.released_results(pools), batches)
-  (
-    batched,
-    her_history(viewer, state, current, pools, if depth == :advice { depth } else { :totals }),
-  )
+  her_depth: Depth = if depth == :advice { :advice } else { :totals }
+  (batched, her_history(viewer, state, current, pools, her_depth))
 }
 
 fn her_history(

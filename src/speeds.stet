@@ -63,6 +63,12 @@ pub fn suggest(current: Setting, shown: [TrackRecord], recorded: [TrackRecord]) 
       or (beats(track, usual) and by_recorded.has(track.setting))
   })
 
+  prove every track in shown {
+    if are_distinct(shown) and track.setting.step_ms < current.step_ms {
+      beats(track, usual) == shows_gain(shown, track.setting, current)
+    }
+  }
+
   prove if are_distinct(shown) and are_distinct(recorded) {
     identical(offered, offers(current, shown, recorded))
   }
