@@ -233,8 +233,11 @@ fn lost_batches(
     }
   }
 
-  known = aside.filter_map(entry => (entry.conditions, BatchId.numbered(try entry.batch_number)))
-  Set.of(known).union(suspects(viewer, state, aside, pools))
+  var lost = suspects(viewer, state, aside, pools)
+  lost.extend(
+    aside.filter_map(entry => (entry.conditions, BatchId.numbered(try entry.batch_number)))
+  )
+  lost
 }
 
 // The batches that may hold those entries in `aside` that have no batch number.
