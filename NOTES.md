@@ -35,8 +35,8 @@ None.
 - A member has at most 50,000 sessions, 2,000 pairs of a setting and a stage, and 100 helpers. Past
   that, the write gets 409. Batches don't count toward her limit on entries.
 - `PUT /sessions/:started_at` gets 400 for any field but `set_aside`, and 400 comes before 404.
-- `DELETE /sessions` takes `{}` with any spacing, and a `?` with nothing after it. A body over 64 KiB
-  gets 413 and not 400. What's erased can stay in the data folder for a day.
+- `DELETE /sessions` takes `{}` with any spacing, and a `?` with nothing after it. A body over 64
+  KiB gets 413 and not 400. What's erased can stay in the data folder for a day.
 
 ### Counting
 - An undone selection is lost to the setting and stage that it was made in, and the time and presses
@@ -64,4 +64,5 @@ None.
 - Sharing `time_into_session` also gives away `settings`, which is its sum.
 - Sharing an empty list stops sharing.
 - Adding a device or deleting the account needs the password once a login is ten minutes old.
-- With a join code set, a `POST /join` whose `code` isn't text, or whose body can't be read, gets 403.
+- With a join code set, a `POST /join` whose `code` isn't text, or whose body can't be read, gets
+  403.
